@@ -1,0 +1,68 @@
+// What a project writes down when it meets a turtle.
+import json { Json }
+import time { Date }
+import ./tag { Tag }
+
+pub table Species | title: Str {
+  green           | "green turtle"
+  leatherback     | "leatherback"
+  hawksbill       | "hawksbill"
+  loggerhead      | "loggerhead"
+  olive_ridley    | "olive ridley"
+  kemps_ridley    | "Kemp's ridley"
+  flatback        | "flatback"
+}
+
+// A crawl is a visit to the beach that ended without a nest.
+pub type Activity = nest | crawl | dead
+
+pub table Flipper | title: Str {
+  front_left      | "front left"
+  front_right     | "front right"
+  rear_left       | "rear left"
+  rear_right      | "rear right"
+}
+
+// Whether the turtle came with the tag and kept it, was given it, or had it taken off.
+pub type TagEvent = seen | applied | removed
+
+pub data Reading { number: Tag, flipper: Flipper? = none, event: TagEvent = :seen }
+
+// The longest shell ever measured was under three metres.
+pub type Millimeters = Int where 1 <= it <= 3000
+
+// One turtle, on one beach, on one night.
+pub data Observation {
+  night: Date,
+  beach: Text,
+  activity: Activity,
+  species: Species?,
+  shell: Millimeters?,  // the curved length
+  tags: List<Reading>,
+}
+
+pub fn Observation.reading_of(self, number: Str) -> Reading? {
+  @tags.first_where(reading => reading.number == number)
+}
+
+pub fn Observation.has_number(self, number: Str) -> Bool {
+  @tags.any(reading => reading.number == number)
+}
+
+// A project's name or a record's id. Users paste these into a shell, so they're kept harmless.
+pub type Name = Text where is_name(it), "must be letters, digits, '.', '_' or '-'"
+
+fn is_name(text: Str) -> Bool {
+  not text.is_empty()
+    and text.bytes.all(c => c is 'A'..='Z' | 'a'..='z' | '0'..='9' | '.' | '_' | '-')
+}
+
+pub data RecordId { project: Name, id: Name }
+pub RecordId is Json
+pub RecordId is Ordered
+
+pub RecordId is Shown {
+  fn text(self) -> Text { "{@project}/{@id}" }
+}
+
+pub data Record { id: RecordId, copy_of: RecordId?, observation: Observation }

@@ -1,0 +1,75 @@
+// Reads a project's answer to a search.
+import json { Json }
+import time { Date }
+import ./record {
+  Activity, Flipper, Millimeters, Name, Observation, Reading, Record, RecordId, Species, TagEvent,
+}
+import ./tag { Tag, parse_tag }
+
+// One mistyped record shouldn't cost a patrol its whole night, so each is decoded by itself.
+pub data Reply is Json { project: Name, sightings: List<json.RawJson> }
+
+data SentRecord is Json {
+  id: Name,
+  copy_of: RecordId?,
+  night: Date,
+  beach: Text,
+  activity: Activity,
+  species: Species?,
+  shell_cm: F64?,
+  tags: List<SentReading>,
+}
+
+data SentReading { number: Text, flipper: Flipper?, event: TagEvent = :seen }
+
+// A record that had to be left out. `name` is the project's, and the record's id if it has one.
+pub data Unreadable { name: Text, reason: Text }
+
+type BadValue { reason: Text }
+
+pub fn read_record(project: Name, sent: json.RawJson) -> Record fails Unreadable {
+  decode_record(project, sent) catch e {
+    name = if json.try_decode<JustId>(sent.text()) is some(known) {
+      "{project}/{known.id}"
+    } else {
+      "{project}/?"
+    }
+
+    reason = match e {
+      json.Error(problem) => "{problem}"
+      BadValue(bad) => bad.reason
+    }
+
+    fail Unreadable { name, reason }
+  }
+}
+
+data JustId is Json { id: Name }
+
+fn decode_record(project: Name, raw: json.RawJson) -> Record {
+  sent = raw.decode<SentRecord>()
+  observation = Observation {
+    night: sent.night,
+    beach: sent.beach,
+    activity: sent.activity,
+    species: sent.species,
+    shell: if sent.shell_cm is some(length) { in_millimeters(length) } else { none },
+    tags: sent.tags.map(reading => Reading {
+      number: checked_tag(reading.number),
+      flipper: reading.flipper,
+      event: reading.event,
+    }),
+  }
+
+  Record { id: RecordId { project, id: sent.id }, copy_of: sent.copy_of, observation }
+}
+
+fn in_millimeters(centimeters: F64) -> Millimeters {
+  rounded = (centimeters * 10).round().to_int()
+  if rounded is some(number) and Millimeters.of(number) is some(length) { return length }
+  fail BadValue { reason: "\"shell_cm\": must be 0.1 to 300" }
+}
+
+fn checked_tag(written: Str) -> Tag {
+  parse_tag(written) else fail BadValue { reason: "{json.quote(written)} isn't a tag number" }
+}

@@ -1,0 +1,59 @@
+// Sorts the items 0, 1, 2… into groups, which can only be merged.
+
+// A group is named by a number, and is left empty once it has been merged into another.
+pub type Partition { pub readonly group_of: List<Size>, pub readonly members: List<List<Size>> }
+  claim @group_of.size == @members.size
+  // **Exactly one group.** Each item is listed once in its own group, and in no other.
+  claim every item, group in @group_of { group < @members.size and @members[group].has(item) }
+  claim every group, items in @members {
+    every item in items { item < @group_of.size and @group_of[item] == group }
+  }
+  claim every items in @members {
+    every i in 0..items.size {
+      every j in 0..i { items[i] != items[j] }
+    }
+  }
+
+// Starts with each item in a group of its own.
+pub fn Partition.new(size: Size) -> Partition {
+  claim result.group_of.size == size
+  claim every item, group in result.group_of { group == item }
+
+  Partition {
+    group_of: List<Size>.filled_by(size, item => item),
+    members: List<List<Size>>.filled_by(size, item => [item]),
+  }
+}
+
+// Merges the groups that hold these two items.
+pub fn Partition.merge(edit self, first: Size, second: Size) {
+  require first < @group_of.size, second < @group_of.size
+  claim @group_of.size == old @group_of.size
+  claim every item, group in old @group_of {
+    @group_of[item] == if group == (old @group_of)[second] { (old @group_of)[first] } else { group }
+  }
+
+  kept = @group_of[first]
+  emptied = @group_of[second]
+  if kept == emptied { return }
+
+  moved = replace(edit @members[emptied], [])
+  for item in moved { @group_of[item] = kept }
+  @members[kept].extend(moved)
+}
+
+// Returns the groups that aren't empty, each in rising order, in the order of their first items.
+pub fn Partition.groups(self) -> List<List<Size>> {
+  @members.filter(items => not items.is_empty()).map(items => items.sorted()).sorted()
+}
+
+test "a merge takes both items' whole groups" {
+  var partition = Partition(5)
+  partition.merge(4, 1)
+  partition.merge(3, 0)
+  expect "{partition.groups()}" == "[[0, 3], [1, 4], [2]]"
+
+  partition.merge(1, 3)
+  partition.merge(0, 4)
+  expect "{partition.groups()}" == "[[0, 1, 3, 4], [2]]"
+}

@@ -1,6 +1,7 @@
 // What a project writes down when it meets a turtle.
 import json { Json }
 import time { Date }
+import unicode
 import ./tag { Tag }
 
 pub table Species | title: Str {
@@ -41,8 +42,8 @@ pub data Observation {
   tags: List<Reading>,
 }
 
-pub fn Observation.reading_of(self, number: Str) -> Reading? {
-  @tags.first_where(reading => reading.number == number)
+pub fn Observation.is_on_same_beach(self, other: Observation) -> Bool {
+  unicode.name_key(@beach) == unicode.name_key(other.beach)
 }
 
 pub fn Observation.has_number(self, number: Str) -> Bool {

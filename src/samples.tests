@@ -1,6 +1,7 @@
 // Short ways to write the records that the tests use.
 import time { Date }
 import ./record { Activity, Flipper, Millimeters, Observation, Reading, Record, RecordId, Species }
+import ./sighting { Sighting }
 import ./tag { Tag }
 
 pub fn date(text: Str) -> Date { Date.parse(text) else panic("that's not a date") }
@@ -49,4 +50,12 @@ pub fn id_of(name: Str) -> RecordId {
 
 pub fn filed(name: Str, observation: Observation, copy_of: Str? = none) -> Record {
   Record { id: id_of(name), copy_of: copy_of.map(original => id_of(original)), observation }
+}
+
+// Makes a sighting of each, named north/0, north/1 and so on.
+pub fn numbered(observations: [Observation]) -> List<Sighting> {
+  List.filled_by(observations.size, at => Sighting {
+    id: id_of("north/{at}"),
+    observation: observations[at],
+  })
 }

@@ -1,5 +1,12 @@
 // turtles TAG...
+//
+// HOME_PROJECT_URL and PARTNER_PROJECT_URL say where the two projects' servers are.
 import cli
+import io
+import system
+import ./project { configured_projects }
+import ./search { Search }
+import ./sighting { sightings_of }
 import ./tag { Tag, parse_tag }
 
 // Rebuilds the nesting history of each turtle that a patrol met, from two projects' records.
@@ -24,6 +31,12 @@ fn night_tags(options: Options) -> List<Tag> {
 fn main() -> u8 {
   options = cli.read<Options>("turtles") catch e { return cli.report(e) }
   tags = night_tags(options) catch e { return cli.report(e) }
-  for tag in tags { Console.print(tag) }
-  0
+  projects = configured_projects() catch e { return io.report(2, "turtles: {e}") }
+  var search = Search(projects)
+  search.follow(tags) catch e {
+    return io.report(3, "turtles: {system.unquoted_line(e.message)}")
+  }
+
+  for sighting in sightings_of(search.records.values()) { Console.print("{sighting.id}") }
+  if search.unreadable.is_empty() { 0 } else { 1 }
 }

@@ -1,20 +1,117 @@
-// These tests run the real main on a simulated machine.
-import server/scenarios { CommandResult, run_command }
+// These tests run the real main against two fake projects, on a simulated network. The date is
+// 2027-03-01.
+import server/scenarios {
+  Behavior, CommandResult, Peers, peer_address, run_command, set_peer, set_peer_behavior,
+}
+import ./fake_projects { FakeProjects, reply_with }
+import ./record { Record }
+import ./samples { filed, seen }
 
 with scenarios
 
-fn with_tool(scene: fn()) { scenarios.run(main, autostart: false, scene) }
+fn with_projects(scene: fn()) {
+  settings: [Str] = [
+    "HOME_PROJECT_URL={peer_address("north")}",
+    "PARTNER_PROJECT_URL={peer_address("south")}",
+  ]
+  scenarios.run(main, autostart: false, settings: settings, scene)
+}
 
-test "a number is taken once, however it's written" {
-  with_tool(() => {
-    expect run_command("ab-1234 C7 AB1234") == CommandResult { stdout: "AB1234\nC7\n" }
+// One turtle goes back and forth between the beaches, and ends with neither of her first tags.
+fn wanderer() -> List<Record> {
+  [
+    filed("south/1", seen("2019-07-01", "+A1:L +B2:R", shell: 1010, beach: "Playa Sur")),
+    filed("north/1", seen("2022-07-03", "A1:L +C3:R", shell: 1022)),
+    filed("north/2", seen("2022-07-15", "A1:L C3:R")),
+    filed("south/2", seen("2022-07-15", "A1:L C3:R"), copy_of: "north/2"),
+    filed("south/3", seen("2025-08-02", "+D4:L C3:R", shell: 1035, beach: "Playa Sur")),
+    filed("north/3", seen("2025-08-09", "+X8:L +Y9:R")),
+  ]
+}
+
+// ## The search
+
+test "the search follows every other tag, and asks each project once about each"
+    with Peers = FakeProjects { records: wanderer() } {
+  with_projects(() => {
+    expect run_command("d-4 D4") == CommandResult { stdout: "south/1\nnorth/1\nnorth/2\nsouth/3\n" }
+    for tag in ["A1", "B2", "C3", "D4"] {
+      expect Peers.asked.count(asked => asked == "north {tag}") == 1
+      expect Peers.asked.count(asked => asked == "south {tag}") == 1
+    }
+
+    expect not Peers.asked.has("north X8")
   })
 }
 
-test "a night needs at least one tag, and each has to be a number" {
-  with_tool(() => {
-    expect run_command("").exit_code == 2
-    run = run_command("AB1234 'AB12?4'")
-    expect run.exit_code == 2 and run.stdout == "" and run.stderr.contains("isn't a tag number")
+fn mistyped_copy() -> List<Record> {
+  [
+    filed("north/1", seen("2022-07-03", "A1:L")),
+    filed("north/2", seen("2022-07-15", "A1:L")),
+    filed("south/1", seen("2022-07-15", "Q5:L"), copy_of: "north/2"),
+  ]
+}
+
+test "a copy leads to its original even if they share no number"
+    with Peers = FakeProjects { records: mistyped_copy() } {
+  with_projects(() => { expect run_command("Q5").stdout == "north/1\nnorth/2\n" })
+}
+
+test "records that weren't asked for are ignored" with Peers = FakeProjects {} {
+  with_projects(() => {
+    set_peer_behavior("north", Behavior { body: reply_with("north", [wanderer()[5]]) })
+    expect run_command("A1") == CommandResult {} and not Peers.asked.has("south X8")
+  })
+}
+
+// ## Failures
+
+test "a project that fails gives no report, and is named"
+    with Peers = FakeProjects { records: wanderer() } {
+  with_projects(() => {
+    set_peer_behavior(
+      "south",
+      each(
+        Behavior { response: :status(404) },
+        Behavior { response: :status(503) },
+        Behavior { delay: 10m },
+        Behavior { body: "<html>" },
+        Behavior { body: `{"project": "south"}` },
+      ),
+    )
+    run = run_command("D4")
+    expect run.exit_code == 3 and run.stdout == ""
+    expect run.stderr.contains("can't search PARTNER_PROJECT_URL")
+  })
+}
+
+test "whatever the network does, the report is whole or there's none"
+    with Peers = FakeProjects { records: wanderer() } {
+  with_projects(() => {
+    whole = run_command("D4").stdout
+    set_peer("south", :flaky(30))
+    run = simulate(() => run_command("D4"))
+    expect run.stdout == if run.exit_code == 0 { whole } else { "" }
+  })
+}
+
+test "two addresses of one project are refused" with Peers = FakeProjects {} {
+  with_projects(() => {
+    set_peer_behavior("south", Behavior { body: reply_with("north", []) })
+    run = run_command("D4")
+    expect run.exit_code == 3 and run.stderr.contains("both servers say")
+  })
+}
+
+test "a bad command line or a missing address is refused before any search"
+    with Peers = FakeProjects {} {
+  with_projects(() => {
+    (arguments, message) = each(
+      ("", "TAG"),
+      ("A1 'AB12?4'", "isn't a tag number"),
+      ("PARTNER_PROJECT_URL= A1", "PARTNER_PROJECT_URL"),
+    )
+    run = run_command(arguments)
+    expect run.exit_code == 2 and run.stderr.contains(message) and Peers.asked.is_empty()
   })
 }

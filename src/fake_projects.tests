@@ -1,0 +1,61 @@
+// Two projects' servers, named north and south, that keep to the API in README.md.
+import json
+import server/scenarios { FakeResponse, PeerRequest, Peers }
+import ./record { Record, RecordId }
+
+// `asked` has each number that a project was asked about, as in "north A1".
+pub shared type FakeProjects { pub records: List<Record> = [], pub asked: List<Text> = [] }
+
+pub FakeProjects is Peers {
+  fn respond(edit self, request: PeerRequest) -> FakeResponse {
+    expect request.route is ["GET", "sightings"]
+    tags = (request.query.get("tags") else "").split(',').filter(tag => not tag.is_empty())
+    ids = (request.query.get("ids") else "").split(',').list()
+    expect tags.size <= 50 and ids.size <= 50
+    for tag in tags { @asked.push("{request.peer} {tag}") }
+
+    matches = @records.filter(
+      record => record.id.project == request.peer
+        and (ids.has(record.id.id) or tags.any(tag => record.observation.has_number(tag)))
+    )
+    FakeResponse { body: reply_with(request.peer, matches) }
+  }
+}
+
+pub fn reply_with(project: Str, records: [Record]) -> Text {
+  json.object()
+    .put("project", project)
+    .raw_list("sightings", records.map(record => json.encode(as_sent(record))))
+    .finish()
+}
+
+data Sent is json.Json {
+  id: Text,
+  copy_of: RecordId?,
+  night: Text,
+  beach: Text,
+  activity: Text,
+  species: Text?,
+  shell_cm: F64?,
+  tags: List<SentTag>,
+}
+
+data SentTag { number: Text, flipper: Text?, event: Text }
+
+fn as_sent(record: Record) -> Sent {
+  observation = record.observation
+  Sent {
+    id: record.id.id,
+    copy_of: record.copy_of,
+    night: "{observation.night}",
+    beach: observation.beach,
+    activity: observation.activity.name,
+    species: observation.species.map(species => "{species.name}"),
+    shell_cm: observation.shell.map(length => F64(length) / 10),
+    tags: observation.tags.map(reading => SentTag {
+      number: reading.number,
+      flipper: reading.flipper.map(flipper => "{flipper.name}"),
+      event: reading.event.name,
+    }),
+  }
+}

@@ -1,0 +1,115 @@
+// Follows tag numbers through the projects' records until they lead nowhere new.
+import tasks
+import ./project { Project, Question }
+import ./record { Name, Record, RecordId }
+import ./reply { Reply, Unreadable, read_record }
+import ./tag { Tag }
+
+// These keep each address short, and the load on a small server light.
+const batch_size = 50
+const max_calls_at_once = 4
+
+pub type SearchFailed { pub message: Text }
+
+// All that has been found so far. No number is asked about twice.
+pub type Search {
+  projects: List<Project>,
+  pub readonly records: Map<RecordId, Record> = Map(),
+  pub readonly unreadable: Set<Unreadable> = Set(),
+  project_named: Map<Name, Size> = Map(),  // learned from the replies
+  asked_tags: Set<Tag> = Set(),
+  asked_ids: Set<RecordId> = Set(),
+}
+
+pub fn Search.new(take projects: List<Project>) -> Search { Search { projects } }
+
+data Call { project: Size, question: Question }
+
+// Finds the records with these numbers, then those with any other number on those, and so on. It
+// fails if any call does, since a history with a hole in it would look complete.
+pub fn Search.follow(edit self, tags: [Tag]) {
+  var calls = @calls_for_tags(tags)
+  while not calls.is_empty() {
+    replies = tasks.map(calls, max_tasks: max_calls_at_once, call => ask(@projects, call))
+    var found = List<Record>()
+    for at, reply in replies { found += @keep(calls[at], reply) }
+
+    numbers = found.flat_map(record => record.observation.tags.map(reading => reading.number))
+    calls = @calls_for_tags(numbers) + @calls_for_originals(found)
+  }
+}
+
+fn ask(projects: [Project], call: Call) -> Reply {
+  project = projects[call.project]
+  project.ask(call.question) catch e {
+    fail SearchFailed { message: "can't search {project.setting}: {e.operator_message()}" }
+  }
+}
+
+fn Search.calls_for_tags(edit self, tags: [Tag]) -> List<Call> {
+  var new_tags = List<Tag>(), calls = List<Call>()
+  for tag in tags {
+    if @asked_tags.add(tag) { new_tags.push(tag) }
+  }
+
+  for batch in new_tags.chunks(batch_size) {
+    for project in 0..@projects.size { calls.push(Call { project, question: :by_tag(copy batch) }) }
+  }
+
+  calls
+}
+
+// If a copy's numbers were mistyped, no search by number would reach its original.
+fn Search.calls_for_originals(edit self, found: [Record]) -> List<Call> {
+  var wanted = Map<Size, List<Name>>(), calls = List<Call>()
+  for record in found {
+    original = record.copy_of else continue
+    project = @project_named.get(original.project) else continue
+    if not @records.has(original) and @asked_ids.add(original) {
+      wanted.get_or_insert(project, []).push(original.id)
+    }
+  }
+
+  for project, ids in wanted {
+    for batch in ids.chunks(batch_size) {
+      calls.push(Call { project, question: :by_id(copy batch) })
+    }
+  }
+
+  calls
+}
+
+// Keeps the records in a reply, and returns those that are new.
+fn Search.keep(edit self, call: Call, reply: Reply) -> List<Record> {
+  if @project_named.get_or_insert(reply.project, call.project) != call.project {
+    fail SearchFailed { message: "both servers say that they are the project {reply.project}" }
+  }
+
+  var found = List<Record>()
+  for sent in reply.sightings {
+    record = read_record(reply.project, sent) catch unreadable {
+      @unreadable.add(unreadable)
+      continue
+    }
+
+    if not answers(record, call.question) { continue }
+    if @records.get(record.id) is some(known) {
+      if known != record {
+        @unreadable.add(Unreadable { name: "{record.id}", reason: "another record has this id" })
+      }
+    } else {
+      @records[record.id] = record
+      found.push(record)
+    }
+  }
+
+  found
+}
+
+// A server that matches loosely would otherwise lead the search through all of its records.
+fn answers(record: Record, question: Question) -> Bool {
+  match question {
+    :by_tag(tags) => tags.any(tag => record.observation.has_number(tag))
+    :by_id(ids) => ids.has(record.id.id)
+  }
+}

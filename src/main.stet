@@ -4,10 +4,12 @@
 import cli
 import io
 import system
-import ./project { configured_projects }
+import ./project { Project, configured_projects }
+import ./report { Findings, report }
 import ./search { Search }
 import ./sighting { sightings_of }
 import ./tag { Tag, parse_tag }
+import ./turtles { link }
 
 // Rebuilds the nesting history of each turtle that a patrol met, from two projects' records.
 data Options {
@@ -19,7 +21,7 @@ type WrittenTags = List<Text> where it.size > 0
 Options is cli.Cli { tags as "TAG" }
 
 // Returns each number once, in the order that it was given.
-fn night_tags(options: Options) -> List<Tag> {
+fn checked_tags(options: Options) -> List<Tag> {
   var tags = Set<Tag>()
   for written in options.tags {
     tags.add(parse_tag(written) else fail cli.invalid("turtles", "{written} isn't a tag number"))
@@ -28,15 +30,21 @@ fn night_tags(options: Options) -> List<Tag> {
   tags.keys()
 }
 
+fn investigate(take projects: List<Project>, night_tags: [Tag]) -> Findings {
+  var search = Search(projects)
+  search.follow(night_tags)
+  turtles = link(sightings_of(search.records.values()))
+  Findings { night_tags, turtles, unreadable: search.unreadable.keys() }
+}
+
 fn main() -> u8 {
   options = cli.read<Options>("turtles") catch e { return cli.report(e) }
-  tags = night_tags(options) catch e { return cli.report(e) }
+  tags = checked_tags(options) catch e { return cli.report(e) }
   projects = configured_projects() catch e { return io.report(2, "turtles: {e}") }
-  var search = Search(projects)
-  search.follow(tags) catch e {
+  findings = investigate(projects, tags) catch e {
     return io.report(3, "turtles: {system.unquoted_line(e.message)}")
   }
 
-  for sighting in sightings_of(search.records.values()) { Console.print("{sighting.id}") }
-  if search.unreadable.is_empty() { 0 } else { 1 }
+  io.write_stdout(report(findings)) catch e { return io.report(4, "turtles: output was lost: {e}") }
+  if findings.unreadable.is_empty() { 0 } else { 1 }
 }

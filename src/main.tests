@@ -1,8 +1,6 @@
 // These tests run the real main against two fake projects, on a simulated network. The date is
 // 2027-03-01.
-import server/scenarios {
-  Behavior, CommandResult, Peers, peer_address, run_command, set_peer, set_peer_behavior,
-}
+import server/scenarios { Behavior, Peers, peer_address, run_command, set_peer, set_peer_behavior }
 import ./fake_projects { FakeProjects, reply_with }
 import ./record { Record }
 import ./samples { filed, seen }
@@ -34,7 +32,7 @@ fn wanderer() -> List<Record> {
 test "the search follows every other tag, and asks each project once about each"
     with Peers = FakeProjects { records: wanderer() } {
   with_projects(() => {
-    expect run_command("d-4 D4") == CommandResult { stdout: "south/1\nnorth/1\nnorth/2\nsouth/3\n" }
+    expect run_command("d-4 D4").stdout.contains("4 nests, tagged A1, B2, C3, D4\n")
     for tag in ["A1", "B2", "C3", "D4"] {
       expect Peers.asked.count(asked => asked == "north {tag}") == 1
       expect Peers.asked.count(asked => asked == "south {tag}") == 1
@@ -54,17 +52,61 @@ fn mistyped_copy() -> List<Record> {
 
 test "a copy leads to its original even if they share no number"
     with Peers = FakeProjects { records: mistyped_copy() } {
-  with_projects(() => { expect run_command("Q5").stdout == "north/1\nnorth/2\n" })
+  with_projects(() => {
+    expect run_command("Q5").stdout.contains("2 nests, tagged A1\n")
+  })
 }
 
 test "records that weren't asked for are ignored" with Peers = FakeProjects {} {
   with_projects(() => {
     set_peer_behavior("north", Behavior { body: reply_with("north", [wanderer()[5]]) })
-    expect run_command("A1") == CommandResult {} and not Peers.asked.has("south X8")
+    expect run_command("A1").stdout.contains("A1  no sightings") and not Peers.asked.has("south X8")
+  })
+}
+
+// ## The report
+
+const wanderer_report: [u8] = embed "../test/expected/wanderer.txt"
+
+test "each turtle is printed once, with the intervals between her nests"
+    with Peers = FakeProjects { records: wanderer() } {
+  with_projects(() => {
+    run = run_command("D4 X8 C3 Z0")
+    expect run.exit_code == 0 and run.stderr == "" and run.stdout.bytes == wanderer_report
+  })
+}
+
+test "a server can't write to the terminal through a beach's name"
+    with Peers = FakeProjects {
+      records: [filed("north/1", seen("2022-07-03", "A1", beach: "\u{1b}[2J"))],
+    } {
+  with_projects(() => {
+    report = run_command("A1").stdout
+    expect report.contains("[2J") and not report.contains("\u{1b}")
   })
 }
 
 // ## Failures
+
+test "an unreadable record is left out, with a warning and exit code 1"
+    with Peers = FakeProjects { records: wanderer() } {
+  with_projects(() => {
+    body = reply_with("south", [wanderer()[0], wanderer()[4]]).replace("2019-07-01", "July 2019")
+    set_peer_behavior("south", Behavior { body })
+    run = run_command("D4")
+    expect run.exit_code == 1 and run.stdout.starts_with("WARNING")
+    expect run.stdout.count("south/1: ") == 1 and run.stdout.contains("3 nests, tagged A1, C3, D4")
+  })
+}
+
+test "two different records with one id aren't taken for one" with Peers = FakeProjects {} {
+  with_projects(() => {
+    twins = [filed("south/1", seen("2019-07-01", "A1")), filed("south/1", seen("2022-07-01", "A1"))]
+    set_peer_behavior("south", Behavior { body: reply_with("south", twins) })
+    run = run_command("A1")
+    expect run.exit_code == 1 and run.stdout.contains("south/1: another record has this id")
+  })
+}
 
 test "a project that fails gives no report, and is named"
     with Peers = FakeProjects { records: wanderer() } {

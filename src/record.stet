@@ -17,11 +17,11 @@ pub table Species | title: Str {
 // A crawl is a visit to the beach that ended without a nest.
 pub type Activity = nest | crawl | dead
 
-pub table Flipper | title: Str {
-  front_left      | "front left"
-  front_right     | "front right"
-  rear_left       | "rear left"
-  rear_right      | "rear right"
+pub table Flipper | title: Str    | code: Str {
+  front_left      | "front left"  | "FL"
+  front_right     | "front right" | "FR"
+  rear_left       | "rear left"   | "RL"
+  rear_right      | "rear right"  | "RR"
 }
 
 // Whether the turtle came with the tag and kept it, was given it, or had it taken off.
@@ -45,6 +45,8 @@ pub data Observation {
 pub fn Observation.is_on_same_beach(self, other: Observation) -> Bool {
   unicode.name_key(@beach) == unicode.name_key(other.beach)
 }
+
+pub fn Observation.numbers(self) -> List<Tag> { @tags.map(reading => reading.number) }
 
 pub fn Observation.has_number(self, number: Str) -> Bool {
   @tags.any(reading => reading.number == number)

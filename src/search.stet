@@ -34,7 +34,7 @@ pub fn Search.follow(edit self, tags: [Tag]) {
     var found = List<Record>()
     for at, reply in replies { found += @keep(calls[at], reply) }
 
-    numbers = found.flat_map(record => record.observation.tags.map(reading => reading.number))
+    numbers = found.flat_map(record => record.observation.numbers())
     calls = @calls_for_tags(numbers) + @calls_for_originals(found)
   }
 }

@@ -8,6 +8,10 @@ import ./tag { Tag }
 // `id` and `observation` are the original record's. `copies` are the other records of it.
 pub data Sighting { id: RecordId, observation: Observation, copies: List<Record> = [] }
 
+pub fn Sighting.numbers_in_any_record(self) -> List<Tag> {
+  @observation.numbers() + @copies.flat_map(other => other.observation.numbers())
+}
+
 // Returns the sightings from the earliest night on, whatever order the records came in.
 pub fn sightings_of(records: [Record]) -> List<Sighting> {
   var sightings =
@@ -83,7 +87,7 @@ fn fingerprint(observation: Observation) -> Fingerprint {
     beach: unicode.name_key(observation.beach),
     activity: observation.activity,
     species: observation.species,
-    numbers: observation.tags.map(reading => reading.number).sorted(),
+    numbers: observation.numbers().sorted(),
   }
 }
 

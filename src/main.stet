@@ -4,6 +4,7 @@
 import cli
 import io
 import system
+import time
 import ./project { Project, configured_projects }
 import ./report { Findings, report }
 import ./search { Search }
@@ -45,6 +46,7 @@ fn main() -> u8 {
     return io.report(3, "turtles: {system.unquoted_line(e.message)}")
   }
 
-  io.write_stdout(report(findings)) catch e { return io.report(4, "turtles: output was lost: {e}") }
+  text = report(findings, today: time.date(Clock.now()))
+  io.write_stdout(text) catch e { return io.report(4, "turtles: output was lost: {e}") }
   if findings.unreadable.is_empty() { 0 } else { 1 }
 }

@@ -1,9 +1,12 @@
 // Words the night's findings for the patrol and the projects.
 import printf
+import time { Date }
 import unicode
+import ./conflict { Problem, growth_mm_per_year, measuring_error_mm, min_days_between_nests }
 import ./history { History, history_of, turtles_reached, wearers_by_number }
-import ./record { Millimeters, Reading }
+import ./record { Millimeters, Observation, Reading }
 import ./reply { Unreadable }
+import ./review { Contradiction, RefusedLink, contradictions }
 import ./sighting { Sighting }
 import ./tag { Tag }
 import ./turtles { Turtles }
@@ -13,7 +16,7 @@ pub data Findings { night_tags: List<Tag>, turtles: Turtles, unreadable: List<Un
 // The number that each printed turtle goes by in this report.
 type Labels = Map<Size, Int>
 
-pub fn report(findings: Findings) -> Text {
+pub fn report(findings: Findings, today: Date) -> Text {
   var labels = Labels()
   for at, turtle in turtles_reached(findings.turtles, findings.night_tags) {
     labels[turtle] = at + 1
@@ -24,6 +27,12 @@ pub fn report(findings: Findings) -> Text {
   sections.push(tonight(findings, labels))
   for turtle, label in labels {
     sections.push(history_table(history_of(findings.turtles, turtle), label))
+  }
+
+  to_review = contradictions(findings.turtles, labels.keys(), today)
+  if not to_review.is_empty() {
+    lines = to_review.flat_map(one => contradiction_lines(one, findings.turtles, labels))
+    sections.push(section("Contradictions for the projects to review", lines))
   }
 
   sections.join("\n")
@@ -72,8 +81,8 @@ fn history_table(history: History, label: Int) -> Text {
       observation.activity.name,
       interval(history, sighting),
       observation.beach,
-      observation.shell.map(length => centimeters(length)) else "",
-      observation.tags.map(reading => tag_as_read(reading)).join(", "),
+      shell_length(observation),
+      tags_as_read(observation),
       "{sighting.id}" + sighting.copies.map(other => " = {other.id}").join(""),
     ])
   }
@@ -92,11 +101,77 @@ fn interval(history: History, sighting: Sighting) -> Text {
   if days < 365 { "{days} days" } else { "{days} days ({(F64(days) / 365.25).to_fixed(1)} years)" }
 }
 
+fn shell_length(observation: Observation) -> Text {
+  observation.shell.map(length => centimeters(length)) else ""
+}
+
 fn centimeters(length: Millimeters) -> Text { "{length / 10}.{length % 10} cm" }
+
+fn tags_as_read(observation: Observation) -> Text {
+  observation.tags.map(reading => tag_as_read(reading)).join(", ")
+}
 
 fn tag_as_read(reading: Reading) -> Text {
   var words: List<Text> = [reading.number]
   if reading.flipper is some(flipper) { words.push(flipper.code) }
   if reading.event is not :seen { words.push(reading.event.name) }
   words.join(" ")
+}
+
+fn contradiction_lines(
+  contradiction: Contradiction,
+  turtles: Turtles,
+  labels: Labels,
+) -> List<Text> {
+  match contradiction {
+    :refused_link(refused) => refusal_lines(refused, turtles, labels)
+    :copy_differs(other, original, details) => {
+      names = details.map(detail => "{detail.name}").join(", ")
+      ["- {other} is a copy of {original}, but they differ in: {names}. {original} was used."]
+    }
+    :nest_recorded_twice(first, second) => [
+      "- {first} and {second} give one turtle two nests in a night. They were counted as one.",
+    ]
+    :in_the_future(record, night) => ["- {record} is dated {night}, which is in the future."]
+  }
+}
+
+fn refusal_lines(refused: RefusedLink, turtles: Turtles, labels: Labels) -> List<Text> {
+  (a, b) = (labels[refused.first], labels[refused.second])
+  heading = "- Turtles {min(a, b)} and {max(a, b)} share {refused.numbers.join(", ")}, "
+    + "but {explanation(refused.conflict.problem)}:"
+
+  var rows = List<List<Text>>()
+  for at in refused.conflict.witnesses {
+    sighting = turtles.sightings[at]
+    observation = sighting.observation
+    rows.push([
+      "{sighting.id}",
+      "{observation.night}",
+      observation.activity.name,
+      observation.beach,
+      observation.species?.title else "",
+      shell_length(observation),
+      tags_as_read(observation),
+    ])
+  }
+
+  [heading] + aligned(rows).map(row => "    {row}")
+}
+
+fn explanation(problem: Problem) -> Text {
+  slack = centimeters(measuring_error_mm)
+  match problem {
+    :different_species => "they're of different species"
+    :shell_shrank => "the shell would have shrunk by over {slack}"
+    :shell_grew_too_fast =>
+      "the shell would have grown by over {slack} plus {centimeters(growth_mm_per_year)} a year"
+    :tag_moved(number) => "{number} would have moved to another flipper"
+    :read_before_applied(number) => "{number} would have been on her before it was applied"
+    :read_after_removed(number) => "{number} would have been on her after it was removed"
+    :nests_too_close => "she would have nested twice in under {min_days_between_nests} days"
+    :nests_on_two_beaches => "she would have nested on two beaches in one night"
+    :alive_after_death => "she would have come ashore after she was found dead"
+    :tag_came_back(number, flipper) => "{number} would have come back to the {flipper.title} flipper after another tag took its place"
+  }
 }

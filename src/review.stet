@@ -1,0 +1,83 @@
+// Finds the contradictions that the projects should look into.
+import time { Date }
+import ./conflict { Conflict }
+import ./history { history_of, wearers_by_number }
+import ./record { Observation, RecordId }
+import ./sighting { Sighting }
+import ./tag { Tag }
+import ./turtles { Turtles }
+
+pub data RefusedLink { first: Size, second: Size, numbers: List<Tag>, conflict: Conflict }
+
+pub type Detail = night | beach | activity | species | shell | tags
+
+pub type Contradiction =
+  | refused_link(RefusedLink)
+  | copy_differs(other: RecordId, original: RecordId, details: List<Detail>)
+  | nest_recorded_twice(first: RecordId, second: RecordId)
+  | in_the_future(record: RecordId, night: Date)
+
+// Returns what's wrong in the records of these turtles.
+pub fn contradictions(turtles: Turtles, reached: [Size], today: Date) -> List<Contradiction> {
+  var found = refused_links(turtles, reached).map(refused => Contradiction.refused_link(refused))
+  for turtle in reached {
+    var nest_on = Map<Date, RecordId>()
+    for sighting in history_of(turtles, turtle).sightings {
+      found += differing_copies(sighting)
+      night = sighting.observation.night
+      if night > today { found.push(:in_the_future(sighting.id, night)) }
+      if sighting.observation.activity is :nest {
+        first = nest_on.get_or_insert(night, sighting.id)
+        if first != sighting.id { found.push(:nest_recorded_twice(first, sighting.id)) }
+      }
+    }
+  }
+
+  found
+}
+
+// Where many turtles share a number, each is set against the first, and not against all the rest.
+fn refused_links(turtles: Turtles, reached: [Size]) -> List<RefusedLink> {
+  is_reached = Set.of(reached)
+  var shared_by = Map<(Size, Size), List<Tag>>()
+  for number, wearers in wearers_by_number(turtles) {
+    first = wearers[0]
+    if not is_reached.has(first) { continue }
+    for other in wearers[1..] {
+      shared_by.get_or_insert((min(first, other), max(first, other)), []).push(number)
+    }
+  }
+
+  var refused = List<RefusedLink>()
+  for (first, second), numbers in shared_by {
+    conflict = turtles.conflict(first, second) else panic("only a conflict keeps a number apart")
+    refused.push(RefusedLink { first, second, numbers, conflict })
+  }
+
+  refused
+}
+
+fn differing_copies(sighting: Sighting) -> List<Contradiction> {
+  var found = List<Contradiction>()
+  for other in sighting.copies {
+    details = Detail.all.filter(detail => differs(detail, sighting.observation, other.observation))
+    if not details.is_empty() { found.push(:copy_differs(other.id, sighting.id, details)) }
+  }
+
+  found
+}
+
+// A copy may leave out the species, the length or a flipper without contradicting its original.
+fn differs(detail: Detail, a: Observation, b: Observation) -> Bool {
+  match detail {
+    :night => a.night != b.night
+    :beach => not a.is_on_same_beach(b)
+    :activity => a.activity != b.activity
+    :species => disagree(a.species, b.species)
+    :shell => disagree(a.shell, b.shell)
+    :tags => Set.of(a.numbers()) != Set.of(b.numbers())
+      or a.tags.any(x => b.tags.any(y => x.number == y.number and disagree(x.flipper, y.flipper)))
+  }
+}
+
+fn disagree<T: Equal>(a: T?, b: T?) -> Bool { a is not none and b is not none and a != b }

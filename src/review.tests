@@ -1,0 +1,38 @@
+import ./history { turtles_reached }
+import ./samples { date, filed, numbered, seen }
+import ./sighting { sightings_of }
+import ./turtles { link }
+
+fn found_from(number: Tag, sightings: [Sighting]) -> List<Contradiction> {
+  turtles = link(sightings)
+  contradictions(turtles, turtles_reached(turtles, [number]), today: date("2027-03-01"))
+}
+
+fn details_that_differ(copied: Observation) -> List<Detail> {
+  original = filed("north/1", seen("2022-07-03", "A1:L B2:R", shell: 1010))
+  sightings = sightings_of([original, filed("south/1", copied, copy_of: "north/1")])
+  if found_from("A1", sightings) is [:copy_differs(_, _, details)] { details } else { [] }
+}
+
+test details_that_differ {
+  seen("2022-07-03", "B2 A1", species: none, beach: "playa norte")  => []
+  seen("2022-07-03", "A1 B2", activity: :crawl, beach: "Playa Sur") => [:beach, :activity]
+  seen("2022-07-03", "A1 B2", species: :hawksbill)                  => [:species]
+  seen("2022-07-03", "A1:R B2:L")                                   => [:tags]
+  seen("2022-07-03", "A1 B7")                                       => [:tags]
+}
+
+test "today isn't the future, and tomorrow is" {
+  expect found_from("A1", numbered([seen("2027-03-01", "A1")])).is_empty()
+  expect found_from("A1", numbered([seen("2027-03-02", "A1")])) is [:in_the_future(_, _)]
+}
+
+test "the contradictions of turtles that weren't reached are left out" {
+  sightings = numbered([
+    seen("2019-07-01", "A1"),
+    seen("2020-07-01", "X8"),
+    seen("2021-07-01", "X8", species: :hawksbill),
+  ])
+  expect found_from("A1", sightings).is_empty()
+  expect found_from("X8", sightings) is [:refused_link(_)]
+}

@@ -2,3 +2,4 @@ stet 55 sha384:26ddffcae810c9e652173bd82c143449b901fbec22662ef3d37be99e9c436ea6b
 
 limits src/main.stet
   may connect to $HOME_PROJECT_URL, $PARTNER_PROJECT_URL
+  may read $--approvals

@@ -1,10 +1,12 @@
-// turtles TAG...
+// turtles [--approve APPROVAL]... [--approvals FILE] TAG...
 //
 // HOME_PROJECT_URL and PARTNER_PROJECT_URL say where the two projects' servers are.
 import cli
 import io
 import system
 import time
+import ./approval { Approval, BadApproval, parse_approvals }
+import ./correction { corrected }
 import ./project { Project, configured_projects }
 import ./report { Findings, report }
 import ./search { Search }
@@ -14,12 +16,16 @@ import ./turtles { link }
 
 // Rebuilds the nesting history of each turtle that a patrol met, from two projects' records.
 data Options {
-  tags: WrittenTags,  // the tag numbers that were read tonight
+  tags: WrittenTags,        // the tag numbers that were read tonight
+  approve: List<Approval>,  // accept that a record has a misread number
+  approvals: cli.File?,     // a file with one such approval on each line
 }
 
 type WrittenTags = List<Text> where it.size > 0
 
-Options is cli.Cli { tags as "TAG" }
+Options is cli.Cli {
+  tags as "TAG", approve as "--approve PROJECT/ID:WRITTEN=MEANT", approvals as "--approvals FILE"
+}
 
 // Returns each number once, in the order that it was given.
 fn checked_tags(options: Options) -> List<Tag> {
@@ -31,18 +37,34 @@ fn checked_tags(options: Options) -> List<Tag> {
   tags.keys()
 }
 
-fn investigate(take projects: List<Project>, night_tags: [Tag]) -> Findings {
+// Those on the command line come last, so they override the file's.
+fn all_approvals(options: Options) -> List<Approval> {
+  file = options.approvals else return options.approve
+  saved = parse_approvals(io.read_text(file.path())) catch e {
+    fail cli.invalid("turtles", match e {
+      io.Error(reason) => "{reason}"
+      BadApproval(bad) => "line {bad.line_number} of --approvals isn't like north/17:AB1284=AB1234"
+    })
+  }
+
+  saved + options.approve
+}
+
+fn investigate(take projects: List<Project>, night_tags: [Tag], approvals: [Approval]) -> Findings {
   var search = Search(projects)
-  search.follow(night_tags)
-  turtles = link(sightings_of(search.records.values()))
-  Findings { night_tags, turtles, unreadable: search.unreadable.keys() }
+
+  // The servers still have the misread numbers, so a search has to start from both ends of each.
+  search.follow(night_tags + approvals.map(one => one.written) + approvals.map(one => one.meant))
+  turtles = link(sightings_of(search.records.values()).map(one => corrected(one, approvals)))
+  Findings { night_tags, approvals, turtles, unreadable: search.unreadable.keys() }
 }
 
 fn main() -> u8 {
   options = cli.read<Options>("turtles") catch e { return cli.report(e) }
   tags = checked_tags(options) catch e { return cli.report(e) }
+  approvals = all_approvals(options) catch e { return cli.report(e) }
   projects = configured_projects() catch e { return io.report(2, "turtles: {e}") }
-  findings = investigate(projects, tags) catch e {
+  findings = investigate(projects, tags, approvals) catch e {
     return io.report(3, "turtles: {system.unquoted_line(e.message)}")
   }
 

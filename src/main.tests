@@ -1,6 +1,8 @@
 // These tests run the real main against two fake projects, on a simulated network. The date is
 // 2027-03-01.
-import server/scenarios { Behavior, Peers, peer_address, run_command, set_peer, set_peer_behavior }
+import server/scenarios {
+  Behavior, Peers, peer_address, run_command, set_peer, set_peer_behavior, write_file,
+}
 import ./fake_projects { FakeProjects, reply_with }
 import ./record { Record }
 import ./samples { filed, seen }
@@ -108,6 +110,56 @@ test "a server can't write to the terminal through a beach's name"
   })
 }
 
+// ## Misreadings
+
+// In 2022 she had lost A100, and B234 was written down as B284. Nothing else ties the halves.
+fn misread() -> List<Record> {
+  [
+    filed("south/1", seen("2019-07-01", "+A100:L +B234:R", shell: 1010)),
+    filed("north/1", seen("2022-07-03", "+C700:L B284:R", shell: 1022)),
+    filed("north/2", seen("2025-07-15", "C700:L +D900:R")),
+  ]
+}
+
+test "an approval joins two histories, from whichever end the search starts"
+    with Peers = FakeProjects { records: misread() } {
+  with_projects(() => {
+    write_file("approved", "north/1:B284=B234  # checked against the photo\n")
+    option = each("--approve north/1:B284=B234", "--approvals approved")
+    run = run_command("{each("A100", "D900")} {option}")
+    expect run.exit_code == 0 and run.stdout.contains("3 nests, tagged A100, B234, C700, D900\n")
+    expect run.stdout.contains("- B284 on north/1 was taken as B234 (Turtle 1).")
+  })
+}
+
+fn two_species() -> List<Record> {
+  [misread()[0], filed("north/1", seen("2022-07-03", "B284:R", species: :hawksbill))]
+}
+
+test "not even an approval merges two species"
+    with Peers = FakeProjects { records: two_species() } {
+  with_projects(() => {
+    report = run_command("A100 --approve north/1:B284=B234").stdout
+    expect report.contains("Turtles 1 and 2 share B234, but they're of different species")
+  })
+}
+
+test "an approval that matches no record is pointed out, and one for another turtle is silent"
+    with Peers = FakeProjects { records: misread() } {
+  with_projects(() => {
+    report = run_command("Z0 --approve north/1:B284=B234 --approve north/2:B284=B234").stdout
+    expect report.contains("north/2:B284=B234 wasn't used") and not report.contains("north/1")
+  })
+}
+
+test "a mistake in the file of approvals is refused by its line" with Peers = FakeProjects {} {
+  with_projects(() => {
+    write_file("approved", "north/1:B284=B234\nB284=B234\n")
+    run = run_command("A100 --approvals approved")
+    expect run.exit_code == 2 and run.stderr.contains("line 2")
+  })
+}
+
 // ## Failures
 
 test "an unreadable record is left out, with a warning and exit code 1"
@@ -173,6 +225,8 @@ test "a bad command line or a missing address is refused before any search"
     (arguments, message) = each(
       ("", "TAG"),
       ("A1 'AB12?4'", "isn't a tag number"),
+      ("A1 --approve B8=B3", "must look like"),
+      ("A1 --approvals missing", "no such file"),
       ("PARTNER_PROJECT_URL= A1", "PARTNER_PROJECT_URL"),
     )
     run = run_command(arguments)

@@ -2,6 +2,7 @@
 import printf
 import time { Date }
 import unicode
+import ./approval { Approval }
 import ./conflict { Problem, growth_mm_per_year, measuring_error_mm, min_days_between_nests }
 import ./history { History, history_of, turtles_reached, wearers_by_number }
 import ./record { Millimeters, Observation, Reading }
@@ -11,7 +12,12 @@ import ./sighting { Sighting }
 import ./tag { Tag }
 import ./turtles { Turtles }
 
-pub data Findings { night_tags: List<Tag>, turtles: Turtles, unreadable: List<Unreadable> }
+pub data Findings {
+  night_tags: List<Tag>,
+  approvals: List<Approval>,
+  turtles: Turtles,
+  unreadable: List<Unreadable>,
+}
 
 // The number that each printed turtle goes by in this report.
 type Labels = Map<Size, Int>
@@ -22,24 +28,22 @@ pub fn report(findings: Findings, today: Date) -> Text {
     labels[turtle] = at + 1
   }
 
-  var sections = List<Text>()
-  if not findings.unreadable.is_empty() { sections.push(left_out(findings.unreadable)) }
-  sections.push(tonight(findings, labels))
+  var sections: List<Text> = [left_out(findings.unreadable), tonight(findings, labels)]
   for turtle, label in labels {
     sections.push(history_table(history_of(findings.turtles, turtle), label))
   }
 
+  sections.push(section("Approvals", approval_lines(findings, labels)))
   to_review = contradictions(findings.turtles, labels.keys(), today)
-  if not to_review.is_empty() {
-    lines = to_review.flat_map(one => contradiction_lines(one, findings.turtles, labels))
-    sections.push(section("Contradictions for the projects to review", lines))
-  }
-
-  sections.join("\n")
+    .flat_map(one => contradiction_lines(one, findings.turtles, labels))
+  sections.push(section("Contradictions for the projects to review", to_review))
+  sections.filter(text => not text.is_empty()).join("\n")
 }
 
-// A server chose some of these words, so they're made safe for a terminal.
+// A section with no lines is left out. A server chose some of the words, so they're made safe for a
+// terminal.
 fn section(title: Str, lines: [Text]) -> Text {
+  if lines.is_empty() { return "" }
   "{title}\n" + lines.map(line => "  {printf.replace_control_chars(line)}\n").join("")
 }
 
@@ -116,6 +120,29 @@ fn tag_as_read(reading: Reading) -> Text {
   if reading.flipper is some(flipper) { words.push(flipper.code) }
   if reading.event is not :seen { words.push(reading.event.name) }
   words.join(" ")
+}
+
+// Says which approvals shaped the printed histories, and which changed nothing anywhere.
+fn approval_lines(findings: Findings, labels: Labels) -> List<Text> {
+  var lines = List<Text>(), used = Set<Approval>()
+  for at, sighting in findings.turtles.sightings {
+    used.extend(sighting.approved)
+    label = labels.get(findings.turtles.turtle_of(at)) else continue
+    for approval in sighting.approved {
+      lines.push(
+        "- {approval.written} on {approval.record} was taken as {approval.meant} (Turtle {label})."
+      )
+    }
+  }
+
+  for approval in findings.approvals {
+    if used.has(approval) { continue }
+    lines.push(
+      "- {approval} wasn't used: that record lacks the number, or a later approval overrides it."
+    )
+  }
+
+  lines
 }
 
 fn contradiction_lines(

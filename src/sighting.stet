@@ -1,12 +1,22 @@
 // Turns records into sightings, so that one that was copied between projects counts once.
 import time { Date }
 import unicode
+import ./approval { Approval }
 import ./partition { Partition }
 import ./record { Activity, Observation, Record, RecordId, Species }
 import ./tag { Tag }
 
 // `id` and `observation` are the original record's. `copies` are the other records of it.
-pub data Sighting { id: RecordId, observation: Observation, copies: List<Record> = [] }
+pub data Sighting {
+  id: RecordId,
+  observation: Observation,
+  copies: List<Record> = [],
+  approved: List<Approval> = [],  // the corrections that have been made to its numbers
+}
+
+pub fn Sighting.has_record(self, id: RecordId) -> Bool {
+  @id == id or @copies.any(other => other.id == id)
+}
 
 pub fn Sighting.numbers_in_any_record(self) -> List<Tag> {
   @observation.numbers() + @copies.flat_map(other => other.observation.numbers())

@@ -7,12 +7,13 @@ import system
 import time
 import ./approval { Approval, BadApproval, parse_approvals }
 import ./correction { corrected }
+import ./history { history_of, turtles_reached }
 import ./project { Project, configured_projects }
 import ./report { Findings, report }
 import ./search { Search }
 import ./sighting { sightings_of }
-import ./tag { Tag, parse_tag }
-import ./turtles { link }
+import ./tag { Tag, lookalikes, parse_tag }
+import ./turtles { Turtles, link }
 
 // Rebuilds the nesting history of each turtle that a patrol met, from two projects' records.
 data Options {
@@ -50,12 +51,24 @@ fn all_approvals(options: Options) -> List<Approval> {
   saved + options.approve
 }
 
+fn rebuild(search: Search, approvals: [Approval]) -> Turtles {
+  link(sightings_of(search.records.values()).map(sighting => corrected(sighting, approvals)))
+}
+
 fn investigate(take projects: List<Project>, night_tags: [Tag], approvals: [Approval]) -> Findings {
   var search = Search(projects)
 
   // The servers still have the misread numbers, so a search has to start from both ends of each.
   search.follow(night_tags + approvals.map(one => one.written) + approvals.map(one => one.meant))
-  turtles = link(sightings_of(search.records.values()).map(one => corrected(one, approvals)))
+
+  // The lookalikes' histories are only fetched to judge suggestions. They link by the same rules as
+  // any others, so being alike joins nothing.
+  so_far = rebuild(search, approvals)
+  numbers =
+    turtles_reached(so_far, night_tags).flat_map(turtle => history_of(so_far, turtle).numbers())
+  search.follow(numbers.flat_map(number => lookalikes(number)))
+
+  turtles = rebuild(search, approvals)
   Findings { night_tags, approvals, turtles, unreadable: search.unreadable.keys() }
 }
 

@@ -121,6 +121,33 @@ fn misread() -> List<Record> {
   ]
 }
 
+test "a misreading is suggested from either end, and joins nothing"
+    with Peers = FakeProjects { records: misread() } {
+  with_projects(() => {
+    (tag, history, effect) = each(
+      (
+        "A100",
+        "1 nest, tagged A100, B234",
+        "the green turtle tagged C700, B284, D900 (last seen 2025-07-15) to Turtle 1",
+      ),
+      (
+        "D900",
+        "2 nests, tagged C700, B284, D900",
+        "Turtle 1 to the green turtle tagged A100, B234 (last seen 2019-07-01)",
+      ),
+    )
+    report = run_command(tag).stdout
+    expect report.contains("Turtle 1: green turtle, {history}\n")
+      and not report.contains("Turtle 2")
+    expect report.ends_with("""
+      Likely misreadings (not applied)
+        - B284 on north/1 may be B234, which would join {effect}.
+            To accept: --approve north/1:B284=B234
+
+      """)
+  })
+}
+
 test "an approval joins two histories, from whichever end the search starts"
     with Peers = FakeProjects { records: misread() } {
   with_projects(() => {
@@ -129,6 +156,7 @@ test "an approval joins two histories, from whichever end the search starts"
     run = run_command("{each("A100", "D900")} {option}")
     expect run.exit_code == 0 and run.stdout.contains("3 nests, tagged A100, B234, C700, D900\n")
     expect run.stdout.contains("- B284 on north/1 was taken as B234 (Turtle 1).")
+    expect not run.stdout.contains("Likely misreadings")
   })
 }
 

@@ -5,6 +5,7 @@ import unicode
 import ./approval { Approval }
 import ./conflict { Problem, growth_mm_per_year, measuring_error_mm, min_days_between_nests }
 import ./history { History, history_of, turtles_reached, wearers_by_number }
+import ./misreading { suggestions }
 import ./record { Millimeters, Observation, Reading }
 import ./reply { Unreadable }
 import ./review { Contradiction, RefusedLink, contradictions }
@@ -37,6 +38,7 @@ pub fn report(findings: Findings, today: Date) -> Text {
   to_review = contradictions(findings.turtles, labels.keys(), today)
     .flat_map(one => contradiction_lines(one, findings.turtles, labels))
   sections.push(section("Contradictions for the projects to review", to_review))
+  sections.push(section("Likely misreadings (not applied)", suggestion_lines(findings, labels)))
   sections.filter(text => not text.is_empty()).join("\n")
 }
 
@@ -201,4 +203,30 @@ fn explanation(problem: Problem) -> Text {
     :alive_after_death => "she would have come ashore after she was found dead"
     :tag_came_back(number, flipper) => "{number} would have come back to the {flipper.title} flipper after another tag took its place"
   }
+}
+
+fn suggestion_lines(findings: Findings, labels: Labels) -> List<Text> {
+  var lines = List<Text>()
+  for suggestion in suggestions(findings.turtles, labels.keys()) {
+    approval = suggestion.approval
+    turtle = described(findings.turtles, suggestion.turtle, labels)
+    effect = if suggestion.wearer == suggestion.turtle {
+      "which {turtle} also carries"
+    } else {
+      "which would join {turtle} to {described(findings.turtles, suggestion.wearer, labels)}"
+    }
+
+    lines.push("- {approval.written} on {approval.record} may be {approval.meant}, {effect}.")
+    lines.push("    To accept: --approve {approval}")
+  }
+
+  lines
+}
+
+// A turtle that isn't printed has no label, so she's described.
+fn described(turtles: Turtles, turtle: Size, labels: Labels) -> Text {
+  if labels.get(turtle) is some(label) { return "Turtle {label}" }
+  history = history_of(turtles, turtle)
+  last = history.sightings[history.sightings.size - 1].observation
+  "the {history.species()?.title else "turtle"} tagged {history.numbers().join(", ")} (last seen {last.night})"
 }

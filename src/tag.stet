@@ -12,6 +12,30 @@ pub fn parse_tag(written: Str) -> Tag? {
   Tag.of(written.upper_ascii().replace(" ", "").replace("-", ""))
 }
 
+// Characters that are taken for each other on a worn tag under a red torch, or in handwriting.
+const confusable: List<Text> = [
+  "06", "08", "09", "14", "17", "27", "35", "38", "49", "56", "68", "69", "89",
+  "0O", "1I", "2Z", "5S", "8B", "CG", "EF", "MN", "PR", "UV",
+]
+
+// Returns the numbers that are one slip away: a confusable character, or two neighbors swapped.
+pub fn lookalikes(number: Tag) -> List<Tag> {
+  var found = List<Tag>()
+  for at, c in number.bytes {
+    for pair in confusable {
+      if not pair.has(c) { continue }
+      other = if pair[0] == c { pair[1..] } else { pair[..1] }
+      found.push(Tag("{number[..at]}{other}{number[at + 1..]}"))
+    }
+
+    if at > 0 and number[at - 1] != c {
+      found.push(Tag("{number[..at - 1]}{Char(c)}{Char(number[at - 1])}{number[at + 1..]}"))
+    }
+  }
+
+  found
+}
+
 test parse_tag {
   "AB1234"    => "AB1234"
   " ab-12 34" => "AB1234"
@@ -21,4 +45,15 @@ test parse_tag {
   "AB12?4"    => none
   "AB1,AB2"   => none
   "Ñ12"       => none
+}
+
+expect lookalikes("A31").join(" ") == "A51 A81 3A1 A34 A37 A3I A13"
+expect lookalikes("AA").is_empty()
+
+// The search relies on this to find the records that have misread a known number.
+test "a number is a lookalike of each of its lookalikes" {
+  for c in "ABCDEFGHIJKLMNOPQRSTUVWXYZ0123456789".chars {
+    number = Tag("A{c}7")
+    expect lookalikes(number).all(other => other != number and lookalikes(other).has(number))
+  }
 }

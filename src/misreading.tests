@@ -1,0 +1,61 @@
+import ./history { turtles_reached }
+import ./record { Observation }
+import ./samples { numbered, seen }
+import ./turtles { link }
+
+fn suggested(tonight: Tag, observations: [Observation]) -> Text {
+  turtles = link(numbered(observations))
+  suggestions(turtles, turtles_reached(turtles, [tonight])).map(one => "{one.approval}").join(" ")
+}
+
+fn tagged() -> Observation { seen("2019-07-01", "+A1:L +B234:R", shell: 1010) }
+
+test "a lone number is matched to its lookalike, whichever of the two turtles was met" {
+  observations = [tagged(), seen("2022-07-01", "+C7:L B284:R")]
+  expect suggested(each(Tag("A1"), Tag("C7")), observations) == "north/1:B284=B234"
+  expect suggested("Z0", observations) == ""
+}
+
+test "nothing is suggested that couldn't be right" {
+  other = each(
+    seen("2022-07-01", "B284:R", species: :hawksbill),
+    seen("2022-07-01", "B284:R", shell: 900),
+    seen("2022-07-01", "B284:L"),
+    seen("2019-07-03", "B284:R"),
+    seen("2016-07-01", "B284:R"),
+  )
+  expect suggested("A1", [tagged(), other]) == ""
+}
+
+test "a number that was read twice on her is trusted, and the lone one is suspected" {
+  twice = [seen("2022-07-01", "B284:R"), seen("2022-07-14", "B284:R")]
+  expect suggested("A1", [tagged(), twice[0], twice[1]]) == "north/0:B234=B284"
+  expect suggested("A1", [tagged(), seen("2019-07-14", "B234:R"), twice[0], twice[1]]) == ""
+}
+
+test "a stray number within one history is explained" {
+  expect suggested("A1", [tagged(), seen("2022-07-01", "A1:L B243:R")]) == "north/1:B243=B234"
+}
+
+test "a misreading explains a link that was refused" {
+  expect suggested("A1", [
+    tagged(),
+    seen("2020-04-01", "+B284:R", species: :leatherback),
+    seen("2022-07-01", "A1:L B284:R"),
+    seen("2025-07-01", "A1:L B234:R"),
+  ]) == "north/2:B284=B234"
+}
+
+test "a new tag is suspected only of being a number that nobody applied" {
+  first = seen("2019-07-01", "+B284:R")
+  later = [seen("2022-07-01", "B234:R"), seen("2025-07-01", "B234:R")]
+  expect suggested("B234", [first, later[0], later[1]]) == "north/0:B284=B234"
+  expect suggested("B234", [first, tagged(), later[0], later[1]]) == ""
+}
+
+test "a number that the user approved isn't questioned again" {
+  var sightings = numbered([tagged(), seen("2022-07-01", "B999:R")])
+  approval = Approval { record: sightings[1].id, written: "B999", meant: "B284" }
+  sightings[1] = corrected(sightings[1], [approval])
+  expect suggestions(link(sightings), [0, 1]).is_empty()
+}

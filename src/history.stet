@@ -1,6 +1,6 @@
 // One turtle's sightings, and which turtles the night's tags lead to.
 import time { Date }
-import ./record { Species }
+import ./record { Reading, Species }
 import ./sighting { Sighting }
 import ./tag { Tag }
 import ./turtles { Turtles }
@@ -19,6 +19,21 @@ pub fn History.species(self) -> Species? {
 // Returns each number that she has carried, from the oldest on.
 pub fn History.numbers(self) -> List<Tag> {
   Set.of(@sightings.flat_map(sighting => sighting.observation.numbers())).keys()
+}
+
+pub table Absence | reason: Str {
+  found_dead      | "she was found dead"
+  tag_removed     | "this tag was removed"
+}
+
+// Returns why she can't be on the beach with this number now, or none if she can.
+pub fn History.absence(self, number: Tag) -> Absence? {
+  if @sightings.any(sighting => sighting.observation.activity is :dead) { return :found_dead }
+  if @readings_of(number).any(reading => reading.event is :removed) { :tag_removed } else { none }
+}
+
+pub fn History.readings_of(self, number: Tag) -> List<Reading> {
+  @sightings.flat_map(one => one.observation.tags.filter(reading => reading.number == number))
 }
 
 // Two records of a nest on one night are one nest.

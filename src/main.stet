@@ -66,7 +66,7 @@ fn investigate(take projects: List<Project>, night_tags: [Tag], approvals: [Appr
   so_far = rebuild(search, approvals)
   numbers =
     turtles_reached(so_far, night_tags).flat_map(turtle => history_of(so_far, turtle).numbers())
-  search.follow(numbers.flat_map(number => lookalikes(number)))
+  search.follow((night_tags + numbers).flat_map(number => lookalikes(number)))
 
   turtles = rebuild(search, approvals)
   Findings { night_tags, approvals, turtles, unreadable: search.unreadable.keys() }

@@ -148,6 +148,34 @@ test "a misreading is suggested from either end, and joins nothing"
   })
 }
 
+fn past_turtles() -> List<Record> {
+  [
+    filed("north/1", seen("2019-07-01", "A300:L -B500:R +B600:R")),
+    filed("south/1", seen("2021-07-01", "A800:L", activity: :dead, species: :hawksbill)),
+  ]
+}
+
+test "a number from tonight that fits no living turtle gets guesses"
+    with Peers = FakeProjects { records: past_turtles() } {
+  with_projects(() => {
+    (tag, answer, meant) = each(
+      ("A030", "no sightings", "A300, on the green turtle tagged A300, B500, B600"),
+      ("A800", "Turtle 1 (but she was found dead)", "A300, on the green turtle"),
+      ("B500", "Turtle 1 (but this tag was removed)", "B600, on Turtle 1."),
+    )
+    report = run_command(tag).stdout
+    expect report.starts_with("Tonight's tags\n  {tag}  {answer}\n")
+    expect report.contains("- Tonight's {tag} may be {meant}") and report.count("may be") == 1
+  })
+}
+
+test "nothing is guessed for a number that fits, or from a tag that nobody wears now"
+    with Peers = FakeProjects { records: past_turtles() } {
+  with_projects(() => {
+    expect not run_command("A300 A080 B050").stdout.contains("may be")
+  })
+}
+
 test "an approval joins two histories, from whichever end the search starts"
     with Peers = FakeProjects { records: misread() } {
   with_projects(() => {

@@ -44,12 +44,6 @@ pub fn suggestions(turtles: Turtles, reached: [Size]) -> List<Suggestion> {
   found
 }
 
-fn readings_of(history: History, number: Tag) -> List<Reading> {
-  history.sightings.flat_map(
-    one => one.observation.tags.filter(reading => reading.number == number)
-  )
-}
-
 // Tags are issued in series, so most numbers have real lookalikes on similar turtles. A number is
 // only suspected if it was read on her just once, and the user hasn't vouched for it.
 fn unconfirmed_readings(history: History) -> List<(Size, Reading)> {
@@ -57,7 +51,7 @@ fn unconfirmed_readings(history: History) -> List<(Size, Reading)> {
   for at, sighting in history.sightings {
     for reading in sighting.observation.tags {
       is_vouched_for = sighting.approved.any(approval => approval.meant == reading.number)
-      if not is_vouched_for and readings_of(history, reading.number).size == 1 {
+      if not is_vouched_for and history.readings_of(reading.number).size == 1 {
         found.push((at, reading))
       }
     }
@@ -69,7 +63,7 @@ fn unconfirmed_readings(history: History) -> List<(Size, Reading)> {
 // A new tag is read from a clean strip, and many are never seen again. So it's only suspected of
 // being a number that has been read more than once, and that nobody is known to have applied.
 fn lacks_its_tagging(history: History, number: Tag) -> Bool {
-  readings = readings_of(history, number)
+  readings = history.readings_of(number)
   readings.size > 1 and readings.all(reading => reading.event is not :applied)
 }
 
@@ -81,4 +75,27 @@ fn would_fit(history: History, at: Size, approval: Approval, others: [Sighting])
   own = positions[..history.sightings.size]
   conflict_between(together, [at], own.filter(position => position != at)) is none
     and conflict_between(together, own, positions[own.size..]) is none
+}
+
+// What the patrol may have meant by one of the night's numbers, and who wears that.
+pub data Guess { written: Tag, meant: Tag, wearer: Size }
+
+// Returns guesses for each of the night's numbers that no living turtle is known to wear.
+pub fn guesses(turtles: Turtles, night_tags: [Tag]) -> List<Guess> {
+  wearers = wearers_by_number(turtles)
+  var found = List<Guess>()
+  for written in night_tags {
+    if not still_wearing(turtles, wearers, written).is_empty() { continue }
+    for meant in lookalikes(written) {
+      found += still_wearing(turtles, wearers, meant)
+        .map(wearer => Guess { written, meant, wearer })
+    }
+  }
+
+  found
+}
+
+fn still_wearing(turtles: Turtles, wearers: Map<Tag, List<Size>>, number: Tag) -> List<Size> {
+  ever = wearers.get(number) else return []
+  ever.filter(turtle => history_of(turtles, turtle).absence(number) is none)
 }

@@ -5,7 +5,7 @@ import unicode
 import ./approval { Approval }
 import ./conflict { Problem, growth_mm_per_year, measuring_error_mm, min_days_between_nests }
 import ./history { History, history_of, turtles_reached, wearers_by_number }
-import ./misreading { suggestions }
+import ./misreading { guesses, suggestions }
 import ./record { Millimeters, Observation, Reading }
 import ./reply { Unreadable }
 import ./review { Contradiction, RefusedLink, contradictions }
@@ -65,7 +65,12 @@ fn tonight(findings: Findings, labels: Labels) -> Text {
   var rows = List<List<Text>>()
   for tag in findings.night_tags {
     answer = if wearers.get(tag) is some(turtles) {
-      turtles.map(turtle => "Turtle {labels[turtle]}").join(" or ")
+      turtles
+        .map(turtle => {
+          absence = history_of(findings.turtles, turtle).absence(tag)
+          "Turtle {labels[turtle]}" + (absence.map(why => " (but {why.reason})") else "")
+        })
+        .join(" or ")
     } else {
       "no sightings"
     }
@@ -207,6 +212,11 @@ fn explanation(problem: Problem) -> Text {
 
 fn suggestion_lines(findings: Findings, labels: Labels) -> List<Text> {
   var lines = List<Text>()
+  for guess in guesses(findings.turtles, findings.night_tags) {
+    wearer = described(findings.turtles, guess.wearer, labels)
+    lines.push("- Tonight's {guess.written} may be {guess.meant}, on {wearer}.")
+  }
+
   for suggestion in suggestions(findings.turtles, labels.keys()) {
     approval = suggestion.approval
     turtle = described(findings.turtles, suggestion.turtle, labels)

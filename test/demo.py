@@ -1,0 +1,40 @@
+#!/usr/bin/env python3
+# Runs README.md's examples with the built program, over a real socket.
+import os
+import pathlib
+import subprocess
+import sys
+
+sys.dont_write_bytecode = True
+sys.path.insert(0, str(pathlib.Path(__file__).resolve().parent.parent / "demo"))
+import serve
+
+serve.start(int(os.environ["PORT"]), serve.demo_projects())
+url = os.environ["URL"].rstrip("/")
+
+
+def turtles(*arguments, partner="south"):
+    settings = {"HOME_PROJECT_URL": f"{url}/north", "PARTNER_PROJECT_URL": f"{url}/{partner}"}
+    command = [os.environ["PROGRAM"], *arguments]
+    return subprocess.run(command, env={**os.environ, **settings}, capture_output=True, text=True)
+
+
+run = turtles("NT5561", "NT4915", "PS7179")
+assert run.returncode == 0, run
+for line in [
+    "Turtle 1: green turtle, 5 nests, tagged CR4102, CR4103, NT2207, PS7719, NT5561\n",
+    "Turtle 2: green turtle, 2 nests, tagged NT3340, CR1284, NT4915\n",
+    "north/433 = south/301\n",
+    "Turtles 1 and 3 share CR4103, but they're of different species:\n",
+    "Tonight's PS7179 may be PS7719, on Turtle 1.\n",
+    "To accept: --approve north/610:CR1284=CR1234\n",
+]:
+    assert line in run.stdout, (line, run.stdout)
+
+pathlib.Path("approved.txt").write_text("north/610:CR1284=CR1234\n")
+for option in [["--approve", "north/610:CR1284=CR1234"], ["--approvals", "approved.txt"]]:
+    run = turtles("NT4915", *option)
+    assert run.returncode == 0 and "3 nests, tagged CR1233, CR1234, NT3340, NT4915\n" in run.stdout, run
+
+run = turtles("NT4915", partner="nowhere")
+assert (run.returncode, run.stdout) == (3, ""), run

@@ -3,39 +3,86 @@ import ./approval { Approval }
 import ./conflict { conflict_between }
 import ./correction { corrected }
 import ./history { History, history_of, wearers_by_number }
-import ./record { Reading }
 import ./sighting { Sighting }
 import ./tag { Tag, lookalikes }
 import ./turtles { Turtles }
 
-// If it's approved, the record's `turtle` and the `wearer` of the meant number are one. They may
-// be already.
-pub data Suggestion { approval: Approval, turtle: Size, wearer: Size }
+// `turtle` has the record now, and `wearer` has the number that was meant.
+pub data Suggestion {
+  approval: Approval,
+  turtle: Size,
+  wearer: Size,
+  effect: Effect,
+  is_backed: Bool,  // another number on the record is the wearer's too
+}
 
-// Returns the misreadings that would join one of the reached turtles to another, or explain a stray
-// number of hers.
+pub type Effect = explains_stray_number | joins_histories | moves_record
+
+// Returns the likely misreadings that would change the history of one of the reached turtles.
 pub fn suggestions(turtles: Turtles, reached: [Size]) -> List<Suggestion> {
   wearers = wearers_by_number(turtles)
   is_reached = Set.of(reached)
+  histories = List<History>.filled_by(turtles.sightings.size, turtle => history_of(turtles, turtle))
   var found = List<Suggestion>()
-  for turtle in 0..turtles.groups.members.size {
-    history = history_of(turtles, turtle)
-    for (at, reading) in unconfirmed_readings(history) {
-      sighting = history.sightings[at]
-      for meant in lookalikes(reading.number) {
-        if sighting.observation.has_number(meant) { continue }
-        approval = Approval { record: sighting.id, written: reading.number, meant }
-        for wearer in wearers.get(meant) else continue {
-          if not is_reached.has(turtle) and not is_reached.has(wearer) { continue }
-          wearers_history = history_of(turtles, wearer)
-          if reading.event is :applied and not lacks_its_tagging(wearers_history, meant) {
-            continue
-          }
+  for turtle, history in histories {
+    for at in 0..history.sightings.size {
+      likely = likeliest(suggestions_for(histories, wearers, turtle, at))
+      found += likely.filter(one => is_reached.has(turtle) or is_reached.has(one.wearer))
+    }
+  }
 
-          others = if wearer == turtle { [] } else { wearers_history.sightings }
-          if would_fit(history, at, approval, others) {
-            found.push(Suggestion { approval, turtle, wearer })
-          }
+  found
+}
+
+// Once a record's other number agrees with one suggestion, the rest are coincidences.
+fn likeliest(all: [Suggestion]) -> List<Suggestion> {
+  is_any_backed = all.any(one => one.is_backed)
+  all.filter(one => one.is_backed == is_any_backed)
+}
+
+// Returns each way that one slip could explain the sighting at this position in a turtle's history.
+fn suggestions_for(
+  histories: [History],
+  wearers: Map<Tag, List<Size>>,
+  turtle: Size,
+  at: Size,
+) -> List<Suggestion> {
+  history = histories[turtle]
+  sighting = history.sightings[at]
+
+  // Tags are issued in series, so most numbers have real lookalikes on similar turtles. A record is
+  // only suspected if it has a number that was read on her no other time.
+  strays = sighting.observation.numbers().filter(number => history.readings_of(number).size == 1)
+  if strays.is_empty() { return [] }
+
+  var found = List<Suggestion>()
+  for reading in sighting.observation.tags {
+    if sighting.approved.any(approval => approval.meant == reading.number) { continue }
+    for meant in lookalikes(reading.number) {
+      if sighting.observation.has_number(meant) { continue }
+      approval = Approval { record: sighting.id, written: reading.number, meant }
+      for wearer in wearers.get(meant) else continue {
+        if reading.event is :applied and not lacks_its_tagging(histories[wearer], meant) {
+          continue
+        }
+
+        backing = other_numbers_on(histories[wearer], sighting, reading.number)
+        effect: Effect = if strays.has(reading.number) {
+          if wearer == turtle { :explains_stray_number } else { :joins_histories }
+        } else if wearer != turtle and backing.any(number => strays.has(number)) {
+          :moves_record
+        } else {
+          continue
+        }
+
+        if would_fit(corrected(sighting, [approval]), effect, history, histories[wearer]) {
+          found.push(Suggestion {
+            approval,
+            turtle,
+            wearer,
+            effect,
+            is_backed: not backing.is_empty(),
+          })
         }
       }
     }
@@ -44,20 +91,14 @@ pub fn suggestions(turtles: Turtles, reached: [Size]) -> List<Suggestion> {
   found
 }
 
-// Tags are issued in series, so most numbers have real lookalikes on similar turtles. A number is
-// only suspected if it was read on her just once, and the user hasn't vouched for it.
-fn unconfirmed_readings(history: History) -> List<(Size, Reading)> {
-  var found = List<(Size, Reading)>()
-  for at, sighting in history.sightings {
-    for reading in sighting.observation.tags {
-      is_vouched_for = sighting.approved.any(approval => approval.meant == reading.number)
-      if not is_vouched_for and history.readings_of(reading.number).size == 1 {
-        found.push((at, reading))
-      }
-    }
-  }
-
-  found
+// Returns the sighting's numbers, apart from the suspect, that this history has on other nights.
+fn other_numbers_on(history: History, sighting: Sighting, suspect: Tag) -> List<Tag> {
+  sighting.observation.numbers().filter(
+    number => number != suspect
+      and history.sightings.any(
+        other => other.id != sighting.id and other.observation.has_number(number)
+      )
+  )
 }
 
 // A new tag is read from a clean strip, and many are never seen again. So it's only suspected of
@@ -67,14 +108,20 @@ fn lacks_its_tagging(history: History, number: Tag) -> Bool {
   readings.size > 1 and readings.all(reading => reading.event is not :applied)
 }
 
-// Returns whether the history, corrected at one sighting, could be one animal with the others.
-fn would_fit(history: History, at: Size, approval: Approval, others: [Sighting]) -> Bool {
-  var together = history.sightings + others
-  together[at] = corrected(together[at], [approval])
-  positions = List<Size>.filled_by(together.size, position => position)
-  own = positions[..history.sightings.size]
-  conflict_between(together, [at], own.filter(position => position != at)) is none
-    and conflict_between(together, own, positions[own.size..]) is none
+// Returns whether the history that the correction would make could be one animal's.
+fn would_fit(sighting: Sighting, effect: Effect, own: History, wearers: History) -> Bool {
+  rest = own.sightings.filter(other => other.id != sighting.id)
+  match effect {
+    :explains_stray_number => could_join([sighting], rest)
+    :joins_histories =>
+      could_join([sighting], rest) and could_join(rest + [sighting], wearers.sightings)
+    :moves_record => could_join([sighting], wearers.sightings)
+  }
+}
+
+fn could_join(first: [Sighting], second: [Sighting]) -> Bool {
+  positions = List<Size>.filled_by(first.size + second.size, at => at)
+  conflict_between(first + second, positions[..first.size], positions[first.size..]) is none
 }
 
 // What the patrol may have meant by one of the night's numbers, and who wears that.

@@ -46,6 +46,23 @@ test "a misreading explains a link that was refused" {
   ]) == "north/2:B284=B234"
 }
 
+test "a record's good number isn't suspected once its bad one is explained" {
+  expect suggested("A1", [
+    seen("2010-07-01", "+A7:L"),
+    tagged(),
+    seen("2022-07-01", "A1:L B284:R"),
+    seen("2025-07-01", "A1:L B234:R"),
+  ]) == "north/2:B284=B234"
+}
+
+test "a record that a misreading gave to the wrong turtle is traced by its other tag" {
+  observations = [tagged(), seen("2020-07-01", "+A7:L +C5:R"), seen("2022-07-01", "A1:L C5:R")]
+  turtles = link(numbered(observations))
+  expect turtles.turtle_of(2) == turtles.turtle_of(0)
+  expect suggested("B234", observations) == "north/2:A1=A7"
+  expect suggestions(turtles, [turtles.turtle_of(0)])[0].effect is :moves_record
+}
+
 test "a new tag is suspected only of being a number that nobody applied" {
   first = seen("2019-07-01", "+B284:R")
   later = [seen("2022-07-01", "B234:R"), seen("2025-07-01", "B234:R")]

@@ -220,13 +220,15 @@ fn suggestion_lines(findings: Findings, labels: Labels) -> List<Text> {
   for suggestion in suggestions(findings.turtles, labels.keys()) {
     approval = suggestion.approval
     turtle = described(findings.turtles, suggestion.turtle, labels)
-    effect = if suggestion.wearer == suggestion.turtle {
-      "which {turtle} also carries"
-    } else {
-      "which would join {turtle} to {described(findings.turtles, suggestion.wearer, labels)}"
+    wearer = described(findings.turtles, suggestion.wearer, labels)
+    effect = match suggestion.effect {
+      :explains_stray_number => "which {turtle} also carries"
+      :joins_histories => "which would join {turtle} to {wearer}"
+      :moves_record => "which would move that record from {turtle} to {wearer}"
     }
 
     lines.push("- {approval.written} on {approval.record} may be {approval.meant}, {effect}.")
+    if suggestion.is_backed { lines.push("    Another tag on that record agrees.") }
     lines.push("    To accept: --approve {approval}")
   }
 

@@ -166,6 +166,7 @@ fn contradiction_lines(
     :nest_recorded_twice(first, second) => [
       "- {first} and {second} give one turtle two nests in a night. They were counted as one.",
     ]
+    :number_written_twice(record, number) => ["- {record} has {number} more than once."]
     :in_the_future(record, night) => ["- {record} is dated {night}, which is in the future."]
   }
 }

@@ -15,6 +15,7 @@ pub type Contradiction =
   | refused_link(RefusedLink)
   | copy_differs(other: RecordId, original: RecordId, details: List<Detail>)
   | nest_recorded_twice(first: RecordId, second: RecordId)
+  | number_written_twice(record: RecordId, number: Tag)
   | in_the_future(record: RecordId, night: Date)
 
 // Returns what's wrong in the records of these turtles.
@@ -23,7 +24,7 @@ pub fn contradictions(turtles: Turtles, reached: [Size], today: Date) -> List<Co
   for turtle in reached {
     var nest_on = Map<Date, RecordId>()
     for sighting in history_of(turtles, turtle).sightings {
-      found += differing_copies(sighting)
+      found += differing_copies(sighting) + repeated_numbers(sighting)
       night = sighting.observation.night
       if night > today { found.push(:in_the_future(sighting.id, night)) }
       if sighting.observation.activity is :nest {
@@ -55,6 +56,15 @@ fn refused_links(turtles: Turtles, reached: [Size]) -> List<RefusedLink> {
   }
 
   refused
+}
+
+fn repeated_numbers(sighting: Sighting) -> List<Contradiction> {
+  var found = List<Contradiction>()
+  for number, readings in sighting.observation.tags.group_by(reading => reading.number) {
+    if readings.size > 1 { found.push(:number_written_twice(sighting.id, number)) }
+  }
+
+  found
 }
 
 fn differing_copies(sighting: Sighting) -> List<Contradiction> {

@@ -22,6 +22,11 @@ test details_that_differ {
   seen("2022-07-03", "A1 B7")                                       => [:tags]
 }
 
+test "one number on both flippers is a contradiction by itself" {
+  expect found_from("A1", numbered([seen("2022-07-03", "A1:L A1:R")]))
+    is [:number_written_twice(_, "A1")]
+}
+
 test "today isn't the future, and tomorrow is" {
   expect found_from("A1", numbered([seen("2027-03-01", "A1")])).is_empty()
   expect found_from("A1", numbered([seen("2027-03-02", "A1")])) is [:in_the_future(_, _)]

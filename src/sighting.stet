@@ -62,8 +62,6 @@ fn group_marked_copies(records: [Record]) -> Partition {
 
   var groups = Partition(records.size), first_to_name = Map<RecordId, Size>()
   for at, record in records {
-    invariant groups.group_of.size == records.size
-    invariant every _, first in first_to_name { first < records.size }
     invariant every done in 0..at {
       is_with(groups, done, first_to_name.get(records[done].id))
         and if records[done].copy_of is some(id) { is_with(groups, done, first_to_name.get(id)) }

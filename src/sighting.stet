@@ -33,7 +33,14 @@ pub fn sightings_of(records: [Record]) -> List<Sighting> {
 // An original outranks its copies, since that's where a project makes its corrections.
 fn one_sighting(take versions: List<Record>) -> Sighting {
   versions.sort_by(record => (record.copy_of is not none, record.id))
-  original = versions.remove(0)
+  var original = versions.remove(0)
+
+  // What only a copy knows still has to be checked, or a hawksbill could pass for a green turtle.
+  for other in versions {
+    original.observation.species = original.observation.species else other.observation.species
+    original.observation.shell = original.observation.shell else other.observation.shell
+  }
+
   Sighting { id: original.id, observation: original.observation, copies: versions }
 }
 

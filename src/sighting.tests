@@ -15,6 +15,13 @@ test "a marked copy counts once, and the original stands even if they differ" {
   expect sightings_of([copied, original])[0].observation == original.observation
 }
 
+test "a copy supplies the species and length that its original lacks" {
+  known = seen("2025-07-04", "A1", species: :hawksbill, shell: 850)
+  original = filed("south/1", seen("2025-07-04", "A1", species: none))
+  expect sightings_of([original, filed("north/9", known, copy_of: "south/1")])[0].observation
+    == known
+}
+
 test "a copy of a copy counts once" {
   expect counted([
     filed("south/2", seen("2025-07-06", "A1"), copy_of: "north/9"),

@@ -27,6 +27,15 @@ pub fn corrected(sighting: Sighting, approvals: [Approval]) -> Sighting {
         or is_approved(approvals, sighting, before.number, after.number))
   }
 
+  // **No approval is ignored,** unless another one for the same reading is followed.
+  claim every at, before in sighting.observation.tags {
+    every approval in approvals {
+      if is_approved(approvals, sighting, before.number, approval.meant) {
+        is_approved(approvals, sighting, before.number, result.observation.tags[at].number)
+      }
+    }
+  }
+
   own = approvals.filter(approval => sighting.has_record(approval.record))
   Sighting {
     id: sighting.id,

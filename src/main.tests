@@ -59,6 +59,32 @@ test "a copy leads to its original even if they share no number"
   })
 }
 
+test "a third project's record is known from its copy alone"
+    with Peers = FakeProjects {
+      records: [filed("south/1", seen("2022-07-15", "A1"), copy_of: "east/2")],
+    } {
+  with_projects(() => {
+    expect run_command("A1").stdout.contains("1 nest, tagged A1\n")
+  })
+}
+
+fn long_chain() -> List<Record> {
+  List.filled_by(
+    60,
+    at => filed(
+      "{if at % 2 == 0 { "north" } else { "south" }}/{at}",
+      seen("{1960 + at}-07-01", "K{at} +K{at + 1}"),
+    ),
+  )
+}
+
+test "a chain of sixty replacements is followed to both ends"
+    with Peers = FakeProjects { records: long_chain() } {
+  with_projects(() => {
+    expect run_command("K30").stdout.contains("60 nests, tagged K0, K1,")
+  })
+}
+
 test "records that weren't asked for are ignored" with Peers = FakeProjects {} {
   with_projects(() => {
     set_peer_behavior("north", Behavior { body: reply_with("north", [wanderer()[5]]) })

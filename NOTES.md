@@ -4,6 +4,7 @@
 - **What do the projects' servers speak?** SPEC.md doesn't say, so the program defines a small read-only API, with no sign-in. A real project would need an adapter in front of its database.
 - **Where does "can't be right" begin?** The limits are a programmer's guesses for nesting females, and a biologist should confirm them: two measurements of a shell may differ by 5 cm, a shell grows at most 2 cm a year, and nests are at least 7 days apart.
 - **Should a small contradiction break a link?** Every one does, even left and right swapped on a data sheet, because a false history misleads more than a history in two pieces. Both pieces are printed, and they join once the project corrects its record.
+- **Is "the night's tag numbers" all that the patrol gives?** It's taken to be. Tonight's species and lengths are only checked once they're in a project's records, and two numbers typed together aren't assumed to be on one animal.
 
 ## Rules that must always hold
 1. Each sighting belongs to at most one turtle.
@@ -12,3 +13,18 @@
 4. A suggested misreading never joins two histories until I approve it.
 5. A link that can't be right is never made, and I'm told why.
 6. A history has every sighting that its tags lead to, or I'm told that it may not.
+
+## Other rules
+- A tag number ignores case, spaces and hyphens. Leading zeros count.
+- A copy is a record with `copy_of`, or one with the same night, beach, activity, species and numbers as another. Beaches' names ignore case and surrounding spaces.
+- An original overrules its copies, which only supply a missing species or length. Among equals, the first by project and id stands. A copy that differs is reported.
+- Two other records of one turtle's nest on one night and beach count as one nest, and are reported. So are a date after today in UTC, and a number that's twice on one record.
+- Where a sighting fits either of two turtles that can't be one, two shared numbers beat one, and then the number that was seen first wins.
+- The report has the night's turtles, and those that they lead to through refused links or overruled copies. Where several share a number, each is set against the first seen with it.
+- A lookalike is one slip away: a confusable character (src/tag.stet lists them), or two neighbors swapped.
+- A record is suspected of a misreading only if one of its numbers was read on that turtle no other time, and only if the corrected history passes every check. If its other tag agrees with a suggestion, those without such support are dropped.
+- A newly applied tag is only suspected of being a number that was read at least twice, and never applied.
+- One of the night's numbers gets guesses only if no living turtle still wears it. To follow a guess, run again with that number.
+- An approval changes one sighting and its copies, and can't override a check. The last one for a reading wins, and the command line comes after the file. One that changes nothing is pointed out.
+- An unreadable record gives the warning and exit code 1 even if it was only fetched as a lookalike, since it may be the misread one.
+- A call to a server is tried up to four times, for 30 seconds each.

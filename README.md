@@ -1,3 +1,69 @@
 # One Turtle, Many Tags
 
-`turtles` follows flipper tag numbers through two beach projects' records, to rebuild each turtle's nesting history.
+`turtles` takes the flipper tag numbers that a patrol read tonight and looks them up at two beach projects. It then looks up every other tag seen on the same animals, until nothing new turns up. It prints each turtle's history with the intervals between her nests, the contradictions for the projects to review, and the numbers that were probably misread. It changes nothing on either server.
+
+## Try it
+Build it with `stet build`, which writes tmp/main. Then, with two made-up projects:
+
+    python3 demo/serve.py & sleep 1
+    export HOME_PROJECT_URL=http://127.0.0.1:8471/north
+    export PARTNER_PROJECT_URL=http://127.0.0.1:8471/south
+    tmp/main NT5561 NT4915 PS7179
+
+Each turtle gets a table like this one, where FL and FR are the front flippers, and RL and RR the rear:
+
+    Turtle 2: green turtle, 2 nests, tagged NT3340, CR1284, NT4915
+      Night       Activity  Interval               Beach        Shell     Tags                          Record
+      2021-08-14  nest                             Playa Norte  99.5 cm   NT3340 FL applied, CR1284 FR  north/610
+      2024-08-03  nest      1085 days (3.0 years)  Playa Norte  100.2 cm  NT3340 FL, NT4915 FR applied  north/902
+
+The report also suggests that CR1284 on north/610 was really CR1234. Nothing is joined until you approve that, for one run or in a file that you keep:
+
+    tmp/main NT4915 --approve north/610:CR1284=CR1234
+    echo 'north/610:CR1284=CR1234  # checked against the data sheet' >> approved.txt
+    tmp/main NT4915 --approvals approved.txt
+
+| Exit code | Meaning |
+|-|-|
+| 0 | The report was printed, with or without contradictions |
+| 1 | It was printed, but without some records that couldn't be read, which it names |
+| 2 | A mistake in the command line, the approvals or a server's address |
+| 3 | A server couldn't be searched, so there's no report |
+| 4 | The report couldn't be written |
+
+## When a link is refused
+Sightings that share a number are one turtle, unless her history would then have:
+- two species;
+- a shell that shrank by over 5 cm, or grew by over 5 cm plus 2 cm a year;
+- a tag that changed flippers, or was read before it was applied or after it was removed;
+- a tag that came back after its flipper was seen with another tag and without it;
+- nests 1 to 6 days apart, or on two beaches in one night, or a visit after her death.
+
+Both turtles are then printed, with the records that clash.
+
+## What a server has to answer
+`GET /sightings?tags=A,B` returns every record with any of those numbers, ignoring case, spaces and hyphens in the stored ones. `GET /sightings?ids=1,2` returns the records with those ids. A request has up to 50, and the commas are percent-encoded. No match is an empty list, not a 404.
+
+    {"project": "south", "sightings": [
+      {"id": "301", "copy_of": {"project": "north", "id": "433"},
+       "night": "2019-08-02", "beach": "Playa Norte", "activity": "nest",
+       "species": "green", "shell_cm": 104.4,
+       "tags": [{"number": "CR4102", "flipper": "front_left", "event": "seen"}]}]}
+
+- `project` and `id` are strings of letters, digits, `.`, `_` and `-`. `night` is the date on which the patrol began.
+- `activity` is nest, crawl or dead. `species` is green, leatherback, hawksbill, loggerhead, olive_ridley, kemps_ridley or flatback. `shell_cm` is the curved length, up to 300.
+- `flipper` is front_left, front_right, rear_left or rear_right. `event` is seen, applied or removed.
+- `copy_of`, `species`, `shell_cm`, `flipper` and `event` may be left out.
+
+## What's proved, and what isn't
+Proved, for any records:
+- Linking puts each sighting in exactly one turtle.
+- No turtle has sightings of two species, even through one of unknown species, and even after an approval.
+- No two sightings of a turtle break the rules above on shells, tags and dates. The rule on a tag that came back is only tested, and so is comparing beaches' names.
+- A turtle's sightings are always connected by numbers that match exactly, so a lookalike links nothing. The step that corrects numbers changes one exactly when an approval names that record and number.
+- A record that's marked as a copy is grouped with its original and with the other copies of it. Making one sighting of each group, and spotting unmarked copies, are only tested.
+- An interval is the number of days since the latest earlier nest in the history.
+
+Only tested: that sightings which fit together do get linked, that the search finds everything or says that it failed, reading the replies, the contradictions, the suggestions, the printed report, and how the steps are put together. That a refused link has a reason is also checked on every run.
+
+A misread number that fits a similar turtle in every way can't be told from a true one. On 138,000 made-up records of 20,000 turtles, the histories of 200 were exact when the records were. With 2% of readings wrong, 7 of the 333 printed histories mixed two animals, four in five suggestions were right, and they found five in six of the slips. Such a run takes about two seconds against local servers.

@@ -145,21 +145,25 @@ fn in_date_order(sightings: [Sighting], positions: [Size]) -> List<Size> {
   positions.sorted_by(at => (sightings[at].observation.night, at))
 }
 
-// The first and last sightings of a tag on a flipper.
+// The first and last sightings of a tag.
 data Span { first: Size, last: Size }
 
 // A lost tag never comes back. This is what tells two turtles of one species and size apart when a
 // misread number has linked them: their tags take turns on the same flipper.
 fn returned_tag(sightings: [Sighting], history: [Size]) -> Conflict? {
-  var spans = Map<(Tag, Flipper), Span>()
+  // A tag never changes flippers, so one sighting that records its flipper speaks for them all.
+  var spans = Map<Tag, Span>(), placed_by = Map<(Tag, Flipper), Size>()
   for at in in_date_order(sightings, history) {
     for reading in sightings[at].observation.tags {
-      flipper = reading.flipper else continue
-      spans.get_or_insert((reading.number, flipper), Span { first: at, last: at }).last = at
+      spans.get_or_insert(reading.number, Span { first: at, last: at }).last = at
+      if reading.flipper is some(flipper) {
+        _ = placed_by.get_or_insert((reading.number, flipper), at)
+      }
     }
   }
 
-  for (number, flipper), span in spans {
+  for (number, flipper), placed in placed_by {
+    span = spans[number]
     since = sightings[span.first].observation.night
     until = sightings[span.last].observation.night
     between = history.first_where(at => {
@@ -169,8 +173,12 @@ fn returned_tag(sightings: [Sighting], history: [Size]) -> Conflict? {
         and observation.tags.any(reading => reading.flipper == flipper)
     }) else continue
 
-    witnesses: List<Size> = [span.first, between, span.last]
-    return Conflict { problem: :tag_came_back(number, flipper), witnesses }
+    var witnesses: List<Size> = [span.first, between, span.last]
+    witnesses.push_unique(placed)
+    return Conflict {
+      problem: :tag_came_back(number, flipper),
+      witnesses: in_date_order(sightings, witnesses),
+    }
   }
 
   none

@@ -74,3 +74,19 @@ test "a tag can be overlooked, but not replaced and then come back" {
   expect between_two_sightings_of_b2("A1:L C3:R")
     == Conflict { problem: :tag_came_back("B2", :front_right), witnesses: [0, 2, 1] }
 }
+
+// Each sighting is a year after the one before. Returns those that show that A1 came back.
+fn witnesses_of_return(tags: [Str]) -> List<Size>? {
+  sightings = numbered(List.filled_by(tags.size, at => seen("{2018 + at}-07-01", tags[at])))
+  conflict = try conflict_between(sightings, [0], List<Size>.filled_by(tags.size - 1, at => at + 1))
+  expect conflict.problem == :tag_came_back("A1", :front_left)
+  conflict.witnesses
+}
+
+test witnesses_of_return {
+  ["A1:L", "C3:L", "A1"]       => [0, 1, 2]
+  ["A1", "C3:L", "A1:L"]       => [0, 1, 2]
+  ["A1", "A1:L", "C3:L", "A1"] => [0, 1, 2, 3]
+  ["A1", "C3:L", "A1"]         => none
+  ["A1:L", "C3:R", "A1"]       => none
+}

@@ -28,6 +28,7 @@ pub spec fn species_agree(a: Observation, b: Observation) -> Bool {
 }
 
 pub spec fn could_be_one_turtle(a: Observation, b: Observation) -> Bool {
+  opaque
   could_come_before(a, b) and could_come_before(b, a)
 }
 
@@ -59,6 +60,57 @@ spec fn could_come_before(a: Observation, b: Observation) -> Bool {
         }
       }
     }
+}
+
+// **A lost tag never comes back.** The history is a list of positions in `sightings`.
+pub spec fn no_tag_comes_back(sightings: [Sighting], history: [Size]) -> Bool {
+  opaque
+  every at in history {
+    at < sightings.size and every reading in sightings[at].observation.tags {
+      if reading.flipper is some(flipper) {
+        never_comes_back(sightings, history, reading.number, flipper)
+      }
+    }
+  }
+}
+
+spec fn never_comes_back(
+  sightings: [Sighting],
+  history: [Size],
+  number: Tag,
+  flipper: Flipper,
+) -> Bool {
+  opaque
+  every before in history {
+    every between in history {
+      every after in history {
+        sightings.get(before) is some(a)
+          and sightings.get(between) is some(b)
+          and sightings.get(after) is some(c)
+          and not comes_back(a.observation, b.observation, c.observation, number, flipper)
+      }
+    }
+  }
+}
+
+// The number is read, then its flipper is seen with another tag and without it, and then it's read
+// again.
+spec fn comes_back(
+  before: Observation,
+  between: Observation,
+  after: Observation,
+  number: Tag,
+  flipper: Flipper,
+) -> Bool {
+  before.night < between.night < after.night
+    and carries(before, number)
+    and not carries(between, number)
+    and carries(after, number)
+    and any other in between.tags { other.flipper == flipper }
+}
+
+spec fn carries(observation: Observation, number: Tag) -> Bool {
+  any reading in observation.tags { reading.number == number }
 }
 
 // Returns why these two can't be the same animal, or none if they can. Either may be the earlier.
@@ -123,6 +175,7 @@ fn date_problem(earlier: Observation, later: Observation, days: Int) -> Problem?
 // Returns why two histories can't be of the same animal, or none if they can. Each is a list of
 // positions in `sightings`.
 pub fn conflict_between(sightings: [Sighting], first: [Size], second: [Size]) -> Conflict? {
+  proved require every at in first + second { at < sightings.size }
   claim if result is none {
     every i in first {
       every j in second {
@@ -131,6 +184,8 @@ pub fn conflict_between(sightings: [Sighting], first: [Size], second: [Size]) ->
     }
   }
 
+  claim if result is none { no_tag_comes_back(sightings, first + second) }
+
   for i in first {
     for j in second {
       problem = problem_between(sightings[i].observation, sightings[j].observation) else continue
@@ -138,7 +193,24 @@ pub fn conflict_between(sightings: [Sighting], first: [Size], second: [Size]) ->
     }
   }
 
-  returned_tag(sightings, first + second)
+  history = in_date_order(sightings, first + second)
+  proof part_of_history(sightings, history, first + second)
+  proof part_of_history(sightings, first + second, history)
+  returned_tag(sightings, history)
+}
+
+// More sightings never cure a tag that came back.
+pub proof fn part_of_history(sightings: [Sighting], part: [Size], whole: [Size]) {
+  require every at in part { whole.has(at) }
+  claim if no_tag_comes_back(sightings, whole) { no_tag_comes_back(sightings, part) }
+
+  prove every number: Tag {
+    every flipper: Flipper {
+      if never_comes_back(sightings, whole, number, flipper) {
+        never_comes_back(sightings, part, number, flipper)
+      }
+    }
+  }
 }
 
 fn in_date_order(sightings: [Sighting], positions: [Size]) -> List<Size> {
@@ -148,31 +220,148 @@ fn in_date_order(sightings: [Sighting], positions: [Size]) -> List<Size> {
 // The first and last sightings of a tag.
 data Span { first: Size, last: Size }
 
-// A lost tag never comes back. This is what tells two turtles of one species and size apart when a
-// misread number has linked them: their tags take turns on the same flipper.
-fn returned_tag(sightings: [Sighting], history: [Size]) -> Conflict? {
-  // A tag never changes flippers, so one sighting that records its flipper speaks for them all.
-  var spans = Map<Tag, Span>(), placed_by = Map<(Tag, Flipper), Size>()
-  for at in in_date_order(sightings, history) {
-    for reading in sightings[at].observation.tags {
-      spans.get_or_insert(reading.number, Span { first: at, last: at }).last = at
-      if reading.flipper is some(flipper) {
-        _ = placed_by.get_or_insert((reading.number, flipper), at)
-      }
+fn spans_by_number(sightings: [Sighting], history: [Size]) -> Map<Tag, Span> {
+  claim every number, span in result {
+    history.has(span.first)
+      and history.has(span.last)
+      and carries(sightings[span.first].observation, number)
+      and carries(sightings[span.last].observation, number)
+  }
+
+  claim every at in history {
+    at < sightings.size and every reading in sightings[at].observation.tags {
+      spans_night(result, sightings, reading.number, at)
     }
   }
 
-  for (number, flipper), placed in placed_by {
-    span = spans[number]
-    since = sightings[span.first].observation.night
-    until = sightings[span.last].observation.night
-    between = history.first_where(at => {
-      observation = sightings[at].observation
-      since < observation.night < until
-        and not observation.has_number(number)
-        and observation.tags.any(reading => reading.flipper == flipper)
-    }) else continue
+  var spans = Map<Tag, Span>()
+  for done, at in history {
+    invariant every earlier in history[..done] {
+      every reading in sightings[earlier].observation.tags {
+        spans_night(spans, sightings, reading.number, earlier)
+      }
+    }
 
+    night = sightings[at].observation.night
+    for count, reading in sightings[at].observation.tags {
+      invariant every earlier in history[..done] {
+        every other in sightings[earlier].observation.tags {
+          spans_night(spans, sightings, other.number, earlier)
+        }
+      }
+
+      invariant every other in sightings[at].observation.tags[..count] {
+        spans_night(spans, sightings, other.number, at)
+      }
+
+      edit span = spans.get_or_insert(reading.number, Span { first: at, last: at })
+      if night < sightings[span.first].observation.night { span.first = at }
+      if night >= sightings[span.last].observation.night { span.last = at }
+    }
+  }
+
+  spans
+}
+
+spec fn spans_night(spans: Map<Tag, Span>, sightings: [Sighting], number: Tag, at: Size) -> Bool {
+  spans.get(number) is some(span)
+    and sightings[span.first].observation.night
+      <= sightings[at].observation.night
+      <= sightings[span.last].observation.night
+}
+
+// Returns the first sighting that has each number on each flipper. A tag never changes flippers, so
+// that one speaks for those that didn't record it.
+fn placements(sightings: [Sighting], history: [Size]) -> Map<(Tag, Flipper), Size> {
+  claim every place, at in result {
+    history.has(at) and any reading in sightings[at].observation.tags {
+      reading.number == place.0 and reading.flipper == place.1
+    }
+  }
+
+  claim every at in history {
+    every reading in sightings[at].observation.tags {
+      if reading.flipper is some(flipper) { result.has((reading.number, flipper)) }
+    }
+  }
+
+  var placed_by = Map<(Tag, Flipper), Size>()
+  for at in history {
+    for reading in sightings[at].observation.tags {
+      flipper = reading.flipper else continue
+      _ = placed_by.get_or_insert((reading.number, flipper), at)
+    }
+  }
+
+  placed_by
+}
+
+// Returns a sighting, within the span of this number, on which another tag has taken its flipper.
+fn interruption(
+  sightings: [Sighting],
+  history: [Size],
+  number: Tag,
+  flipper: Flipper,
+  span: Span,
+) -> Size? {
+  proved require every at in history { at < sightings.size }
+  proved require is_span_of(span, sightings, history, number)
+  claim (result is none) == never_comes_back(sightings, history, number, flipper)
+
+  since = sightings[span.first].observation.night
+  until = sightings[span.last].observation.night
+  found = history.first_where(at => {
+    observation = sightings[at].observation
+    since < observation.night < until
+      and not observation.has_number(number)
+      and observation.tags.any(reading => reading.flipper == flipper)
+  })
+
+  prove if found is some(at) {
+    history.has(at)
+      and comes_back(
+        sightings[span.first].observation,
+        sightings[at].observation,
+        sightings[span.last].observation,
+        number,
+        flipper,
+      )
+  }
+
+  found
+}
+
+spec fn is_span_of(span: Span, sightings: [Sighting], history: [Size], number: Tag) -> Bool {
+  span.first < sightings.size
+    and span.last < sightings.size
+    and history.has(span.first)
+    and history.has(span.last)
+    and carries(sightings[span.first].observation, number)
+    and carries(sightings[span.last].observation, number)
+    and every at in history {
+      if at < sightings.size and carries(sightings[at].observation, number) {
+        sightings[span.first].observation.night
+          <= sightings[at].observation.night
+          <= sightings[span.last].observation.night
+      }
+    }
+}
+
+// This is what tells two turtles of one species and size apart when a misread number has linked
+// them: their tags take turns on the same flipper.
+fn returned_tag(sightings: [Sighting], history: [Size]) -> Conflict? {
+  proved require every at in history { at < sightings.size }
+  claim (result is none) == no_tag_comes_back(sightings, history)
+
+  spans = spans_by_number(sightings, history)
+  placed_by = placements(sightings, history)
+  for (number, flipper), placed in placed_by {
+    invariant every place, _ in placed_by {
+      if not _rest.has(place) { never_comes_back(sightings, history, place.0, place.1) }
+    }
+
+    span = spans[number]
+    between = interruption(sightings, history, number, flipper, span) else continue
     var witnesses: List<Size> = [span.first, between, span.last]
     witnesses.push_unique(placed)
     return Conflict {

@@ -18,6 +18,7 @@ pub type Partition { pub readonly group_of: List<Size>, pub readonly members: Li
 pub fn Partition.new(size: Size) -> Partition {
   claim result.group_of.size == size
   claim every item, group in result.group_of { group == item }
+  claim every group, items in result.members { items == [group] }
 
   Partition {
     group_of: List<Size>.filled_by(size, item => item),
@@ -31,6 +32,13 @@ pub fn Partition.merge(edit self, first: Size, second: Size) {
   claim @group_of.size == old @group_of.size
   claim every item, group in old @group_of {
     @group_of[item] == if group == (old @group_of)[second] { (old @group_of)[first] } else { group }
+  }
+
+  claim every group, items in old @members {
+    @members[group] == items
+      or @members[group].is_empty()
+      or @members[group] == items + (old @members)[(old @group_of)[second]]
+        and group == (old @group_of)[first]
   }
 
   kept = @group_of[first]

@@ -1,5 +1,7 @@
 // Decides which sightings are of the same turtle. Nothing else can join two histories.
-import ./conflict { Conflict, conflict_between, could_be_one_turtle, species_agree }
+import ./conflict {
+  Conflict, conflict_between, could_be_one_turtle, no_tag_comes_back, species_agree,
+}
 import ./partition { Partition }
 import ./sighting { Sighting }
 import ./tag { Tag }
@@ -15,6 +17,7 @@ pub type Turtles { pub readonly sightings: List<Sighting>, pub readonly groups: 
       }
     }
   }
+  claim every history in @groups.members { no_tag_comes_back(@sightings, history) }
   // **Only exact numbers link.** However the sightings are put on two sides, if no number is on
   // both sides then no turtle is.
   claim every side: Set<Int> {

@@ -113,6 +113,18 @@ spec fn carries(observation: Observation, number: Tag) -> Bool {
   any reading in observation.tags { reading.number == number }
 }
 
+// The only grounds for keeping two histories apart.
+pub spec fn histories_clash(sightings: [Sighting], first: [Size], second: [Size]) -> Bool {
+  opaque
+  not no_tag_comes_back(sightings, first + second) or any i in first {
+    any j in second {
+      sightings.get(i) is some(a)
+        and sightings.get(j) is some(b)
+        and not could_be_one_turtle(a.observation, b.observation)
+    }
+  }
+}
+
 // Returns why these two can't be the same animal, or none if they can. Either may be the earlier.
 pub fn problem_between(a: Observation, b: Observation) -> Problem? {
   claim (result is none) == could_be_one_turtle(a, b)
@@ -185,6 +197,7 @@ pub fn conflict_between(sightings: [Sighting], first: [Size], second: [Size]) ->
   }
 
   claim if result is none { no_tag_comes_back(sightings, first + second) }
+  claim if result is not none { histories_clash(sightings, first, second) }
 
   for i in first {
     for j in second {
@@ -200,7 +213,7 @@ pub fn conflict_between(sightings: [Sighting], first: [Size], second: [Size]) ->
 }
 
 // More sightings never cure a tag that came back.
-pub proof fn part_of_history(sightings: [Sighting], part: [Size], whole: [Size]) {
+proof fn part_of_history(sightings: [Sighting], part: [Size], whole: [Size]) {
   require every at in part { whole.has(at) }
   claim if no_tag_comes_back(sightings, whole) { no_tag_comes_back(sightings, part) }
 
@@ -211,6 +224,24 @@ pub proof fn part_of_history(sightings: [Sighting], part: [Size], whole: [Size])
       }
     }
   }
+}
+
+// More sightings never cure a clash, and it doesn't matter which history is named first.
+pub proof fn clash_remains(
+  sightings: [Sighting],
+  first: [Size],
+  second: [Size],
+  more_first: [Size],
+  more_second: [Size],
+) {
+  require every at in first { more_first.has(at) }
+  require every at in second { more_second.has(at) }
+  require histories_clash(sightings, first, second)
+  claim histories_clash(sightings, more_first, more_second)
+  claim histories_clash(sightings, more_second, more_first)
+
+  part_of_history(sightings, first + second, more_first + more_second)
+  part_of_history(sightings, first + second, more_second + more_first)
 }
 
 fn in_date_order(sightings: [Sighting], positions: [Size]) -> List<Size> {

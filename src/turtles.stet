@@ -1,6 +1,7 @@
 // Decides which sightings are of the same turtle. Nothing else can join two histories.
 import ./conflict {
-  Conflict, conflict_between, could_be_one_turtle, no_tag_comes_back, species_agree,
+  Conflict, conflict_between, clash_remains, could_be_one_turtle, histories_clash,
+  no_tag_comes_back, species_agree,
 }
 import ./partition { Partition }
 import ./sighting { Sighting }
@@ -53,10 +54,67 @@ pub proof fn no_turtle_has_two_species(turtles: Turtles, i: Size, j: Size) {
   claim species_agree(turtles.sightings[i].observation, turtles.sightings[j].observation)
 }
 
+// The turtles of these two sightings are one, or can't be.
+spec fn is_settled(sightings: [Sighting], groups: Partition, i: Int, j: Int) -> Bool {
+  groups.group_of.get(i) is some(a)
+    and groups.group_of.get(j) is some(b)
+    and (a == b or histories_clash(sightings, groups.members[a], groups.members[b]))
+}
+
+spec fn all_settled(sightings: [Sighting], groups: Partition, positions: [Size]) -> Bool {
+  every i in positions {
+    every j in positions { is_settled(sightings, groups, i, j) }
+  }
+}
+
+// Nothing that was together has been parted.
+spec fn only_merged(before: Partition, after: Partition) -> Bool {
+  before.group_of.size == after.group_of.size and every i, a in before.group_of {
+    every j, b in before.group_of {
+      if a == b { after.group_of[i] == after.group_of[j] }
+    }
+  }
+}
+
+proof fn stays_settled(sightings: [Sighting], before: Partition, after: Partition, i: Int, j: Int) {
+  require only_merged(before, after), is_settled(sightings, before, i, j)
+  claim is_settled(sightings, after, i, j) and is_settled(sightings, after, j, i)
+
+  if before.group_of[i] != before.group_of[j] {
+    clash_remains(
+      sightings,
+      before.members[before.group_of[i]],
+      before.members[before.group_of[j]],
+      after.members[after.group_of[i]],
+      after.members[after.group_of[j]],
+    )
+  }
+}
+
+proof fn all_stay_settled(sightings: [Sighting], before: Partition, after: Partition) {
+  require only_merged(before, after)
+  claim every i in 0..before.group_of.size {
+    every j in 0..before.group_of.size {
+      if is_settled(sightings, before, i, j) {
+        is_settled(sightings, after, i, j) and is_settled(sightings, after, j, i)
+      }
+    }
+  } by {
+    stays_settled(sightings, before, after, i, j)
+  }
+}
+
 // Joins the sightings that share a number, except where that would make an impossible history.
 // Where a sighting could go to either of two turtles, the one with the older number gets it.
 pub fn link(take sightings: List<Sighting>) -> Turtles {
   claim result.sightings == old sightings
+
+  // **No link is refused without a reason.**
+  claim every i, a in result.sightings {
+    every j, b in result.sightings {
+      if share_a_number(a, b) { is_settled(result.sightings, result.groups, i, j) }
+    }
+  }
 
   everything = List<Size>.filled_by(sightings.size, at => at)
   by_number = holders_by_number(sightings, everything)
@@ -70,7 +128,17 @@ pub fn link(take sightings: List<Sighting>) -> Turtles {
     }
   }
 
-  for number, holders in by_number { turtles.join_all(holders, number) }
+  for number, holders in by_number {
+    invariant turtles.sightings == old sightings
+    invariant every done, its_holders in by_number {
+      if not _rest.has(done) { all_settled(turtles.sightings, turtles.groups, its_holders) }
+    }
+
+    spec before = turtles.groups
+    turtles.join_all(holders, number)
+    proof all_stay_settled(turtles.sightings, before, turtles.groups)
+  }
+
   turtles
 }
 
@@ -83,6 +151,11 @@ spec fn all_hold(sightings: [Sighting], holders: [Size], number: Str) -> Bool {
 // Returns the sightings that have each number, out of those at these positions.
 fn holders_by_number(sightings: [Sighting], among: [Size]) -> Map<Tag, List<Size>> {
   claim every number, holders in result { all_hold(sightings, holders, number) }
+  claim every at in among {
+    every reading in sightings[at].observation.tags {
+      result.get(reading.number) is some(holders) and holders.has(at)
+    }
+  }
 
   var by_number = Map<Tag, List<Size>>()
   for at in among {
@@ -97,22 +170,49 @@ fn holders_by_number(sightings: [Sighting], among: [Size]) -> Map<Tag, List<Size
 fn Turtles.join_all(edit self, holders: [Size], number: Tag) {
   proved require all_hold(@sightings, holders, number)
   claim @sightings == old @sightings
+  claim only_merged(old @groups, @groups)
+  claim all_settled(@sightings, @groups, holders)
 
   // This has a sighting from each turtle so far. More sightings never cure a conflict, so two
   // turtles that were refused needn't be tried again.
   var tried = List<Size>()
-  for holder in holders {
+  for done, holder in holders {
     invariant @sightings == old @sightings and all_hold(@sightings, tried, number)
+    invariant only_merged(old @groups, @groups) and all_settled(@sightings, @groups, tried)
+    invariant every earlier in holders[..done] { is_with_any(@groups, earlier, tried) }
 
     if tried.any(other => @turtle_of(other) == @turtle_of(holder)) { continue }
-    var is_joined = false
-    for other in tried {
-      is_joined = @join(other, holder)
-      if is_joined { break }
-    }
-
-    if not is_joined { tried.push(holder) }
+    spec before = @groups
+    if not @join_any(tried, holder, number) { tried.push(holder) }
+    proof all_stay_settled(@sightings, before, @groups)
   }
+}
+
+spec fn is_with_any(groups: Partition, item: Size, others: [Size]) -> Bool {
+  any other in others { groups.group_of.get(other) == groups.group_of.get(item) }
+}
+
+// Joins a sighting's turtle to the first of the others' that she could be. Returns false if there's
+// none.
+fn Turtles.join_any(edit self, others: [Size], holder: Size, number: Tag) -> Bool {
+  proved require all_hold(@sightings, others, number) and all_hold(@sightings, [holder], number)
+  claim @sightings == old @sightings
+  claim only_merged(old @groups, @groups)
+  claim if result {
+    is_with_any(@groups, holder, others)
+  } else {
+    @groups == old @groups
+      and every other in others { is_settled(@sightings, @groups, other, holder) }
+  }
+
+  for done, other in others {
+    invariant @sightings == old @sightings and @groups == old @groups
+    invariant every earlier in others[..done] { is_settled(@sightings, @groups, earlier, holder) }
+
+    if @join(other, holder) { return true }
+  }
+
+  false
 }
 
 // Joins the turtles of two sightings, and returns false if they can't be one.
@@ -121,6 +221,12 @@ fn Turtles.join(edit self, first: Size, second: Size) -> Bool {
     and second < @sightings.size
     and share_a_number(@sightings[first], @sightings[second])
   claim @sightings == old @sightings
+  claim only_merged(old @groups, @groups)
+  claim if result {
+    @groups.group_of[first] == @groups.group_of[second]
+  } else {
+    @groups == old @groups and is_settled(@sightings, @groups, first, second)
+  }
 
   if @conflict(@turtle_of(first), @turtle_of(second)) is not none { return false }
   @groups.merge(first, second)

@@ -1,3 +1,6 @@
+import random
+import ./drawn { drawn_observation }
+import ./model { could_be_one_animal, expect_well_linked }
 import ./record { Activity, Observation, Reading, Species }
 import ./samples { date, numbered, seen }
 
@@ -96,6 +99,27 @@ test "sightings that share a number are apart only if their turtles conflict" (d
       if a.tags.any(x => b.has_number(x.number)) and turtles.turtle_of(i) != turtles.turtle_of(j) {
         expect turtles.conflict(turtles.turtle_of(i), turtles.turtle_of(j)) is not none
       }
+    }
+  }
+
+  expect_well_linked(turtles.groups.groups().map(group => group.map(at => observations[at])))
+}
+
+test "a plain model agrees with each link and refusal, and with the records that show why" (
+  seed: u64,
+) {
+  var rng = random.new(seed), observations = List<Observation>()
+  for _ in 0..rng.below(20) { observations.push(drawn_observation(edit rng)) }
+  turtles = link(numbered(observations))
+  groups = turtles.groups.groups()
+  expect_well_linked(groups.map(group => group.map(at => observations[at])))
+
+  for i, first in groups {
+    for second in groups[..i] {
+      conflict =
+        turtles.conflict(turtles.turtle_of(first[0]), turtles.turtle_of(second[0])) else continue
+      expect conflict.witnesses.all(at => first.has(at) or second.has(at))
+      expect not could_be_one_animal(conflict.witnesses.map(at => observations[at]))
     }
   }
 }

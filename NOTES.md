@@ -17,7 +17,7 @@
 ## Other rules
 - A tag number ignores case, spaces and hyphens. Leading zeros count.
 - A copy is a record with `copy_of`, or one with the same night, beach, activity, species and numbers as another. Beaches' names ignore case and surrounding spaces.
-- An original overrules its copies, which only supply a missing species or length. Among equals, the first by project and id stands. A copy that differs is reported.
+- An original overrules its copies, which only supply a missing species or length. So does a copy overrule those made from it, if its own original is at neither project. Among equals, or where the marks run in a circle, the first by project and id stands. A copy that differs is reported.
 - Two other records of one turtle's nest on one night and beach count as one nest, and are reported. So are a date after today in UTC, and a number that's twice on one record.
 - Where a sighting fits either of two turtles that can't be one, two shared numbers beat one, and then the number that was seen first wins.
 - The report has the night's turtles, and those that they lead to through refused links or overruled copies. Where several share a number, each is set against the first seen with it.

@@ -30,18 +30,84 @@ pub fn sightings_of(records: [Record]) -> List<Sighting> {
   sightings
 }
 
-// An original outranks its copies, since that's where a project makes its corrections.
-fn one_sighting(take versions: List<Record>) -> Sighting {
-  versions.sort_by(record => (record.copy_of is not none, record.id))
-  var original = versions.remove(0)
+// **An original overrules its copies,** since that's where a project makes its corrections.
+spec fn stands_for(record: Record, sighting: Sighting) -> Bool {
+  record.id == sighting.id
+    and only_gaps_are_filled(record.observation, sighting)
+    and every other in sighting.copies {
+      (record.copy_of is none or other.copy_of is not none)
+        // Where every record claims to copy another, one of them has to stand.
+        and (not copies_another(record, sighting) or copies_another(other, sighting))
+    }
+}
 
-  // What only a copy knows still has to be checked, or a hawksbill could pass for a green turtle.
-  for other in versions {
-    original.observation.species = original.observation.species else other.observation.species
-    original.observation.shell = original.observation.shell else other.observation.shell
+spec fn copies_another(record: Record, sighting: Sighting) -> Bool {
+  record.copy_of is some(original) and original != record.id and sighting.has_record(original)
+}
+
+// The copies supply a species or a length if the original has none, and nothing else.
+spec fn only_gaps_are_filled(original: Observation, sighting: Sighting) -> Bool {
+  merged = sighting.observation
+  merged == Observation { ..original, species: merged.species, shell: merged.shell }
+    and is_filled_from(
+      merged.species,
+      original.species,
+      sighting.copies.map(other => other.observation.species),
+    )
+    and is_filled_from(
+      merged.shell,
+      original.shell,
+      sighting.copies.map(other => other.observation.shell),
+    )
+}
+
+spec fn is_filled_from<T: Exact>(merged: T?, original: T?, copies: [T?]) -> Bool {
+  if original is not none { return merged == original }
+  if merged is none {
+    every value in copies { value is none }
+  } else {
+    copies.has(merged)
+  }
+}
+
+fn one_sighting(take versions: List<Record>) -> Sighting {
+  claim any record in old versions { stands_for(record, result) }
+  claim every other in result.copies { (old versions).has(other) }
+  claim every id: RecordId {
+    result.has_record(id) == any record in old versions { record.id == id }
   }
 
-  Sighting { id: original.id, observation: original.observation, copies: versions }
+  known = Set.of(versions.map(record => record.id))
+  versions.sort_by(record => (record.copy_of is not none, is_outranked(record, known), record.id))
+  original = versions[0]
+  copies = copy versions[1..]
+  sighting = Sighting {
+    id: original.id,
+    observation: filled_in(original.observation, copies),
+    copies,
+  }
+
+  prove (old versions).has(original)
+  prove only_gaps_are_filled(original.observation, sighting)
+  prove every id: RecordId { known.has(id) == sighting.has_record(id) }
+  prove stands_for(original, sighting)
+  sighting
+}
+
+// Whether the record that this one was copied from is at hand.
+fn is_outranked(record: Record, known: Set<RecordId>) -> Bool {
+  record.copy_of is some(original) and original != record.id and known.has(original)
+}
+
+// What only a copy knows still has to be checked, or a hawksbill could pass for a green turtle.
+fn filled_in(original: Observation, copies: [Record]) -> Observation {
+  Observation {
+    ..original,
+    species: original.species
+      else copies.first_where(other => other.observation.species is not none)?.observation.species,
+    shell: original.shell
+      else copies.first_where(other => other.observation.shell is not none)?.observation.shell,
+  }
 }
 
 // **A copy counts once.** It's grouped with its original, and with the other copies of that. So is
@@ -113,8 +179,7 @@ fn merge_retyped_copies(edit groups: Partition, records: [Record]) {
   var first_alike = Map<Fingerprint, Size>()
   for at, record in records {
     // A copy with a mistyped date could match another night's record, and swallow that nest.
-    is_outranked = record.copy_of is some(original) and known.has(original)
-    if is_outranked or record.observation.tags.is_empty() { continue }
+    if is_outranked(record, known) or record.observation.tags.is_empty() { continue }
     groups.merge(first_alike.get_or_insert(fingerprint(record.observation), at), at)
   }
 }

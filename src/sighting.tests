@@ -76,3 +76,21 @@ test "a copy with the wrong date doesn't swallow that night's nest" {
     filed("north/9", seen("2025-07-14", "A1"), copy_of: "south/1"),
   ]) == "south/1=north/9 south/2"
 }
+
+test "a copy of a third project's record overrules a copy that was made from it" {
+  expect counted([
+    filed("north/1", seen("2025-07-05", "A1"), copy_of: "south/9"),
+    filed("south/9", seen("2025-07-04", "A1"), copy_of: "east/5"),
+  ]) == "south/9=north/1"
+}
+
+test "a record that names itself as its original still overrules its copies, marked or not" {
+  expect counted([
+    filed("north/1", seen("2025-07-05", "A1"), copy_of: "south/9"),
+    filed("south/9", seen("2025-07-04", "A1"), copy_of: "south/9"),
+  ]) == "south/9=north/1"
+  expect counted([
+    filed("north/1", seen("2025-07-04", "A1")),
+    filed("south/9", seen("2025-07-04", "A1"), copy_of: "south/9"),
+  ]) == "north/1=south/9"
+}

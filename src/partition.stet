@@ -52,7 +52,50 @@ pub fn Partition.merge(edit self, first: Size, second: Size) {
 
 // Returns the groups that aren't empty, each in rising order, in the order of their first items.
 pub fn Partition.groups(self) -> List<List<Size>> {
-  @members.filter(items => not items.is_empty()).map(items => items.sorted()).sorted()
+  claim every items in result { not items.is_empty() and @is_group(items) }
+  claim every item in 0..@group_of.size {
+    any items in result { items.has(item) }
+  }
+
+  claim every i, a in result {
+    every j, b in result {
+      if i != j { @group_of[a[0]] != @group_of[b[0]] }
+    }
+  }
+
+  all = List<Size>.filled_by(@members.size, group => group)
+  in_use = all.filter(group => not @members[group].is_empty())
+  prove every group in @group_of { all[group] == group and in_use.has(all[group]) }
+  found = in_use.map(group => @sorted_members(group))
+  prove every at, items in found {
+    not items.is_empty() and @is_group(items) and @group_of[items[0]] == in_use[at]
+  }
+
+  prove every item in 0..@group_of.size {
+    any items in found { items.has(item) }
+  }
+
+  found.sorted()
+}
+
+// Returns a group's items in rising order.
+pub fn Partition.sorted_members(self, group: Size) -> List<Size> {
+  claim @is_group(result)
+  claim every item in result { @members[group].has(item) }
+  claim every item in @members[group] { result.has(item) }
+
+  @members[group].sorted()
+}
+
+// These are all of one group's items, each once, in rising order.
+pub spec fn Partition.is_group(self, items: [Size]) -> Bool {
+  (every item in items {
+    item < @group_of.size
+      and every other, group in @group_of { items.has(other) == (group == @group_of[item]) }
+  })
+    and every j in 0..items.size {
+      every i in 0..j { items[i] < items[j] }
+    }
 }
 
 test "a merge takes both items' whole groups" {

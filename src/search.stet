@@ -20,6 +20,7 @@ pub type Search {
   asked_tags: Set<Tag> = Set(),
   asked_ids: Set<RecordId> = Set(),
 }
+  claim every id, record in @records { record.id == id }
 
 pub fn Search.new(take projects: List<Project>) -> Search { Search { projects } }
 

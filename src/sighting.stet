@@ -22,12 +22,106 @@ pub fn Sighting.numbers_in_any_record(self) -> List<Tag> {
   @observation.numbers() + @copies.flat_map(other => other.observation.numbers())
 }
 
+pub spec fn have_distinct_ids(records: [Record]) -> Bool {
+  every i, a in records {
+    every j, b in records {
+      if i != j { a.id != b.id }
+    }
+  }
+}
+
+pub spec fn Sighting.names_each_record_once(self) -> Bool {
+  have_distinct_ids(@copies) and every other in @copies { other.id != @id }
+}
+
+pub spec fn share_no_record(a: Sighting, b: Sighting) -> Bool {
+  every id: RecordId { not (a.has_record(id) and b.has_record(id)) }
+}
+
+pub spec fn no_record_twice(sightings: [Sighting]) -> Bool {
+  (every sighting in sightings { sighting.names_each_record_once() }) and every i, a in sightings {
+    every j, b in sightings {
+      if i != j { share_no_record(a, b) }
+    }
+  }
+}
+
+pub spec fn is_in_date_order(sightings: [Sighting]) -> Bool {
+  every j in 0..sightings.size {
+    every i in 0..j {
+      sightings[i].observation.night <= sightings[j].observation.night
+    }
+  }
+}
+
 // Returns the sightings from the earliest night on, whatever order the records came in.
 pub fn sightings_of(records: [Record]) -> List<Sighting> {
-  var sightings =
-    group_copies(records).groups().map(group => one_sighting(group.map(at => records[at])))
+  proved require have_distinct_ids(records)
+
+  // **Each record is in exactly one sighting,** and a sighting has nothing that no record says.
+  claim every record in records {
+    any sighting in result { sighting.has_record(record.id) }
+  }
+
+  claim no_record_twice(result)
+  claim every sighting in result { is_made_from(records, sighting) }
+  claim is_in_date_order(result)
+
+  // **A copy counts once.**
+  claim every sighting in result {
+    every a in records {
+      every b in records {
+        if is_marked_copy(a, b) { sighting.has_record(a.id) == sighting.has_record(b.id) }
+      }
+    }
+  }
+
+  groups = group_copies(records)
+  lists = groups.groups()
+  var sightings = lists.map(group => sighting_of_group(records, group))
+  prove every at, sighting in sightings {
+    every i, record in records {
+      sighting.has_record(record.id) == (groups.group_of[i] == groups.group_of[lists[at][0]])
+    }
+  }
+
+  prove every record in records {
+    any sighting in sightings { sighting.has_record(record.id) }
+  }
+
+  prove every sighting in sightings {
+    every id: RecordId {
+      if sighting.has_record(id) {
+        any record in records { record.id == id }
+      }
+    }
+  }
+
+  prove no_record_twice(sightings)
   sightings.sort_by(sighting => (sighting.observation.night, sighting.id))
   sightings
+}
+
+spec fn is_made_from(records: [Record], sighting: Sighting) -> Bool {
+  (any record in records { stands_for(record, sighting) })
+    and every other in sighting.copies { records.has(other) }
+}
+
+fn sighting_of_group(records: [Record], group: [Size]) -> Sighting {
+  proved require have_distinct_ids(records)
+  proved require every j in 0..group.size {
+    group[j] < records.size and every i in 0..j { group[i] < group[j] }
+  }
+
+  claim is_made_from(records, result) and result.names_each_record_once()
+  claim every at, record in records { result.has_record(record.id) == group.has(at) }
+  claim every id: RecordId {
+    if result.has_record(id) {
+      any record in records { record.id == id }
+    }
+  }
+
+  one_sighting(group.map(at => records[at]))
 }
 
 // **An original overrules its copies,** since that's where a project makes its corrections.
@@ -71,8 +165,8 @@ spec fn is_filled_from<T: Exact>(merged: T?, original: T?, copies: [T?]) -> Bool
 }
 
 fn one_sighting(take versions: List<Record>) -> Sighting {
-  claim any record in old versions { stands_for(record, result) }
-  claim every other in result.copies { (old versions).has(other) }
+  claim is_made_from(old versions, result)
+  claim if have_distinct_ids(old versions) { result.names_each_record_once() }
   claim every id: RecordId {
     result.has_record(id) == any record in old versions { record.id == id }
   }
@@ -115,11 +209,13 @@ fn filled_in(original: Observation, copies: [Record]) -> Observation {
 spec fn keeps_copies_together(groups: Partition, records: [Record]) -> Bool {
   groups.group_of.size == records.size and every i, a in records {
     every j, b in records {
-      if a.id == b.id or a.copy_of == b.id or (a.copy_of is not none and a.copy_of == b.copy_of) {
-        groups.group_of[i] == groups.group_of[j]
-      }
+      if is_marked_copy(a, b) { groups.group_of[i] == groups.group_of[j] }
     }
   }
+}
+
+spec fn is_marked_copy(a: Record, b: Record) -> Bool {
+  a.id == b.id or a.copy_of == b.id or (a.copy_of is not none and a.copy_of == b.copy_of)
 }
 
 fn group_copies(records: [Record]) -> Partition {

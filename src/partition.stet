@@ -98,6 +98,15 @@ pub spec fn Partition.is_group(self, items: [Size]) -> Bool {
     }
 }
 
+// Each group is wholly inside `side`, or wholly outside it.
+pub spec fn Partition.no_group_crosses(self, side: Set<Int>) -> Bool {
+  every i, a in @group_of {
+    every j, b in @group_of {
+      if a == b { side.has(i) == side.has(j) }
+    }
+  }
+}
+
 test "a merge takes both items' whole groups" {
   var partition = Partition(5)
   partition.merge(4, 1)

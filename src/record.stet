@@ -69,3 +69,11 @@ pub RecordId is Shown {
 }
 
 pub data Record { id: RecordId, copy_of: RecordId?, observation: Observation }
+
+pub spec fn have_distinct_ids(records: [Record]) -> Bool {
+  every i, a in records {
+    every j, b in records {
+      if i != j { a.id != b.id }
+    }
+  }
+}

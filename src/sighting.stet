@@ -1,9 +1,7 @@
 // Turns records into sightings, so that one that was copied between projects counts once.
-import time { Date }
-import unicode
 import ./approval { Approval }
-import ./partition { Partition }
-import ./record { Activity, Observation, Record, RecordId, Species }
+import ./copies { group_copies, is_marked_copy, is_outranked, is_retyped_copy, no_copy_crosses }
+import ./record { Observation, Record, RecordId, have_distinct_ids }
 import ./tag { Tag }
 
 // `id` and `observation` are the original record's. `copies` are the other records of it.
@@ -20,14 +18,6 @@ pub fn Sighting.has_record(self, id: RecordId) -> Bool {
 
 pub fn Sighting.numbers_in_any_record(self) -> List<Tag> {
   @observation.numbers() + @copies.flat_map(other => other.observation.numbers())
-}
-
-pub spec fn have_distinct_ids(records: [Record]) -> Bool {
-  every i, a in records {
-    every j, b in records {
-      if i != j { a.id != b.id }
-    }
-  }
 }
 
 pub spec fn Sighting.names_each_record_once(self) -> Bool {
@@ -71,7 +61,25 @@ pub fn sightings_of(records: [Record]) -> List<Sighting> {
   claim every sighting in result {
     every a in records {
       every b in records {
-        if is_marked_copy(a, b) { sighting.has_record(a.id) == sighting.has_record(b.id) }
+        if is_marked_copy(a, b) or is_retyped_copy(records, a, b) {
+          sighting.has_record(a.id) == sighting.has_record(b.id)
+        }
+      }
+    }
+  }
+
+  // **Different sightings stay apart.** However the records are put on two sides, if none is a copy
+  // of one on the other side then no sighting is on both.
+  claim every side: Set<Int> {
+    if no_copy_crosses(side, records) {
+      every sighting in result {
+        every i, a in records {
+          every j, b in records {
+            if sighting.has_record(a.id) and sighting.has_record(b.id) {
+              side.has(i) == side.has(j)
+            }
+          }
+        }
       }
     }
   }
@@ -188,11 +196,6 @@ fn one_sighting(take versions: List<Record>) -> Sighting {
   sighting
 }
 
-// Whether the record that this one was copied from is at hand.
-fn is_outranked(record: Record, known: Set<RecordId>) -> Bool {
-  record.copy_of is some(original) and original != record.id and known.has(original)
-}
-
 // What only a copy knows still has to be checked, or a hawksbill could pass for a green turtle.
 fn filled_in(original: Observation, copies: [Record]) -> Observation {
   Observation {
@@ -201,81 +204,5 @@ fn filled_in(original: Observation, copies: [Record]) -> Observation {
       else copies.first_where(other => other.observation.species is not none)?.observation.species,
     shell: original.shell
       else copies.first_where(other => other.observation.shell is not none)?.observation.shell,
-  }
-}
-
-// **A copy counts once.** It's grouped with its original, and with the other copies of that. So is
-// a record that was fetched twice.
-spec fn keeps_copies_together(groups: Partition, records: [Record]) -> Bool {
-  groups.group_of.size == records.size and every i, a in records {
-    every j, b in records {
-      if is_marked_copy(a, b) { groups.group_of[i] == groups.group_of[j] }
-    }
-  }
-}
-
-spec fn is_marked_copy(a: Record, b: Record) -> Bool {
-  a.id == b.id or a.copy_of == b.id or (a.copy_of is not none and a.copy_of == b.copy_of)
-}
-
-fn group_copies(records: [Record]) -> Partition {
-  claim keeps_copies_together(result, records)
-
-  var groups = group_marked_copies(records)
-  merge_retyped_copies(edit groups, records)
-  groups
-}
-
-fn group_marked_copies(records: [Record]) -> Partition {
-  claim keeps_copies_together(result, records)
-
-  var groups = Partition(records.size), first_to_name = Map<RecordId, Size>()
-  for at, record in records {
-    invariant every done in 0..at {
-      is_with(groups, done, first_to_name.get(records[done].id))
-        and if records[done].copy_of is some(id) { is_with(groups, done, first_to_name.get(id)) }
-    }
-
-    groups.merge(first_to_name.get_or_insert(record.id, at), at)
-    if record.copy_of is some(original) {
-      groups.merge(first_to_name.get_or_insert(original, at), at)
-    }
-  }
-
-  groups
-}
-
-spec fn is_with(groups: Partition, item: Int, other: Size?) -> Bool {
-  other is some(at) and groups.group_of.get(at) == groups.group_of.get(item)
-}
-
-// What gives away a copy that nobody marked as one.
-data Fingerprint {
-  night: Date,
-  beach: Text,
-  activity: Activity,
-  species: Species?,
-  numbers: List<Tag>,
-}
-
-fn fingerprint(observation: Observation) -> Fingerprint {
-  Fingerprint {
-    night: observation.night,
-    beach: unicode.name_key(observation.beach),
-    activity: observation.activity,
-    species: observation.species,
-    numbers: observation.numbers().sorted(),
-  }
-}
-
-fn merge_retyped_copies(edit groups: Partition, records: [Record]) {
-  claim if keeps_copies_together(old groups, records) { keeps_copies_together(groups, records) }
-
-  known = Set.of(records.map(record => record.id))
-  var first_alike = Map<Fingerprint, Size>()
-  for at, record in records {
-    // A copy with a mistyped date could match another night's record, and swallow that nest.
-    if is_outranked(record, known) or record.observation.tags.is_empty() { continue }
-    groups.merge(first_alike.get_or_insert(fingerprint(record.observation), at), at)
   }
 }

@@ -22,21 +22,13 @@ pub type Turtles { pub readonly sightings: List<Sighting>, pub readonly groups: 
   // **Only exact numbers link.** However the sightings are put on two sides, if no number is on
   // both sides then no turtle is.
   claim every side: Set<Int> {
-    if no_number_crosses(side, @sightings) { no_turtle_crosses(side, @groups) }
+    if no_number_crosses(side, @sightings) { @groups.no_group_crosses(side) }
   }
 
 spec fn no_number_crosses(side: Set<Int>, sightings: [Sighting]) -> Bool {
   every i, a in sightings {
     every j, b in sightings {
       if share_a_number(a, b) { side.has(i) == side.has(j) }
-    }
-  }
-}
-
-spec fn no_turtle_crosses(side: Set<Int>, groups: Partition) -> Bool {
-  every i, a in groups.group_of {
-    every j, b in groups.group_of {
-      if a == b { side.has(i) == side.has(j) }
     }
   }
 }

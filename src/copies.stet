@@ -1,0 +1,174 @@
+// Decides which records are copies of each other.
+import time { Date }
+import unicode
+import ./partition { Partition }
+import ./record { Activity, Observation, Record, RecordId, Species }
+import ./tag { Tag }
+
+// One names the other as its original, they name the same one, or it's a record that was fetched
+// twice.
+pub spec fn is_marked_copy(a: Record, b: Record) -> Bool {
+  a.id == b.id or a.copy_of == b.id or (a.copy_of is not none and a.copy_of == b.copy_of)
+}
+
+// They say the same, and neither is overruled by its original.
+pub spec fn is_retyped_copy(records: [Record], a: Record, b: Record) -> Bool {
+  say_the_same(a.observation, b.observation)
+    and can_be_matched(records, a)
+    and can_be_matched(records, b)
+}
+
+spec fn can_be_matched(records: [Record], record: Record) -> Bool {
+  not record.observation.tags.is_empty()
+    and every other in records { record.copy_of != other.id or other.id == record.id }
+}
+
+pub spec fn say_the_same(a: Observation, b: Observation) -> Bool {
+  opaque
+  a.night == b.night
+    and a.is_on_same_beach(b)
+    and a.activity == b.activity
+    and a.species == b.species
+    and is_permutation(a.tags.map(reading => reading.number), b.tags.map(reading => reading.number))
+}
+
+pub spec fn no_copy_crosses(side: Set<Int>, records: [Record]) -> Bool {
+  every i, a in records {
+    every j, b in records {
+      if is_marked_copy(a, b) or is_retyped_copy(records, a, b) { side.has(i) == side.has(j) }
+    }
+  }
+}
+
+spec fn keeps_copies_together(groups: Partition, records: [Record]) -> Bool {
+  groups.group_of.size == records.size and every i, a in records {
+    every j, b in records {
+      if is_marked_copy(a, b) { groups.group_of[i] == groups.group_of[j] }
+    }
+  }
+}
+
+spec fn keeps_retyped_together(groups: Partition, records: [Record]) -> Bool {
+  groups.group_of.size == records.size and every i, a in records {
+    every j, b in records {
+      if is_retyped_copy(records, a, b) { groups.group_of[i] == groups.group_of[j] }
+    }
+  }
+}
+
+spec fn joins_only_copies(groups: Partition, records: [Record]) -> Bool {
+  every side: Set<Int> {
+    if no_copy_crosses(side, records) { groups.no_group_crosses(side) }
+  }
+}
+
+// The groups' members are positions in `records`.
+pub fn group_copies(records: [Record]) -> Partition {
+  claim keeps_copies_together(result, records)
+  claim keeps_retyped_together(result, records)
+  claim joins_only_copies(result, records)
+
+  var groups = group_marked_copies(records)
+  merge_retyped_copies(edit groups, records)
+  groups
+}
+
+fn group_marked_copies(records: [Record]) -> Partition {
+  claim keeps_copies_together(result, records)
+  claim joins_only_copies(result, records)
+
+  var groups = Partition(records.size), first_to_name = Map<RecordId, Size>()
+  for at, record in records {
+    invariant every done in 0..at {
+      is_with(groups, done, first_to_name.get(records[done].id))
+        and if records[done].copy_of is some(id) { is_with(groups, done, first_to_name.get(id)) }
+    }
+
+    invariant every id, first in first_to_name {
+      first < at and (records[first].id == id or records[first].copy_of == id)
+    }
+
+    invariant joins_only_copies(groups, records)
+
+    groups.merge(first_to_name.get_or_insert(record.id, at), at)
+    if record.copy_of is some(original) {
+      groups.merge(first_to_name.get_or_insert(original, at), at)
+    }
+  }
+
+  groups
+}
+
+spec fn is_with(groups: Partition, item: Int, other: Size?) -> Bool {
+  other is some(at) and groups.group_of.get(at) == groups.group_of.get(item)
+}
+
+// What gives away a copy that nobody marked as one.
+data Fingerprint {
+  night: Date,
+  beach: Text,
+  activity: Activity,
+  species: Species?,
+  numbers: List<Tag>,
+}
+
+fn fingerprint(observation: Observation) -> Fingerprint {
+  Fingerprint {
+    night: observation.night,
+    beach: unicode.name_key(observation.beach),
+    activity: observation.activity,
+    species: observation.species,
+    numbers: observation.numbers().sorted(),
+  }
+}
+
+proof fn fingerprints_match(a: Observation, b: Observation) {
+  claim (fingerprint(a) == fingerprint(b)) == say_the_same(a, b)
+}
+
+fn fingerprints(records: [Record]) -> List<Fingerprint> {
+  claim result.size == records.size
+  claim every i, a in records {
+    every j, b in records {
+      (result[i] == result[j]) == say_the_same(a.observation, b.observation)
+    }
+  } by {
+    fingerprints_match(a.observation, b.observation)
+  }
+
+  records.map(record => fingerprint(record.observation))
+}
+
+// Whether the record that this one was copied from is at hand.
+pub fn is_outranked(record: Record, known: Set<RecordId>) -> Bool {
+  record.copy_of is some(original) and original != record.id and known.has(original)
+}
+
+fn merge_retyped_copies(edit groups: Partition, records: [Record]) {
+  proved require keeps_copies_together(groups, records) and joins_only_copies(groups, records)
+  claim keeps_copies_together(groups, records)
+  claim keeps_retyped_together(groups, records)
+  claim joins_only_copies(groups, records)
+
+  known = Set.of(records.map(record => record.id))
+  prints = fingerprints(records)
+  var first_alike = Map<Fingerprint, Size>()
+  for at, record in records {
+    invariant keeps_copies_together(groups, records) and joins_only_copies(groups, records)
+    invariant every print, first in first_alike {
+      first < at and prints[first] == print and can_be_matched(records, records[first])
+    }
+
+    invariant every done in 0..at {
+      if can_be_matched(records, records[done]) {
+        is_with(groups, done, first_alike.get(prints[done]))
+      }
+    }
+
+    // A copy with a mistyped date could match another night's record, and swallow that nest.
+    prove can_be_matched(records, record)
+      == not (is_outranked(record, known) or record.observation.tags.is_empty())
+    if is_outranked(record, known) or record.observation.tags.is_empty() { continue }
+    groups.merge(first_alike.get_or_insert(prints[at], at), at)
+  }
+}

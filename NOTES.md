@@ -17,6 +17,7 @@
 ## Other rules
 - A tag number ignores case, spaces and hyphens. Leading zeros count.
 - A copy is a record with `copy_of`, or one with the same night, beach, activity, species and numbers as another. Beaches' names ignore case and surrounding spaces.
+- A marked copy is matched by what it says only if its original wasn't found, and never so as to merge two unmarked records that differ.
 - An original overrules its copies, which only supply a missing species or length. So does a copy overrule those made from it, if its own original is at neither project. Among equals, or where the marks run in a circle, the first by project and id stands. A copy that differs is reported.
 - Two other records of one turtle's nest on one night and beach count as one nest, and are reported. So are a date after today in UTC, and a number that's twice on one record.
 - Where a sighting fits either of two turtles that can't be one, two shared numbers beat one, and then the number that was seen first wins.

@@ -2,7 +2,7 @@
 import time { Date }
 import unicode
 import ./partition { Partition }
-import ./record { Activity, Observation, Record, RecordId, Species }
+import ./record { Activity, Observation, Record, RecordId, Species, have_distinct_ids }
 import ./tag { Tag }
 
 // One names the other as its original, they name the same one, or it's a record that was fetched
@@ -51,9 +51,45 @@ spec fn keeps_copies_together(groups: Partition, records: [Record]) -> Bool {
 spec fn keeps_retyped_together(groups: Partition, records: [Record]) -> Bool {
   groups.group_of.size == records.size and every i, a in records {
     every j, b in records {
-      if is_retyped_copy(records, a, b) { groups.group_of[i] == groups.group_of[j] }
+      if is_retyped_copy(records, a, b) {
+        is_matched(groups, records, i, j)
+          and if a.copy_of is none and b.copy_of is none {
+            groups.group_of[i] == groups.group_of[j]
+          }
+      }
     }
   }
+}
+
+// They're together, unless that would merge two originals.
+spec fn is_matched(groups: Partition, records: [Record], i: Int, j: Int) -> Bool {
+  groups.group_of.get(i) == groups.group_of.get(j)
+    or (is_with_original(groups, records, i) and is_with_original(groups, records, j))
+}
+
+spec fn is_with_original(groups: Partition, records: [Record], item: Int) -> Bool {
+  any at, record in records {
+    record.copy_of is none and groups.group_of.get(at) == groups.group_of.get(item)
+  }
+}
+
+spec fn keeps_originals_apart(groups: Partition, records: [Record]) -> Bool {
+  every i, a in records {
+    every j, b in records {
+      if i != j
+          and a.copy_of is none
+          and b.copy_of is none
+          and groups.group_of.get(i) == groups.group_of.get(j) {
+        is_retyped_copy(records, a, b)
+      }
+    }
+  }
+}
+
+spec fn is_sound(groups: Partition, records: [Record]) -> Bool {
+  keeps_copies_together(groups, records)
+    and joins_only_copies(groups, records)
+    and if have_distinct_ids(records) { keeps_originals_apart(groups, records) }
 }
 
 spec fn joins_only_copies(groups: Partition, records: [Record]) -> Bool {
@@ -64,9 +100,8 @@ spec fn joins_only_copies(groups: Partition, records: [Record]) -> Bool {
 
 // The groups' members are positions in `records`.
 pub fn group_copies(records: [Record]) -> Partition {
-  claim keeps_copies_together(result, records)
+  claim is_sound(result, records)
   claim keeps_retyped_together(result, records)
-  claim joins_only_copies(result, records)
 
   var groups = group_marked_copies(records)
   merge_retyped_copies(edit groups, records)
@@ -74,8 +109,7 @@ pub fn group_copies(records: [Record]) -> Partition {
 }
 
 fn group_marked_copies(records: [Record]) -> Partition {
-  claim keeps_copies_together(result, records)
-  claim joins_only_copies(result, records)
+  claim is_sound(result, records)
 
   var groups = Partition(records.size), first_to_name = Map<RecordId, Size>()
   for at, record in records {
@@ -89,6 +123,23 @@ fn group_marked_copies(records: [Record]) -> Partition {
     }
 
     invariant joins_only_copies(groups, records)
+    invariant every later in at..records.size {
+      every other, group in groups.group_of {
+        if group == groups.group_of[later] { other == later }
+      }
+    }
+
+    // A record names one original at most, so the marks in a group all lead to one record.
+    invariant if have_distinct_ids(records) {
+      every a, i in first_to_name {
+        every b, j in first_to_name {
+          a == b
+            or groups.group_of[i] != groups.group_of[j]
+            or is_marked(records, at, a)
+            or is_marked(records, at, b)
+        }
+      }
+    }
 
     groups.merge(first_to_name.get_or_insert(record.id, at), at)
     if record.copy_of is some(original) {
@@ -97,6 +148,13 @@ fn group_marked_copies(records: [Record]) -> Partition {
   }
 
   groups
+}
+
+// One of the first `count` records has this id, and is a copy.
+spec fn is_marked(records: [Record], count: Int, id: RecordId) -> Bool {
+  any at, record in records {
+    at < count and record.id == id and record.copy_of is not none
+  }
 }
 
 spec fn is_with(groups: Partition, item: Int, other: Size?) -> Bool {
@@ -145,30 +203,89 @@ pub fn is_outranked(record: Record, known: Set<RecordId>) -> Bool {
 }
 
 fn merge_retyped_copies(edit groups: Partition, records: [Record]) {
-  proved require keeps_copies_together(groups, records) and joins_only_copies(groups, records)
-  claim keeps_copies_together(groups, records)
+  proved require is_sound(groups, records)
+  claim is_sound(groups, records)
   claim keeps_retyped_together(groups, records)
-  claim joins_only_copies(groups, records)
 
-  known = Set.of(records.map(record => record.id))
   prints = fingerprints(records)
   var first_alike = Map<Fingerprint, Size>()
   for at, record in records {
-    invariant keeps_copies_together(groups, records) and joins_only_copies(groups, records)
+    invariant is_sound(groups, records)
     invariant every print, first in first_alike {
-      first < at and prints[first] == print and can_be_matched(records, records[first])
+      first < at
+        and prints[first] == print
+        and can_be_matched(records, records[first])
+        and records[first].copy_of is none
     }
 
     invariant every done in 0..at {
-      if can_be_matched(records, records[done]) {
+      if records[done].copy_of is none and can_be_matched(records, records[done]) {
         is_with(groups, done, first_alike.get(prints[done]))
       }
     }
 
-    // A copy with a mistyped date could match another night's record, and swallow that nest.
-    prove can_be_matched(records, record)
-      == not (is_outranked(record, known) or record.observation.tags.is_empty())
-    if is_outranked(record, known) or record.observation.tags.is_empty() { continue }
-    groups.merge(first_alike.get_or_insert(prints[at], at), at)
+    if record.copy_of is not none or record.observation.tags.is_empty() { continue }
+    first = first_alike.get_or_insert(prints[at], at)
+    groups.merge(first, at)
   }
+
+  waiting = stand_ins(records)
+  for count, at in waiting {
+    invariant is_sound(groups, records)
+    invariant every print, first in first_alike {
+      first < records.size and prints[first] == print and can_be_matched(records, records[first])
+    }
+
+    invariant every done, record in records {
+      if record.copy_of is none and can_be_matched(records, record) {
+        is_with(groups, done, first_alike.get(prints[done]))
+      }
+    }
+
+    invariant every done in waiting[..count] {
+      first_alike.get(prints[done]) is some(first) and is_matched(groups, records, first, done)
+    }
+
+    // Originals that say the same are together by now, so any two that are apart have to stay so.
+    first = first_alike.get_or_insert(prints[at], at)
+    if not (has_original(groups, records, first) and has_original(groups, records, at)) {
+      groups.merge(first, at)
+    }
+  }
+}
+
+// Returns the copies that stand in for an original which isn't at hand, by id. No other copy is
+// matched by what it says, since one with a mistyped date could match another night's record, and
+// swallow that nest.
+fn stand_ins(records: [Record]) -> List<Size> {
+  claim every at in result { at < records.size and can_be_matched(records, records[at]) }
+  claim every at, record in records {
+    if record.copy_of is not none and can_be_matched(records, record) { result.has(at) }
+  }
+
+  known = Set.of(records.map(record => record.id))
+  var found = List<Size>()
+  for at, record in records {
+    invariant every done in found {
+      done < records.size and can_be_matched(records, records[done])
+    }
+
+    invariant every done in 0..at {
+      if records[done].copy_of is not none and can_be_matched(records, records[done]) {
+        found.has(done)
+      }
+    }
+
+    if record.copy_of is none or record.observation.tags.is_empty() { continue }
+    if not is_outranked(record, known) { found.push(at) }
+  }
+
+  found.sorted_by(at => records[at].id)
+}
+
+fn has_original(groups: Partition, records: [Record], item: Size) -> Bool {
+  proved require groups.group_of.size == records.size and item < records.size
+  claim result == is_with_original(groups, records, item)
+
+  groups.members[groups.group_of[item]].any(at => records[at].copy_of is none)
 }

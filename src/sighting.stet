@@ -57,12 +57,40 @@ pub fn sightings_of(records: [Record]) -> List<Sighting> {
   claim every sighting in result { is_made_from(records, sighting) }
   claim is_in_date_order(result)
 
-  // **A copy counts once.**
+  // **A copy counts once.** If it isn't marked as one, it's only left out of a sighting to keep two
+  // originals apart.
+  claim every a in records {
+    every b in records {
+      if is_marked_copy(a, b)
+          or (is_retyped_copy(records, a, b) and a.copy_of is none and b.copy_of is none) {
+        every sighting in result { sighting.has_record(a.id) == sighting.has_record(b.id) }
+      }
+    }
+  }
+
+  claim every a in records {
+    every b in records {
+      if is_retyped_copy(records, a, b) {
+        every sighting in result {
+          if sighting.has_record(a.id) and not sighting.has_record(b.id) {
+            has_an_original(records, sighting)
+          }
+        }
+      }
+    }
+  }
+
+  // **No visit is swallowed.** Two records that aren't marked as copies are one sighting only if
+  // they say the same.
   claim every sighting in result {
     every a in records {
       every b in records {
-        if is_marked_copy(a, b) or is_retyped_copy(records, a, b) {
-          sighting.has_record(a.id) == sighting.has_record(b.id)
+        if a.id != b.id
+            and a.copy_of is none
+            and b.copy_of is none
+            and sighting.has_record(a.id)
+            and sighting.has_record(b.id) {
+          is_retyped_copy(records, a, b)
         }
       }
     }
@@ -108,6 +136,10 @@ pub fn sightings_of(records: [Record]) -> List<Sighting> {
   prove no_record_twice(sightings)
   sightings.sort_by(sighting => (sighting.observation.night, sighting.id))
   sightings
+}
+
+spec fn has_an_original(records: [Record], sighting: Sighting) -> Bool {
+  any record in records { record.copy_of is none and sighting.has_record(record.id) }
 }
 
 spec fn is_made_from(records: [Record], sighting: Sighting) -> Bool {

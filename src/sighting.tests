@@ -94,3 +94,16 @@ test "a record that names itself as its original still overrules its copies, mar
     filed("south/9", seen("2025-07-04", "A1"), copy_of: "south/9"),
   ]) == "north/1=south/9"
 }
+
+test "two copies of a third project's record can't merge two originals that differ" {
+  green = seen("2025-07-04", "A1")
+  other = each(seen("2025-07-14", "A1"), seen("2025-07-04", "A1", species: :hawksbill))
+  records = [
+    filed("north/1", green),
+    filed("north/2", green, copy_of: "east/5"),
+    filed("south/1", other, copy_of: "east/5"),
+    filed("south/2", other),
+  ]
+  expect counted(records) == "north/1=north/2=south/1 south/2"
+  expect counted(records.reversed()) == "north/1=north/2=south/1 south/2"
+}

@@ -15,7 +15,8 @@ spec fn is_approved(approvals: [Approval], sighting: Sighting, written: Tag, mea
 }
 
 pub fn corrected(sighting: Sighting, approvals: [Approval]) -> Sighting {
-  claim result.id == sighting.id
+  claim result.id == sighting.id and result.copies.size == sighting.copies.size
+  claim every at, other in sighting.copies { result.copies[at].id == other.id }
   claim result.observation == Observation { ..sighting.observation, tags: result.observation.tags }
   claim result.observation.tags.size == sighting.observation.tags.size
 

@@ -1,7 +1,8 @@
 // One turtle's sightings, and which turtles the night's tags lead to.
 import time { Date }
+import ./conflict { could_be_one_turtle }
 import ./record { Reading, Species }
-import ./sighting { Sighting }
+import ./sighting { Sighting, is_in_date_order, no_record_twice, share_no_record }
 import ./tag { Tag }
 import ./turtles { Turtles }
 
@@ -9,7 +10,71 @@ import ./turtles { Turtles }
 pub data History { sightings: List<Sighting> }
 
 pub fn history_of(turtles: Turtles, turtle: Size) -> History {
-  History { sightings: turtles.groups.members[turtle].sorted().map(at => turtles.sightings[at]) }
+  // It has all of her sightings, and nobody else's.
+  claim every at, sighting in turtles.sightings {
+    if turtles.groups.group_of[at] == turtle { result.sightings.has(sighting) }
+  }
+
+  claim is_part_of_turtle(result, turtles, turtle)
+  claim if no_record_twice(turtles.sightings) and is_in_date_order(turtles.sightings) {
+    result.is_sound()
+  }
+
+  positions = turtles.groups.sorted_members(turtle)
+  sightings = positions.map(at => turtles.sightings[at])
+  prove every at in positions { sightings.has(turtles.sightings[at]) }
+  History { sightings }
+}
+
+spec fn is_part_of_turtle(history: History, turtles: Turtles, turtle: Size) -> Bool {
+  every sighting in history.sightings {
+    any at, other in turtles.sightings {
+      other == sighting and turtles.groups.group_of[at] == turtle
+    }
+  }
+}
+
+// It's in date order, has no record twice, and has no two sightings that can't be one animal.
+spec fn History.is_sound(self) -> Bool {
+  no_record_twice(@sightings) and is_in_date_order(@sightings) and every i, a in @sightings {
+    every j, b in @sightings {
+      if i != j { could_be_one_turtle(a.observation, b.observation) }
+    }
+  }
+}
+
+// **At most one turtle.** No record is in two of the histories, or twice in one.
+pub spec fn are_separate_turtles(histories: [History]) -> Bool {
+  (every history in histories { history.is_sound() }) and every i, first in histories {
+    every j, second in histories {
+      if i != j { have_no_record_in_common(first, second) }
+    }
+  }
+}
+
+spec fn have_no_record_in_common(first: History, second: History) -> Bool {
+  every a in first.sightings {
+    every b in second.sightings { share_no_record(a, b) }
+  }
+}
+
+pub fn histories_of(turtles: Turtles, chosen: [Size]) -> List<History> {
+  proved require no_record_twice(turtles.sightings) and is_in_date_order(turtles.sightings)
+  proved require has_no_repeats(chosen)
+  claim are_separate_turtles(result)
+
+  histories = chosen.map(turtle => history_of(turtles, turtle))
+  prove every at, history in histories {
+    is_part_of_turtle(history, turtles, chosen[at]) and history.is_sound()
+  }
+
+  histories
+}
+
+spec fn has_no_repeats(turtles: [Size]) -> Bool {
+  every j in 0..turtles.size {
+    every i in 0..j { turtles[i] != turtles[j] }
+  }
 }
 
 pub fn History.species(self) -> Species? {
@@ -88,6 +153,8 @@ fn turtles_by_number(turtles: Turtles, numbers: fn(Sighting) -> List<Tag>) -> Ma
 // Returns the turtles that the night's tags lead to, nearest first. The trail goes on through links
 // that were refused and copies that were overruled, since a project may yet correct either.
 pub fn turtles_reached(turtles: Turtles, night_tags: [Tag]) -> List<Size> {
+  claim has_no_repeats(result)
+
   mentions = turtles_by_number(turtles, sighting => sighting.numbers_in_any_record())
   var reached = Set<Size>(), followed = Set<Tag>(), trail = Deque<Tag>()
   for tag in night_tags { trail.push_back(tag) }

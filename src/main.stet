@@ -9,9 +9,10 @@ import ./approval { Approval, BadApproval, parse_approvals }
 import ./correction { corrected }
 import ./history { history_of, turtles_reached }
 import ./project { Project, configured_projects }
+import ./record { RecordId }
 import ./report { Findings, report }
 import ./search { Search }
-import ./sighting { sightings_of }
+import ./sighting { is_in_date_order, no_record_twice, sightings_of }
 import ./tag { Tag, lookalikes, parse_tag }
 import ./turtles { Turtles, link }
 
@@ -52,10 +53,25 @@ fn all_approvals(options: Options) -> List<Approval> {
 }
 
 fn rebuild(search: Search, approvals: [Approval]) -> Turtles {
-  link(sightings_of(search.records.values()).map(sighting => corrected(sighting, approvals)))
+  claim no_record_twice(result.sightings) and is_in_date_order(result.sightings)
+  claim every id, _ in search.records {
+    any sighting in result.sightings { sighting.has_record(id) }
+  }
+
+  as_written = sightings_of(search.records.values())
+  sightings = as_written.map(sighting => corrected(sighting, approvals))
+  prove every at, sighting in sightings {
+    every id: RecordId { sighting.has_record(id) == as_written[at].has_record(id) }
+  }
+
+  link(sightings)
 }
 
 fn investigate(take projects: List<Project>, night_tags: [Tag], approvals: [Approval]) -> Findings {
+  claim if succeeds {
+    no_record_twice(result.turtles.sightings) and is_in_date_order(result.turtles.sightings)
+  }
+
   var search = Search(projects)
 
   // The servers still have the misread numbers, so a search has to start from both ends of each.

@@ -4,12 +4,14 @@ import time { Date }
 import unicode
 import ./approval { Approval }
 import ./conflict { Problem, growth_mm_per_year, measuring_error_mm, min_days_between_nests }
-import ./history { History, history_of, turtles_reached, wearers_by_number }
+import ./history {
+  History, are_separate_turtles, histories_of, history_of, turtles_reached, wearers_by_number,
+}
 import ./misreading { guesses, suggestions }
 import ./record { Millimeters, Observation, Reading }
 import ./reply { Unreadable }
 import ./review { Contradiction, RefusedLink, contradictions }
-import ./sighting { Sighting }
+import ./sighting { Sighting, is_in_date_order, no_record_twice }
 import ./tag { Tag }
 import ./turtles { Turtles }
 
@@ -24,16 +26,15 @@ pub data Findings {
 type Labels = Map<Size, Int>
 
 pub fn report(findings: Findings, today: Date) -> Text {
+  proved require no_record_twice(findings.turtles.sightings)
+    and is_in_date_order(findings.turtles.sightings)
+
+  reached = turtles_reached(findings.turtles, findings.night_tags)
   var labels = Labels()
-  for at, turtle in turtles_reached(findings.turtles, findings.night_tags) {
-    labels[turtle] = at + 1
-  }
+  for at, turtle in reached { labels[turtle] = at + 1 }
 
   var sections: List<Text> = [left_out(findings.unreadable), tonight(findings, labels)]
-  for turtle, label in labels {
-    sections.push(history_table(history_of(findings.turtles, turtle), label))
-  }
-
+  sections += history_tables(histories_of(findings.turtles, reached))
   sections.push(section("Approvals", approval_lines(findings, labels)))
   to_review = contradictions(findings.turtles, labels.keys(), today)
     .flat_map(one => contradiction_lines(one, findings.turtles, labels))
@@ -79,6 +80,12 @@ fn tonight(findings: Findings, labels: Labels) -> Text {
   }
 
   section("Tonight's tags", aligned(rows))
+}
+
+fn history_tables(histories: [History]) -> List<Text> {
+  proved require are_separate_turtles(histories)
+
+  List.filled_by(histories.size, at => history_table(histories[at], label: at + 1))
 }
 
 fn history_table(history: History, label: Int) -> Text {

@@ -109,7 +109,7 @@ spec fn comes_back(
     and any other in between.tags { other.flipper == flipper }
 }
 
-pub spec fn carries(observation: Observation, number: Tag) -> Bool {
+spec fn carries(observation: Observation, number: Tag) -> Bool {
   any reading in observation.tags { reading.number == number }
 }
 

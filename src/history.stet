@@ -10,12 +10,7 @@ import ./turtles { Turtles }
 pub data History { sightings: List<Sighting> }
 
 pub fn history_of(turtles: Turtles, turtle: Size) -> History {
-  // It has all of her sightings, and nobody else's.
-  claim every at, sighting in turtles.sightings {
-    if turtles.groups.group_of[at] == turtle { result.sightings.has(sighting) }
-  }
-
-  claim is_part_of_turtle(result, turtles, turtle)
+  claim has_all_of_turtle(result, turtles, turtle) and is_part_of_turtle(result, turtles, turtle)
   claim if no_record_twice(turtles.sightings) and is_in_date_order(turtles.sightings) {
     result.is_sound()
   }
@@ -24,6 +19,12 @@ pub fn history_of(turtles: Turtles, turtle: Size) -> History {
   sightings = positions.map(at => turtles.sightings[at])
   prove every at in positions { sightings.has(turtles.sightings[at]) }
   History { sightings }
+}
+
+spec fn has_all_of_turtle(history: History, turtles: Turtles, turtle: Size) -> Bool {
+  every at, sighting in turtles.sightings {
+    if turtles.groups.group_of[at] == turtle { history.sightings.has(sighting) }
+  }
 }
 
 spec fn is_part_of_turtle(history: History, turtles: Turtles, turtle: Size) -> Bool {
@@ -58,10 +59,37 @@ spec fn have_no_record_in_common(first: History, second: History) -> Bool {
   }
 }
 
+// **Nothing is left out** that has one of the night's numbers, or a number from one of the
+// histories.
+pub spec fn leave_nothing_out(
+  histories: [History],
+  sightings: [Sighting],
+  night_tags: [Tag],
+) -> Bool {
+  every sighting in sightings {
+    every number: Tag {
+      if sighting.mentions(number) and (night_tags.has(number) or is_mentioned(number, histories)) {
+        any history in histories { history.sightings.has(sighting) }
+      }
+    }
+  }
+}
+
+spec fn is_mentioned(number: Tag, histories: [History]) -> Bool {
+  any history in histories {
+    any sighting in history.sightings { sighting.mentions(number) }
+  }
+}
+
 pub fn histories_of(turtles: Turtles, chosen: [Size]) -> List<History> {
   proved require no_record_twice(turtles.sightings) and is_in_date_order(turtles.sightings)
   proved require has_no_repeats(chosen)
   claim are_separate_turtles(result)
+  claim result.size == chosen.size
+  claim every at, history in result {
+    is_part_of_turtle(history, turtles, chosen[at])
+      and has_all_of_turtle(history, turtles, chosen[at])
+  }
 
   histories = chosen.map(turtle => history_of(turtles, turtle))
   prove every at, history in histories {
@@ -136,13 +164,19 @@ spec fn nest_age(sighting: Sighting, night: Date) -> Int? {
 
 // Returns the turtles that have carried each number, in the order that they were seen with it.
 pub fn wearers_by_number(turtles: Turtles) -> Map<Tag, List<Size>> {
-  turtles_by_number(turtles, sighting => sighting.observation.numbers())
+  turtles_by_number(turtles, turtles.sightings.map(sighting => sighting.observation.numbers()))
 }
 
-fn turtles_by_number(turtles: Turtles, numbers: fn(Sighting) -> List<Tag>) -> Map<Tag, List<Size>> {
+// `numbers` has a list for each sighting.
+fn turtles_by_number(turtles: Turtles, numbers: [List<Tag>]) -> Map<Tag, List<Size>> {
+  proved require numbers.size == turtles.sightings.size
+  claim every at, own in numbers {
+    every number in own { is_listed(result, number, turtles.groups.group_of[at]) }
+  }
+
   var by_number = Map<Tag, List<Size>>()
-  for at, sighting in turtles.sightings {
-    for number in numbers(sighting) {
+  for at, own in numbers {
+    for number in own {
       by_number.get_or_insert(number, []).push_unique(turtles.turtle_of(at))
     }
   }
@@ -150,23 +184,75 @@ fn turtles_by_number(turtles: Turtles, numbers: fn(Sighting) -> List<Tag>) -> Ma
   by_number
 }
 
+spec fn is_listed(by_number: Map<Tag, List<Size>>, number: Tag, turtle: Size) -> Bool {
+  by_number.get(number) is some(listed) and listed.has(turtle)
+}
+
 // Returns the turtles that the night's tags lead to, nearest first. The trail goes on through links
 // that were refused and copies that were overruled, since a project may yet correct either.
 pub fn turtles_reached(turtles: Turtles, night_tags: [Tag]) -> List<Size> {
   claim has_no_repeats(result)
+  claim is_whole_trail(result, turtles, night_tags)
 
-  mentions = turtles_by_number(turtles, sighting => sighting.numbers_in_any_record())
-  var reached = Set<Size>(), followed = Set<Tag>(), trail = Deque<Tag>()
-  for tag in night_tags { trail.push_back(tag) }
-  while trail.pop_front() is some(number) {
-    if not followed.add(number) { continue }
-    for turtle in mentions.get(number) else continue {
-      if not reached.add(turtle) { continue }
-      for sighting in history_of(turtles, turtle).sightings {
-        for other in sighting.numbers_in_any_record() { trail.push_back(other) }
+  numbers = turtles.sightings.map(sighting => sighting.numbers_in_any_record())
+  mentions = turtles_by_number(turtles, numbers)
+  prove every at, sighting in turtles.sightings {
+    every number: Tag { sighting.mentions(number) == numbers[at].has(number) }
+  }
+
+  var reached = Set<Size>(), followed = Set<Tag>(), trail = copy night_tags, next = 0
+  while next < trail.size {
+    invariant 0 <= next <= trail.size and every tag in night_tags { trail.has(tag) }
+    invariant every number in trail[..next] { followed.has(number) }
+    invariant every at, own in numbers {
+      every number in own {
+        (not followed.has(number) or reached.has(turtles.groups.group_of[at]))
+          and (not reached.has(turtles.groups.group_of[at]) or trail.has(number))
       }
+    }
+
+    number = copy trail[next]
+    next += 1
+    if not followed.add(number) { continue }
+    wearers = mentions.get(number) else continue
+    for done, turtle in wearers {
+      invariant next <= trail.size and (every tag in night_tags { trail.has(tag) })
+      invariant every earlier in trail[..next] { followed.has(earlier) }
+      invariant every earlier in wearers[..done] { reached.has(earlier) }
+      invariant every at, own in numbers {
+        every other in own {
+          (other == number or not followed.has(other) or reached.has(turtles.groups.group_of[at]))
+            and (not reached.has(turtles.groups.group_of[at]) or trail.has(other))
+        }
+      }
+
+      if reached.add(turtle) { trail += numbers_of_turtle(turtles, numbers, turtle) }
     }
   }
 
   reached.keys()
+}
+
+fn numbers_of_turtle(turtles: Turtles, numbers: [List<Tag>], turtle: Size) -> List<Tag> {
+  proved require numbers.size == turtles.sightings.size
+  claim every at, own in numbers {
+    if turtles.groups.group_of[at] == turtle {
+      every number in own { result.has(number) }
+    }
+  }
+
+  turtles.groups.sorted_members(turtle).flat_map(at => numbers[at])
+}
+
+spec fn is_whole_trail(reached: [Size], turtles: Turtles, night_tags: [Tag]) -> Bool {
+  every at, sighting in turtles.sightings {
+    every number: Tag {
+      if sighting.mentions(number)
+          and (night_tags.has(number) or any other_at, other in turtles.sightings {
+            other.mentions(number) and reached.has(turtles.groups.group_of[other_at])
+          }) {
+        reached.has(turtles.groups.group_of[at])
+      }
+    }
+  }
 }

@@ -5,7 +5,8 @@ import unicode
 import ./approval { Approval }
 import ./conflict { Problem, growth_mm_per_year, measuring_error_mm, min_days_between_nests }
 import ./history {
-  History, are_separate_turtles, histories_of, history_of, turtles_reached, wearers_by_number,
+  History, are_separate_turtles, histories_of, history_of, leave_nothing_out, turtles_reached,
+  wearers_by_number,
 }
 import ./misreading { guesses, suggestions }
 import ./record { Millimeters, Observation, Reading }
@@ -28,6 +29,10 @@ type Labels = Map<Size, Int>
 pub fn report(findings: Findings, today: Date) -> Text {
   proved require no_record_twice(findings.turtles.sightings)
     and is_in_date_order(findings.turtles.sightings)
+  claim history_tables.calls.size == 1
+  claim before history_tables(histories) {
+    leave_nothing_out(histories, findings.turtles.sightings, findings.night_tags)
+  }
 
   reached = turtles_reached(findings.turtles, findings.night_tags)
   var labels = Labels()

@@ -16,7 +16,13 @@ pub fn Sighting.has_record(self, id: RecordId) -> Bool {
   @id == id or @copies.any(other => other.id == id)
 }
 
+pub spec fn Sighting.mentions(self, number: Tag) -> Bool {
+  @observation.has_number(number) or any other in @copies { other.observation.has_number(number) }
+}
+
 pub fn Sighting.numbers_in_any_record(self) -> List<Tag> {
+  claim every number: Tag { result.has(number) == @mentions(number) }
+
   @observation.numbers() + @copies.flat_map(other => other.observation.numbers())
 }
 

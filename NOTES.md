@@ -5,12 +5,13 @@
 - **Where does "can't be right" begin?** The limits are a programmer's guesses for nesting females, and a biologist should confirm them: two measurements of a shell may differ by 5 cm, a shell grows at most 2 cm a year, and nests are at least 7 days apart.
 - **Should a small contradiction break a link?** Every one does, even left and right swapped on a data sheet, because a false history misleads more than a history in two pieces. Both pieces are printed, and they join once the project corrects its record.
 - **Is "the night's tag numbers" all that the patrol gives?** It's taken to be. Tonight's species and lengths are only checked once they're in a project's records, and two numbers typed together aren't assumed to be on one animal.
+- **Should a copy that only a lookalike finds count as evidence?** It doesn't. A copy whose numbers were all mistyped can turn up in the search for lookalikes. It's then reported as a copy that differs, but it supplies no species or length and can't stand for the sighting, since a guess at a number would otherwise change a history. To have it count, add its number to the night's.
 
 ## Rules that must always hold
 1. Each sighting belongs to at most one turtle.
 2. A record that was copied between projects counts once.
 3. Animals of different species are never merged, however many numbers they share.
-4. A suggested misreading never joins two histories until I approve it.
+4. A suggested misreading never joins two histories until I approve it. The search for lookalikes changes no history.
 5. A link that can't be right is never made, and I'm told why.
 6. A history has every sighting that its tags lead to, or I'm told that it may not.
 

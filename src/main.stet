@@ -8,6 +8,7 @@ import time
 import ./approval { Approval, BadApproval, parse_approvals }
 import ./correction { corrected }
 import ./history { history_of, turtles_reached }
+import ./nearby { nearby }
 import ./project { Project, configured_projects }
 import ./record { RecordId }
 import ./report { Findings, report }
@@ -72,20 +73,30 @@ fn investigate(take projects: List<Project>, night_tags: [Tag], approvals: [Appr
     no_record_twice(result.turtles.sightings) and is_in_date_order(result.turtles.sightings)
   }
 
+  // **A lookalike changes no history.** The turtles that are printed were built before any
+  // lookalike was worked out.
+  claim before rebuild(_, _) { lookalikes never called }
+  claim if succeeds {
+    last rebuild returned built and identical(built, result.turtles)
+  }
+
   var search = Search(projects)
 
   // The servers still have the misread numbers, so a search has to start from both ends of each.
   search.follow(night_tags + approvals.map(one => one.written) + approvals.map(one => one.meant))
+  turtles = rebuild(search, approvals)
 
-  // The lookalikes' histories are only fetched to judge suggestions. They link by the same rules as
-  // any others, so being alike joins nothing.
-  so_far = rebuild(search, approvals)
   numbers =
-    turtles_reached(so_far, night_tags).flat_map(turtle => history_of(so_far, turtle).numbers())
+    turtles_reached(turtles, night_tags).flat_map(turtle => history_of(turtles, turtle).numbers())
   search.follow((night_tags + numbers).flat_map(number => lookalikes(number)))
 
-  turtles = rebuild(search, approvals)
-  Findings { night_tags, approvals, turtles, unreadable: search.unreadable.keys() }
+  Findings {
+    night_tags,
+    approvals,
+    nearby: nearby(turtles, search),
+    turtles,
+    unreadable: search.unreadable.keys(),
+  }
 }
 
 fn main() -> u8 {

@@ -174,6 +174,48 @@ test "a misreading is suggested from either end, and joins nothing"
   })
 }
 
+// In each case, only a search for the lookalike A7 finds the last record, which is a mistyped copy.
+fn with_a_copy_under_a_lookalike(case: Int) -> List<Record> {
+  match case {
+    // It could take the place of the other copy, whose species keeps two histories apart.
+    0 => [
+      filed("south/1", seen("2019-07-01", "A1", species: none)),
+      filed("south/2", seen("2022-07-01", "A1")),
+      filed("south/3", seen("2019-07-01", "A1", species: :hawksbill), copy_of: "south/1"),
+      filed("north/1", seen("2019-07-01", "A7"), copy_of: "south/1"),
+    ]
+    // It could stand for a third project's record, and take that nest away from her.
+    1 => [
+      filed("south/1", seen("2019-07-01", "A1"), copy_of: "east/5"),
+      filed("north/1", seen("2019-07-01", "A7"), copy_of: "east/5"),
+    ]
+    // It's the only record to say that this wasn't a green turtle.
+    else => [
+      filed("south/1", seen("2019-07-01", "A1", species: none)),
+      filed("south/2", seen("2022-07-01", "A1")),
+      filed("north/1", seen("2019-07-01", "A7", species: :hawksbill), copy_of: "south/1"),
+    ]
+  }
+}
+
+fn up_to_contradictions(report: Str) -> Text { report.cut_text("Contradictions").0.trim_end() }
+
+test "a copy that only a lookalike finds is reported, and changes no history" {
+  (case, details) = each((0, "species, tags"), (1, "tags"), (2, "species, tags"))
+  records = with_a_copy_under_a_lookalike(case)
+  with Peers = FakeProjects { records: copy records[..records.size - 1] } {
+    with_projects(() => {
+      without = run_command("A1").stdout
+      Peers.records = records
+      report = run_command("A1").stdout
+      expect up_to_contradictions(report) == up_to_contradictions(without)
+      expect report.contains(
+        "- north/1 is a copy of south/1, but they differ in: {details}. south/1 was used."
+      )
+    })
+  }
+}
+
 fn past_turtles() -> List<Record> {
   [
     filed("north/1", seen("2019-07-01", "A300:L -B500:R +B600:R")),

@@ -9,7 +9,8 @@ import ./history {
   wearers_by_number,
 }
 import ./misreading { guesses, suggestions }
-import ./record { Millimeters, Observation, Reading }
+import ./nearby { Nearby }
+import ./record { Millimeters, Observation, Reading, RecordId }
 import ./reply { Unreadable }
 import ./review { Contradiction, RefusedLink, contradictions }
 import ./sighting { Sighting, is_in_date_order, no_record_twice }
@@ -20,6 +21,7 @@ pub data Findings {
   night_tags: List<Tag>,
   approvals: List<Approval>,
   turtles: Turtles,
+  nearby: Nearby,
   unreadable: List<Unreadable>,
 }
 
@@ -41,10 +43,19 @@ pub fn report(findings: Findings, today: Date) -> Text {
   var sections: List<Text> = [left_out(findings.unreadable), tonight(findings, labels)]
   sections += history_tables(histories_of(findings.turtles, reached))
   sections.push(section("Approvals", approval_lines(findings, labels)))
-  to_review = contradictions(findings.turtles, labels.keys(), today)
+  to_review = contradictions(findings.turtles, reached, findings.nearby.stray_copies, today)
     .flat_map(one => contradiction_lines(one, findings.turtles, labels))
   sections.push(section("Contradictions for the projects to review", to_review))
-  sections.push(section("Likely misreadings (not applied)", suggestion_lines(findings, labels)))
+  sections.push(
+    section(
+      "Likely misreadings (not applied)",
+      suggestion_lines(
+        findings.nearby.turtles,
+        findings.night_tags,
+        nearby_labels(findings, labels),
+      ),
+    )
+  )
   sections.filter(text => not text.is_empty()).join("\n")
 }
 
@@ -223,17 +234,31 @@ fn explanation(problem: Problem) -> Text {
   }
 }
 
-fn suggestion_lines(findings: Findings, labels: Labels) -> List<Text> {
+// Gives the printed turtles the same labels among the nearby ones.
+fn nearby_labels(findings: Findings, labels: Labels) -> Labels {
+  var label_of = Map<RecordId, Int>(), found = Labels()
+  for at, sighting in findings.turtles.sightings {
+    label_of[sighting.id] = labels.get(findings.turtles.turtle_of(at)) else continue
+  }
+
+  for at, sighting in findings.nearby.turtles.sightings {
+    found[findings.nearby.turtles.turtle_of(at)] = label_of.get(sighting.id) else continue
+  }
+
+  found
+}
+
+fn suggestion_lines(turtles: Turtles, night_tags: [Tag], labels: Labels) -> List<Text> {
   var lines = List<Text>()
-  for guess in guesses(findings.turtles, findings.night_tags) {
-    wearer = described(findings.turtles, guess.wearer, labels)
+  for guess in guesses(turtles, night_tags) {
+    wearer = described(turtles, guess.wearer, labels)
     lines.push("- Tonight's {guess.written} may be {guess.meant}, on {wearer}.")
   }
 
-  for suggestion in suggestions(findings.turtles, labels.keys()) {
+  for suggestion in suggestions(turtles, labels.keys()) {
     approval = suggestion.approval
-    turtle = described(findings.turtles, suggestion.turtle, labels)
-    wearer = described(findings.turtles, suggestion.wearer, labels)
+    turtle = described(turtles, suggestion.turtle, labels)
+    wearer = described(turtles, suggestion.wearer, labels)
     effect = match suggestion.effect {
       :explains_stray_number => "which {turtle} also carries"
       :joins_histories => "which would join {turtle} to {wearer}"

@@ -3,7 +3,14 @@ import ./turtles { link }
 
 fn report_on_a1(observations: [Observation]) -> Text {
   turtles = link(numbered(observations))
-  findings = Findings { night_tags: ["A1"], approvals: [], turtles, unreadable: [] }
+  findings = Findings {
+    night_tags: ["A1"],
+    approvals: [],
+    nearby: Nearby { turtles },
+    turtles,
+    unreadable: [],
+  }
+
   report(findings, today: date("2027-03-01"))
 }
 

@@ -2,7 +2,7 @@
 import time { Date }
 import ./conflict { Conflict }
 import ./history { history_of, wearers_by_number }
-import ./record { Observation, RecordId }
+import ./record { Observation, Record, RecordId }
 import ./sighting { Sighting }
 import ./tag { Tag }
 import ./turtles { Turtles }
@@ -19,12 +19,25 @@ pub type Contradiction =
   | in_the_future(record: RecordId, night: Date)
 
 // Returns what's wrong in the records of these turtles.
-pub fn contradictions(turtles: Turtles, reached: [Size], today: Date) -> List<Contradiction> {
+pub fn contradictions(
+  turtles: Turtles,
+  reached: [Size],
+  stray_copies: Map<RecordId, List<Record>>,
+  today: Date,
+) -> List<Contradiction> {
   var found = refused_links(turtles, reached).map(refused => Contradiction.refused_link(refused))
   for turtle in reached {
     var nest_on = Map<Date, RecordId>()
-    for sighting in history_of(turtles, turtle).sightings {
-      found += differing_copies(sighting) + repeated_numbers(sighting)
+    history = history_of(turtles, turtle)
+    for sighting in history.sightings {
+      found += differing_copies(sighting.id, sighting.observation, sighting.copies)
+      if stray_copies.get(sighting.id) is some(strays) {
+        // A stray had no say in her species, so it's checked against all that she's known to be.
+        as_known = Observation { ..copy sighting.observation, species: history.species() }
+        found += differing_copies(sighting.id, as_known, strays)
+      }
+
+      found += repeated_numbers(sighting)
       night = sighting.observation.night
       if night > today { found.push(:in_the_future(sighting.id, night)) }
       if sighting.observation.activity is :nest {
@@ -67,11 +80,11 @@ fn repeated_numbers(sighting: Sighting) -> List<Contradiction> {
   found
 }
 
-fn differing_copies(sighting: Sighting) -> List<Contradiction> {
+fn differing_copies(id: RecordId, original: Observation, copies: [Record]) -> List<Contradiction> {
   var found = List<Contradiction>()
-  for other in sighting.copies {
-    details = Detail.all.filter(detail => differs(detail, sighting.observation, other.observation))
-    if not details.is_empty() { found.push(:copy_differs(other.id, sighting.id, details)) }
+  for other in copies {
+    details = Detail.all.filter(detail => differs(detail, original, other.observation))
+    if not details.is_empty() { found.push(:copy_differs(other.id, id, details)) }
   }
 
   found

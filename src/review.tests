@@ -5,7 +5,7 @@ import ./turtles { link }
 
 fn found_from(number: Tag, sightings: [Sighting]) -> List<Contradiction> {
   turtles = link(sightings)
-  contradictions(turtles, turtles_reached(turtles, [number]), today: date("2027-03-01"))
+  contradictions(turtles, turtles_reached(turtles, [number]), Map(), today: date("2027-03-01"))
 }
 
 fn details_that_differ(copied: Observation) -> List<Detail> {

@@ -16,6 +16,8 @@ pub fn Sighting.has_record(self, id: RecordId) -> Bool {
   @id == id or @copies.any(other => other.id == id)
 }
 
+pub fn Sighting.record_ids(self) -> List<RecordId> { [@id] + @copies.map(other => other.id) }
+
 pub spec fn Sighting.mentions(self, number: Tag) -> Bool {
   @observation.has_number(number) or any other in @copies { other.observation.has_number(number) }
 }

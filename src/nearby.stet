@@ -1,0 +1,38 @@
+// What the search for lookalikes turned up. It's only for suggestions and contradictions, and no
+// printed history is made from it.
+import ./record { Record, RecordId }
+import ./search { Search }
+import ./sighting { sightings_of }
+import ./turtles { Turtles, link }
+
+pub data Nearby {
+  // These are the turtles that were known already, and those that wear a lookalike.
+  turtles: Turtles,
+  // These are copies whose numbers were mistyped, by the id of the known sighting that they copy.
+  stray_copies: Map<RecordId, List<Record>> = Map(),
+}
+
+// `known` was built from the records that the search had before it looked for lookalikes.
+pub fn nearby(known: Turtles, search: Search) -> Nearby {
+  var sighting_of = Map<RecordId, RecordId>()
+  for sighting in known.sightings {
+    for id in sighting.record_ids() { sighting_of[id] = sighting.id }
+  }
+
+  var sightings = copy known.sightings, stray_copies = Map<RecordId, List<Record>>()
+  for sighting in take sightings_of(search.records.values()) {
+    ids = sighting.record_ids()
+    if ids.filter_map(id => sighting_of.get(id)).first() is some(copied) {
+      for id in ids {
+        if not sighting_of.has(id) {
+          stray_copies.get_or_insert(copied, []).push(search.records[id])
+        }
+      }
+    } else {
+      sightings.push(sighting)
+    }
+  }
+
+  sightings.sort_by(sighting => (sighting.observation.night, sighting.id))
+  Nearby { turtles: link(sightings), stray_copies }
+}

@@ -1,11 +1,14 @@
 // Draws records at random. There are few of each value, so that they often overlap, and the odds
 // favor those that fit together, so that histories grow long enough to matter.
 import random { Rng }
-import ./record { Activity, Flipper, Millimeters, Observation, Reading, Species, TagEvent }
-import ./samples { date }
+import ./approval { Approval }
+import ./record {
+  Activity, Flipper, Millimeters, Observation, Reading, Record, RecordId, Species, TagEvent,
+}
+import ./samples { date, id_of }
 import ./tag { Tag }
 
-// Each of these has a lookalike among the others.
+// They come in pairs of lookalikes.
 pub const numbers: List<Tag> = ["A3", "A8", "C1", "C7", "K5", "K6", "W4", "W9", "X2", "X7"]
 
 pub fn one_of<T: Copy>(edit rng: Rng, choices: [T]) -> T { choices[rng.below(choices.size)] }
@@ -48,4 +51,73 @@ pub fn drawn_observation(edit rng: Rng) -> Observation {
     shell: mostly(edit rng, shells),
     tags,
   }
+}
+
+// Nearly half are copies, marked or not and often mistyped. A mark may name another copy, a third
+// project's record, a record that's missing, a later record or the copy itself.
+pub fn drawn_records(edit rng: Rng) -> List<Record> {
+  var records = List<Record>()
+  for at in 0..1 + rng.below(14) {
+    var record = Record {
+      id: drawn_id(edit rng, at),
+      copy_of: none,
+      observation: drawn_observation(edit rng),
+    }
+
+    if at > 0 and rng.below(2) == 0 {
+      source = one_of(edit rng, records)
+      record.observation = retyped(edit rng, source.observation, record.observation)
+      marks: [RecordId?] = [
+        source.id,
+        source.id,
+        source.copy_of,
+        none,
+        id_of("east/{rng.below(2)}"),
+        drawn_id(edit rng, at + rng.below(2)),
+      ]
+      record.copy_of = one_of(edit rng, marks)
+    } else if rng.below(5) == 0 {
+      record.copy_of = id_of("east/{rng.below(2)}")
+    }
+
+    records.push(record)
+  }
+
+  records
+}
+
+fn drawn_id(edit rng: Rng, at: Int) -> RecordId {
+  id_of("{one_of(edit rng, ["north", "south"])}/{at}")
+}
+
+// Any mistake is taken from `other`.
+fn retyped(edit rng: Rng, source: Observation, other: Observation) -> Observation {
+  match rng.below(8) {
+    0 => Observation { ..source, night: other.night }
+    1 => Observation { ..source, species: other.species, shell: other.shell }
+    2 => Observation { ..source, tags: other.tags }
+    3 => Observation {
+      ..source,
+      tags: source.tags.map(reading => Reading { ..reading, number: misread(reading.number) }),
+    }
+    else => Observation { ..source, tags: source.tags.reversed() }
+  }
+}
+
+fn misread(number: Tag) -> Tag {
+  numbers[(numbers.find(number) else panic("it was drawn")) ^ 1]
+}
+
+// Most name a number that their record has.
+pub fn drawn_approvals(edit rng: Rng, records: [Record]) -> List<Approval> {
+  var approvals = List<Approval>()
+  for _ in 0..one_of(edit rng, [0, 0, 1, 2, 4]) {
+    record = one_of(edit rng, records)
+    own = record.observation.numbers()
+    written = one_of(edit rng, own + own + [one_of(edit rng, numbers)])
+    meant = one_of(edit rng, [misread(written), one_of(edit rng, numbers)])
+    approvals.push(Approval { record: record.id, written, meant })
+  }
+
+  approvals
 }

@@ -3,8 +3,12 @@
 import server/scenarios {
   Behavior, Peers, peer_address, run_command, set_peer, set_peer_behavior, write_file,
 }
+import random
+import time { Date }
+import ./drawn { drawn_approvals, drawn_records, numbers, one_of }
+import ./model { Visit, expect_well_linked, numbers_of, visits_to_print }
 import ./fake_projects { FakeProjects, reply_with }
-import ./record { Record }
+import ./record { Record, RecordId }
 import ./samples { filed, seen }
 
 with scenarios
@@ -281,6 +285,88 @@ test "a mistake in the file of approvals is refused by its line" with Peers = Fa
     write_file("approved", "north/1:B284=B234\nB284=B234\n")
     run = run_command("A100 --approvals approved")
     expect run.exit_code == 2 and run.stderr.contains("line 2")
+  })
+}
+
+// ## Against a plain model
+
+// Returns the rows of each printed history, without their headings.
+fn printed_tables(report: Str) -> List<List<Text>> {
+  sections = report.split_text("\n\n").filter(section => section.starts_with("Turtle "))
+  sections.map(section => section.lines()[2..].map(row => "{row.trim()}"))
+}
+
+fn record_column(row: Str) -> Text {
+  (row.split_text("  ").last() else panic("a row has cells")).trim()
+}
+
+fn expect_rows_to_show(rows: [Text], history: [Visit]) {
+  expect history.map(visit => visit.observation().night).is_sorted()
+  var nests = List<Date>()
+  for at, row in rows {
+    observation = history[at].observation()
+    expect row.starts_with("{observation.night}  {observation.activity.name}")
+    expect numbers.all(number => row.contains(number) == numbers_of(observation).has(number))
+    if observation.activity is :nest
+        and nests.last_where(night => night < observation.night) is some(previous) {
+      expect row.contains(" {observation.night.day_number() - previous.day_number()} days")
+    } else {
+      expect not row.contains("days")
+    }
+
+    if observation.activity is :nest { nests.push(observation.night) }
+  }
+}
+
+// Each turtle that shares a number is set against the first that was seen with it, and no other is.
+fn expect_refusals_to_be_told(report: Str, histories: [List<Visit>]) {
+  var pairs = Set<(Int, Int)>()
+  for number in numbers {
+    var wearers = List<(Date, RecordId, Int)>()
+    for at, history in histories {
+      first =
+        history.first_where(visit => numbers_of(visit.observation()).has(number)) else continue
+      wearers.push((first.observation().night, first.records[0].id, at + 1))
+    }
+
+    labels = wearers.sorted().map(wearer => wearer.2)
+    for label in labels {
+      if label != labels[0] { pairs.add((min(label, labels[0]), max(label, labels[0]))) }
+    }
+  }
+
+  for (a, b) in pairs { expect report.contains("- Turtles {a} and {b} share ") }
+  expect report.count("- Turtles ") == pairs.size
+}
+
+// The model never looks for lookalikes, so this also shows that they change no history.
+test "the histories are those of a plain closure, for drawn records, copies and approvals" (
+  seed: u64,
+) with Peers = FakeProjects {} {
+  var rng = random.new(seed)
+  with_projects(() => {
+    for _ in 0..5 {
+      records = drawn_records(edit rng)
+      approvals = drawn_approvals(edit rng, records)
+      night_tags = List<Text>.filled_by(1 + rng.below(2), _ => one_of(edit rng, numbers))
+      Peers.records = records
+      run = run_command((night_tags + approvals.map(one => "--approve {one}")).join(" "))
+      expect run.exit_code == 0
+
+      visits = visits_to_print(records, night_tags, approvals)
+      tables = printed_tables(run.stdout)
+      expect tables.flat_map(rows => rows.map(row => record_column(row))).sorted()
+        == visits.map(visit => visit.names()).sorted()
+
+      histories = tables.map(
+        rows => rows.filter_map(
+          row => visits.first_where(visit => visit.names() == record_column(row))
+        )
+      )
+      expect_well_linked(histories.map(history => history.map(visit => visit.observation())))
+      for at, rows in tables { expect_rows_to_show(rows, histories[at]) }
+      expect_refusals_to_be_told(run.stdout, histories)
+    }
   })
 }
 

@@ -1,6 +1,122 @@
 // The rules in README.md and NOTES.md, written the slow and obvious way. It must share no logic
 // with the program, or one slip would change both.
-import ./record { Observation }
+import ./approval { Approval }
+import ./record { Observation, Record }
+
+// ## The search
+
+// Returns the records that these numbers lead to, by way of other numbers and of originals.
+pub fn closure(records: [Record], numbers: [Text]) -> List<Record> {
+  var found =
+    records.filter(record => numbers_of(record.observation).any(number => numbers.has(number)))
+  loop {
+    next = records.first_where(
+      record => not found.has(record)
+        and found.any(
+          known => known.copy_of == record.id
+            or share_a_number([known.observation], [record.observation])
+        )
+    ) else return found
+    found.push(next)
+  }
+}
+
+// ## Copies and approvals
+
+// The records of one visit, with the one that stands first.
+pub data Visit { records: List<Record> }
+
+pub fn Visit.names(self) -> Text { @records.map(record => "{record.id}").join(" = ") }
+
+pub fn Visit.observation(self) -> Observation {
+  Observation {
+    ..@records[0].observation,
+    species: @records.filter_map(record => record.observation.species).first(),
+    shell: @records.filter_map(record => record.observation.shell).first(),
+  }
+}
+
+// 0 is an original, 1 is a copy of a record that's not here, and 2 is any other copy.
+fn rank(records: [Record], record: Record) -> Int {
+  original = record.copy_of else return 0
+  if records.any(other => other != record and other.id == original) { 2 } else { 1 }
+}
+
+fn are_alike(a: Observation, b: Observation) -> Bool {
+  not a.tags.is_empty()
+    and (a.night, beach_of(a), a.activity, a.species, numbers_of(a))
+      == (b.night, beach_of(b), b.activity, b.species, numbers_of(b))
+}
+
+fn unite(edit groups: List<Int>, first: Int, second: Int) {
+  (kept, gone) = (groups[first], groups[second])
+  groups = groups.map(group => if group == gone { kept } else { group })
+}
+
+pub fn visits_of(found: [Record]) -> List<Visit> {
+  records = found.sorted_by(record => (rank(found, record), record.id))
+  positions = List<Int>.filled_by(records.size, at => at)
+  var groups = copy positions
+  for i, a in records {
+    for j, b in records {
+      if a.copy_of is some(original) and (original == b.id or b.copy_of == original) {
+        unite(edit groups, i, j)
+      }
+    }
+  }
+
+  for at, record in records {
+    if rank(records, record) == 2 { continue }
+    first =
+      records.find_where(other => are_alike(record.observation, other.observation)) else continue
+    have_originals = [first, at].all(
+      one => positions.any(other => groups[other] == groups[one] and records[other].copy_of is none)
+    )
+    if record.copy_of is none or not have_originals { unite(edit groups, first, at) }
+  }
+
+  Set.of(groups).keys().map(group => Visit {
+    records: positions.filter(at => groups[at] == group).map(at => records[at]),
+  })
+}
+
+pub fn approved(visit: Visit, approvals: [Approval]) -> Visit {
+  var records = copy visit.records
+  for approval in approvals {
+    if not visit.records.any(record => record.id == approval.record) { continue }
+    for at, record in visit.records {
+      for place, reading in record.observation.tags {
+        if reading.number == approval.written {
+          records[at].observation.tags[place].number = approval.meant
+        }
+      }
+    }
+  }
+
+  Visit { records }
+}
+
+// Returns the visits that belong in the report.
+pub fn visits_to_print(
+  records: [Record],
+  night_tags: [Text],
+  approvals: [Approval],
+) -> List<Visit> {
+  searched = night_tags + approvals.flat_map(one => ["{one.written}", "{one.meant}"])
+  visits = visits_of(closure(records, searched)).map(visit => approved(visit, approvals))
+  var numbers = copy night_tags, printed = List<Visit>()
+  loop {
+    next = visits.first_where(
+      visit => not printed.has(visit) and all_numbers(visit).any(number => numbers.has(number))
+    ) else return printed
+    numbers += all_numbers(next)
+    printed.push(next)
+  }
+}
+
+fn all_numbers(visit: Visit) -> List<Text> {
+  visit.records.flat_map(record => numbers_of(record.observation))
+}
 
 // ## Links
 

@@ -3,12 +3,21 @@ import json
 import server/scenarios { FakeResponse, PeerRequest, Peers }
 import ./record { Record, RecordId }
 
-// `asked` has each number that a project was asked about, as in "north A1".
-pub shared type FakeProjects { pub records: List<Record> = [], pub asked: List<Text> = [] }
+pub shared type FakeProjects {
+  pub records: List<Record> = [],
+  pub asked: List<Text> = [],  // each number that a project was asked about, as in "north A1"
+  pub misspelled: (Text, Text)? = none,  // some text in the replies, and what's sent in its place
+  pub refusals_from_south: Size = 0,  // how many calls it fails before it answers
+}
 
 pub FakeProjects is Peers {
   fn respond(edit self, request: PeerRequest) -> FakeResponse {
     expect request.route is ["GET", "sightings"]
+    if request.peer == "south" and @refusals_from_south > 0 {
+      @refusals_from_south -= 1
+      return FakeResponse { status: 503, body: "" }
+    }
+
     tags = (request.query.get("tags") else "").split(',').filter(tag => not tag.is_empty())
     ids = (request.query.get("ids") else "").split(',').list()
     expect tags.size <= 50 and ids.size <= 50
@@ -18,7 +27,10 @@ pub FakeProjects is Peers {
       record => record.id.project == request.peer
         and (ids.has(record.id.id) or tags.any(tag => record.observation.has_number(tag)))
     )
-    FakeResponse { body: reply_with(request.peer, matches) }
+    body = reply_with(request.peer, matches)
+    FakeResponse {
+      body: if @misspelled is some((right, wrong)) { body.replace(right, wrong) } else { body },
+    }
   }
 }
 

@@ -89,10 +89,36 @@ test "a chain of sixty replacements is followed to both ends"
   })
 }
 
+// Each copy has the number A1, and its original has a number of its own that's on one more record.
+fn many_mistyped_copies() -> List<Record> {
+  List<Int>.filled_by(120, at => at).flat_map(at => [
+    filed("south/{at}", seen("2022-07-01", "A1"), copy_of: "north/{at}"),
+    filed("north/{at}", seen("2022-07-01", "KK{at}")),
+    filed("north/later-{at}", seen("2025-07-01", "KK{at}")),
+  ])
+}
+
+test "more originals and numbers than fit in one request are all followed"
+    with Peers = FakeProjects { records: many_mistyped_copies() } {
+  with_projects(() => {
+    expect run_command("A1").stdout.count("green turtle, 2 nests") == 120
+  })
+}
+
 test "records that weren't asked for are ignored" with Peers = FakeProjects {} {
   with_projects(() => {
     set_peer_behavior("north", Behavior { body: reply_with("north", [wanderer()[5]]) })
     expect run_command("A1").stdout.contains("A1  no sightings") and not Peers.asked.has("south X8")
+  })
+}
+
+test "a record that comes along with an original is ignored"
+    with Peers = FakeProjects { records: mistyped_copy() } {
+  with_projects(() => {
+    body = reply_with("north", [mistyped_copy()[1], wanderer()[5]])
+    set_peer_behavior("north", Behavior { body })
+    expect run_command("Q5").stdout.contains("1 nest, tagged A1\n")
+      and not Peers.asked.has("south X8")
   })
 }
 
@@ -260,6 +286,16 @@ test "an approval joins two histories, from whichever end the search starts"
   })
 }
 
+test "an approval on the command line overrides the file's"
+    with Peers = FakeProjects { records: misread() } {
+  with_projects(() => {
+    write_file("approved", "north/1:B284=B234\n")
+    report = run_command("D900 --approve north/1:B284=B285 --approvals approved").stdout
+    expect report.contains("2 nests, tagged C700, B285, D900\n")
+    expect report.contains("north/1:B284=B234 wasn't used")
+  })
+}
+
 fn two_species() -> List<Record> {
   [misread()[0], filed("north/1", seen("2022-07-03", "B284:R", species: :hawksbill))]
 }
@@ -383,6 +419,22 @@ test "an unreadable record is left out, with a warning and exit code 1"
   })
 }
 
+test "an unreadable record gives the warning even if only a lookalike finds it"
+    with Peers = FakeProjects {
+      records: [
+        filed("north/1", seen("2022-07-01", "A1")),
+        filed("south/1", seen("2025-07-01", "A7")),
+      ],
+    } {
+  Peers.misspelled = ("2025-07-01", "July 2025")
+  with_projects(() => {
+    run = run_command("A1")
+    expect run.exit_code == 1
+      and run.stdout.starts_with("WARNING")
+      and run.stdout.contains("south/1: ")
+  })
+}
+
 test "two different records with one id aren't taken for one" with Peers = FakeProjects {} {
   with_projects(() => {
     twins = [filed("south/1", seen("2019-07-01", "A1")), filed("south/1", seen("2022-07-01", "A1"))]
@@ -408,6 +460,14 @@ test "a project that fails gives no report, and is named"
     run = run_command("D4")
     expect run.exit_code == 3 and run.stdout == ""
     expect run.stderr.contains("can't search PARTNER_PROJECT_URL")
+  })
+}
+
+test "a call is tried four times" with Peers = FakeProjects { records: wanderer() } {
+  with_projects(() => {
+    (refusals, exit_code) = each((3, 0), (4, 3))
+    Peers.refusals_from_south = refusals
+    expect run_command("D4").exit_code == exit_code
   })
 }
 

@@ -1,4 +1,7 @@
+import random
+import ./drawn { drawn_observation }
 import ./history { turtles_reached }
+import ./model { could_be_one_animal }
 import ./record { Observation }
 import ./samples { numbered, seen }
 import ./turtles { link }
@@ -75,4 +78,23 @@ test "a number that the user approved isn't questioned again" {
   approval = Approval { record: sightings[1].id, written: "B999", meant: "B284" }
   sightings[1] = corrected(sightings[1], [approval])
   expect suggestions(link(sightings), [0, 1]).is_empty()
+}
+
+test "each suggestion would make a history that a plain model allows" (seed: u64) {
+  var rng = random.new(seed), observations = List<Observation>()
+  for _ in 0..rng.below(12) { observations.push(drawn_observation(edit rng)) }
+  turtles = link(numbered(observations))
+  for suggestion in suggestions(turtles, turtles.groups.group_of) {
+    var history = List<Observation>()
+    for at, sighting in turtles.sightings {
+      turtle = turtles.turtle_of(at)
+      if sighting.id == suggestion.approval.record
+          or turtle == suggestion.wearer
+          or (turtle == suggestion.turtle and suggestion.effect is not :moves_record) {
+        history.push(corrected(sighting, [suggestion.approval]).observation)
+      }
+    }
+
+    expect could_be_one_animal(history)
+  }
 }

@@ -41,3 +41,8 @@ test "the contradictions of turtles that weren't reached are left out" {
   expect found_from("A1", sightings).is_empty()
   expect found_from("X8", sightings) is [:refused_link(_)]
 }
+
+test "the records of every turtle that was reached are reviewed" {
+  sightings = numbered([seen("2019-07-01", "A1"), seen("2052-07-01", "A1", species: :hawksbill)])
+  expect found_from("A1", sightings) is [:refused_link(_), :in_the_future(_, _)]
+}

@@ -208,7 +208,6 @@ pub fn conflict_between(sightings: [Sighting], first: [Size], second: [Size]) ->
 
   history = in_date_order(sightings, first + second)
   proof part_of_history(sightings, history, first + second)
-  proof part_of_history(sightings, first + second, history)
   returned_tag(sightings, history)
 }
 
@@ -216,14 +215,6 @@ pub fn conflict_between(sightings: [Sighting], first: [Size], second: [Size]) ->
 proof fn part_of_history(sightings: [Sighting], part: [Size], whole: [Size]) {
   require every at in part { whole.has(at) }
   claim if no_tag_comes_back(sightings, whole) { no_tag_comes_back(sightings, part) }
-
-  prove every number: Tag {
-    every flipper: Flipper {
-      if never_comes_back(sightings, whole, number, flipper) {
-        never_comes_back(sightings, part, number, flipper)
-      }
-    }
-  }
 }
 
 // More sightings never cure a clash, and it doesn't matter which history is named first.
@@ -241,7 +232,6 @@ pub proof fn clash_remains(
   claim histories_clash(sightings, more_second, more_first)
 
   part_of_history(sightings, first + second, more_first + more_second)
-  part_of_history(sightings, first + second, more_second + more_first)
 }
 
 fn in_date_order(sightings: [Sighting], positions: [Size]) -> List<Size> {

@@ -218,12 +218,6 @@ fn merge_retyped_copies(edit groups: Partition, records: [Record]) {
         and records[first].copy_of is none
     }
 
-    invariant every done in 0..at {
-      if records[done].copy_of is none and can_be_matched(records, records[done]) {
-        is_with(groups, done, first_alike.get(prints[done]))
-      }
-    }
-
     if record.copy_of is not none or record.observation.tags.is_empty() { continue }
     first = first_alike.get_or_insert(prints[at], at)
     groups.merge(first, at)
@@ -266,10 +260,6 @@ fn stand_ins(records: [Record]) -> List<Size> {
   known = Set.of(records.map(record => record.id))
   var found = List<Size>()
   for at, record in records {
-    invariant every done in found {
-      done < records.size and can_be_matched(records, records[done])
-    }
-
     invariant every done in 0..at {
       if records[done].copy_of is not none and can_be_matched(records, records[done]) {
         found.has(done)

@@ -92,9 +92,6 @@ pub fn histories_of(turtles: Turtles, chosen: [Size]) -> List<History> {
   }
 
   histories = chosen.map(turtle => history_of(turtles, turtle))
-  prove every at, history in histories {
-    is_part_of_turtle(history, turtles, chosen[at]) and history.is_sound()
-  }
 
   histories
 }

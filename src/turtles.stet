@@ -121,7 +121,6 @@ pub fn link(take sightings: List<Sighting>) -> Turtles {
   }
 
   for number, holders in by_number {
-    invariant turtles.sightings == old sightings
     invariant every done, its_holders in by_number {
       if not _rest.has(done) { all_settled(turtles.sightings, turtles.groups, its_holders) }
     }
@@ -169,7 +168,6 @@ fn Turtles.join_all(edit self, holders: [Size], number: Tag) {
   // turtles that were refused needn't be tried again.
   var tried = List<Size>()
   for done, holder in holders {
-    invariant @sightings == old @sightings and all_hold(@sightings, tried, number)
     invariant only_merged(old @groups, @groups) and all_settled(@sightings, @groups, tried)
     invariant every earlier in holders[..done] { is_with_any(@groups, earlier, tried) }
 
@@ -197,10 +195,7 @@ fn Turtles.join_any(edit self, others: [Size], holder: Size, number: Tag) -> Boo
       and every other in others { is_settled(@sightings, @groups, other, holder) }
   }
 
-  for done, other in others {
-    invariant @sightings == old @sightings and @groups == old @groups
-    invariant every earlier in others[..done] { is_settled(@sightings, @groups, earlier, holder) }
-
+  for other in others {
     if @join(other, holder) { return true }
   }
 

@@ -56,14 +56,34 @@ Both turtles are then printed, with the records that clash.
 - `copy_of`, `species`, `shell_cm`, `flipper` and `event` may be left out.
 
 ## What's proved, and what isn't
-Proved, for any records:
+The proofs begin at the records that the search has kept, and end at the list of histories that the report lays out. They hold for any records, in any run that finishes.
+
+Copies:
+- Each record is in exactly one sighting.
+- A marked copy is in one sighting with its original and the other copies of it. So are two unmarked records with the same night, beach, activity, species and numbers, if they have any numbers. A marked copy whose original wasn't found is matched in that way too, unless that would merge two originals.
+- Nothing else makes two records one sighting, and two unmarked records that differ in any of those five never are.
+- A sighting says what its original says, and takes from its copies only a missing species or length. Which record stands among equals is only tested.
+
+Links:
 - Linking puts each sighting in exactly one turtle.
 - No turtle has sightings of two species, even through one of unknown species, and even after an approval.
-- No two sightings of a turtle break the rules above on shells, tags and dates. The rule on a tag that came back is only tested, and so is comparing beaches' names.
-- A turtle's sightings are always connected by numbers that match exactly, so a lookalike links nothing. The step that corrects numbers changes one exactly when an approval names that record and number.
-- A record that's marked as a copy is grouped with its original and with the other copies of it. Making one sighting of each group, and spotting unmarked copies, are only tested.
+- No turtle's sightings break any of the rules above on shells, tags and dates, including the one on a tag that came back.
+- Sightings that share a number are one turtle, unless their two turtles together would break one of those rules. Which turtle gets a sighting that fits two is only tested.
+
+Misreadings:
+- A turtle's sightings are always connected by numbers that match exactly, so a lookalike links nothing.
+- The turtles that are printed are built before any lookalike is worked out or searched for.
+- The step that corrects numbers changes one exactly when an approval names that record and number. That it's given your approvals, and no others, is only tested.
+
+Histories:
+- No record is in two of the histories, or twice in one. Each is in date order, and no two of its sightings clash.
+- They leave out no sighting that was fetched before the lookalikes and has one of the night's numbers, or a number from a printed history. That they include no strangers is only tested.
 - An interval is the number of days since the latest earlier nest in the history.
 
-Only tested: that sightings which fit together do get linked, that the search finds everything or says that it failed, reading the replies, the contradictions, the suggestions, the printed report, and how the steps are put together. That a refused link has a reason is also checked on every run.
+The claims share three small helpers with the code, which are only tested: whether two beaches' names match, whether a record has a number, and whether a sighting has a record.
+
+Also only tested: that the search finds everything or says that it failed, reading the replies, the contradictions and the reasons that they give, the suggestions, and turning the histories into text. That a refused link has a reason to print is checked on every run.
+
+The main test of those runs the whole command on drawn records, copies and approvals. It compares the printed rows, their intervals and the refused links with a plain model, src/model.tests, which has its own code for every rule and never looks for lookalikes.
 
 A misread number that fits a similar turtle in every way can't be told from a true one. On 138,000 made-up records of 20,000 turtles, the histories of 200 were exact when the records were. With 2% of readings wrong, 7 of the 333 printed histories mixed two animals, four in five suggestions were right, and they found five in six of the slips. Such a run takes about two seconds against local servers.

@@ -62,7 +62,7 @@ Copies:
 - Each record is in exactly one sighting.
 - A marked copy is in one sighting with its original and the other copies of it. So are two unmarked records with the same night, beach, activity, species and numbers, if they have any numbers. A marked copy whose original wasn't found is matched in that way too, unless that would merge two originals.
 - Nothing else makes two records one sighting, and two unmarked records that differ in any of those five never are.
-- A sighting says what its original says, and takes from its copies only a missing species or length. Which record stands among equals is only tested.
+- A sighting says what its original says, and takes from its copies only a missing species or length. Which record stands among equals, or where the marks run in a circle, is only tested.
 
 Links:
 - Linking puts each sighting in exactly one turtle.
@@ -77,12 +77,12 @@ Misreadings:
 
 Histories:
 - No record is in two of the histories, or twice in one. Each is in date order, and no two of its sightings clash.
-- They leave out no sighting that was fetched before the lookalikes and has one of the night's numbers, or a number from a printed history. That they include no strangers is only tested.
+- They leave out no sighting that was fetched before the lookalikes and, once corrected, has one of the night's numbers or a number from a printed history. That they include no strangers is only tested.
 - An interval is the number of days since the latest earlier nest in the history.
 
 The claims share three small helpers with the code, which are only tested: whether two beaches' names match, whether a record has a number, and whether a sighting has a record.
 
-Also only tested: that the search finds everything or says that it failed, reading the replies, the contradictions and the reasons that they give, the suggestions, and turning the histories into text. That a refused link has a reason to print is checked on every run.
+Also only tested: that the search finds everything or says that it failed, reading the replies, the contradictions and the reasons that they give, the suggestions, turning the histories into text, and that the command hands each step's answer to the next unchanged. That a refused link has a reason to print is checked on every run.
 
 The main test of those runs the whole command on drawn records, copies and approvals. It compares the printed rows, their intervals and the refused links with a plain model, src/model.tests, which has its own code for every rule and never looks for lookalikes.
 

@@ -90,3 +90,7 @@ test witnesses_of_return {
   ["A1", "C3:L", "A1"]         => none
   ["A1:L", "C3:R", "A1"]       => none
 }
+
+test "two tags can't take turns on a flipper, even if one project never writes flippers down" {
+  expect witnesses_of_return(["A1:L", "C3", "A1", "C3:L"]) == [0, 1, 2, 3]
+}

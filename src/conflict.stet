@@ -87,26 +87,42 @@ spec fn never_comes_back(
         sightings.get(before) is some(a)
           and sightings.get(between) is some(b)
           and sightings.get(after) is some(c)
-          and not comes_back(a.observation, b.observation, c.observation, number, flipper)
+          and not (comes_back(a.observation, b.observation, c.observation, number)
+            and has_tag_on(sightings, history, b.observation, flipper))
       }
     }
   }
 }
 
-// The number is read, then its flipper is seen with another tag and without it, and then it's read
-// again.
+// The number is read, then it's missing, and then it's read again.
 spec fn comes_back(
   before: Observation,
   between: Observation,
   after: Observation,
   number: Tag,
-  flipper: Flipper,
 ) -> Bool {
   before.night < between.night < after.night
     and carries(before, number)
     and not carries(between, number)
     and carries(after, number)
-    and any other in between.tags { other.flipper == flipper }
+}
+
+// A tag never changes flippers, so any sighting in the history can say where it is.
+spec fn has_tag_on(
+  sightings: [Sighting],
+  history: [Size],
+  observation: Observation,
+  flipper: Flipper,
+) -> Bool {
+  any reading in observation.tags { is_placed(sightings, history, reading.number, flipper) }
+}
+
+spec fn is_placed(sightings: [Sighting], history: [Size], number: Tag, flipper: Flipper) -> Bool {
+  any at in history {
+    sightings.get(at) is some(sighting) and any reading in sighting.observation.tags {
+      reading.number == number and reading.flipper == flipper
+    }
+  }
 }
 
 spec fn carries(observation: Observation, number: Tag) -> Bool {
@@ -345,7 +361,6 @@ fn interruption(
         sightings[at].observation,
         sightings[span.last].observation,
         number,
-        flipper,
       )
   }
 

@@ -94,3 +94,28 @@ test witnesses_of_return {
 test "two tags can't take turns on a flipper, even if one project never writes flippers down" {
   expect witnesses_of_return(["A1:L", "C3", "A1", "C3:L"]) == [0, 1, 2, 3]
 }
+
+// Each says which of three tags she had, a year apart, and whether their flipper was written down.
+data Check { has_a1: Bool, has_c3: Bool, has_k5: Bool, is_placed: Bool }
+type Checks = List<Check> where it.size <= 8
+
+fn could_be_hers(checks: [Check], is_placed: fn(Check, Str) -> Bool) -> Bool {
+  sightings = numbered(List.filled_by(checks.size, at => {
+    words = numbers_at(checks[at])
+      .map(number => if is_placed(checks[at], number) { "{number}:L" } else { number })
+    seen("{2000 + at}-07-01", words.join(" "))
+  }))
+
+  conflict_between(sightings, [], List<Size>.filled_by(checks.size, at => at)) is none
+}
+
+fn numbers_at(check: Check) -> List<Text> {
+  all: List<(Text, Bool)> = [("A1", check.has_a1), ("C3", check.has_c3), ("K5", check.has_k5)]
+  all.filter(one => one.1).map(one => one.0)
+}
+
+test "writing a tag's flipper down once is as good as writing it every time" (checks: Checks) {
+  placed = checks.filter(check => check.is_placed).flat_map(check => numbers_at(check))
+  expect could_be_hers(checks, (check, _) => check.is_placed)
+    == could_be_hers(checks, (_, number) => placed.has(number))
+}

@@ -161,15 +161,15 @@ fn tag_came_back(
   between: Observation,
   later: Observation,
 ) -> Bool {
+  placed = history.flat_map(one => one.tags.filter(tag => tag.flipper is not none))
   earlier.night < between.night < later.night
-    and history.any(
-      one => one.tags.any(
-        tag => tag.flipper is not none
-          and numbers_of(earlier).has(tag.number)
-          and numbers_of(later).has(tag.number)
-          and not numbers_of(between).has(tag.number)
-          and between.tags.any(other => other.flipper == tag.flipper)
-      )
+    and placed.any(
+      tag => numbers_of(earlier).has(tag.number)
+        and numbers_of(later).has(tag.number)
+        and not numbers_of(between).has(tag.number)
+        and placed.any(
+          other => other.flipper == tag.flipper and numbers_of(between).has(other.number)
+        )
     )
 }
 

@@ -307,9 +307,20 @@ spec fn spans_night(spans: Map<Tag, Span>, sightings: [Sighting], number: Tag, a
       <= sightings[span.last].observation.night
 }
 
-// Returns the first sighting that has each number on each flipper. A tag never changes flippers, so
-// that one speaks for those that didn't record it.
-fn placements(sightings: [Sighting], history: [Size]) -> Map<(Tag, Flipper), Size> {
+// The first sighting that has each number on each flipper. A tag never changes flippers, so that
+// one speaks for those that didn't record it.
+type Placements = Map<(Tag, Flipper), Size>
+
+spec fn are_placements_of(placed_by: Placements, sightings: [Sighting], history: [Size]) -> Bool {
+  every number: Tag {
+    every flipper: Flipper {
+      placed_by.has((number, flipper)) == is_placed(sightings, history, number, flipper)
+    }
+  }
+}
+
+fn placements(sightings: [Sighting], history: [Size]) -> Placements {
+  claim are_placements_of(result, sightings, history)
   claim every place, at in result {
     history.has(at) and any reading in sightings[at].observation.tags {
       reading.number == place.0 and reading.flipper == place.1
@@ -322,7 +333,7 @@ fn placements(sightings: [Sighting], history: [Size]) -> Map<(Tag, Flipper), Siz
     }
   }
 
-  var placed_by = Map<(Tag, Flipper), Size>()
+  var placed_by = Placements()
   for at in history {
     for reading in sightings[at].observation.tags {
       flipper = reading.flipper else continue
@@ -340,9 +351,11 @@ fn interruption(
   number: Tag,
   flipper: Flipper,
   span: Span,
+  placed_by: Placements,
 ) -> Size? {
   proved require every at in history { at < sightings.size }
   proved require is_span_of(span, sightings, history, number)
+  proved require are_placements_of(placed_by, sightings, history)
   claim (result is none) == never_comes_back(sightings, history, number, flipper)
 
   since = sightings[span.first].observation.night
@@ -351,7 +364,7 @@ fn interruption(
     observation = sightings[at].observation
     since < observation.night < until
       and not observation.has_number(number)
-      and observation.tags.any(reading => reading.flipper == flipper)
+      and observation.tags.any(reading => placed_by.has((reading.number, flipper)))
   })
 
   prove if found is some(at) {
@@ -397,9 +410,14 @@ fn returned_tag(sightings: [Sighting], history: [Size]) -> Conflict? {
     }
 
     span = spans[number]
-    between = interruption(sightings, history, number, flipper, span) else continue
+    between = interruption(sightings, history, number, flipper, span, placed_by) else continue
     var witnesses: List<Size> = [span.first, between, span.last]
     witnesses.push_unique(placed)
+    others = sightings[between].observation.tags
+    if not others.any(other => other.flipper == flipper) {
+      witnesses.push_unique(others.filter_map(other => placed_by.get((other.number, flipper)))[0])
+    }
+
     return Conflict {
       problem: :tag_came_back(number, flipper),
       witnesses: in_date_order(sightings, witnesses),

@@ -267,6 +267,24 @@ test "a number from tonight that fits no living turtle gets guesses"
   })
 }
 
+fn replaced_tag() -> List<Record> {
+  [
+    filed("north/1", seen("2018-07-01", "+A100:L +B300:R")),
+    filed("north/2", seen("2021-07-01", "A100:L +C500:R")),
+    filed("south/1", seen("2024-07-01", "+B800:R")),
+  ]
+}
+
+test "a tag that she lost isn't taken for hers without a word, and is never guessed"
+    with Peers = FakeProjects { records: replaced_tag() } {
+  with_projects(() => {
+    report = run_command("B300").stdout
+    expect report.contains("B300  Turtle 1 (but another tag has taken its place)\n")
+    expect report.contains("- Tonight's B300 may be B800")
+    expect not run_command("B030").stdout.contains("may be")
+  })
+}
+
 test "nothing is guessed for a number that fits, or from a tag that nobody wears now"
     with Peers = FakeProjects { records: past_turtles() } {
   with_projects(() => {

@@ -1,3 +1,7 @@
+import random
+import ./drawn { drawn_observation }
+import ./model { could_be_one_animal }
+import ./record { Observation }
 import ./samples { date, numbered, seen }
 import ./turtles { link }
 
@@ -24,4 +28,20 @@ test "the trail goes on past a refused link, and not to strangers" {
     seen("2024-07-01", "B2 C3"),
   ]))
   expect "{turtles_reached(turtles, ["C3"])}" == "[3, 2, 0]"
+}
+
+test "a number can be on her tonight exactly if a plain model would link a record of it" (
+  seed: u64,
+) {
+  var rng = random.new(seed), observations = List<Observation>()
+  for _ in 0..rng.below(20) { observations.push(drawn_observation(edit rng)) }
+  turtles = link(numbered(observations))
+  for turtle in Set.of(turtles.groups.group_of) {
+    history = history_of(turtles, turtle)
+    so_far = history.sightings.map(sighting => sighting.observation)
+    for number in history.numbers() {
+      tonight = seen("2027-03-01", number, activity: :crawl, species: none)
+      expect (history.absence(number) is none) == could_be_one_animal(so_far + [tonight])
+    }
+  }
 }

@@ -20,14 +20,14 @@
 - A copy is a record with `copy_of`, or one with the same night, beach, activity, species and numbers as another. Beaches' names ignore case and surrounding spaces.
 - A marked copy is matched by what it says only if its original wasn't found, and never so as to merge two unmarked records that differ.
 - An original overrules its copies, which only supply a missing species or length. If the original wasn't found, a copy of it overrules the copies made from that copy. Among equals, or where the marks run in a circle, the first by project and id stands. A copy that differs is reported.
-- A tag's flipper need only be written down once for the rule on a tag that came back to apply to all of its readings.
+- A tag's flipper need only be written down once for the rule on a tag that came back to apply to all of its readings. So does that of the tag that took its place.
 - Two other records of one turtle's nest on one night and beach count as one nest, and are reported. So are a date after today in UTC, and a number that's twice on one record.
 - Where a sighting fits either of two turtles that can't be one, two shared numbers beat one, and then the number that was seen first wins.
 - The report has the night's turtles, and those that they lead to through refused links or overruled copies, apart from a copy that only a lookalike found. Where several share a number, each is set against the first seen with it.
 - A lookalike is one slip away: a confusable character (src/tag.stet lists them), or two neighbors swapped.
 - A record is suspected of a misreading only if one of its numbers was read on that turtle no other time, and only if the corrected history passes every check. If its other tag agrees with a suggestion, those without such support are dropped.
 - A newly applied tag is only suspected of being a number that was read at least twice, and never applied.
-- One of the night's numbers gets guesses only if no living turtle still wears it. To follow a guess, run again with that number.
+- One of the night's numbers gets guesses only if no living turtle still wears it: a tag is gone once it's removed, or another takes its place. To follow a guess, run again with that number.
 - An approval changes one sighting and its copies, and can't override a check. The last one for a reading wins, and the command line comes after the file. One that changes nothing is pointed out.
 - An unreadable record gives the warning and exit code 1 even if it was only fetched as a lookalike, since it may be the misread one.
 - A call to a server is tried up to four times, for 30 seconds each.

@@ -114,12 +114,29 @@ pub fn History.numbers(self) -> List<Tag> {
 pub table Absence | reason: Str {
   found_dead      | "she was found dead"
   tag_removed     | "this tag was removed"
+  tag_replaced    | "another tag has taken its place"
 }
 
 // Returns why she can't be on the beach with this number now, or none if she can.
 pub fn History.absence(self, number: Tag) -> Absence? {
   if @sightings.any(sighting => sighting.observation.activity is :dead) { return :found_dead }
-  if @readings_of(number).any(reading => reading.event is :removed) { :tag_removed } else { none }
+  if @readings_of(number).any(reading => reading.event is :removed) { return :tag_removed }
+  if @has_replaced(number) { :tag_replaced } else { none }
+}
+
+// Whether she has since been seen without this number, and with another that's worn on its flipper.
+fn History.has_replaced(self, number: Tag) -> Bool {
+  with_it = @sightings.filter(sighting => sighting.observation.has_number(number))
+  since = with_it.map(sighting => sighting.observation.night).min() else return false
+  flippers = @readings_of(number).filter_map(reading => reading.flipper)
+  readings = @sightings.flat_map(sighting => sighting.observation.tags)
+  on_its_flipper = readings.filter(reading => flippers.any(flipper => reading.flipper == flipper))
+  rivals = Set.of(on_its_flipper.map(reading => reading.number))
+  @sightings.any(
+    later => later.observation.night > since
+      and not later.observation.has_number(number)
+      and later.observation.tags.any(reading => rivals.has(reading.number))
+  )
 }
 
 pub fn History.readings_of(self, number: Tag) -> List<Reading> {

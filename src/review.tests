@@ -46,3 +46,21 @@ test "the records of every turtle that was reached are reviewed" {
   sightings = numbered([seen("2019-07-01", "A1"), seen("2052-07-01", "A1", species: :hawksbill)])
   expect found_from("A1", sightings) is [:refused_link(_), :in_the_future(_, _)]
 }
+
+// The bare copy stands, since neither is marked and north sorts first.
+fn found_with_copy(original: Str, copied: Str, later: Str) -> List<Contradiction> {
+  found_from("A1", sightings_of([
+    filed("south/1", seen("2018-07-01", original)),
+    filed("north/1", seen("2018-07-01", copied)),
+    filed("south/2", seen("2022-07-01", later)),
+  ]))
+}
+
+test "a bare copy doesn't hide a tag that changed flippers, or was removed" {
+  expect found_with_copy("A1:L", "A1", later: "A1:R") is [:refused_link(_)]
+  expect found_with_copy("-A1:L", "A1:L", later: "A1:L") is [:copy_differs(_, _, [:tags])]
+}
+
+test "an exact copy doesn't differ, even if it has one number on both flippers" {
+  expect found_with_copy("A1:L A1:R", "A1:L A1:R", later: "B2") is [:number_written_twice(_, _)]
+}

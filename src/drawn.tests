@@ -92,13 +92,21 @@ fn drawn_id(edit rng: Rng, at: Int) -> RecordId {
 
 // Any mistake is taken from `other`.
 fn retyped(edit rng: Rng, source: Observation, other: Observation) -> Observation {
-  match rng.below(8) {
+  match rng.below(10) {
     0 => Observation { ..source, night: other.night }
     1 => Observation { ..source, species: other.species, shell: other.shell }
     2 => Observation { ..source, tags: other.tags }
     3 => Observation {
       ..source,
       tags: source.tags.map(reading => Reading { ..reading, number: misread(reading.number) }),
+    }
+    4 => Observation {
+      ..source,
+      tags: source.tags.map(reading => Reading { ..reading, flipper: none }),
+    }
+    5 => Observation {
+      ..source,
+      tags: source.tags.map(reading => Reading { ..reading, event: :seen }),
     }
     else => Observation { ..source, tags: source.tags.reversed() }
   }

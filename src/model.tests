@@ -1,7 +1,7 @@
 // The rules in README.md and NOTES.md, written the slow and obvious way. It must share no logic
 // with the program, or one slip would change both.
 import ./approval { Approval }
-import ./record { Observation, Record }
+import ./record { Observation, Reading, Record }
 
 // ## The search
 
@@ -75,9 +75,39 @@ pub fn visits_of(found: [Record]) -> List<Visit> {
     if record.copy_of is none or not have_originals { unite(edit groups, first, at) }
   }
 
-  Set.of(groups).keys().map(group => Visit {
-    records: positions.filter(at => groups[at] == group).map(at => records[at]),
-  })
+  Set.of(groups)
+    .keys()
+    .map(group => with_flippers(positions.filter(at => groups[at] == group).map(at => records[at])))
+}
+
+fn with_flippers(take records: List<Record>) -> Visit {
+  copied = records[1..].flat_map(record => record.observation.tags)
+  for edit reading in records[0].observation.tags {
+    flippers =
+      copied.filter(other => other.number == reading.number).filter_map(other => other.flipper)
+    reading.flipper = reading.flipper else flippers.first()
+  }
+
+  Visit { records }
+}
+
+// Whether the copy has the same numbers, and all else that it says can be read from the sighting.
+pub fn adds_nothing(copied: Observation, sighting: Observation) -> Bool {
+  (copied.night, beach_of(copied), copied.activity)
+      == (sighting.night, beach_of(sighting), sighting.activity)
+    and [none, sighting.species].has(copied.species)
+    and [none, sighting.shell].has(copied.shell)
+    and Set.of(numbers_of(copied)) == Set.of(numbers_of(sighting))
+    and copied.tags.all(reading => sighting.tags.any(full => abridged(full).has(reading)))
+}
+
+fn abridged(reading: Reading) -> List<Reading> {
+  [
+    reading,
+    Reading { ..reading, flipper: none },
+    Reading { ..reading, event: :seen },
+    Reading { number: reading.number },
+  ]
 }
 
 pub fn approved(visit: Visit, approvals: [Approval]) -> Visit {

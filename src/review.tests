@@ -1,4 +1,7 @@
+import random
+import ./drawn { drawn_records }
 import ./history { turtles_reached }
+import ./model { adds_nothing }
 import ./samples { date, filed, numbered, seen }
 import ./sighting { sightings_of }
 import ./turtles { link }
@@ -63,4 +66,19 @@ test "a bare copy doesn't hide a tag that changed flippers, or was removed" {
 
 test "an exact copy doesn't differ, even if it has one number on both flippers" {
   expect found_with_copy("A1:L A1:R", "A1:L A1:R", later: "B2") is [:number_written_twice(_, _)]
+}
+
+test "a copy is reported exactly if its sighting leaves out or overrules something that it says" (
+  seed: u64,
+) {
+  var rng = random.new(seed)
+  turtles = link(sightings_of(drawn_records(edit rng)))
+  everyone = Set.of(turtles.groups.group_of).keys()
+  found = contradictions(turtles, everyone, Map(), today: date("2027-03-01"))
+  for sighting in turtles.sightings {
+    for other in sighting.copies {
+      is_reported = found.any(one => one is :copy_differs(id, _, _) and id == other.id)
+      expect is_reported != adds_nothing(other.observation, sighting.observation)
+    }
+  }
 }

@@ -1,7 +1,7 @@
 // Turns records into sightings, so that one that was copied between projects counts once.
 import ./approval { Approval }
 import ./copies { group_copies, is_marked_copy, is_outranked, is_retyped_copy, no_copy_crosses }
-import ./record { Observation, Record, RecordId, have_distinct_ids }
+import ./record { Flipper, Observation, Reading, Record, RecordId, have_distinct_ids }
 import ./tag { Tag }
 
 // `id` and `observation` are the original record's. `copies` are the other records of it.
@@ -187,10 +187,12 @@ spec fn copies_another(record: Record, sighting: Sighting) -> Bool {
   record.copy_of is some(original) and original != record.id and sighting.has_record(original)
 }
 
-// The copies supply a species or a length if the original has none, and nothing else.
+// The copies supply a species, a length or a tag's flipper if the original has none, and nothing
+// else.
 spec fn only_gaps_are_filled(original: Observation, sighting: Sighting) -> Bool {
   merged = sighting.observation
-  merged == Observation { ..original, species: merged.species, shell: merged.shell }
+  merged
+      == Observation { ..original, species: merged.species, shell: merged.shell, tags: merged.tags }
     and is_filled_from(
       merged.species,
       original.species,
@@ -201,6 +203,28 @@ spec fn only_gaps_are_filled(original: Observation, sighting: Sighting) -> Bool 
       original.shell,
       sighting.copies.map(other => other.observation.shell),
     )
+    and merged.tags.size == original.tags.size
+    and every at, reading in original.tags {
+      only_flipper_is_filled(merged.tags[at], reading, sighting.copies)
+    }
+}
+
+spec fn only_flipper_is_filled(merged: Reading, original: Reading, copies: [Record]) -> Bool {
+  if original.flipper is not none { return merged == original }
+  merged == Reading { ..original, flipper: merged.flipper }
+    and if merged.flipper is some(flipper) {
+      any_copy_places(copies, original.number, flipper)
+    } else {
+      every flipper: Flipper { not any_copy_places(copies, original.number, flipper) }
+    }
+}
+
+spec fn any_copy_places(copies: [Record], number: Tag, flipper: Flipper) -> Bool {
+  any other in copies {
+    any reading in other.observation.tags {
+      reading.number == number and reading.flipper == flipper
+    }
+  }
 }
 
 spec fn is_filled_from<T: Exact>(merged: T?, original: T?, copies: [T?]) -> Bool {

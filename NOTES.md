@@ -5,7 +5,7 @@
 - **Where does "can't be right" begin?** The limits are a programmer's guesses for nesting females, and a biologist should confirm them: two measurements of a shell may differ by 5 cm, a shell grows at most 2 cm a year, and nests are at least 7 days apart.
 - **Should a small contradiction break a link?** Every one does, even left and right swapped on a data sheet, because a false history misleads more than a history in two pieces. Both pieces are printed, and they join once the project corrects its record.
 - **Is "the night's tag numbers" all that the patrol gives?** It's taken to be. Tonight's species and lengths are only checked once they're in a project's records, and two numbers typed together aren't assumed to be on one animal.
-- **Should a copy that only a lookalike finds count as evidence?** It doesn't. A copy whose numbers were all mistyped can turn up in the search for lookalikes. It's then reported as a copy that differs, but it supplies no species or length and can't stand for the sighting, since a guess at a number would otherwise change a history. To have it count, add its number to the night's.
+- **Should a copy that only a lookalike finds count as evidence?** It doesn't. A copy whose numbers were all mistyped can turn up in the search for lookalikes. It's then reported as a copy that differs, but it supplies no species, length or flipper and can't stand for the sighting, since a guess at a number would otherwise change a history. To have it count, add its number to the night's.
 
 ## Rules that must always hold
 1. Each sighting belongs to at most one turtle.
@@ -19,7 +19,7 @@
 - A tag number ignores case, spaces and hyphens. Leading zeros count.
 - A copy is a record with `copy_of`, or one with the same night, beach, activity, species and numbers as another. Beaches' names ignore case and surrounding spaces.
 - A marked copy is matched by what it says only if its original wasn't found, and never so as to merge two unmarked records that differ.
-- An original overrules its copies, which only supply a missing species or length. If the original wasn't found, a copy of it overrules the copies made from that copy. Among equals, or where the marks run in a circle, the first by project and id stands. A copy that differs is reported.
+- An original overrules its copies, which only supply a missing species, length or flipper. If the original wasn't found, a copy of it overrules the copies made from that copy. Among equals, or where the marks run in a circle, the first by project and id stands. A copy that differs is reported, as is one that alone says that a tag was applied or removed.
 - A tag's flipper need only be written down once for the rule on a tag that came back to apply to all of its readings. So does that of the tag that took its place.
 - Two other records of one turtle's nest on one night and beach count as one nest, and are reported. So are a date after today in UTC, and a number that's twice on one record.
 - Where a sighting fits either of two turtles that can't be one, two shared numbers beat one, and then the number that was seen first wins.

@@ -62,7 +62,7 @@ Copies:
 - Each record is in exactly one sighting.
 - A marked copy is in one sighting with its original and the other copies of it. So are two unmarked records with the same night, beach, activity, species and numbers, if they have any numbers. A marked copy whose original wasn't found is matched in that way too, unless that would merge two originals.
 - Nothing else makes two records one sighting, and two unmarked records that differ in any of those five never are.
-- A sighting says what its original says, and takes from its copies only a missing species or length. Which record stands among equals, or where the marks run in a circle, is only tested.
+- A sighting says what its original says, and takes from its copies only a missing species, length or flipper. Which record stands among equals, or where the marks run in a circle, is only tested.
 
 Links:
 - Linking puts each sighting in exactly one turtle.

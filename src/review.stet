@@ -2,7 +2,7 @@
 import time { Date }
 import ./conflict { Conflict }
 import ./history { history_of, wearers_by_number }
-import ./record { Observation, Record, RecordId }
+import ./record { Observation, Reading, Record, RecordId }
 import ./sighting { Sighting }
 import ./tag { Tag }
 import ./turtles { Turtles }
@@ -90,17 +90,25 @@ fn differing_copies(id: RecordId, original: Observation, copies: [Record]) -> Li
   found
 }
 
-// A copy may leave out the species, the length or a flipper without contradicting its original.
-fn differs(detail: Detail, a: Observation, b: Observation) -> Bool {
+// A copy may leave out the species, the length, a flipper or an event without contradicting its
+// original.
+fn differs(detail: Detail, original: Observation, copied: Observation) -> Bool {
   match detail {
-    :night => a.night != b.night
-    :beach => not a.is_on_same_beach(b)
-    :activity => a.activity != b.activity
-    :species => disagree(a.species, b.species)
-    :shell => disagree(a.shell, b.shell)
-    :tags => Set.of(a.numbers()) != Set.of(b.numbers())
-      or a.tags.any(x => b.tags.any(y => x.number == y.number and disagree(x.flipper, y.flipper)))
+    :night => original.night != copied.night
+    :beach => not original.is_on_same_beach(copied)
+    :activity => original.activity != copied.activity
+    :species => disagree(original.species, copied.species)
+    :shell => disagree(original.shell, copied.shell)
+    :tags => Set.of(original.numbers()) != Set.of(copied.numbers())
+      or copied.tags.any(reading => not original.tags.any(own => says_as_much(own, reading)))
   }
+}
+
+// An event that was left out is read as `seen`.
+fn says_as_much(original: Reading, copied: Reading) -> Bool {
+  original.number == copied.number
+    and (copied.flipper is none or copied.flipper == original.flipper)
+    and (copied.event is :seen or copied.event == original.event)
 }
 
 fn disagree<T: Equal>(a: T?, b: T?) -> Bool { a is not none and b is not none and a != b }

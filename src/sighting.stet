@@ -268,5 +268,21 @@ fn filled_in(original: Observation, copies: [Record]) -> Observation {
       else copies.first_where(other => other.observation.species is not none)?.observation.species,
     shell: original.shell
       else copies.first_where(other => other.observation.shell is not none)?.observation.shell,
+    tags: original.tags.map(reading => with_flipper(reading, copies)),
   }
+}
+
+fn with_flipper(reading: Reading, copies: [Record]) -> Reading {
+  claim only_flipper_is_filled(result, reading, copies)
+
+  if reading.flipper is not none { return reading }
+  for other in copies {
+    for copied in other.observation.tags {
+      if copied.number == reading.number and copied.flipper is not none {
+        return Reading { ..reading, flipper: copied.flipper }
+      }
+    }
+  }
+
+  reading
 }

@@ -63,6 +63,14 @@ test "a copy leads to its original even if they share no number"
   })
 }
 
+test "a number that's only on an overruled copy isn't said to have no sightings"
+    with Peers = FakeProjects { records: mistyped_copy() } {
+  with_projects(() => {
+    expect run_command("Q5").stdout
+      .contains("Q5  Turtle 1 (but only on a copy that was overruled)\n")
+  })
+}
+
 test "a third project's record is known from its copy alone"
     with Peers = FakeProjects {
       records: [filed("south/1", seen("2022-07-15", "A1"), copy_of: "east/2")],

@@ -6,7 +6,7 @@ import server/scenarios {
 import random
 import time { Date }
 import ./drawn { drawn_approvals, drawn_records, numbers, one_of }
-import ./model { Visit, expect_well_linked, numbers_of, visits_to_print }
+import ./model { Visit, all_numbers, expect_well_linked, numbers_of, visits_to_print }
 import ./fake_projects { FakeProjects, reply_with }
 import ./record { Record, RecordId }
 import ./samples { filed, seen }
@@ -380,6 +380,25 @@ fn expect_rows_to_show(rows: [Text], history: [Visit]) {
   }
 }
 
+// Each of the night's numbers is answered with every turtle that has it on any record, and no
+// other.
+fn expect_tonight_to_be_answered(report: Str, night_tags: [Text], histories: [List<Visit>]) {
+  for tag in night_tags {
+    line =
+      report.lines().first_where(line => line.starts_with("  {tag}  ")) else panic("it's listed")
+    var holders = 0
+    for at, history in histories {
+      if not history.any(visit => all_numbers(visit).has(tag)) { continue }
+      holders += 1
+      is_worn = history.any(visit => numbers_of(visit.observation()).has(tag))
+      expect "{line} ".contains("Turtle {at + 1} ")
+      expect line.contains("Turtle {at + 1} (but only on a copy") != is_worn
+    }
+
+    expect line.count("Turtle ") == holders and line.contains("no sightings") == (holders == 0)
+  }
+}
+
 // Each turtle that shares a number is set against the first that was seen with it, and no other is.
 fn expect_refusals_to_be_told(report: Str, histories: [List<Visit>]) {
   var pairs = Set<(Int, Int)>()
@@ -427,6 +446,7 @@ test "the histories are those of a plain closure, for drawn records, copies and 
       )
       expect_well_linked(histories.map(history => history.map(visit => visit.observation())))
       for at, rows in tables { expect_rows_to_show(rows, histories[at]) }
+      expect_tonight_to_be_answered(run.stdout, night_tags, histories)
       expect_refusals_to_be_told(run.stdout, histories)
     }
   })

@@ -144,7 +144,7 @@ pub fn visits_to_print(
   }
 }
 
-fn all_numbers(visit: Visit) -> List<Text> {
+pub fn all_numbers(visit: Visit) -> List<Text> {
   visit.records.flat_map(record => numbers_of(record.observation))
 }
 

@@ -181,6 +181,11 @@ pub fn wearers_by_number(turtles: Turtles) -> Map<Tag, List<Size>> {
   turtles_by_number(turtles, turtles.sightings.map(sighting => sighting.observation.numbers()))
 }
 
+// The same, but a number also counts if it's only on a copy that was overruled.
+pub fn mentions_by_number(turtles: Turtles) -> Map<Tag, List<Size>> {
+  turtles_by_number(turtles, turtles.sightings.map(sighting => sighting.numbers_in_any_record()))
+}
+
 // `numbers` has a list for each sighting.
 fn turtles_by_number(turtles: Turtles, numbers: [List<Tag>]) -> Map<Tag, List<Size>> {
   proved require numbers.size == turtles.sightings.size

@@ -5,8 +5,8 @@ import unicode
 import ./approval { Approval }
 import ./conflict { Problem, growth_mm_per_year, measuring_error_mm, min_days_between_nests }
 import ./history {
-  History, are_separate_turtles, histories_of, history_of, leave_nothing_out, turtles_reached,
-  wearers_by_number,
+  History, are_separate_turtles, histories_of, history_of, leave_nothing_out, mentions_by_number,
+  turtles_reached,
 }
 import ./misreading { guesses, suggestions }
 import ./nearby { Nearby }
@@ -78,15 +78,12 @@ fn left_out(unreadable: [Unreadable]) -> Text {
 }
 
 fn tonight(findings: Findings, labels: Labels) -> Text {
-  wearers = wearers_by_number(findings.turtles)
+  mentions = mentions_by_number(findings.turtles)
   var rows = List<List<Text>>()
   for tag in findings.night_tags {
-    answer = if wearers.get(tag) is some(turtles) {
+    answer = if mentions.get(tag) is some(turtles) {
       turtles
-        .map(turtle => {
-          absence = history_of(findings.turtles, turtle).absence(tag)
-          "Turtle {labels[turtle]}" + (absence.map(why => " (but {why.reason})") else "")
-        })
+        .map(turtle => "Turtle {labels[turtle]}" + doubt(history_of(findings.turtles, turtle), tag))
         .join(" or ")
     } else {
       "no sightings"
@@ -96,6 +93,12 @@ fn tonight(findings: Findings, labels: Labels) -> Text {
   }
 
   section("Tonight's tags", aligned(rows))
+}
+
+// Says why the turtle that was met with this number may not be her, if there's a reason.
+fn doubt(history: History, number: Tag) -> Text {
+  if not history.numbers().has(number) { return " (but only on a copy that was overruled)" }
+  history.absence(number).map(why => " (but {why.reason})") else ""
 }
 
 fn history_tables(histories: [History]) -> List<Text> {

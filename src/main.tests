@@ -342,6 +342,15 @@ test "an approval that matches no record is pointed out, and one for another tur
   })
 }
 
+test "an approval that corrects only a copy isn't said to be unused"
+    with Peers = FakeProjects { records: mistyped_copy() } {
+  with_projects(() => {
+    report = run_command("A1 --approve south/1:Q5=A1").stdout
+    expect report.contains("- Q5 on south/1 was taken as A1 (Turtle 1).")
+    expect not report.contains("wasn't used") and not report.contains("differ")
+  })
+}
+
 test "a mistake in the file of approvals is refused by its line" with Peers = FakeProjects {} {
   with_projects(() => {
     write_file("approved", "north/1:B284=B234\nB284=B234\n")

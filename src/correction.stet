@@ -14,27 +14,50 @@ spec fn is_approved(approvals: [Approval], sighting: Sighting, written: Tag, mea
   }
 }
 
+// One of the sighting's records has been corrected, by the approvals in `followed`.
+spec fn is_corrected(
+  before: Observation,
+  after: Observation,
+  sighting: Sighting,
+  approvals: [Approval],
+  followed: [Approval],
+) -> Bool {
+  after == Observation { ..before, tags: after.tags }
+    and after.tags.size == before.tags.size
+    and every at, reading in before.tags {
+      (written, meant) = (reading.number, after.tags[at].number)
+      after.tags[at] == Reading { ..reading, number: meant }
+        // **No change without approval,** which has to name this sighting and both numbers.
+        and (meant == written or is_approved(approvals, sighting, written, meant))
+        // **No change in secret.** The user is told of those that were followed.
+        and (meant == written or is_approved(followed, sighting, written, meant))
+        // **No approval is ignored,** unless another one for the same reading is followed.
+        and every approval in approvals {
+          if is_approved(approvals, sighting, written, approval.meant) {
+            is_approved(approvals, sighting, written, meant)
+          }
+        }
+    }
+}
+
 pub fn corrected(sighting: Sighting, approvals: [Approval]) -> Sighting {
   claim result.id == sighting.id and result.copies.size == sighting.copies.size
-  claim every at, other in sighting.copies { result.copies[at].id == other.id }
-  claim result.observation == Observation { ..sighting.observation, tags: result.observation.tags }
-  claim result.observation.tags.size == sighting.observation.tags.size
-
-  // **No change without approval,** which has to name this record and both numbers.
-  claim every at, before in sighting.observation.tags {
-    after = result.observation.tags[at]
-    after == Reading { ..before, number: after.number }
-      and (after.number == before.number
-        or is_approved(approvals, sighting, before.number, after.number))
+  claim is_corrected(sighting.observation, result.observation, sighting, approvals, result.approved)
+  claim every at, other in sighting.copies {
+    result.copies[at].id == other.id
+      and is_corrected(
+        other.observation,
+        result.copies[at].observation,
+        sighting,
+        approvals,
+        result.approved,
+      )
   }
 
-  // **No approval is ignored,** unless another one for the same reading is followed.
-  claim every at, before in sighting.observation.tags {
-    every approval in approvals {
-      if is_approved(approvals, sighting, before.number, approval.meant) {
-        is_approved(approvals, sighting, before.number, result.observation.tags[at].number)
-      }
-    }
+  claim every approval in result.approved {
+    approvals.has(approval)
+      and sighting.has_record(approval.record)
+      and sighting.mentions(approval.written)
   }
 
   own = approvals.filter(approval => sighting.has_record(approval.record))

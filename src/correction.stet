@@ -68,8 +68,23 @@ pub fn corrected(sighting: Sighting, approvals: [Approval]) -> Sighting {
       ..other,
       observation: renumbered(other.observation, own),
     }),
-    approved: sighting.observation.tags.filter_map(reading => approval_of(reading.number, own)),
+    approved: approvals_followed(sighting, own),
   }
+}
+
+fn approvals_followed(sighting: Sighting, approvals: [Approval]) -> List<Approval> {
+  claim every approval in result {
+    approvals.has(approval) and sighting.mentions(approval.written)
+  }
+
+  claim every number: Tag {
+    if sighting.mentions(number) and approval_of(number, approvals) is some(approval) {
+      result.has(approval)
+    }
+  }
+
+  numbers = Set.of(sighting.numbers_in_any_record()).keys()
+  numbers.filter_map(number => approval_of(number, approvals))
 }
 
 fn renumbered(observation: Observation, approvals: [Approval]) -> Observation {

@@ -351,6 +351,16 @@ test "an approval that corrects only a copy isn't said to be unused"
   })
 }
 
+test "a second file of approvals is refused, and doesn't push out the first"
+    with Peers = FakeProjects { records: misread() } {
+  with_projects(() => {
+    write_file("approved", "north/1:B284=B234\n")
+    write_file("more", "")
+    run = run_command("A100 --approvals approved --approvals more")
+    expect run.exit_code == 2 and run.stderr.contains("--approvals was given twice")
+  })
+}
+
 test "a mistake in the file of approvals is refused by its line" with Peers = FakeProjects {} {
   with_projects(() => {
     write_file("approved", "north/1:B284=B234\nB284=B234\n")

@@ -100,7 +100,7 @@ fn investigate(take projects: List<Project>, night_tags: [Tag], approvals: [Appr
 }
 
 fn main() -> u8 {
-  options = cli.read<Options>("turtles") catch e { return cli.report(e) }
+  options = cli.read<Options>("turtles", reject_repeats: true) catch e { return cli.report(e) }
   tags = checked_tags(options) catch e { return cli.report(e) }
   approvals = all_approvals(options) catch e { return cli.report(e) }
   projects = configured_projects() catch e { return io.report(2, "turtles: {e}") }

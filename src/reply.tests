@@ -52,3 +52,7 @@ test "a record with a bad value is named, with the reason" {
 test "an id that a shell could run is refused" {
   expect read(whole.replace(`"7"`, `"$(reboot)"`)) fails Unreadable { name: "south/?", .. }
 }
+
+test "an event may be null" {
+  expect read(whole.replace(`"applied"`, "null")) == read(whole.replace("applied", "seen"))
+}

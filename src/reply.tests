@@ -53,6 +53,15 @@ test "an id that a shell could run is refused" {
   expect read(whole.replace(`"7"`, `"$(reboot)"`)) fails Unreadable { name: "south/?", .. }
 }
 
-test "an event may be null" {
-  expect read(whole.replace(`"applied"`, "null")) == read(whole.replace("applied", "seen"))
+test "whatever may be left out may be null, and means the same" {
+  (field, value) = each(
+    ("copy_of", `{"project": "north", "id": "N-1"}`),
+    ("species", `"green"`),
+    ("shell_cm", "104.26"),
+    ("flipper", `"front_left"`),
+    ("event", `"applied"`),
+  )
+  left_out = read(whole.replace(`, "` + field + `": ` + value, ""))
+  expect left_out is not none and left_out != read(whole)
+  expect read(whole.replace(value, "null")) == left_out
 }

@@ -53,7 +53,7 @@ Both turtles are then printed, with the records that clash.
 - `project` and `id` are strings of letters, digits, `.`, `_` and `-`. `night` is the date on which the patrol began.
 - `activity` is nest, crawl or dead. `species` is green, leatherback, hawksbill, loggerhead, olive_ridley, kemps_ridley or flatback. `shell_cm` is the curved length, up to 300.
 - `flipper` is front_left, front_right, rear_left or rear_right. `event` is seen, applied or removed.
-- `copy_of`, `species`, `shell_cm`, `flipper` and `event` may be left out.
+- `copy_of`, `species`, `shell_cm`, `flipper` and `event` may be left out, or null.
 
 ## What's proved, and what isn't
 The proofs begin at the records that the search has kept, and end at the list of histories that the report lays out. They hold for any records, in any run that finishes.

@@ -20,7 +20,7 @@ data SentRecord is Json {
   tags: List<SentReading>,
 }
 
-data SentReading { number: Text, flipper: Flipper?, event: TagEvent = :seen }
+data SentReading { number: Text, flipper: Flipper?, event: TagEvent? }
 
 // A record that had to be left out. `name` is the project's, and the record's id if it has one.
 pub data Unreadable { name: Text, reason: Text }
@@ -57,7 +57,7 @@ fn decode_record(project: Name, raw: json.RawJson) -> Record {
     tags: sent.tags.map(reading => Reading {
       number: checked_tag(reading.number),
       flipper: reading.flipper,
-      event: reading.event,
+      event: reading.event else :seen,
     }),
   }
 

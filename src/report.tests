@@ -53,3 +53,17 @@ test "a poor record is still printed" {
   expect text.contains("Turtle 1: species unknown, 1 nest, tagged A1\n")
   expect text.contains("- north/0 has A1 more than once.\n")
 }
+
+// Once A8 is taken as A3, the link goes to the turtle that was seen with A3 first.
+test "a suggestion doesn't promise one turtle when accepting it would give her to another" {
+  text = report_on_a1([
+    seen("2014-07-01", "A3", species: :hawksbill),
+    seen("2018-07-01", "A3 A1"),
+    seen("2021-07-01", "A8", species: none),
+  ])
+  expect text.contains("""
+    (last seen 2021-07-01) to Turtle 1.
+          Another turtle shares a number with her, so it may turn out otherwise.
+          To accept: --approve north/2:A8=A3
+    """)
+}

@@ -13,7 +13,8 @@ pub data Suggestion {
   turtle: Size,
   wearer: Size,
   effect: Effect,
-  is_backed: Bool,  // another number on the record is the wearer's too
+  is_backed: Bool,   // another number on the record is the wearer's too
+  is_certain: Bool,  // accepting it is sure to have that effect
 }
 
 pub type Effect = explains_stray_number | joins_histories | moves_record
@@ -82,6 +83,7 @@ fn suggestions_for(
             wearer,
             effect,
             is_backed: not backing.is_empty(),
+            is_certain: true,
           })
         }
       }

@@ -80,21 +80,49 @@ test "a number that the user approved isn't questioned again" {
   expect suggestions(link(sightings), [0, 1]).is_empty()
 }
 
-test "each suggestion would make a history that a plain model allows" (seed: u64) {
+// Returns the positions of the sightings that the suggestion says would be one turtle.
+fn promised_by(suggestion: Suggestion, turtles: Turtles) -> List<Size> {
+  List<Size>
+    .filled_by(turtles.sightings.size, at => at)
+    .filter(
+      at => turtles.sightings[at].id == suggestion.approval.record
+        or turtles.turtle_of(at) == suggestion.wearer
+        or (turtles.turtle_of(at) == suggestion.turtle and suggestion.effect is not :moves_record)
+    )
+}
+
+fn drawn_turtles(seed: u64) -> Turtles {
   var rng = random.new(seed), observations = List<Observation>()
   for _ in 0..rng.below(12) { observations.push(drawn_observation(edit rng)) }
-  turtles = link(numbered(observations))
-  for suggestion in suggestions(turtles, turtles.groups.group_of) {
-    var history = List<Observation>()
-    for at, sighting in turtles.sightings {
-      turtle = turtles.turtle_of(at)
-      if sighting.id == suggestion.approval.record
-          or turtle == suggestion.wearer
-          or (turtle == suggestion.turtle and suggestion.effect is not :moves_record) {
-        history.push(corrected(sighting, [suggestion.approval]).observation)
-      }
-    }
+  link(numbered(observations))
+}
 
-    expect could_be_one_animal(history)
+fn accepted(suggestion: Suggestion, turtles: Turtles) -> List<Sighting> {
+  turtles.sightings.map(sighting => corrected(sighting, [suggestion.approval]))
+}
+
+test "each suggestion would make a history that a plain model allows" (seed: u64) {
+  turtles = drawn_turtles(seed)
+  for suggestion in suggestions(turtles, turtles.groups.group_of) {
+    sightings = accepted(suggestion, turtles)
+    expect could_be_one_animal(
+      promised_by(suggestion, turtles).map(at => sightings[at].observation)
+    )
+  }
+}
+
+test "accepting a suggestion makes just the history that it promised, unless it was in doubt" (
+  seed: u64,
+) {
+  turtles = drawn_turtles(seed)
+  is_any_number_shared = wearers_by_number(turtles).any((_, wearers) => wearers.size > 1)
+  for suggestion in suggestions(turtles, turtles.groups.group_of) {
+    if suggestion.is_certain {
+      expect link(accepted(suggestion, turtles)).groups
+        .groups()
+        .has(promised_by(suggestion, turtles))
+    } else {
+      expect is_any_number_shared or suggestion.effect is :moves_record
+    }
   }
 }

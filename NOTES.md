@@ -26,6 +26,7 @@
 - The report has the night's turtles, and those that they lead to through refused links or overruled copies, apart from a copy that only a lookalike found. Where several share a number, each is set against the first seen with it.
 - A lookalike is one slip away: a confusable character (src/tag.stet lists them), or two neighbors swapped.
 - A record is suspected of a misreading only if one of its numbers was read on that turtle no other time, and only if the corrected history passes every check. If its other tag agrees with a suggestion, those without such support are dropped.
+- An approval corrects a number, and doesn't choose a turtle. So a suggestion says that it may turn out otherwise if the history that it would make shares a number with another.
 - A newly applied tag is only suspected of being a number that was read at least twice, and never applied.
 - One of the night's numbers gets guesses only if no living turtle still wears it: a tag is gone once it's removed, or another takes its place. To follow a guess, run again with that number.
 - An approval changes one sighting and its copies, and can't override a check. The last one for a reading wins, and the command line comes after the file. One that changes nothing is pointed out.

@@ -76,14 +76,15 @@ fn suggestions_for(
           continue
         }
 
-        if would_fit(corrected(sighting, [approval]), effect, history, histories[wearer]) {
+        mended = corrected(sighting, [approval])
+        if would_fit(mended, effect, history, histories[wearer]) {
           found.push(Suggestion {
             approval,
             turtle,
             wearer,
             effect,
             is_backed: not backing.is_empty(),
-            is_certain: true,
+            is_certain: not is_contested(mended, effect, histories, wearers, turtle, wearer),
           })
         }
       }
@@ -119,6 +120,30 @@ fn would_fit(sighting: Sighting, effect: Effect, own: History, wearers: History)
       could_join([sighting], rest) and could_join(rest + [sighting], wearers.sightings)
     :moves_record => could_join([sighting], wearers.sightings)
   }
+}
+
+// Returns whether the history that the correction would make shares a number with a sighting
+// outside it. Linking may then give some of it to that sighting's turtle.
+fn is_contested(
+  sighting: Sighting,
+  effect: Effect,
+  histories: [History],
+  wearers: Map<Tag, List<Size>>,
+  turtle: Size,
+  wearer: Size,
+) -> Bool {
+  rest = histories[turtle].sightings
+    .filter(other => other.id != sighting.id)
+    .flat_map(other => other.observation.numbers())
+  var numbers = sighting.observation.numbers()
+  if wearer != turtle { numbers += histories[wearer].numbers() }
+  if effect is not :moves_record {
+    numbers += rest
+  } else if numbers.any(number => rest.has(number)) {
+    return true
+  }
+
+  numbers.any(number => wearers[number].any(other => other != turtle and other != wearer))
 }
 
 fn could_join(first: [Sighting], second: [Sighting]) -> Bool {

@@ -270,6 +270,10 @@ fn suggestion_lines(turtles: Turtles, night_tags: [Tag], labels: Labels) -> List
 
     lines.push("- {approval.written} on {approval.record} may be {approval.meant}, {effect}.")
     if suggestion.is_backed { lines.push("    Another tag on that record agrees.") }
+    if not suggestion.is_certain {
+      lines.push("    Another turtle shares a number with her, so it may turn out otherwise.")
+    }
+
     lines.push("    To accept: --approve {approval}")
   }
 

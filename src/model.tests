@@ -1,7 +1,7 @@
 // The rules in README.md and NOTES.md, written the slow and obvious way. It must share no logic
 // with the program, or one slip would change both.
 import ./approval { Approval }
-import ./record { Observation, Reading, Record }
+import ./record { Flipper, Observation, Reading, Record }
 
 // ## The search
 
@@ -191,16 +191,19 @@ fn tag_came_back(
   between: Observation,
   later: Observation,
 ) -> Bool {
-  placed = history.flat_map(one => one.tags.filter(tag => tag.flipper is not none))
-  earlier.night < between.night < later.night
-    and placed.any(
-      tag => numbers_of(earlier).has(tag.number)
-        and numbers_of(later).has(tag.number)
-        and not numbers_of(between).has(tag.number)
-        and placed.any(
-          other => other.flipper == tag.flipper and numbers_of(between).has(other.number)
-        )
-    )
+  if not (earlier.night < between.night < later.night) { return false }
+  earlier.tags.any(
+    tag => numbers_of(later).has(tag.number)
+      and not numbers_of(between).has(tag.number)
+      and between.tags.any(
+        other => flippers_of(history, tag.number).has_any(flippers_of(history, other.number))
+      )
+  )
+}
+
+fn flippers_of(history: [Observation], number: Str) -> Set<Flipper> {
+  readings = history.flat_map(one => one.tags.filter(tag => tag.number == number))
+  Set.of(readings.filter_map(tag => tag.flipper))
 }
 
 fn beach_of(observation: Observation) -> Text { observation.beach.trim().lower_ascii() }

@@ -542,7 +542,10 @@ test "whatever the network does, the report is whole or there's none"
     whole = run_command("D4").stdout
     set_peer("south", :flaky(30))
     run = simulate(() => run_command("D4"))
-    expect run.stdout == if run.exit_code == 0 { whole } else { "" }
+
+    // The machine may be stopped between the report and the exit.
+    was_killed_after_printing = run.exit_code == 137 and not run.stdout.is_empty()
+    expect run.stdout == if run.exit_code == 0 or was_killed_after_printing { whole } else { "" }
   })
 }
 

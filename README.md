@@ -54,6 +54,7 @@ Both turtles are then printed, with the records that clash.
 - `activity` is nest, crawl or dead. `species` is green, leatherback, hawksbill, loggerhead, olive_ridley, kemps_ridley or flatback. `shell_cm` is the curved length, up to 300.
 - `flipper` is front_left, front_right, rear_left or rear_right. `event` is seen, applied or removed.
 - `copy_of`, `species`, `shell_cm`, `flipper` and `event` may be left out, or null.
+- A flipper with no tag has no entry in `tags`. A placeholder such as 0 would be followed like any other number.
 
 ## What's proved, and what isn't
 The proofs begin at the records that the search has kept, and end at the list of histories that the report lays out. They hold for any records, in any run that finishes.
@@ -73,7 +74,7 @@ Links:
 Misreadings:
 - A turtle's sightings are always connected by numbers that match exactly, so a lookalike links nothing.
 - The turtles that are printed are built before any lookalike is worked out or searched for.
-- The step that corrects numbers changes one exactly when an approval names that record and number. That it's given your approvals, and no others, is only tested.
+- The step that corrects numbers changes one, on a record or its copies, only as an approval asks that names that number and one of those records. It lists each approval that changed anything, and skips one only to follow another for the same reading. That the last of those wins, and that it's given your approvals and no others, are only tested.
 
 Histories:
 - No record is in two of the histories, or twice in one. Each is in date order, and no two of its sightings clash.
@@ -82,8 +83,8 @@ Histories:
 
 The claims share three small helpers with the code, which are only tested: whether two beaches' names match, whether a record has a number, and whether a sighting has a record.
 
-Also only tested: that the search finds everything or says that it failed, reading the replies, the contradictions and the reasons that they give, the suggestions, turning the histories into text, and that the command hands each step's answer to the next unchanged. That a refused link has a reason to print is checked on every run.
+Also only tested: that the search finds everything or says that it failed, reading the replies, the answers to the night's numbers, the contradictions and the reasons that they give, the suggestions, turning the histories into text, and that the command hands each step's answer to the next unchanged. That a refused link has a reason to print is checked on every run.
 
-The main test of those runs the whole command on drawn records, copies and approvals. It compares the printed rows, their intervals and the refused links with a plain model, src/model.tests, which has its own code for every rule and never looks for lookalikes.
+The main test of those runs the whole command on drawn records, copies and approvals. It compares the turtles named for the night's numbers, the printed rows, their intervals and the refused links with a plain model, src/model.tests, which has its own code for every rule and never looks for lookalikes.
 
 A misread number that fits a similar turtle in every way can't be told from a true one. On 138,000 made-up records of 20,000 turtles, the histories of 200 were exact when the records were. With 2% of readings wrong, 7 of the 333 printed histories mixed two animals, four in five suggestions were right, and they found five in six of the slips. Such a run takes about two seconds against local servers.

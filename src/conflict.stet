@@ -319,6 +319,12 @@ spec fn are_placements_of(placed_by: Placements, sightings: [Sighting], history:
   }
 }
 
+spec fn are_all_listed(placed_by: Placements, readings: [Reading]) -> Bool {
+  every reading in readings {
+    if reading.flipper is some(flipper) { placed_by.has((reading.number, flipper)) }
+  }
+}
+
 fn placements(sightings: [Sighting], history: [Size]) -> Placements {
   claim are_placements_of(result, sightings, history)
   claim every place, at in result {
@@ -327,15 +333,23 @@ fn placements(sightings: [Sighting], history: [Size]) -> Placements {
     }
   }
 
-  claim every at in history {
-    every reading in sightings[at].observation.tags {
-      if reading.flipper is some(flipper) { result.has((reading.number, flipper)) }
-    }
-  }
+  claim every at in history { are_all_listed(result, sightings[at].observation.tags) }
 
   var placed_by = Placements()
-  for at in history {
-    for reading in sightings[at].observation.tags {
+  for done, at in history {
+    invariant every place, _ in placed_by { is_placed(sightings, history, place.0, place.1) }
+    invariant every earlier in history[..done] {
+      earlier < sightings.size and are_all_listed(placed_by, sightings[earlier].observation.tags)
+    }
+
+    for count, reading in sightings[at].observation.tags {
+      invariant every place, _ in placed_by { is_placed(sightings, history, place.0, place.1) }
+      invariant every earlier in history[..done] {
+        are_all_listed(placed_by, sightings[earlier].observation.tags)
+      }
+
+      invariant are_all_listed(placed_by, sightings[at].observation.tags[..count])
+
       flipper = reading.flipper else continue
       _ = placed_by.get_or_insert((reading.number, flipper), at)
     }

@@ -338,12 +338,8 @@ fn placements(sightings: [Sighting], history: [Size]) -> Placements {
   var placed_by = Placements()
   for done, at in history {
     invariant every place, _ in placed_by { is_placed(sightings, history, place.0, place.1) }
-    invariant every earlier in history[..done] {
-      earlier < sightings.size and are_all_listed(placed_by, sightings[earlier].observation.tags)
-    }
 
     for count, reading in sightings[at].observation.tags {
-      invariant every place, _ in placed_by { is_placed(sightings, history, place.0, place.1) }
       invariant every earlier in history[..done] {
         are_all_listed(placed_by, sightings[earlier].observation.tags)
       }

@@ -5,10 +5,14 @@ import ./record { Record, RecordId }
 
 pub shared type FakeProjects {
   pub records: List<Record> = [],
+  pub placeholders: List<Placeholder> = [],
   pub asked: List<Text> = [],  // each number that a project was asked about, as in "north A1"
   pub misspelled: (Text, Text)? = none,  // some text in the replies, and what's sent in its place
   pub refusals_from_south: Size = 0,  // how many calls it fails before it answers
 }
+
+// An entry that's put among a record's tags, at this position. A Record can't hold one.
+pub data Placeholder { record: RecordId, at: Size, entry: SentTag }
 
 pub FakeProjects is Peers {
   fn respond(edit self, request: PeerRequest) -> FakeResponse {
@@ -23,21 +27,29 @@ pub FakeProjects is Peers {
     expect tags.size <= 50 and ids.size <= 50
     for tag in tags { @asked.push("{request.peer} {tag}") }
 
-    matches = @records.filter(
-      record => record.id.project == request.peer
-        and (ids.has(record.id.id) or tags.any(tag => record.observation.has_number(tag)))
-    )
-    body = reply_with(request.peer, matches)
+    matches = @records
+      .filter(record => record.id.project == request.peer)
+      .map(record => as_sent(record, @placeholders))
+      .filter(sent => ids.has(sent.id) or sent.tags.any(entry => tags.has(as_searched(entry))))
+    body = encoded(request.peer, matches)
     FakeResponse {
       body: if @misspelled is some((right, wrong)) { body.replace(right, wrong) } else { body },
     }
   }
 }
 
+fn as_searched(entry: SentTag) -> Text {
+  entry.number.upper_ascii().replace(" ", "").replace("-", "")
+}
+
 pub fn reply_with(project: Str, records: [Record]) -> Text {
+  encoded(project, records.map(record => as_sent(record, [])))
+}
+
+fn encoded(project: Str, records: [Sent]) -> Text {
   json.object()
     .put("project", project)
-    .raw_list("sightings", records.map(record => json.encode(as_sent(record))))
+    .raw_list("sightings", records.map(record => json.encode(record)))
     .finish()
 }
 
@@ -52,11 +64,11 @@ data Sent is json.Json {
   tags: List<SentTag>,
 }
 
-data SentTag { number: Text, flipper: Text?, event: Text }
+pub data SentTag { number: Text, flipper: Text?, event: Text }
 
-fn as_sent(record: Record) -> Sent {
+fn as_sent(record: Record, placeholders: [Placeholder]) -> Sent {
   observation = record.observation
-  Sent {
+  var sent = Sent {
     id: record.id.id,
     copy_of: record.copy_of,
     night: "{observation.night}",
@@ -70,4 +82,10 @@ fn as_sent(record: Record) -> Sent {
       event: reading.event.name,
     }),
   }
+
+  for placeholder in placeholders {
+    if placeholder.record == record.id { sent.tags.insert(placeholder.at, placeholder.entry) }
+  }
+
+  sent
 }

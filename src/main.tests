@@ -7,9 +7,9 @@ import random
 import time { Date }
 import ./drawn { drawn_approvals, drawn_records, numbers, one_of }
 import ./model { Visit, all_numbers, expect_well_linked, numbers_of, visits_to_print }
-import ./fake_projects { FakeProjects, reply_with }
+import ./fake_projects { FakeProjects, Placeholder, SentTag, reply_with }
 import ./record { Record, RecordId }
-import ./samples { filed, seen }
+import ./samples { filed, id_of, seen }
 
 with scenarios
 
@@ -366,6 +366,86 @@ test "a mistake in the file of approvals is refused by its line" with Peers = Fa
     write_file("approved", "north/1:B284=B234\nB284=B234\n")
     run = run_command("A100 --approvals approved")
     expect run.exit_code == 2 and run.stderr.contains("line 2")
+  })
+}
+
+// ## Placeholders
+
+fn on_front_right(record: Str, number: Str) -> Placeholder {
+  entry = SentTag { number, flipper: "front_right", event: "seen" }
+  Placeholder { record: id_of(record), at: 1, entry }
+}
+
+fn strangers() -> List<Record> {
+  [
+    filed("north/1", seen("2019-07-01", "A100:L")),
+    filed("north/2", seen("2019-07-13", "K522:L")),
+    filed("north/3", seen("2019-07-25", "M733:L")),
+  ]
+}
+
+test "a placeholder doesn't join strangers" with Peers = FakeProjects { records: strangers() } {
+  number = each("0", "000", "none", "n/a", "No Tag", "")
+  Peers.placeholders = strangers().map(record => on_front_right("{record.id}", number))
+  with_projects(() => {
+    run = run_command("A100")
+    expect run.exit_code == 0 and not Peers.asked.has("north 0")
+    expect run.stdout == """
+      Tonight's tags
+        A100  Turtle 1
+
+      Turtle 1: green turtle, 1 nest, tagged A100
+        Night       Activity  Interval  Beach        Shell  Tags     Record
+        2019-07-01  nest                Playa Norte         A100 FL  north/1
+
+      """
+  })
+}
+
+test "a placeholder neither hides a copy nor takes a tag's place"
+    with Peers = FakeProjects {
+      records: [
+        filed("north/1", seen("2019-07-01", "+A100:L +B234:R")),
+        filed("north/2", seen("2019-07-13", "A100:L")),
+        filed("south/7", seen("2019-07-13", "A100:L")),
+        filed("north/3", seen("2019-07-25", "A100:L B234:R")),
+      ],
+      placeholders: [on_front_right("north/2", "UNKNOWN")],
+    } {
+  with_projects(() => {
+    report = run_command("A100").stdout
+    expect printed_tables(report).map(rows => rows.map(row => record_column(row)).join(", "))
+      == ["north/1, north/2 = south/7, north/3"]
+    expect report.contains("3 nests") and report.count(" 12 days") == 2
+    expect not report.contains("Contradictions")
+  })
+}
+
+test "a placeholder isn't searched for or guessed as a lookalike"
+    with Peers = FakeProjects {
+      records: strangers(),
+      placeholders: [on_front_right("north/1", "000")],
+    } {
+  with_projects(() => {
+    expect run_command("008").stdout == "Tonight's tags\n  008  no sightings\n"
+    expect Peers.asked.has("north 003") and not Peers.asked.has("north 000")
+  })
+}
+
+test "a placeholder from the user is refused before any search" with Peers = FakeProjects {} {
+  with_projects(() => {
+    write_file("approved.txt", "north/1:B284=B234\nnorth/2:0=B234  # the sheet has it\n")
+    (arguments, place) = each(
+      ("A100 000", "000"),
+      ("No-Tag", "No-Tag"),
+      ("A100 n/a", "n/a"),
+      ("A100 --approve north/1:B234=none", "--approve"),
+      ("A100 --approve north/1:N/A=B234", "--approve"),
+      ("A100 --approvals approved.txt", "line 2"),
+    )
+    run = run_command(arguments)
+    expect run.exit_code == 2 and run.stdout == "" and Peers.asked.is_empty()
+    expect run.stderr.contains("placeholder") and run.stderr.contains(place)
   })
 }
 

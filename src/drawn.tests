@@ -2,6 +2,7 @@
 // favor those that fit together, so that histories grow long enough to matter.
 import random { Rng }
 import ./approval { Approval }
+import ./fake_projects { Placeholder, SentTag }
 import ./record {
   Activity, Flipper, Millimeters, Observation, Reading, Record, RecordId, Species, TagEvent,
 }
@@ -128,4 +129,42 @@ pub fn drawn_approvals(edit rng: Rng, records: [Record]) -> List<Approval> {
   }
 
   approvals
+}
+
+pub const placeholder_numbers: List<Text> = [
+  "", "0", "00", "0000000", "NONE", "NA", "N/A", "NOTAG", "UNKNOWN",
+]
+
+// They go anywhere among a record's tags, and may have a flipper or an event that no tag could.
+pub fn drawn_placeholders(edit rng: Rng, records: [Record]) -> List<Placeholder> {
+  flippers: [Text?] = ["front_left", "front_right", "rear_left", none, "n/a"]
+  events: [Text] = ["seen", "applied", "removed", "lost"]
+  var placeholders = List<Placeholder>()
+  for record in records {
+    for _ in 0..rng.below(3) {
+      number = one_of(edit rng, placeholder_numbers)
+      entry = SentTag {
+        number: respelled(edit rng, number),
+        flipper: one_of(edit rng, flippers),
+        event: one_of(edit rng, events),
+      }
+
+      at = rng.below(record.observation.tags.size + 1)
+      placeholders.push(Placeholder { record: record.id, at, entry })
+    }
+  }
+
+  placeholders
+}
+
+// Mixes the case, and adds spaces and hyphens.
+fn respelled(edit rng: Rng, number: Str) -> Text {
+  gaps: [Text] = ["", " ", "-"]
+  var written = mostly(edit rng, gaps)
+  for c in number.chars {
+    written.push_char(one_of(edit rng, [c, c.lower_ascii()]))
+    written += mostly(edit rng, gaps)
+  }
+
+  written
 }

@@ -5,7 +5,9 @@ import server/scenarios {
 }
 import random
 import time { Date }
-import ./drawn { drawn_approvals, drawn_records, numbers, one_of }
+import ./drawn {
+  drawn_approvals, drawn_placeholders, drawn_records, numbers, one_of, placeholder_numbers,
+}
 import ./model { Visit, all_numbers, expect_well_linked, numbers_of, visits_to_print }
 import ./fake_projects { FakeProjects, Placeholder, SentTag, reply_with }
 import ./record { Record, RecordId }
@@ -446,6 +448,36 @@ test "a placeholder from the user is refused before any search" with Peers = Fak
     run = run_command(arguments)
     expect run.exit_code == 2 and run.stdout == "" and Peers.asked.is_empty()
     expect run.stderr.contains("placeholder") and run.stderr.contains(place)
+  })
+}
+
+test "adding placeholders to any records changes nothing that's asked or printed" (seed: u64)
+    with Peers = FakeProjects {} {
+  var rng = random.new(seed)
+  with_projects(() => {
+    records = drawn_records(edit rng)
+    approvals = drawn_approvals(edit rng, records).map(one => "--approve {one}")
+    arguments = ([numbers[rng.below(numbers.size)], "008"] + approvals).join(" ")
+    Peers.records = records
+
+    // The warning about an unreadable record has to stay the same too.
+    if rng.below(3) == 0 { Peers.misspelled = ("front_right", "right") }
+    without = run_command(arguments)
+    asked = Peers.asked.sorted()
+
+    Peers.asked = []
+    Peers.placeholders = drawn_placeholders(edit rng, records)
+    expect run_command(arguments) == without and Peers.asked.sorted() == asked
+  })
+}
+
+test "a number that's one slip from a placeholder is real, and doesn't lead to it"
+    with Peers = FakeProjects {} {
+  number = each("O", "8", "09", "007", "0000600", "9999", "N0NE", "AN", "MA", "NOTAC", "UNKONWN")
+  Peers.records = [filed("north/1", seen("2019-07-01", "A1 {number}"))]
+  with_projects(() => {
+    expect run_command(number).stdout.contains("1 nest, tagged A1, {number}\n")
+    expect not placeholder_numbers.any(placeholder => Peers.asked.has("north {placeholder}"))
   })
 }
 

@@ -1,7 +1,7 @@
 # Notes
 
 ## Open questions
-- **Does either project write a placeholder, such as 0 or NONE, for "no tag"?** It's taken for a real number, and so joins strangers into false histories. With 0 on the right flipper of 2,000 different turtles, they were printed as 15, with only the clashes between those as a warning. That took 5 seconds, and 8,000 took 85, since the time grows with the square. If there are such numbers, name them, and they can be dropped as records are read. Until then, a server has to leave them out.
+None.
 
 ## Rules that must always hold
 1. Each sighting belongs to at most one turtle.
@@ -17,6 +17,7 @@
 - The servers speak the read-only API in README.md, with no sign-in.
 - The patrol gives only the night's numbers. Tonight's species and lengths are only checked once they're in a project's records, and two numbers typed together aren't assumed to be on one animal.
 - A tag number ignores case, spaces and hyphens. Leading zeros count.
+- A placeholder is a string, like any other number. A `number` that's missing, null or a bare 0 makes its record unreadable.
 - A copy is a record with `copy_of`, or one with the same night, beach, activity, species and numbers as another. Beaches' names ignore case and surrounding spaces. Numbers are compared as the projects wrote them, before any approval.
 - Unmarked records that match are one sighting, even within one project, and even if their shells or flippers clash. The difference is reported, and an approval can't part them.
 - A marked copy is matched by what it says only if its original wasn't found, and never so as to merge two unmarked records that differ.

@@ -54,7 +54,10 @@ Both turtles are then printed, with the records that clash.
 - `activity` is nest, crawl or dead. `species` is green, leatherback, hawksbill, loggerhead, olive_ridley, kemps_ridley or flatback. `shell_cm` is the curved length, up to 300.
 - `flipper` is front_left, front_right, rear_left or rear_right. `event` is seen, applied or removed.
 - `copy_of`, `species`, `shell_cm`, `flipper` and `event` may be left out, or null.
-- A flipper with no tag has no entry in `tags`. A placeholder such as 0 would be followed like any other number.
+- A flipper with no tag has no entry in `tags`, or one whose `number` is a placeholder. A server must leave out any placeholder that isn't listed below, such as 9999, or it's followed like a real number.
+
+## Placeholders
+A number is a placeholder if, ignoring case, spaces and hyphens, it's empty, is all zeros, or is NONE, NA, N/A, NOTAG or UNKNOWN. A record is read as if its entries with a placeholder weren't there, whatever their flipper or event. A placeholder is never searched for, suggested or guessed. As one of the night's numbers, or in an approval, it's a mistake.
 
 ## What's proved, and what isn't
 The proofs begin at the records that the search has kept, and end at the list of histories that the report lays out. They hold for any records, in any run that finishes.
@@ -83,7 +86,7 @@ Histories:
 
 The claims share three small helpers with the code, which are only tested: whether two beaches' names match, whether a record has a number, and whether a sighting has a record.
 
-Also only tested: that the search finds everything or says that it failed, reading the replies, the answers to the night's numbers, the contradictions and the reasons that they give, the suggestions, turning the histories into text, and that the command hands each step's answer to the next unchanged. That a refused link has a reason to print is checked on every run.
+Also only tested: that the search finds everything or says that it failed, reading the replies, that placeholders change nothing, the answers to the night's numbers, the contradictions and the reasons that they give, the suggestions, turning the histories into text, and that the command hands each step's answer to the next unchanged. That a refused link has a reason to print is checked on every run.
 
 The main test of those runs the whole command on drawn records, copies and approvals. It compares the turtles named for the night's numbers, the printed rows, their intervals and the refused links with a plain model, src/model.tests, which has its own code for every rule and never looks for lookalikes.
 

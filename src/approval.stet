@@ -1,6 +1,6 @@
 // The user's word that one record has a misread number.
 import ./record { Name, RecordId }
-import ./tag { Tag, parse_tag }
+import ./tag { Tag, is_placeholder, parse_tag }
 
 // It's written as north/17:AB1284=AB1234.
 pub data Approval { record: RecordId, written: Tag, meant: Tag }
@@ -9,22 +9,24 @@ pub Approval is Shown {
   fn text(self) -> Text { "{@record}:{@written}={@meant}" }
 }
 
-pub Approval is FromText {
-  misfit = "must look like north/17:AB1284=AB1234"
+pub type Mistake = malformed | placeholder
 
-  fn read(text: Str) -> Approval? {
-    (project, rest) = text.cut('/')
-    (id, numbers) = (try rest).cut(':')
-    (written, meant) = (try numbers).cut('=')
-    Approval {
-      record: RecordId { project: try Name.of(project), id: try Name.of(id) },
-      written: try parse_tag(written),
-      meant: try parse_tag(try meant),
-    }
+pub fn parse_approval(text: Str) -> Approval fails Mistake {
+  (project, some(rest)) = text.cut('/') else fail Mistake.malformed
+  (id, some(numbers)) = rest.cut(':') else fail Mistake.malformed
+  (written, some(meant)) = numbers.cut('=') else fail Mistake.malformed
+  if is_placeholder(written) or is_placeholder(meant) { fail Mistake.placeholder }
+  Approval {
+    record: RecordId {
+      project: Name.of(project) else fail Mistake.malformed,
+      id: Name.of(id) else fail Mistake.malformed,
+    },
+    written: parse_tag(written) else fail Mistake.malformed,
+    meant: parse_tag(meant) else fail Mistake.malformed,
   }
 }
 
-pub type BadApproval { pub line_number: Int }
+pub type BadApproval { pub line_number: Int, pub mistake: Mistake }
 
 // Reads a file that has an approval on each line. A # begins a comment.
 pub fn parse_approvals(text: Str) -> List<Approval> {
@@ -32,7 +34,11 @@ pub fn parse_approvals(text: Str) -> List<Approval> {
   for at, line in text.trim_prefix("\u{feff}").lines() {
     entry = line.cut('#').0.trim()
     if entry.is_empty() { continue }
-    approvals.push(Approval.read(entry) else fail BadApproval { line_number: at + 1 })
+    approval = parse_approval(entry) catch mistake {
+      fail BadApproval { line_number: at + 1, mistake }
+    }
+
+    approvals.push(approval)
   }
 
   approvals
@@ -44,6 +50,14 @@ test "a file may have comments, blank lines and Windows line endings" {
 }
 
 test "a line that isn't an approval is refused" {
-  line = each("B8=B3", "north/1:B8", "north/1:B8=", "/1:B8=B3", "north/1:B8=B3=B5")
-  expect parse_approvals("# 2027\n{line}") fails BadApproval { line_number: 2 }
+  line = each("B8=B3", "north/1:B8", "/1:B8=B3", "north/1:B8=B3=B5", "north/1:B2?4=B3")
+  expect parse_approvals("# 2027\n{line}") fails BadApproval { line_number: 2, mistake: :malformed }
+}
+
+test "a placeholder is refused on either side" {
+  line = each("north/1:B8=", "north/1:=B8", "north/1:0-0=B8", "north/1:B8=n/a")
+  expect parse_approvals("# 2027\n{line}") fails BadApproval {
+    line_number: 2,
+    mistake: :placeholder,
+  }
 }

@@ -5,7 +5,7 @@ import cli
 import io
 import system
 import time
-import ./approval { Approval, BadApproval, parse_approvals }
+import ./approval { Approval, BadApproval, parse_approval, parse_approvals }
 import ./correction { corrected }
 import ./history { history_of, turtles_reached }
 import ./nearby { nearby }
@@ -14,14 +14,14 @@ import ./record { RecordId }
 import ./report { Findings, report }
 import ./search { Search }
 import ./sighting { is_in_date_order, no_record_twice, sightings_of }
-import ./tag { Tag, lookalikes, parse_tag }
+import ./tag { Tag, is_placeholder, lookalikes, parse_tag }
 import ./turtles { Turtles, link }
 
 // Rebuilds the nesting history of each turtle that a patrol met, from two projects' records.
 data Options {
-  tags: WrittenTags,        // the tag numbers that were read tonight
-  approve: List<Approval>,  // accept that a record has a misread number
-  approvals: cli.File?,     // a file with one such approval on each line
+  tags: WrittenTags,     // the tag numbers that were read tonight
+  approve: List<Text>,   // accept that a record has a misread number
+  approvals: cli.File?,  // a file with one such approval on each line
 }
 
 type WrittenTags = List<Text> where it.size > 0
@@ -34,6 +34,10 @@ Options is cli.Cli {
 fn checked_tags(options: Options) -> List<Tag> {
   var tags = Set<Tag>()
   for written in options.tags {
+    if is_placeholder(written) {
+      fail cli.invalid("turtles", "{written} is a placeholder, not a tag number")
+    }
+
     tags.add(parse_tag(written) else fail cli.invalid("turtles", "{written} isn't a tag number"))
   }
 
@@ -42,15 +46,25 @@ fn checked_tags(options: Options) -> List<Tag> {
 
 // Those on the command line come last, so they override the file's.
 fn all_approvals(options: Options) -> List<Approval> {
-  file = options.approvals else return options.approve
-  saved = parse_approvals(io.read_text(file.path())) catch e {
-    fail cli.invalid("turtles", match e {
-      io.Error(reason) => "{reason}"
-      BadApproval(bad) => "line {bad.line_number} of --approvals isn't like north/17:AB1284=AB1234"
+  given = options.approve.map(text => parse_approval(text)) catch mistake {
+    fail cli.invalid("turtles", match mistake {
+      :malformed => "--approve must look like north/17:AB1284=AB1234"
+      :placeholder => "--approve has a placeholder in place of a tag number"
     })
   }
 
-  saved + options.approve
+  file = options.approvals else return given
+  saved = parse_approvals(io.read_text(file.path())) catch e {
+    fail cli.invalid("turtles", match e {
+      io.Error(reason) => "{reason}"
+      BadApproval { line_number, mistake: :malformed } =>
+        "line {line_number} of --approvals isn't like north/17:AB1284=AB1234"
+      BadApproval { line_number, mistake: :placeholder } =>
+        "line {line_number} of --approvals has a placeholder in place of a tag number"
+    })
+  }
+
+  saved + given
 }
 
 fn rebuild(search: Search, approvals: [Approval]) -> Turtles {

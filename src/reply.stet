@@ -4,7 +4,7 @@ import time { Date }
 import ./record {
   Activity, Flipper, Millimeters, Name, Observation, Reading, Record, RecordId, Species, TagEvent,
 }
-import ./tag { Tag, parse_tag }
+import ./tag { Tag, is_placeholder, parse_tag }
 
 // One mistyped record shouldn't cost a patrol its whole night, so each is decoded by itself.
 pub data Reply is Json { project: Name, sightings: List<json.RawJson> }
@@ -17,7 +17,7 @@ data SentRecord is Json {
   activity: Activity,
   species: Species?,
   shell_cm: F64?,
-  tags: List<SentReading>,
+  tags: List<json.RawJson>,
 }
 
 data SentReading { number: Text, flipper: Flipper?, event: TagEvent? }
@@ -48,13 +48,14 @@ data JustId is Json { id: Name }
 
 fn decode_record(project: Name, raw: json.RawJson) -> Record {
   sent = raw.decode<SentRecord>()
+  readings = without_placeholders(sent.tags)
   observation = Observation {
     night: sent.night,
     beach: sent.beach,
     activity: sent.activity,
     species: sent.species,
     shell: if sent.shell_cm is some(length) { in_millimeters(length) } else { none },
-    tags: sent.tags.map(reading => Reading {
+    tags: readings.map(reading => Reading {
       number: checked_tag(reading.number),
       flipper: reading.flipper,
       event: reading.event else :seen,
@@ -62,6 +63,20 @@ fn decode_record(project: Name, raw: json.RawJson) -> Record {
   }
 
   Record { id: RecordId { project, id: sent.id }, copy_of: sent.copy_of, observation }
+}
+
+data JustNumber is Json { number: Text }
+data JustTags is Json { tags: List<SentReading> }
+
+// Placeholders are dropped before the rest is decoded. So their flippers and events may be
+// anything, and they don't count in an error's path, such as tags[1].flipper.
+fn without_placeholders(entries: [json.RawJson]) -> List<SentReading> {
+  real = entries.filter(entry => not has_placeholder(entry))
+  json.decode<JustTags>(json.object().json_list("tags", real).finish()).tags
+}
+
+fn has_placeholder(entry: json.RawJson) -> Bool {
+  json.try_decode<JustNumber>(entry.text()) is some(sent) and is_placeholder(sent.number)
 }
 
 fn in_millimeters(centimeters: F64) -> Millimeters {

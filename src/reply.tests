@@ -40,6 +40,9 @@ test "a record with a bad value is named, with the reason" {
     ("2025-07-04", "2025-02-30", "night"),
     ("green", "verde", "species"),
     ("ab-12", "AB1?", "AB1?"),
+    (`"C3"`, "null", "tags[1].number"),
+    (`"C3"`, "0", "tags[1].number"),
+    ("front_left", "left", "tags[0].flipper"),
   )
   _ = read(whole.replace(good, bad)) catch e {
     expect e.name == "south/7" and e.reason.contains(word)

@@ -112,9 +112,14 @@ planted = {each for each in misreadings if each.split(":")[0] in shown}
 assert len(suggested & misreadings) >= 0.8 * len(suggested)
 assert len(suggested & planted) >= 0.8 * len(planted)
 
-# A project that writes 0 for "no tag" gives one number to hundreds of unrelated records.
-placeholders = range(0, len(projects["north"]), 100)
+# A placeholder on every one of a project's records changes nothing.
+for record, number in zip(projects["north"], itertools.cycle(["0", "none", "N/A", ""])):
+    record["tags"] = [{"number": number, "flipper": "rear_left"}, *record["tags"]]
+assert report(projects, [latest[turtle] for turtle in met]) == text
+
+# A project that writes 9999 for "no tag" gives one number to hundreds of unrelated records.
+unrelated = range(0, len(projects["north"]), 100)
 for record in projects["north"][::100]:
-    record["tags"] = [*record["tags"], {"number": "0"}]
-shown = {name for history in histories(report(projects, ["0"])) for name in history}
-assert all(f"north/{at}" in shown for at in placeholders)
+    record["tags"] = [*record["tags"], {"number": "9999"}]
+shown = {name for history in histories(report(projects, ["9999"])) for name in history}
+assert all(f"north/{at}" in shown for at in unrelated)

@@ -1,0 +1,46 @@
+#!/usr/bin/env python3
+# Runs the built program against servers that send no Content-Length, which the fake ones can't do.
+import http.server
+import json
+import os
+import subprocess
+import threading
+
+RECORD = {"id": "1", "night": "2019-07-01", "beach": "Playa Norte", "activity": "nest",
+          "species": "green", "tags": [{"number": "A100", "flipper": "front_left"}]}
+
+
+def run_with(drops):
+    """Returns the exit code, the report, and how many times north was asked for A100."""
+    tries = 0
+
+    class Handler(http.server.BaseHTTPRequestHandler):
+        def do_GET(self):
+            nonlocal tries
+            is_the_search = self.path == "/north/sightings?tags=A100"
+            tries += is_the_search
+            reply = {"project": self.path.split("/")[1], "sightings": [RECORD] if is_the_search else []}
+            body = json.dumps(reply).encode()
+            self.send_response(200)
+            self.end_headers()
+            self.wfile.write(body[:len(body) * tries // 5] if is_the_search and tries <= drops else body)
+
+        def log_message(self, *_):
+            pass
+
+    server = http.server.ThreadingHTTPServer(("127.0.0.1", 0), Handler)
+    threading.Thread(target=server.serve_forever, daemon=True).start()
+    url = f"http://127.0.0.1:{server.server_port}"
+    settings = {"HOME_PROJECT_URL": f"{url}/north", "PARTNER_PROJECT_URL": f"{url}/south"}
+    run = subprocess.run([os.environ["PROGRAM"], "A100"], env={**os.environ, **settings},
+                         capture_output=True, text=True, timeout=60)
+    server.shutdown()
+    return run.returncode, run.stdout, tries
+
+
+exit_code, usual, tries = run_with(drops=0)
+assert (exit_code, tries) == (0, 1) and "1 nest, tagged A100\n" in usual, (exit_code, usual, tries)
+
+for drops, expected in [(3, (0, usual, 4)), (4, (3, "", 4))]:
+    outcome = run_with(drops)
+    assert outcome == expected, (drops, outcome)

@@ -1,0 +1,67 @@
+import json
+import web { Http }
+
+// A reply with no Content-Length ends when the connection closes, whether or not it's whole.
+fn until_closed(body: [u8], status: u16 = 200) -> web.SendResult {
+  :response(web.Response { status, body: copy body, maybe_truncated: true })
+}
+
+// Returns the reply, if there was one, and the number of tries.
+fn asked_with(take replies: List<web.SendResult>) -> (Reply?, Size) {
+  var http = web.FakeHttp { replies }
+  var reply: Reply? = none
+  with Http = edit http {
+    reply = some(at("URL", "http://north.example").ask(:by_tag(["A1"]))) catch _ { none }
+  }
+
+  (reply, http.sent.size)
+}
+
+// It has each kind of thing that a reply could stop in the middle of.
+const whole = `{"project": "north", "sightings": [{"id": "1", "beach": "Caño \"}]}\" \u00e9 🐢",`
+  + ` "species": null, "shell_cm": 1.04E+2, "depth": -0.5e-1, "notes": [true, false, {}]}]}`
+
+fn cut_at(size: Int) -> web.SendResult { until_closed(whole.bytes[..size]) }
+
+test "a reply is tried again wherever it stops" {
+  (reply, tries) = asked_with([cut_at(each(0..whole.size)), until_closed(whole)])
+  expect reply == json.decode<Reply>(whole) and tries == 2
+}
+
+test "a whole reply takes one try, even if it's no use" {
+  expect asked_with([until_closed(whole + each("", "\r\n"))]) == (json.decode<Reply>(whole), 1)
+
+  useless = each(
+    until_closed("<html>"),
+    until_closed("not found"),
+    until_closed(`{"project": "north"}`),
+    until_closed(`{"project": north`),
+    until_closed(whole.replace("null", "NaN")),
+    until_closed(whole + "1"),
+    until_closed("", status: 404),
+    web.reply(200, `{"project": `),
+  )
+  expect asked_with([useless]) == (none, 1)
+}
+
+test "every way of failing shares the same four tries" {
+  failures: [web.SendResult] = [
+    cut_at(40),
+    :truncated(200, :ended_early),
+    :truncated(200, :stalled),
+    :truncated(404, :ended_early),
+    :truncated(503, :ended_early),
+    :lost(:bad_headers),
+    :timed_out,
+    web.reply(503),
+  ]
+  (first, second) = (each(0..failures.size), each(0..failures.size))
+  count = each(0..=5)
+  replies = List.filled_by(count, at => copy failures[if at % 2 == 0 { first } else { second }])
+  (reply, tries) = asked_with(replies + [until_closed(whole)])
+  if count < 4 {
+    expect reply == json.decode<Reply>(whole) and tries == count + 1
+  } else {
+    expect reply is none and tries == 4
+  }
+}

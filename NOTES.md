@@ -37,4 +37,4 @@ None.
 - One of the night's numbers gets guesses only if no living turtle still wears it: a tag is gone once it's removed, or another takes its place. To follow a guess, run again with that number.
 - An approval changes one sighting and its copies, and can't override a check. The last one for a reading wins, and the command line comes after the file. One that isn't followed on any of its records is pointed out. There can be only one file.
 - An unreadable record gives the warning and exit code 1 even if it was only fetched as a lookalike, since it may be the misread one.
-- A call to a server is tried up to four times, for 30 seconds each.
+- A call to a server is tried up to four times, for 30 seconds each. Any reply that's cut short uses one of those tries, and is tried again. With no Content-Length, a 2xx is taken to be cut short if it's empty or its JSON stops before its end. A whole reply that isn't the expected JSON gets no second try.

@@ -42,7 +42,7 @@ Sightings that share a number are one turtle, unless her history would then have
 Both turtles are then printed, with the records that clash.
 
 ## What a server has to answer
-`GET /sightings?tags=A,B` returns every record with any of those numbers, ignoring case, spaces and hyphens in the stored ones. `GET /sightings?ids=1,2` returns the records with those ids. A request has up to 50, and the commas are percent-encoded. No match is an empty list, not a 404.
+`GET /sightings?tags=A,B` returns every record with any of those numbers, ignoring case, spaces and hyphens in the stored ones. `GET /sightings?ids=1,2` returns the records with those ids. A request has up to 50, and the commas are percent-encoded. No match is an empty list, not a 404. A reply that's cut short is tried again, with or without a Content-Length, up to four tries in all.
 
     {"project": "south", "sightings": [
       {"id": "301", "copy_of": {"project": "north", "id": "433"},
@@ -86,7 +86,7 @@ Histories:
 
 The claims share three small helpers with the code, which are only tested: whether two beaches' names match, whether a record has a number, and whether a sighting has a record.
 
-Also only tested: that the search finds everything or says that it failed, reading the replies, that placeholders change nothing, the answers to the night's numbers, the contradictions and the reasons that they give, the suggestions, turning the histories into text, and that the command hands each step's answer to the next unchanged. That a refused link has a reason to print is checked on every run.
+Also only tested: that the search finds everything or says that it failed, that a reply which is cut short is tried again and never used, reading the replies, that placeholders change nothing, the answers to the night's numbers, the contradictions and the reasons that they give, the suggestions, turning the histories into text, and that the command hands each step's answer to the next unchanged. That a refused link has a reason to print is checked on every run.
 
 The main test of those runs the whole command on drawn records, copies and approvals. It compares the turtles named for the night's numbers, the printed rows, their intervals and the refused links with a plain model, src/model.tests, which has its own code for every rule and never looks for lookalikes.
 

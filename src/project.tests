@@ -6,6 +6,12 @@ fn until_closed(body: [u8], status: u16 = 200) -> web.SendResult {
   :response(web.Response { status, body: copy body, maybe_truncated: true })
 }
 
+// With `truncate_body`, this is what the client makes of an error whose body broke off.
+fn broken_error(status: u16) -> web.SendResult {
+  headers = web.Headers.of([("content-length", "90")])
+  :response(web.Response { status, headers, truncated: true, truncation_accepted: true })
+}
+
 // Returns the reply, if there was one, and the number of tries.
 fn asked_with(take replies: List<web.SendResult>) -> (Reply?, Size) {
   var http = web.FakeHttp { replies }
@@ -21,10 +27,9 @@ fn asked_with(take replies: List<web.SendResult>) -> (Reply?, Size) {
 const whole = `{"project": "north", "sightings": [{"id": "1", "beach": "Caño \"}]}\" \u00e9 🐢",`
   + ` "species": null, "shell_cm": 1.04E+2, "depth": -0.5e-1, "notes": [true, false, {}]}]}`
 
-fn cut_at(size: Int) -> web.SendResult { until_closed(whole.bytes[..size]) }
-
 test "a reply is tried again wherever it stops" {
-  (reply, tries) = asked_with([cut_at(each(0..whole.size)), until_closed(whole)])
+  body = each("", "\u{feff}") + whole
+  (reply, tries) = asked_with([until_closed(body.bytes[..each(0..body.size)]), until_closed(body)])
   expect reply == json.decode<Reply>(whole) and tries == 2
 }
 
@@ -44,13 +49,24 @@ test "a whole reply takes one try, even if it's no use" {
   expect asked_with([useless]) == (none, 1)
 }
 
+test "a reply that's too large is said to be, and isn't taken for one that was cut short" {
+  with Http = web.FakeHttp { replies: [web.reply(200, whole + " ".repeat(16 << 20))] } {
+    _ = at("URL", "http://north.example").ask(:by_tag(["A1"])) catch e {
+      expect e.operator_message().contains("too large") and Http.sent.size == 1
+      return
+    }
+  }
+
+  expect false
+}
+
 test "every way of failing shares the same four tries" {
   failures: [web.SendResult] = [
-    cut_at(40),
+    until_closed(whole[..40]),
     :truncated(200, :ended_early),
     :truncated(200, :stalled),
-    :truncated(404, :ended_early),
-    :truncated(503, :ended_early),
+    broken_error(404),
+    broken_error(503),
     :lost(:bad_headers),
     :timed_out,
     web.reply(503),

@@ -10,7 +10,7 @@ RECORD = {"id": "1", "night": "2019-07-01", "beach": "Playa Norte", "activity": 
           "species": "green", "tags": [{"number": "A100", "flipper": "front_left"}]}
 
 
-def run_with(drops):
+def run_with(drops, error=None):
     """Returns the exit code, the report, and how many times north was asked for A100."""
     tries = 0
 
@@ -21,9 +21,15 @@ def run_with(drops):
             tries += is_the_search
             reply = {"project": self.path.split("/")[1], "sightings": [RECORD] if is_the_search else []}
             body = json.dumps(reply).encode()
-            self.send_response(200)
+            is_dropped = is_the_search and tries <= drops
+            if is_dropped and error:
+                # Only a length can show that an error was cut short.
+                self.send_response(error)
+                self.send_header("Content-Length", str(len(body)))
+            else:
+                self.send_response(200)
             self.end_headers()
-            self.wfile.write(body[:len(body) * tries // 5] if is_the_search and tries <= drops else body)
+            self.wfile.write(body[:len(body) * tries // 5] if is_dropped else body)
 
         def log_message(self, *_):
             pass
@@ -44,3 +50,7 @@ assert (exit_code, tries) == (0, 1) and "1 nest, tagged A100\n" in usual, (exit_
 for drops, expected in [(3, (0, usual, 4)), (4, (3, "", 4))]:
     outcome = run_with(drops)
     assert outcome == expected, (drops, outcome)
+
+for error in [404, 503]:
+    outcome = run_with(drops=1, error=error)
+    assert outcome == (0, usual, 2), (error, outcome)

@@ -39,7 +39,7 @@ Sightings that share a number are one turtle, unless her history would then have
 - a tag that came back after its flipper was seen with another tag and without it;
 - nests 1 to 6 days apart, or on two beaches in one night, or a visit after her death.
 
-Both turtles are then printed, with the records that clash.
+Both turtles are then printed, with the records that clash. A copy that differs from the record that was used is shown under it in the same way.
 
 ## What a server has to answer
 `GET /sightings?tags=A,B` returns every record with any of those numbers, ignoring case, spaces and hyphens in the stored ones. `GET /sightings?ids=1,2` returns the records with those ids. A request has up to 50, and the commas are percent-encoded. No match is an empty list, not a 404. A reply that's cut short is tried again, with or without a Content-Length, up to four tries in all.
@@ -88,6 +88,6 @@ The claims share three small helpers with the code, which are only tested: wheth
 
 Also only tested: that the search finds everything or says that it failed, that a reply which is cut short is tried again and never used, reading the replies, that placeholders change nothing, the answers to the night's numbers, the contradictions and the reasons that they give, the suggestions, turning the histories into text, and that the command hands each step's answer to the next unchanged. That a refused link has a reason to print is checked on every run.
 
-The main test of those runs the whole command on drawn records, copies and approvals. It compares the turtles named for the night's numbers, the printed rows, their intervals and the refused links with a plain model, src/model.tests, which has its own code for every rule and never looks for lookalikes.
+The main test of those runs the whole command on drawn records, copies and approvals. It compares the turtles named for the night's numbers, the printed rows, their intervals, the refused links and the copies that differ with a plain model, src/model.tests, which has its own code for every rule and never looks for lookalikes.
 
 A misread number that fits a similar turtle in every way can't be told from a true one. On 138,000 made-up records of 20,000 turtles, the histories of 200 were exact when the records were. With 2% of readings wrong, 7 of the 333 printed histories mixed two animals, four in five suggestions were right, and they found five in six of the slips. Such a run takes about two seconds against local servers.

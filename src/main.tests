@@ -8,7 +8,9 @@ import time { Date }
 import ./drawn {
   drawn_approvals, drawn_placeholders, drawn_records, numbers, one_of, placeholder_numbers,
 }
-import ./model { Visit, all_numbers, expect_well_linked, numbers_of, visits_to_print }
+import ./model {
+  Visit, adds_nothing, all_numbers, expect_well_linked, numbers_of, row_of, visits_to_print,
+}
 import ./fake_projects { FakeProjects, Placeholder, SentTag, reply_with }
 import ./record { Record, RecordId }
 import ./samples { filed, id_of, seen }
@@ -254,6 +256,44 @@ test "a copy that only a lookalike finds is reported, and changes no history" {
       )
     })
   }
+}
+
+test "a copy that only a lookalike finds is shown under the record that was used"
+    with Peers = FakeProjects {
+      records: [
+        filed("north/1", seen("2019-07-01", "A100:L", species: none)),
+        filed("south/1", seen("2019-07-01", "A700:L", species: :hawksbill), copy_of: "north/1"),
+        filed("north/2", seen("2022-07-01", "A100:L")),
+      ],
+    } {
+  with_projects(() => {
+    report = run_command("A100").stdout
+    expect report.contains("Turtle 1: green turtle, 2 nests, tagged A100\n")
+    expect report.ends_with("""
+      Contradictions for the projects to review
+        - south/1 is a copy of north/1, but they differ in: species, tags. north/1 was used.
+            north/1  2019-07-01  nest  Playa Norte               A100 FL
+            south/1  2019-07-01  nest  Playa Norte  hawksbill    A700 FL
+
+      """)
+  })
+}
+
+test "the record that was used has what its copies supplied, and a copy has only its own words"
+    with Peers = FakeProjects {
+      records: [
+        filed("north/1", seen("2019-07-01", "A1 +B8:R", shell: 900)),
+        filed("south/1", seen("2019-07-01", "A1:L B8", species: none, shell: 1150), "north/1"),
+      ],
+    } {
+  with_projects(() => {
+    expect run_command("A1 --approve north/1:B8=B3").stdout.ends_with("""
+      differ in: shell. north/1 was used.
+            north/1  2019-07-01  nest  Playa Norte  green turtle  90.0 cm   A1 FL, B3 FR applied
+            south/1  2019-07-01  nest  Playa Norte                115.0 cm  A1 FL, B3
+
+      """)
+  })
 }
 
 fn past_turtles() -> List<Record> {
@@ -551,6 +591,21 @@ fn expect_refusals_to_be_told(report: Str, histories: [List<Visit>]) {
   expect report.count("- Turtles ") == pairs.size
 }
 
+// Each copy that differs has the two rows under its line, and no other copy has a line.
+fn expect_copies_to_be_shown(report: Str, visits: [Visit]) {
+  lines = report.lines()
+  for visit in visits {
+    for other in visit.records[1..] {
+      found = lines.find_where(line => line.starts_with("  - {other.id} is a copy of "))
+      expect (found is none) == adds_nothing(other.observation, visit.observation())
+      at = found else continue
+      expect lines[at + 1].words().list().join(" ")
+        == row_of(visit.records[0].id, visit.observation())
+      expect lines[at + 2].words().list().join(" ") == row_of(other.id, other.observation)
+    }
+  }
+}
+
 // The model never looks for lookalikes, so this also shows that they change no history.
 test "the histories are those of a plain closure, for drawn records, copies and approvals" (
   seed: u64,
@@ -579,6 +634,7 @@ test "the histories are those of a plain closure, for drawn records, copies and 
       for at, rows in tables { expect_rows_to_show(rows, histories[at]) }
       expect_tonight_to_be_answered(run.stdout, night_tags, histories)
       expect_refusals_to_be_told(run.stdout, histories)
+      expect_copies_to_be_shown(run.stdout, visits)
     }
   })
 }

@@ -1,7 +1,7 @@
 // The rules in README.md and NOTES.md, written the slow and obvious way. It must share no logic
 // with the program, or one slip would change both.
 import ./approval { Approval }
-import ./record { Flipper, Observation, Reading, Record }
+import ./record { Flipper, Observation, Reading, Record, RecordId }
 
 // ## The search
 
@@ -108,6 +108,20 @@ fn abridged(reading: Reading) -> List<Reading> {
     Reading { ..reading, event: :seen },
     Reading { number: reading.number },
   ]
+}
+
+// The row that shows a record under a contradiction, with one space between its words.
+pub fn row_of(id: RecordId, observation: Observation) -> Text {
+  var row = "{id} {observation.night} {observation.activity.name} {observation.beach.trim()}"
+  if observation.species is some(species) { row += " {species.title}" }
+  if observation.shell is some(length) { row += " {(F64(length) / 10).to_fixed(1)} cm" }
+  for at, reading in observation.tags {
+    row += if at == 0 { " {reading.number}" } else { ", {reading.number}" }
+    if reading.flipper is some(flipper) { row += " {flipper.code}" }
+    if reading.event is not :seen { row += " {reading.event.name}" }
+  }
+
+  row
 }
 
 pub fn approved(visit: Visit, approvals: [Approval]) -> Visit {

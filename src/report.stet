@@ -12,7 +12,7 @@ import ./misreading { guesses, suggestions }
 import ./nearby { Nearby }
 import ./record { Millimeters, Observation, Reading, RecordId }
 import ./reply { Unreadable }
-import ./review { Contradiction, RefusedLink, contradictions }
+import ./review { Contradiction, DifferingCopy, RefusedLink, contradictions }
 import ./sighting { Sighting, is_in_date_order, no_record_twice }
 import ./tag { Tag }
 import ./turtles { Turtles }
@@ -185,10 +185,7 @@ fn contradiction_lines(
 ) -> List<Text> {
   match contradiction {
     :refused_link(refused) => refusal_lines(refused, turtles, labels)
-    :copy_differs(other, original, details) => {
-      names = details.map(detail => "{detail.name}").join(", ")
-      ["- {other} is a copy of {original}, but they differ in: {names}. {original} was used."]
-    }
+    :copy_differs(differing) => copy_lines(differing)
     :nest_recorded_twice(first, second) => [
       "- {first} and {second} give one turtle two nests in a night. They were counted as one.",
     ]
@@ -202,22 +199,33 @@ fn refusal_lines(refused: RefusedLink, turtles: Turtles, labels: Labels) -> List
   heading = "- Turtles {min(a, b)} and {max(a, b)} share {refused.numbers.join(", ")}, "
     + "but {explanation(refused.conflict.problem)}:"
 
-  var rows = List<List<Text>>()
-  for at in refused.conflict.witnesses {
-    sighting = turtles.sightings[at]
-    observation = sighting.observation
-    rows.push([
-      "{sighting.id}",
-      "{observation.night}",
-      observation.activity.name,
-      observation.beach,
-      observation.species?.title else "",
-      shell_length(observation),
-      tags_as_read(observation),
-    ])
-  }
+  witnesses = refused.conflict.witnesses.map(at => turtles.sightings[at])
+  with_rows(heading, witnesses.map(sighting => record_row(sighting.id, sighting.observation)))
+}
 
-  [heading] + aligned(rows).map(row => "    {row}")
+fn copy_lines(differing: DifferingCopy) -> List<Text> {
+  (other, original) = (differing.other, differing.original)
+  names = differing.details.map(detail => "{detail.name}").join(", ")
+  with_rows(
+    "- {other.id} is a copy of {original}, but they differ in: {names}. {original} was used.",
+    [record_row(original, differing.used), record_row(other.id, other.observation)],
+  )
+}
+
+fn with_rows(heading: Str, rows: [List<Text>]) -> List<Text> {
+  ["{heading}"] + aligned(rows).map(row => "    {row}")
+}
+
+fn record_row(id: RecordId, observation: Observation) -> List<Text> {
+  [
+    "{id}",
+    "{observation.night}",
+    observation.activity.name,
+    observation.beach,
+    observation.species?.title else "",
+    shell_length(observation),
+    tags_as_read(observation),
+  ]
 }
 
 fn explanation(problem: Problem) -> Text {

@@ -11,9 +11,17 @@ pub data RefusedLink { first: Size, second: Size, numbers: List<Tag>, conflict: 
 
 pub type Detail = night | beach | activity | species | shell | tags
 
+// `used` is the sighting's observation, and `other` has only what the copy says itself.
+pub data DifferingCopy {
+  other: Record,
+  original: RecordId,
+  used: Observation,
+  details: List<Detail>,
+}
+
 pub type Contradiction =
   | refused_link(RefusedLink)
-  | copy_differs(other: RecordId, original: RecordId, details: List<Detail>)
+  | copy_differs(DifferingCopy)
   | nest_recorded_twice(first: RecordId, second: RecordId)
   | number_written_twice(record: RecordId, number: Tag)
   | in_the_future(record: RecordId, night: Date)
@@ -30,11 +38,11 @@ pub fn contradictions(
     var nest_on = Map<Date, RecordId>()
     history = history_of(turtles, turtle)
     for sighting in history.sightings {
-      found += differing_copies(sighting.id, sighting.observation, sighting.copies)
+      found += differing_copies(sighting, sighting.observation, sighting.copies)
       if stray_copies.get(sighting.id) is some(strays) {
         // A stray had no say in her species, so it's checked against all that she's known to be.
         as_known = Observation { ..copy sighting.observation, species: history.species() }
-        found += differing_copies(sighting.id, as_known, strays)
+        found += differing_copies(sighting, as_known, strays)
       }
 
       found += repeated_numbers(sighting)
@@ -80,11 +88,18 @@ fn repeated_numbers(sighting: Sighting) -> List<Contradiction> {
   found
 }
 
-fn differing_copies(id: RecordId, original: Observation, copies: [Record]) -> List<Contradiction> {
+// The copies are compared with `as_known`, and reported beside the sighting as it stands.
+fn differing_copies(
+  sighting: Sighting,
+  as_known: Observation,
+  copies: [Record],
+) -> List<Contradiction> {
   var found = List<Contradiction>()
   for other in copies {
-    details = Detail.all.filter(detail => differs(detail, original, other.observation))
-    if not details.is_empty() { found.push(:copy_differs(other.id, id, details)) }
+    details = Detail.all.filter(detail => differs(detail, as_known, other.observation))
+    if details.is_empty() { continue }
+    differing = DifferingCopy { other, original: sighting.id, used: sighting.observation, details }
+    found.push(:copy_differs(differing))
   }
 
   found

@@ -14,7 +14,7 @@ fn found_from(number: Tag, sightings: [Sighting]) -> List<Contradiction> {
 fn details_that_differ(copied: Observation) -> List<Detail> {
   original = filed("north/1", seen("2022-07-03", "A1:L B2:R", shell: 1010))
   sightings = sightings_of([original, filed("south/1", copied, copy_of: "north/1")])
-  if found_from("A1", sightings) is [:copy_differs(_, _, details)] { details } else { [] }
+  if found_from("A1", sightings) is [:copy_differs(found)] { found.details } else { [] }
 }
 
 test details_that_differ {
@@ -61,7 +61,8 @@ fn found_with_copy(original: Str, copied: Str, later: Str) -> List<Contradiction
 
 test "a bare copy doesn't hide a tag that changed flippers, or was removed" {
   expect found_with_copy("A1:L", "A1", later: "A1:R") is [:refused_link(_)]
-  expect found_with_copy("-A1:L", "A1:L", later: "A1:L") is [:copy_differs(_, _, [:tags])]
+  expect found_with_copy("-A1:L", "A1:L", later: "A1:L") is [:copy_differs(found)]
+    and found.details == [:tags]
 }
 
 test "an exact copy doesn't differ, even if it has one number on both flippers" {
@@ -77,7 +78,7 @@ test "a copy is reported exactly if its sighting leaves out or overrules somethi
   found = contradictions(turtles, everyone, Map(), today: date("2027-03-01"))
   for sighting in turtles.sightings {
     for other in sighting.copies {
-      is_reported = found.any(one => one is :copy_differs(id, _, _) and id == other.id)
+      is_reported = found.any(one => one is :copy_differs(differing) and differing.other == other)
       expect is_reported != adds_nothing(other.observation, sighting.observation)
     }
   }

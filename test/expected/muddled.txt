@@ -24,5 +24,7 @@ Contradictions for the projects to review
       north/1  2019-07-01  nest  Playa Norte  green turtle  101.0 cm  A1 FL applied, B2 FR applied
       north/3  2022-07-15  nest  Playa Norte  green turtle            A1 FR, B2 FL
   - south/1 is a copy of north/1, but they differ in: night, shell. north/1 was used.
+      north/1  2019-07-01  nest  Playa Norte  green turtle  101.0 cm  A1 FL applied, B2 FR applied
+      south/1  2019-07-02  nest  Playa Norte  green turtle  110.0 cm  A1 FL, B2 FR
   - north/2 and south/3 give one turtle two nests in a night. They were counted as one.
   - north/4 is dated 2052-07-27, which is in the future.

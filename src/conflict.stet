@@ -273,6 +273,8 @@ fn spans_by_number(sightings: [Sighting], history: [Size]) -> Map<Tag, Span> {
 
   var spans = Map<Tag, Span>()
   for done, at in history {
+    // The prover can find this bound by itself, but only after a long search.
+    invariant every _, span in spans { span.first < sightings.size and span.last < sightings.size }
     invariant every earlier in history[..done] {
       every reading in sightings[earlier].observation.tags {
         spans_night(spans, sightings, reading.number, earlier)
@@ -281,6 +283,10 @@ fn spans_by_number(sightings: [Sighting], history: [Size]) -> Map<Tag, Span> {
 
     night = sightings[at].observation.night
     for count, reading in sightings[at].observation.tags {
+      invariant every _, span in spans {
+        span.first < sightings.size and span.last < sightings.size
+      }
+
       invariant every earlier in history[..done] {
         every other in sightings[earlier].observation.tags {
           spans_night(spans, sightings, other.number, earlier)

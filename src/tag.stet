@@ -3,7 +3,7 @@
 // It has one spelling, so two readings of a tag are equal however they were typed. It's never a
 // placeholder, so none can be searched for, suggested or linked by.
 pub type Tag = Text
-  where is_normalized(it) and not is_placeholder(it),
+  where is_normalized(it) and not means_no_tag(it),
     "must be capital letters and digits, and not a placeholder"
 
 fn is_normalized(text: Str) -> Bool {
@@ -16,8 +16,9 @@ pub fn parse_tag(written: Str) -> Tag? { Tag.of(normalized(written)) }
 fn normalized(written: Str) -> Text { written.upper_ascii().replace(" ", "").replace("-", "") }
 
 // Whether this is what a data sheet writes for a bare flipper. That includes writing nothing.
-pub fn is_placeholder(written: Str) -> Bool {
-  text = normalized(written)
+pub fn is_placeholder(written: Str) -> Bool { means_no_tag(normalized(written)) }
+
+fn means_no_tag(text: Str) -> Bool {
   text.bytes.all(c => c == '0') or text is "NONE" | "NA" | "N/A" | "NOTAG" | "UNKNOWN"
 }
 

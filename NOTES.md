@@ -1,17 +1,20 @@
 # Notes
 
 ## Open questions
-None.
+- For swapped flippers, does a sighting with both numbers count twice? I took "count the readings" to mean that it does. So a sighting is outvoted by three others that have just one of its numbers, and not by two.
+- If a record's last `copy-of` isn't followed, should an earlier approval for that record take its place? For now it doesn't, and the record keeps its project's mark.
+- Should a `not-a-copy` clear the way for a `copy-of` that comes before it? I took "earlier approvals go first" to mean that it doesn't, so it has to be put above that line.
 
 ## Rules that must always hold
 1. Each sighting belongs to at most one turtle.
 2. A record that was copied between projects counts once.
-3. Animals of different species are never merged, however many numbers they share.
-4. A suggested misreading never joins two histories until I approve it. The search for lookalikes changes no history.
+3. Animals of different species are never merged, however many numbers they share. No approval brings different species together, in a sighting or in a turtle.
+4. A suggestion changes no history until I approve it, and its "To accept:" line is followed as printed. The search for lookalikes changes no history.
 5. A link that can't be right is never made, and I'm told why.
 6. A history has every sighting that its tags lead to, or I'm told that it may not.
 7. Adding placeholders to any records changes nothing in the report or the exit code.
 8. No history is ever built from part of a reply.
+9. A correction changes only the value that it names, on that one sighting, and only where a record says WRITTEN.
 
 ## Other rules
 - The servers speak the read-only API in README.md, with no sign-in.
@@ -19,12 +22,12 @@ None.
 - A tag number ignores case, spaces and hyphens. Leading zeros count.
 - A placeholder is a string, like any other number. A `number` that's missing, null or a bare 0 makes its record unreadable.
 - A copy is a record with `copy_of`, or one with the same night, beach, activity, species and numbers as another. Beaches' names ignore case and surrounding spaces. Numbers are compared as the projects wrote them, before any approval.
-- Unmarked records that match are one sighting, even within one project, and even if their shells or flippers clash. The difference is reported, and an approval can't part them.
+- Unmarked records that match are one sighting, even within one project, and even if their shells or flippers clash. The difference is reported, and only `not-a-copy` or `copy-of` can part them.
 - A marked copy is matched by what it says only if its original wasn't found, and never so as to merge two unmarked records that differ.
 - An original overrules its copies, which only supply a missing species, length or flipper. If the original wasn't found, a copy of it overrules the copies made from that copy. Among equals, or where the marks run in a circle, the first by project and id stands. A copy that differs is reported, as is one that alone says that a tag was applied or removed.
-- Under each copy that differs are two rows. The first is the record that was used, with whatever its copies supplied. The second is the copy, with only what it says itself. Both have their numbers as approved.
-- A copy that only a lookalike finds is no evidence, until the night's numbers or an approval, even an unused one, lead to it. It's reported as a copy that differs, but it supplies no species, length or flipper and can't stand for the sighting. One that's mistyped by more than one slip isn't found at all.
-- Every contradiction breaks a link, even left and right swapped on a data sheet. The limits are those in README.md: 5 cm, 2 cm a year and 7 days.
+- Under each copy that differs are two rows. The first is the record that was used, with whatever its copies supplied. The second is the copy, with only what it says itself. Both have their numbers and values as approved.
+- A copy that only a lookalike finds is no evidence, until the night's numbers or an approval, even an unused one, lead to it. It's reported as a copy that differs, with its sighting's corrections, but it supplies no species, length or flipper and can't stand for the sighting. One that's mistyped by more than one slip isn't found at all.
+- Every contradiction breaks a link, even left and right swapped on a data sheet, until it's corrected. The limits are those in README.md: 5 cm, 2 cm a year and 7 days.
 - A tag's flipper need only be written down once for the rule on a tag that came back to apply to all of its readings. So does that of the tag that took its place.
 - Two other records of one turtle's nest on one night and beach count as one nest, and are reported. So are a date after today in UTC, and a number that's twice on one record.
 - Where a sighting fits either of two turtles that can't be one, it goes with a sighting that has two of its numbers, or else by the number that was seen first. Its row isn't marked as a toss-up.
@@ -35,6 +38,16 @@ None.
 - An approval corrects a number, and doesn't choose a turtle. So a suggestion says that it may turn out otherwise if the history that it would make shares a number with another.
 - A newly applied tag is only suspected of being a number that was read at least twice, and never applied.
 - One of the night's numbers gets guesses only if no living turtle still wears it: a tag is gone once it's removed, or another takes its place. To follow a guess, run again with that number.
-- An approval changes one sighting and its copies, and can't override a check. The last one for a reading wins, and the command line comes after the file. One that isn't followed on any of its records is pointed out. There can be only one file.
+- Swapped flippers are suggested for a printed sighting with exactly two numbers, on different flippers, if more readings have those numbers on each other's flippers than on these. Each printed sighting's readings count once, including its own, unless both sightings have a species and they differ.
+- A copy dated next morning is suggested for two printed nests that are one night apart, with the same beach, species and numbers, if each is a lone unmarked record and their projects differ. It isn't if I've said that the later is not a copy. Neither of these two suggestions promises a join.
+- Checks, intervals, suggestions and printed rows use the corrected values. A "To accept:" line has the number and the flipper as the project wrote them.
+- Copies are settled first, from `copy-of`, `not-a-copy` and the records as written. Numbers and corrections follow, so they never make or part a copy.
+- An approval of a number or a value changes every record of one sighting that says WRITTEN, and can't override a check. They don't chain. The last one for a written value wins, and the command line comes after the file. There can be only one file.
+- Lengths are compared to the millimeter. A tag with no event says `seen`. A missing length or flipper can't be corrected, and nor can a species. One that's corrected to `none` may be supplied by a copy, which for a flipper has to have written the same number.
+- `copy-of` takes the place of a record's mark. It isn't followed if its sighting would then have a species other than the record's own, or if any two records of different species would come together. Earlier approvals go first. To turn a project's mark around, add `not-a-copy` for the other record, or the marks run in a circle.
+- `not-a-copy` ignores a record's mark, and that record is never matched by what it says. Records marked as its copies stay with it. It isn't followed if the copies that it lets go would be matched with another species. The last `copy-of` or `not-a-copy` for a record wins.
+- The records that an approval names are fetched by id and searched from, except for a number's approval, whose two numbers are searched for. If one isn't found, as a third project's never is, the approval is unused.
+- An approval that's followed is listed with its turtle if she's printed, and is otherwise silent. One that isn't followed is always pointed out, with the reason.
+- A mistake in an approval is quoted, unless it's a placeholder, and has its line if it's in the file.
 - An unreadable record gives the warning and exit code 1 even if it was only fetched as a lookalike, since it may be the misread one.
 - A call to a server is tried up to four times, for 30 seconds each. Any reply that's cut short uses one of those tries, and is tried again. With no Content-Length, a 2xx is taken to be cut short if it's empty or its JSON stops before its end. A whole reply that isn't the expected JSON gets no second try.

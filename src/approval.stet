@@ -1,29 +1,47 @@
-// The user's word that one record has a misread number.
+// The user's word that one record is wrong.
 import ./record { Name, RecordId }
 import ./tag { Tag, is_placeholder, parse_tag }
 
 // It's written as north/17:AB1284=AB1234.
-pub data Approval { record: RecordId, written: Tag, meant: Tag }
+pub data Approval { record: RecordId, change: Change }
+
+pub type Change = number(written: Tag, meant: Tag)
 
 pub Approval is Shown {
-  fn text(self) -> Text { "{@record}:{@written}={@meant}" }
+  fn text(self) -> Text {
+    match @change {
+      :number(written, meant) => "{@record}:{written}={meant}"
+    }
+  }
+}
+
+// Returns both ends of a misread number.
+pub fn Approval.numbers(self) -> List<Tag> {
+  match @change {
+    :number(written, meant) => [written, meant]
+  }
 }
 
 pub type Mistake = malformed | placeholder
 
 pub fn parse_approval(text: Str) -> Approval fails Mistake {
-  (project, some(rest)) = text.cut('/') else fail Mistake.malformed
-  (id, some(numbers)) = rest.cut(':') else fail Mistake.malformed
-  (written, some(meant)) = numbers.cut('=') else fail Mistake.malformed
+  (name, some(rest)) = text.cut(':') else fail Mistake.malformed
+  change = parse_change(rest)
+  Approval { record: parse_record_id(name) else fail Mistake.malformed, change }
+}
+
+fn parse_record_id(text: Str) -> RecordId? {
+  (project, id) = text.cut('/')
+  RecordId { project: try Name.of(project), id: try Name.of(try id) }
+}
+
+fn parse_change(text: Str) -> Change fails Mistake {
+  (written, some(meant)) = text.cut('=') else fail Mistake.malformed
   if is_placeholder(written) or is_placeholder(meant) { fail Mistake.placeholder }
-  Approval {
-    record: RecordId {
-      project: Name.of(project) else fail Mistake.malformed,
-      id: Name.of(id) else fail Mistake.malformed,
-    },
-    written: parse_tag(written) else fail Mistake.malformed,
-    meant: parse_tag(meant) else fail Mistake.malformed,
-  }
+  :number(
+    parse_tag(written) else fail Mistake.malformed,
+    parse_tag(meant) else fail Mistake.malformed,
+  )
 }
 
 pub type BadApproval { pub line_number: Int, pub mistake: Mistake }

@@ -7,8 +7,7 @@ import ./tag { Tag }
 
 spec fn is_approved(approvals: [Approval], sighting: Sighting, written: Tag, meant: Tag) -> Bool {
   any approval in approvals {
-    approval.written == written
-      and approval.meant == meant
+    approval.change == :number(written, meant)
       and (approval.record == sighting.id
         or any other in sighting.copies { approval.record == other.id })
   }
@@ -33,7 +32,8 @@ spec fn is_corrected(
         and (meant == written or is_approved(followed, sighting, written, meant))
         // **No approval is ignored,** unless another one for the same reading is followed.
         and every approval in approvals {
-          if is_approved(approvals, sighting, written, approval.meant) {
+          if approval.change is :number(_, asked)
+              and is_approved(approvals, sighting, written, asked) {
             is_approved(approvals, sighting, written, meant)
           }
         }
@@ -57,7 +57,8 @@ pub fn corrected(sighting: Sighting, approvals: [Approval]) -> Sighting {
   claim every approval in result.approved {
     approvals.has(approval)
       and sighting.has_record(approval.record)
-      and sighting.mentions(approval.written)
+      and approval.change is :number(written, _)
+      and sighting.mentions(written)
   }
 
   own = approvals.filter(approval => sighting.has_record(approval.record))
@@ -74,7 +75,9 @@ pub fn corrected(sighting: Sighting, approvals: [Approval]) -> Sighting {
 
 fn approvals_followed(sighting: Sighting, approvals: [Approval]) -> List<Approval> {
   claim every approval in result {
-    approvals.has(approval) and sighting.mentions(approval.written)
+    approvals.has(approval)
+      and approval.change is :number(written, _)
+      and sighting.mentions(written)
   }
 
   claim every number: Tag {
@@ -90,7 +93,11 @@ fn approvals_followed(sighting: Sighting, approvals: [Approval]) -> List<Approva
 fn renumbered(observation: Observation, approvals: [Approval]) -> Observation {
   tags = observation.tags.map(reading => Reading {
     ..reading,
-    number: approval_of(reading.number, approvals)?.meant else reading.number,
+    number: if approval_of(reading.number, approvals)?.change is some(:number(_, meant)) {
+      meant
+    } else {
+      reading.number
+    },
   })
 
   Observation { ..observation, tags }
@@ -98,5 +105,5 @@ fn renumbered(observation: Observation, approvals: [Approval]) -> Observation {
 
 // The last one wins, so that a user can change their mind by adding a line.
 fn approval_of(number: Tag, approvals: [Approval]) -> Approval? {
-  approvals.last_where(approval => approval.written == number)
+  approvals.last_where(approval => approval.change is :number(written, _) and written == number)
 }

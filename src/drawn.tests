@@ -125,7 +125,7 @@ pub fn drawn_approvals(edit rng: Rng, records: [Record]) -> List<Approval> {
     own = record.observation.numbers()
     written = one_of(edit rng, own + own + [one_of(edit rng, numbers)])
     meant = one_of(edit rng, [misread(written), one_of(edit rng, numbers)])
-    approvals.push(Approval { record: record.id, written, meant })
+    approvals.push(Approval { record: record.id, change: :number(written, meant) })
   }
 
   approvals

@@ -97,7 +97,7 @@ fn investigate(take projects: List<Project>, night_tags: [Tag], approvals: [Appr
   var search = Search(projects)
 
   // The servers still have the misread numbers, so a search has to start from both ends of each.
-  search.follow(night_tags + approvals.map(one => one.written) + approvals.map(one => one.meant))
+  search.follow(night_tags + approvals.flat_map(approval => approval.numbers()))
   turtles = rebuild(search, approvals)
 
   numbers =

@@ -3,18 +3,25 @@ import ./approval { Approval }
 import ./conflict { conflict_between }
 import ./correction { corrected }
 import ./history { History, history_of, wearers_by_number }
+import ./record { RecordId }
 import ./sighting { Sighting }
 import ./tag { Tag, lookalikes }
 import ./turtles { Turtles }
 
 // `turtle` has the record now, and `wearer` has the number that was meant.
 pub data Suggestion {
-  approval: Approval,
+  record: RecordId,
+  written: Tag,
+  meant: Tag,
   turtle: Size,
   wearer: Size,
   effect: Effect,
   is_backed: Bool,   // another number on the record is the wearer's too
   is_certain: Bool,  // accepting it is sure to have that effect
+}
+
+pub fn Suggestion.approval(self) -> Approval {
+  Approval { record: @record, change: :number(@written, @meant) }
 }
 
 pub type Effect = explains_stray_number | joins_histories | moves_record
@@ -58,10 +65,15 @@ fn suggestions_for(
 
   var found = List<Suggestion>()
   for reading in sighting.observation.tags {
-    if sighting.approved.any(approval => approval.meant == reading.number) { continue }
+    if sighting.approved.any(
+      approval => approval.change is :number(_, meant) and meant == reading.number
+    ) {
+      continue
+    }
+
     for meant in lookalikes(reading.number) {
       if sighting.observation.has_number(meant) { continue }
-      approval = Approval { record: sighting.id, written: reading.number, meant }
+      approval = Approval { record: sighting.id, change: :number(reading.number, meant) }
       for wearer in wearers.get(meant) else continue {
         if reading.event is :applied and not lacks_its_tagging(histories[wearer], meant) {
           continue
@@ -79,7 +91,9 @@ fn suggestions_for(
         mended = corrected(sighting, [approval])
         if would_fit(mended, effect, history, histories[wearer]) {
           found.push(Suggestion {
-            approval,
+            record: sighting.id,
+            written: reading.number,
+            meant,
             turtle,
             wearer,
             effect,

@@ -8,7 +8,7 @@ import ./turtles { link }
 
 fn suggested(tonight: Tag, observations: [Observation]) -> Text {
   turtles = link(numbered(observations))
-  suggestions(turtles, turtles_reached(turtles, [tonight])).map(one => "{one.approval}").join(" ")
+  suggestions(turtles, turtles_reached(turtles, [tonight])).map(one => "{one.approval()}").join(" ")
 }
 
 fn tagged() -> Observation { seen("2019-07-01", "+A1:L +B234:R", shell: 1010) }
@@ -75,7 +75,7 @@ test "a new tag is suspected only of being a number that nobody applied" {
 
 test "a number that the user approved isn't questioned again" {
   var sightings = numbered([tagged(), seen("2022-07-01", "B999:R")])
-  approval = Approval { record: sightings[1].id, written: "B999", meant: "B284" }
+  approval = Approval { record: sightings[1].id, change: :number("B999", "B284") }
   sightings[1] = corrected(sightings[1], [approval])
   expect suggestions(link(sightings), [0, 1]).is_empty()
 }
@@ -85,7 +85,7 @@ fn promised_by(suggestion: Suggestion, turtles: Turtles) -> List<Size> {
   List<Size>
     .filled_by(turtles.sightings.size, at => at)
     .filter(
-      at => turtles.sightings[at].id == suggestion.approval.record
+      at => turtles.sightings[at].id == suggestion.record
         or turtles.turtle_of(at) == suggestion.wearer
         or (turtles.turtle_of(at) == suggestion.turtle and suggestion.effect is not :moves_record)
     )
@@ -98,7 +98,7 @@ fn drawn_turtles(seed: u64) -> Turtles {
 }
 
 fn accepted(suggestion: Suggestion, turtles: Turtles) -> List<Sighting> {
-  turtles.sightings.map(sighting => corrected(sighting, [suggestion.approval]))
+  turtles.sightings.map(sighting => corrected(sighting, [suggestion.approval()]))
 }
 
 test "each suggestion would make a history that a plain model allows" (seed: u64) {

@@ -130,8 +130,8 @@ pub fn approved(visit: Visit, approvals: [Approval]) -> Visit {
     if not visit.records.any(record => record.id == approval.record) { continue }
     for at, record in visit.records {
       for place, reading in record.observation.tags {
-        if reading.number == approval.written {
-          records[at].observation.tags[place].number = approval.meant
+        if approval.change is :number(written, meant) and reading.number == written {
+          records[at].observation.tags[place].number = meant
         }
       }
     }
@@ -146,7 +146,11 @@ pub fn visits_to_print(
   night_tags: [Text],
   approvals: [Approval],
 ) -> List<Visit> {
-  searched = night_tags + approvals.flat_map(one => ["{one.written}", "{one.meant}"])
+  var searched = copy night_tags
+  for approval in approvals {
+    if approval.change is :number(written, meant) { searched += ["{written}", "{meant}"] }
+  }
+
   visits = visits_of(closure(records, searched)).map(visit => approved(visit, approvals))
   var numbers = copy night_tags, printed = List<Visit>()
   loop {

@@ -162,9 +162,7 @@ fn approval_lines(findings: Findings, labels: Labels) -> List<Text> {
     used.extend(sighting.approved)
     label = labels.get(findings.turtles.turtle_of(at)) else continue
     for approval in sighting.approved {
-      lines.push(
-        "- {approval.written} on {approval.record} was taken as {approval.meant} (Turtle {label})."
-      )
+      lines.push("- {what_was_done(approval)} (Turtle {label}).")
     }
   }
 
@@ -176,6 +174,12 @@ fn approval_lines(findings: Findings, labels: Labels) -> List<Text> {
   }
 
   lines
+}
+
+fn what_was_done(approval: Approval) -> Text {
+  match approval.change {
+    :number(written, meant) => "{written} on {approval.record} was taken as {meant}"
+  }
 }
 
 fn contradiction_lines(
@@ -267,7 +271,6 @@ fn suggestion_lines(turtles: Turtles, night_tags: [Tag], labels: Labels) -> List
   }
 
   for suggestion in suggestions(turtles, labels.keys()) {
-    approval = suggestion.approval
     turtle = described(turtles, suggestion.turtle, labels)
     wearer = described(turtles, suggestion.wearer, labels)
     effect = match suggestion.effect {
@@ -276,13 +279,13 @@ fn suggestion_lines(turtles: Turtles, night_tags: [Tag], labels: Labels) -> List
       :moves_record => "which would move that record from {turtle} to {wearer}"
     }
 
-    lines.push("- {approval.written} on {approval.record} may be {approval.meant}, {effect}.")
+    lines.push("- {suggestion.written} on {suggestion.record} may be {suggestion.meant}, {effect}.")
     if suggestion.is_backed { lines.push("    Another tag on that record agrees.") }
     if not suggestion.is_certain {
       lines.push("    Another turtle shares a number with her, so it may turn out otherwise.")
     }
 
-    lines.push("    To accept: --approve {approval}")
+    lines.push("    To accept: --approve {suggestion.approval()}")
   }
 
   lines

@@ -1,9 +1,21 @@
 // Applies the user's approvals. This is the only code that changes a number, and it knows nothing
 // of suggestions.
 import ./approval { Approval }
-import ./record { Observation, Reading, Record }
+import ./record { Observation, Reading, Record, RecordId }
 import ./sighting { Sighting }
 import ./tag { Tag }
+import ./values { with_values_corrected }
+
+// The values go first, since their corrections name each tag by its number as it was written.
+pub fn corrected(sighting: Sighting, approvals: [Approval]) -> Sighting {
+  claim every id: RecordId { result.has_record(id) == sighting.has_record(id) }
+  claim if sighting.names_each_record_once() { result.names_each_record_once() }
+
+  own = approvals.filter(approval => sighting.has_record(approval.record))
+  mended = with_values_corrected(sighting, own)
+  finished = with_numbers_corrected(mended, own)
+  Sighting { ..finished, approved: finished.approved + mended.approved }
+}
 
 spec fn is_approved(approvals: [Approval], sighting: Sighting, written: Tag, meant: Tag) -> Bool {
   any approval in approvals {
@@ -40,7 +52,7 @@ spec fn is_corrected(
     }
 }
 
-pub fn corrected(sighting: Sighting, approvals: [Approval]) -> Sighting {
+pub fn with_numbers_corrected(sighting: Sighting, approvals: [Approval]) -> Sighting {
   claim result.id == sighting.id and result.copies.size == sighting.copies.size
   claim is_corrected(sighting.observation, result.observation, sighting, approvals, result.approved)
   claim every at, other in sighting.copies {

@@ -5,7 +5,7 @@ import cli
 import io
 import system
 import time
-import ./approval { Approval, BadApproval, parse_approval, parse_approvals }
+import ./approval { Approval, BadApproval, Mistake, parse_approval, parse_approvals }
 import ./correction { corrected }
 import ./history { history_of, turtles_reached }
 import ./nearby { nearby }
@@ -46,25 +46,31 @@ fn checked_tags(options: Options) -> List<Tag> {
 
 // Those on the command line come last, so they override the file's.
 fn all_approvals(options: Options) -> List<Approval> {
-  given = options.approve.map(text => parse_approval(text)) catch mistake {
-    fail cli.invalid("turtles", match mistake {
-      :malformed => "--approve must look like north/17:AB1284=AB1234"
-      :placeholder => "--approve has a placeholder in place of a tag number"
-    })
-  }
+  given = options.approve.map(text => parse_approval(text) catch mistake {
+    fail refusal("--approve", text, mistake)
+  })
 
   file = options.approvals else return given
   saved = parse_approvals(io.read_text(file.path())) catch e {
-    fail cli.invalid("turtles", match e {
-      io.Error(reason) => "{reason}"
-      BadApproval { line_number, mistake: :malformed } =>
-        "line {line_number} of --approvals isn't like north/17:AB1284=AB1234"
-      BadApproval { line_number, mistake: :placeholder } =>
-        "line {line_number} of --approvals has a placeholder in place of a tag number"
-    })
+    fail match e {
+      io.Error(reason) => cli.invalid("turtles", "{reason}")
+      BadApproval { line_number, text, mistake } =>
+        refusal("line {line_number} of --approvals", text, mistake)
+    }
   }
 
   saved + given
+}
+
+fn refusal(place: LogLine, text: Str, mistake: Mistake) -> cli.Error {
+  cli.invalid(
+    "turtles",
+    if mistake is :placeholder {
+      "{place} {mistake.advice}"
+    } else {
+      "{place} has \"{system.unquoted_line(text)}\", but {mistake.advice}"
+    },
+  )
 }
 
 fn rebuild(search: Search, approvals: [Approval]) -> Turtles {
@@ -74,11 +80,13 @@ fn rebuild(search: Search, approvals: [Approval]) -> Turtles {
   }
 
   as_written = sightings_of(search.records.values())
-  sightings = as_written.map(sighting => corrected(sighting, approvals))
+  var sightings = as_written.map(sighting => corrected(sighting, approvals))
   prove every at, sighting in sightings {
     every id: RecordId { sighting.has_record(id) == as_written[at].has_record(id) }
   }
 
+  // A corrected night may have moved a sighting.
+  sightings.sort_by(sighting => (sighting.observation.night, sighting.id))
   link(sightings)
 }
 

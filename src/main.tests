@@ -411,6 +411,116 @@ test "a mistake in the file of approvals is refused by its line" with Peers = Fa
   })
 }
 
+// ## Corrections
+
+fn approving(approvals: [Text]) -> Text { approvals.map(one => " --approve {one}").join("") }
+
+// Returns the records of each printed history.
+fn histories_in(report: Str) -> List<Text> {
+  printed_tables(report).map(rows => rows.map(row => record_column(row)).join(", "))
+}
+
+fn swapped_once() -> List<Record> {
+  [
+    filed("north/1", seen("2016-07-01", "A100:L B234:R")),
+    filed("north/2", seen("2019-07-01", "A100:R B234:L")),
+    filed("north/3", seen("2019-07-13", "A100:L B234:R")),
+  ]
+}
+
+const swapped_back: List<Text> = ["north/2:flipper:A100:FR=FL", "north/2:flipper:B234:FL=FR"]
+
+test "swapped flippers split a history until both are corrected"
+    with Peers = FakeProjects { records: swapped_once() } {
+  with_projects(() => {
+    for count in 0..2 {
+      refused = run_command("A100" + approving(swapped_back[..count])).stdout
+      expect histories_in(refused) == ["north/1, north/3", "north/2"]
+      expect refused.contains("would have moved to another flipper")
+    }
+
+    report = run_command("A100" + approving(swapped_back)).stdout
+    expect histories_in(report) == ["north/1, north/2, north/3"] and report.contains("3 nests")
+    expect report.contains(" 1095 days") and report.contains(" 12 days")
+    expect report.ends_with("""
+      Approvals
+        - north/2:flipper:A100:FR=FL was followed (Turtle 1).
+        - north/2:flipper:B234:FL=FR was followed (Turtle 1).
+
+      """)
+  })
+}
+
+test "a correction is harmless once the project has mended its record"
+    with Peers = FakeProjects { records: swapped_once() } {
+  Peers.records[1] = filed("north/2", seen("2019-07-01", "A100:L B234:R"))
+  with_projects(() => {
+    report = run_command("A100" + approving(swapped_back)).stdout
+    expect histories_in(report) == ["north/1, north/2, north/3"]
+    expect swapped_back.all(approval => report.contains("- {approval} wasn't used"))
+  })
+}
+
+fn mistyped_shell() -> List<Record> {
+  [
+    filed("north/1", seen("2016-07-01", "A100:L", shell: 1000)),
+    filed("north/2", seen("2019-07-01", "A100:L", shell: 1405)),
+    filed("south/2", seen("2019-07-01", "A100:L", shell: 1045), copy_of: "north/2"),
+    filed("north/9", seen("2019-08-01", "K555:L", shell: 990)),
+  ]
+}
+
+test "a copy supplies a length that was struck out"
+    with Peers = FakeProjects { records: mistyped_shell() } {
+  with_projects(() => {
+    report = run_command("A100 --approve south/2:shell:140.5=none").stdout
+    expect histories_in(report) == ["north/1, north/2 = south/2"] and report.contains("2 nests")
+    expect printed_tables(report)[0][1].contains("104.5 cm")
+      and not report.contains("Contradictions")
+  })
+}
+
+test "a corrected length isn't corrected again, and is still checked"
+    with Peers = FakeProjects { records: mistyped_shell() } {
+  with_projects(() => {
+    report =
+      run_command("A100" + approving(["north/2:shell:140.5=120", "north/2:shell:120=104"])).stdout
+    expect printed_tables(report)[1][0].contains("120.0 cm") and report.contains("would have grown")
+    expect report.contains("- north/2:shell:140.5=120 was followed (Turtle 2).")
+    expect report.contains("- north/2:shell:120=104 wasn't used")
+  })
+}
+
+test "a corrected night moves its row, and never makes a copy"
+    with Peers = FakeProjects { records: swapped_once() } {
+  with_projects(() => {
+    moved = run_command("A100 --approve north/1:night:2016-07-01=2019-07-25").stdout
+    expect histories_in(moved).has("north/3, north/1") and moved.contains(" 12 days")
+
+    same_night = run_command("A100 --approve north/1:night:2016-07-01=2019-07-13").stdout
+    expect histories_in(same_night).has("north/1, north/3")
+    expect same_night.contains("north/1 and north/3 give one turtle two nests in a night")
+  })
+}
+
+test "a mistake in an approval is quoted before any search, with its line"
+    with Peers = FakeProjects {} {
+  with_projects(() => {
+    text = each(
+      "north/1:species:green=hawksbill",
+      "north/1:night:2019-03-01=2019-02-29",
+      "north/1:flipper:A100:FL=left",
+      "north/1",
+    )
+    write_file("approved.txt", "north/1:shell:140.5=none\n\n{text}  # from the sheet\n")
+    (option, place) =
+      each(("--approve {text}", "--approve"), ("--approvals approved.txt", "line 3"))
+    run = run_command("A100 {option}")
+    expect run.exit_code == 2 and run.stdout == "" and Peers.asked.is_empty()
+    expect run.stderr.contains("\"{text}\"") and run.stderr.contains(place)
+  })
+}
+
 // ## Placeholders
 
 fn on_front_right(record: Str, number: Str) -> Placeholder {
@@ -456,8 +566,7 @@ test "a placeholder neither hides a copy nor takes a tag's place"
     } {
   with_projects(() => {
     report = run_command("A100").stdout
-    expect printed_tables(report).map(rows => rows.map(row => record_column(row)).join(", "))
-      == ["north/1, north/2 = south/7, north/3"]
+    expect histories_in(report) == ["north/1, north/2 = south/7, north/3"]
     expect report.contains("3 nests") and report.count(" 12 days") == 2
     expect not report.contains("Contradictions")
   })

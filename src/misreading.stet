@@ -1,7 +1,7 @@
 // Suggests numbers that were probably misread. It only reads the turtles, and can't join them.
 import ./approval { Approval }
 import ./conflict { conflict_between }
-import ./correction { corrected }
+import ./correction { with_numbers_corrected }
 import ./history { History, history_of, wearers_by_number }
 import ./record { RecordId }
 import ./sighting { Sighting }
@@ -88,7 +88,7 @@ fn suggestions_for(
           continue
         }
 
-        mended = corrected(sighting, [approval])
+        mended = with_numbers_corrected(sighting, [approval])
         if would_fit(mended, effect, history, histories[wearer]) {
           found.push(Suggestion {
             record: sighting.id,

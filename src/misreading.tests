@@ -1,4 +1,5 @@
 import random
+import ./correction { corrected }
 import ./drawn { drawn_observation }
 import ./history { turtles_reached }
 import ./model { could_be_one_animal }

@@ -32,6 +32,10 @@ pub data Reading { number: Tag, flipper: Flipper? = none, event: TagEvent = :see
 // The longest shell ever measured was under three metres.
 pub type Millimeters = Int where 1 <= it <= 3000
 
+pub fn in_millimeters(centimeters: F64) -> Millimeters? {
+  Millimeters.of(try (centimeters * 10).round().to_int())
+}
+
 // One turtle, on one beach, on one night.
 pub data Observation {
   night: Date,

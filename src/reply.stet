@@ -3,6 +3,7 @@ import json { Json }
 import time { Date }
 import ./record {
   Activity, Flipper, Millimeters, Name, Observation, Reading, Record, RecordId, Species, TagEvent,
+  in_millimeters,
 }
 import ./tag { Tag, is_placeholder, parse_tag }
 
@@ -54,7 +55,7 @@ fn decode_record(project: Name, raw: json.RawJson) -> Record {
     beach: sent.beach,
     activity: sent.activity,
     species: sent.species,
-    shell: if sent.shell_cm is some(length) { in_millimeters(length) } else { none },
+    shell: if sent.shell_cm is some(length) { checked_length(length) } else { none },
     tags: readings.map(reading => Reading {
       number: checked_tag(reading.number),
       flipper: reading.flipper,
@@ -79,10 +80,8 @@ fn has_placeholder(entry: json.RawJson) -> Bool {
   json.try_decode<JustNumber>(entry.text()) is some(sent) and is_placeholder(sent.number)
 }
 
-fn in_millimeters(centimeters: F64) -> Millimeters {
-  rounded = (centimeters * 10).round().to_int()
-  if rounded is some(number) and Millimeters.of(number) is some(length) { return length }
-  fail BadValue { reason: "\"shell_cm\": must be 0.1 to 300" }
+fn checked_length(centimeters: F64) -> Millimeters {
+  in_millimeters(centimeters) else fail BadValue { reason: "\"shell_cm\": must be 0.1 to 300" }
 }
 
 fn checked_tag(written: Str) -> Tag {

@@ -168,8 +168,9 @@ fn approval_lines(findings: Findings, labels: Labels) -> List<Text> {
 
   for approval in findings.approvals {
     if used.has(approval) { continue }
+    lacking = if approval.change is :number(_, _) { "number" } else { "value" }
     lines.push(
-      "- {approval} wasn't used: that record lacks the number, or a later approval overrides it."
+      "- {approval} wasn't used: that record lacks the {lacking}, or a later approval overrides it."
     )
   }
 
@@ -177,9 +178,8 @@ fn approval_lines(findings: Findings, labels: Labels) -> List<Text> {
 }
 
 fn what_was_done(approval: Approval) -> Text {
-  match approval.change {
-    :number(written, meant) => "{written} on {approval.record} was taken as {meant}"
-  }
+  :number(written, meant) = approval.change else return "{approval} was followed"
+  "{written} on {approval.record} was taken as {meant}"
 }
 
 fn contradiction_lines(

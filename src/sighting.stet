@@ -9,7 +9,7 @@ pub data Sighting {
   id: RecordId,
   observation: Observation,
   copies: List<Record> = [],
-  approved: List<Approval> = [],  // the corrections that have been made to its numbers
+  approved: List<Approval> = [],  // the corrections that have been made to it
 }
 
 pub fn Sighting.has_record(self, id: RecordId) -> Bool {
@@ -261,7 +261,7 @@ fn one_sighting(take versions: List<Record>) -> Sighting {
 }
 
 // What only a copy knows still has to be checked, or a hawksbill could pass for a green turtle.
-fn filled_in(original: Observation, copies: [Record]) -> Observation {
+pub fn filled_in(original: Observation, copies: [Record]) -> Observation {
   Observation {
     ..original,
     species: original.species

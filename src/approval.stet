@@ -37,6 +37,11 @@ pub fn Approval.numbers(self) -> List<Tag> {
   if @change is :number(written, meant) { [written, meant] } else { [] }
 }
 
+// Returns the records that have to be fetched by id. A misread number leads to its own record.
+pub fn Approval.records(self) -> List<RecordId> {
+  if @change is :number(_, _) { [] } else { [@record] }
+}
+
 pub table Mistake | advice: Literal {
   malformed       | "it must look like north/17:AB1284=AB1234, or another form that --help shows"
   placeholder     | "has a placeholder in place of a tag number"

@@ -106,6 +106,7 @@ fn investigate(take projects: List<Project>, night_tags: [Tag], approvals: [Appr
 
   // The servers still have the misread numbers, so a search has to start from both ends of each.
   search.follow(night_tags + approvals.flat_map(approval => approval.numbers()))
+  search.follow_records(approvals.flat_map(approval => approval.records()))
   turtles = rebuild(search, approvals)
 
   numbers =
@@ -115,7 +116,7 @@ fn investigate(take projects: List<Project>, night_tags: [Tag], approvals: [Appr
   Findings {
     night_tags,
     approvals,
-    nearby: nearby(turtles, search),
+    nearby: nearby(turtles, search, approvals),
     turtles,
     unreadable: search.unreadable.keys(),
   }

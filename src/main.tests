@@ -491,6 +491,49 @@ test "a corrected length isn't corrected again, and is still checked"
   })
 }
 
+test "a correction for a turtle who isn't printed changes nothing in the report"
+    with Peers = FakeProjects { records: mistyped_shell() } {
+  with_projects(() => {
+    arguments = "A100" + each(
+      approving(["south/2:shell:140.5=none"]),
+      approving(["north/2:shell:140.5=120", "north/2:shell:120=104"]),
+    )
+    expect run_command("{arguments} --approve north/9:shell:99=98") == run_command(arguments)
+    expect Peers.asked.has("south K555")
+  })
+}
+
+test "a correction that isn't followed is pointed out with the reason, whoever it's for"
+    with Peers = FakeProjects { records: mistyped_shell() } {
+  with_projects(() => {
+    (approval, reason) = each(
+      ("north/8:shell:99=98", "north/8 wasn't found"),
+      ("east/9:shell:99=98", "east/9 wasn't found"),
+      ("north/9:shell:98=97", "no record of that sighting has that value"),
+      ("north/9:shell:140.5=97", "no record of that sighting has that value"),
+      ("north/2:shell:140.5=97", "a later approval overrides it"),
+    )
+    run = run_command("Z0" + approving([approval, "south/2:shell:140.5=none"]))
+    expect run.exit_code == 0
+    expect run.stdout.ends_with("Approvals\n  - {approval} wasn't used: {reason}.\n")
+  })
+}
+
+test "a copy that only a lookalike finds has its sighting's corrections"
+    with Peers = FakeProjects {
+      records: [
+        filed("north/1", seen("2019-07-02", "A1", shell: 1045)),
+        filed("south/1", seen("2019-07-02", "A7", shell: 1405), copy_of: "north/1"),
+      ],
+    } {
+  with_projects(() => {
+    approvals: [Text] = ["north/1:night:2019-07-02=2019-07-01", "north/1:shell:140.5=104.5"]
+    report = run_command("A1" + approving(approvals)).stdout
+    expect report.contains("south/1 is a copy of north/1, but they differ in: tags.")
+    expect approvals.all(approval => report.contains("- {approval} was followed (Turtle 1)."))
+  })
+}
+
 test "a corrected night moves its row, and never makes a copy"
     with Peers = FakeProjects { records: swapped_once() } {
   with_projects(() => {

@@ -1,19 +1,23 @@
 // What the search for lookalikes turned up. It's only for suggestions and contradictions, and no
 // printed history is made from it.
+import ./approval { Approval }
 import ./record { Record, RecordId }
 import ./search { Search }
-import ./sighting { sightings_of }
+import ./sighting { Sighting, sightings_of }
 import ./turtles { Turtles, link }
+import ./values { with_values_corrected }
 
 pub data Nearby {
   // These are the turtles that were known already, and those that wear a lookalike.
   turtles: Turtles,
   // These are copies whose numbers were mistyped, by the id of the known sighting that they copy.
   stray_copies: Map<RecordId, List<Record>> = Map(),
+  // These are the corrections that were followed on those sightings, counting their stray copies.
+  approved: List<Approval> = [],
 }
 
 // `known` was built from the records that the search had before it looked for lookalikes.
-pub fn nearby(known: Turtles, search: Search) -> Nearby {
+pub fn nearby(known: Turtles, search: Search, approvals: [Approval]) -> Nearby {
   var sighting_of = Map<RecordId, RecordId>()
   for sighting in known.sightings {
     for id in sighting.record_ids() { sighting_of[id] = sighting.id }
@@ -33,6 +37,21 @@ pub fn nearby(known: Turtles, search: Search) -> Nearby {
     }
   }
 
+  var approved = List<Approval>()
+  for sighting in known.sightings {
+    edit strays = stray_copies.get(sighting.id) else continue
+    as_written = Sighting {
+      id: sighting.id,
+      observation: search.records[sighting.id].observation,
+      copies: sighting.copies.map(other => search.records[other.id]) + strays,
+    }
+
+    mended =
+      with_values_corrected(as_written, approvals.filter(one => sighting.has_record(one.record)))
+    strays = copy mended.copies[sighting.copies.size..]
+    approved += mended.approved
+  }
+
   sightings.sort_by(sighting => (sighting.observation.night, sighting.id))
-  Nearby { turtles: link(sightings), stray_copies }
+  Nearby { turtles: link(sightings), stray_copies, approved }
 }

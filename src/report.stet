@@ -16,6 +16,7 @@ import ./review { Contradiction, DifferingCopy, RefusedLink, contradictions }
 import ./sighting { Sighting, is_in_date_order, no_record_twice }
 import ./tag { Tag }
 import ./turtles { Turtles }
+import ./values { written_value }
 
 pub data Findings {
   night_tags: List<Tag>,
@@ -157,24 +158,50 @@ fn tag_as_read(reading: Reading) -> Text {
 
 // Says which approvals shaped the printed histories, and which changed nothing anywhere.
 fn approval_lines(findings: Findings, labels: Labels) -> List<Text> {
-  var lines = List<Text>(), used = Set<Approval>()
-  for at, sighting in findings.turtles.sightings {
-    used.extend(sighting.approved)
-    label = labels.get(findings.turtles.turtle_of(at)) else continue
-    for approval in sighting.approved {
-      lines.push("- {what_was_done(approval)} (Turtle {label}).")
-    }
+  turtles = findings.turtles
+  var sighting_of = Map<RecordId, Size>(), followed = Set<Approval>()
+  for at, sighting in turtles.sightings {
+    for id in sighting.record_ids() { sighting_of[id] = at }
+    followed.extend(sighting.approved)
+  }
+
+  followed.extend(findings.nearby.approved)
+  var lines = List<Text>()
+  for approval in followed {
+    label = labels.get(turtles.turtle_of(sighting_of[approval.record])) else continue
+    lines.push("- {what_was_done(approval)} (Turtle {label}).")
   }
 
   for approval in findings.approvals {
-    if used.has(approval) { continue }
-    lacking = if approval.change is :number(_, _) { "number" } else { "value" }
-    lines.push(
-      "- {approval} wasn't used: that record lacks the {lacking}, or a later approval overrides it."
-    )
+    if followed.has(approval) { continue }
+    lines.push("- {approval} wasn't used: {why_unused(approval, sighting_of, followed)}.")
   }
 
   lines
+}
+
+fn why_unused(
+  approval: Approval,
+  sighting_of: Map<RecordId, Size>,
+  followed: Set<Approval>,
+) -> Text {
+  if approval.change is :number(_, _) {
+    return "that record lacks the number, or a later approval overrides it"
+  }
+
+  if approval.records().first_where(id => not sighting_of.has(id)) is some(missing) {
+    return "{missing} wasn't found"
+  }
+
+  is_overridden = followed.any(
+    other => written_value(other.change) == written_value(approval.change)
+      and sighting_of[other.record] == sighting_of[approval.record]
+  )
+  if is_overridden {
+    "a later approval overrides it"
+  } else {
+    "no record of that sighting has that value"
+  }
 }
 
 fn what_was_done(approval: Approval) -> Text {

@@ -28,15 +28,24 @@ data Call { project: Size, question: Question }
 
 // Finds the records with these numbers, then those with any other number on those, and so on. It
 // fails if any call does, since a history with a hole in it would look complete.
-pub fn Search.follow(edit self, tags: [Tag]) {
-  var calls = @calls_for_tags(tags)
+pub fn Search.follow(edit self, tags: [Tag]) { @follow_calls(@calls_for_tags(tags)) }
+
+// The same, but from these records. It has to come after a search by number, whose replies say
+// which server is which project.
+pub fn Search.follow_records(edit self, ids: [RecordId]) { @follow_calls(@calls_for_ids(ids)) }
+
+fn Search.follow_calls(edit self, take first: List<Call>) {
+  var calls = first
   while not calls.is_empty() {
     replies = tasks.map(calls, max_tasks: max_calls_at_once, call => ask(@projects, call))
     var found = List<Record>()
     for at, reply in replies { found += @keep(calls[at], reply) }
 
     numbers = found.flat_map(record => record.observation.numbers())
-    calls = @calls_for_tags(numbers) + @calls_for_originals(found)
+
+    // If a copy's numbers were mistyped, no search by number would reach its original.
+    originals = found.filter_map(record => record.copy_of)
+    calls = @calls_for_tags(numbers) + @calls_for_ids(originals)
   }
 }
 
@@ -60,14 +69,12 @@ fn Search.calls_for_tags(edit self, tags: [Tag]) -> List<Call> {
   calls
 }
 
-// If a copy's numbers were mistyped, no search by number would reach its original.
-fn Search.calls_for_originals(edit self, found: [Record]) -> List<Call> {
+fn Search.calls_for_ids(edit self, records: [RecordId]) -> List<Call> {
   var wanted = Map<Size, List<Name>>(), calls = List<Call>()
-  for record in found {
-    original = record.copy_of else continue
-    project = @project_named.get(original.project) else continue
-    if not @records.has(original) and @asked_ids.add(original) {
-      wanted.get_or_insert(project, []).push(original.id)
+  for record in records {
+    project = @project_named.get(record.project) else continue
+    if not @records.has(record) and @asked_ids.add(record) {
+      wanted.get_or_insert(project, []).push(record.id)
     }
   }
 

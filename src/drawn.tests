@@ -1,7 +1,7 @@
 // Draws records at random. There are few of each value, so that they often overlap, and the odds
 // favor those that fit together, so that histories grow long enough to matter.
 import random { Rng }
-import ./approval { Approval }
+import ./approval { Approval, Change }
 import ./fake_projects { Placeholder, SentTag }
 import ./record {
   Activity, Flipper, Millimeters, Observation, Reading, Record, RecordId, Species, TagEvent,
@@ -117,7 +117,7 @@ fn misread(number: Tag) -> Tag {
   numbers[(numbers.find(number) else panic("it was drawn")) ^ 1]
 }
 
-// Most name a number that their record has.
+// Most name a number or a value that their record has.
 pub fn drawn_approvals(edit rng: Rng, records: [Record]) -> List<Approval> {
   var approvals = List<Approval>()
   for _ in 0..one_of(edit rng, [0, 0, 1, 2, 4]) {
@@ -128,7 +128,31 @@ pub fn drawn_approvals(edit rng: Rng, records: [Record]) -> List<Approval> {
     approvals.push(Approval { record: record.id, change: :number(written, meant) })
   }
 
+  for _ in 0..one_of(edit rng, [0, 0, 1, 3, 8]) {
+    record = one_of(edit rng, records)
+    named = mostly(edit rng, [record.id, record.copy_of else id_of("north/99")])
+    approvals.push(Approval {
+      record: named,
+      change: drawn_correction(edit rng, record.observation),
+    })
+  }
+
+  rng.shuffle(edit approvals)
   approvals
+}
+
+fn drawn_correction(edit rng: Rng, own: Observation) -> Change {
+  other = drawn_observation(edit rng)
+  stranger = drawn_reading(edit rng)
+  reading = one_of(edit rng, own.tags + own.tags + [stranger])
+  flippers: [Flipper?] = [:front_left, :front_right, none]
+  match rng.below(6) {
+    0 => :night(own.night, other.night)
+    1 => :activity(own.activity, one_of(edit rng, Activity.all))
+    2 => :shell(own.shell else 1000, other.shell)
+    3 => :event(reading.number, reading.event, one_of(edit rng, TagEvent.all))
+    else => :flipper(reading.number, reading.flipper else :front_left, one_of(edit rng, flippers))
+  }
 }
 
 pub const placeholder_numbers: List<Text> = [

@@ -5,11 +5,13 @@ import server/scenarios {
 }
 import random
 import time { Date }
+import ./approval { Approval }
 import ./drawn {
   drawn_approvals, drawn_placeholders, drawn_records, numbers, one_of, placeholder_numbers,
 }
 import ./model {
-  Visit, adds_nothing, all_numbers, expect_well_linked, numbers_of, row_of, visits_to_print,
+  Visit, adds_nothing, all_numbers, approved_visits, closure, correct, expect_well_linked,
+  numbers_of, row_of, shell_and_tags, visits_to_print,
 }
 import ./fake_projects { FakeProjects, Placeholder, SentTag, reply_with }
 import ./record { Record, RecordId }
@@ -692,6 +694,10 @@ fn expect_rows_to_show(rows: [Text], history: [Visit]) {
     observation = history[at].observation()
     expect row.starts_with("{observation.night}  {observation.activity.name}")
     expect numbers.all(number => row.contains(number) == numbers_of(observation).has(number))
+    expect row.words()
+      .list()
+      .join(" ")
+      .ends_with("{observation.beach.trim()}{shell_and_tags(observation)} {history[at].names()}")
     if observation.activity is :nest
         and nests.last_where(night => night < observation.night) is some(previous) {
       expect row.contains(" {observation.night.day_number() - previous.day_number()} days")
@@ -758,6 +764,38 @@ fn expect_copies_to_be_shown(report: Str, visits: [Visit]) {
   }
 }
 
+// One that's followed is listed with its turtle if she's printed, and any other is pointed out.
+fn expect_approvals_to_be_told(
+  report: Str,
+  approvals: [Approval],
+  all_visits: [Visit],
+  histories: [List<Visit>],
+  strays: [Record],
+) {
+  for approval in approvals {
+    if approval.change is :number(_, _) { continue }
+    is_followed = all_visits.any(visit => visit.followed.has(approval))
+
+    // The model doesn't know which copies a lookalike finds, and one may have the value.
+    var scratch = strays.map(record => record.observation)
+    var is_on_a_stray = false
+    for at, stray in strays {
+      if correct(edit scratch[at], stray.observation, approval.change) { is_on_a_stray = true }
+    }
+
+    is_unused = report.contains("- {approval} wasn't used: ")
+    expect is_unused != is_followed or (not is_followed and is_on_a_stray)
+    turtle = histories.find_where(
+      history => history.any(visit => visit.records.any(record => record.id == approval.record))
+    )
+    if not is_unused and turtle is some(at) {
+      expect report.count("- {approval} was followed (Turtle {at + 1}).") == 1
+    } else {
+      expect not report.contains("- {approval} was followed")
+    }
+  }
+}
+
 // The model never looks for lookalikes, so this also shows that they change no history.
 test "the histories are those of a plain closure, for drawn records, copies and approvals" (
   seed: u64,
@@ -772,7 +810,9 @@ test "the histories are those of a plain closure, for drawn records, copies and 
       run = run_command((night_tags + approvals.map(one => "--approve {one}")).join(" "))
       expect run.exit_code == 0
 
-      visits = visits_to_print(records, night_tags, approvals)
+      found = closure(records, night_tags, approvals)
+      all_visits = approved_visits(found, approvals)
+      visits = visits_to_print(all_visits, night_tags)
       tables = printed_tables(run.stdout)
       expect tables.flat_map(rows => rows.map(row => record_column(row))).sorted()
         == visits.map(visit => visit.names()).sorted()
@@ -787,6 +827,8 @@ test "the histories are those of a plain closure, for drawn records, copies and 
       expect_tonight_to_be_answered(run.stdout, night_tags, histories)
       expect_refusals_to_be_told(run.stdout, histories)
       expect_copies_to_be_shown(run.stdout, visits)
+      strays = records.filter(record => not found.has(record))
+      expect_approvals_to_be_told(run.stdout, approvals, all_visits, histories, strays)
     }
   })
 }

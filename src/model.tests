@@ -1,14 +1,26 @@
 // The rules in README.md and NOTES.md, written the slow and obvious way. It must share no logic
 // with the program, or one slip would change both.
-import ./approval { Approval }
+import ./approval { Approval, Change }
 import ./record { Flipper, Observation, Reading, Record, RecordId }
 
 // ## The search
 
-// Returns the records that these numbers lead to, by way of other numbers and of originals.
-pub fn closure(records: [Record], numbers: [Text]) -> List<Record> {
-  var found =
-    records.filter(record => numbers_of(record.observation).any(number => numbers.has(number)))
+// Returns the records that the night's numbers and the approvals lead to, by way of other numbers
+// and of originals.
+pub fn closure(records: [Record], night_tags: [Text], approvals: [Approval]) -> List<Record> {
+  var numbers = copy night_tags, ids = List<RecordId>()
+  for approval in approvals {
+    if approval.change is :number(written, meant) {
+      numbers += ["{written}", "{meant}"]
+    } else {
+      ids.push(approval.record)
+    }
+  }
+
+  var found = records.filter(
+    record => ids.has(record.id)
+      or numbers_of(record.observation).any(number => numbers.has(number))
+  )
   loop {
     next = records.first_where(
       record => not found.has(record)
@@ -24,7 +36,7 @@ pub fn closure(records: [Record], numbers: [Text]) -> List<Record> {
 // ## Copies and approvals
 
 // The records of one visit, with the one that stands first.
-pub data Visit { records: List<Record> }
+pub data Visit { records: List<Record>, followed: List<Approval> = [] }
 
 pub fn Visit.names(self) -> Text { @records.map(record => "{record.id}").join(" = ") }
 
@@ -75,20 +87,18 @@ pub fn visits_of(found: [Record]) -> List<Visit> {
     if record.copy_of is none or not have_originals { unite(edit groups, first, at) }
   }
 
-  Set.of(groups)
-    .keys()
-    .map(group => with_flippers(positions.filter(at => groups[at] == group).map(at => records[at])))
+  Set.of(groups).keys().map(group => Visit {
+    records: positions.filter(at => groups[at] == group).map(at => records[at]),
+  })
 }
 
-fn with_flippers(take records: List<Record>) -> Visit {
+fn supply_flippers(edit records: List<Record>) {
   copied = records[1..].flat_map(record => record.observation.tags)
   for edit reading in records[0].observation.tags {
     flippers =
       copied.filter(other => other.number == reading.number).filter_map(other => other.flipper)
     reading.flipper = reading.flipper else flippers.first()
   }
-
-  Visit { records }
 }
 
 // Whether the copy has the same numbers, and all else that it says can be read from the sighting.
@@ -114,6 +124,11 @@ fn abridged(reading: Reading) -> List<Reading> {
 pub fn row_of(id: RecordId, observation: Observation) -> Text {
   var row = "{id} {observation.night} {observation.activity.name} {observation.beach.trim()}"
   if observation.species is some(species) { row += " {species.title}" }
+  row + shell_and_tags(observation)
+}
+
+pub fn shell_and_tags(observation: Observation) -> Text {
+  var row = ""
   if observation.shell is some(length) { row += " {(F64(length) / 10).to_fixed(1)} cm" }
   for at, reading in observation.tags {
     row += if at == 0 { " {reading.number}" } else { ", {reading.number}" }
@@ -124,34 +139,65 @@ pub fn row_of(id: RecordId, observation: Observation) -> Text {
   row
 }
 
+// Each approval looks at the records as they were written, and writes over any earlier one.
 pub fn approved(visit: Visit, approvals: [Approval]) -> Visit {
-  var records = copy visit.records
-  for approval in approvals {
-    if not visit.records.any(record => record.id == approval.record) { continue }
+  own = approvals.filter(approval => visit.records.any(record => record.id == approval.record))
+  var records = copy visit.records, followed = Map<Text, Approval>()
+  for approval in own {
     for at, record in visit.records {
-      for place, reading in record.observation.tags {
-        if approval.change is :number(written, meant) and reading.number == written {
-          records[at].observation.tags[place].number = meant
-        }
+      if correct(edit records[at].observation, record.observation, approval.change) {
+        up_to_meant = "{approval}".trim_prefix("{approval.record}").cut('=').0
+        followed[up_to_meant] = approval
       }
     }
   }
 
-  Visit { records }
+  supply_flippers(edit records)
+  for approval in own {
+    :number(written, meant) = approval.change else continue
+    for at, record in visit.records {
+      for place, reading in record.observation.tags {
+        if reading.number == written { records[at].observation.tags[place].number = meant }
+      }
+    }
+  }
+
+  Visit { records, followed: followed.values() }
+}
+
+// Returns whether the record, as it was written, has the value that's to be corrected.
+pub fn correct(edit now: Observation, was: Observation, change: Change) -> Bool {
+  match change {
+    :night(written, meant) if was.night == written => now.night = meant
+    :activity(written, meant) if was.activity == written => now.activity = meant
+    :shell(written, meant) if was.shell == written => now.shell = meant
+    else => {
+      var has_it = false
+      for place, reading in was.tags {
+        match change {
+          :flipper(tag, written, meant) if reading.number == tag and reading.flipper == written =>
+            now.tags[place].flipper = meant
+          :event(tag, written, meant) if reading.number == tag and reading.event == written =>
+            now.tags[place].event = meant
+          else => continue
+        }
+
+        has_it = true
+      }
+
+      return has_it
+    }
+  }
+
+  true
+}
+
+pub fn approved_visits(found: [Record], approvals: [Approval]) -> List<Visit> {
+  visits_of(found).map(visit => approved(visit, approvals))
 }
 
 // Returns the visits that belong in the report.
-pub fn visits_to_print(
-  records: [Record],
-  night_tags: [Text],
-  approvals: [Approval],
-) -> List<Visit> {
-  var searched = copy night_tags
-  for approval in approvals {
-    if approval.change is :number(written, meant) { searched += ["{written}", "{meant}"] }
-  }
-
-  visits = visits_of(closure(records, searched)).map(visit => approved(visit, approvals))
+pub fn visits_to_print(visits: [Visit], night_tags: [Text]) -> List<Visit> {
   var numbers = copy night_tags, printed = List<Visit>()
   loop {
     next = visits.first_where(

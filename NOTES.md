@@ -3,7 +3,7 @@
 ## Open questions
 - For swapped flippers, does a sighting with both numbers count twice? I took "count the readings" to mean that it does. So a sighting is outvoted by three others that have just one of its numbers, and not by two.
 - If a record's last `copy-of` isn't followed, should an earlier approval for that record take its place? For now it doesn't, and the record keeps its project's mark.
-- Should a `not-a-copy` clear the way for a `copy-of` that comes before it? I took "earlier approvals go first" to mean that it doesn't, so it has to be put above that line.
+- May a later approval clear the way for an earlier `copy-of`, by taking a record of another species out of the sighting? I let it, or two marks that a project had crossed could never be put right. So "earlier approvals go first" only decides between approvals that can't all be followed.
 
 ## Rules that must always hold
 1. Each sighting belongs to at most one turtle.
@@ -44,7 +44,7 @@
 - Copies are settled first, from `copy-of`, `not-a-copy` and the records as written. Numbers and corrections follow, so they never make or part a copy.
 - An approval of a number or a value changes every record of one sighting that says WRITTEN, and can't override a check. They don't chain. The last one for a written value wins, and the command line comes after the file. There can be only one file.
 - Lengths are compared to the millimeter. A tag with no event says `seen`. A missing length or flipper can't be corrected, and nor can a species. One that's corrected to `none` may be supplied by a copy, which for a flipper has to have written the same number.
-- `copy-of` takes the place of a record's mark. It isn't followed if its sighting would then have a species other than the record's own, or if any two records of different species would come together. Earlier approvals go first. To turn a project's mark around, add `not-a-copy` for the other record, or the marks run in a circle.
+- `copy-of` takes the place of a record's mark. It isn't followed if its sighting would then have a species other than the record's own, or if any two records of different species would come together. Approvals whose records are connected by marks, by approvals or by saying the same are followed together if they can be, and otherwise one at a time, earlier ones first. To turn a project's mark around, add `not-a-copy` for the other record, or the marks run in a circle.
 - `not-a-copy` ignores a record's mark, and that record is never matched by what it says. Records marked as its copies stay with it. It isn't followed if the copies that it lets go would be matched with another species. The last `copy-of` or `not-a-copy` for a record wins.
 - The records that an approval names are fetched by id and searched from, except for a number's approval, whose two numbers are searched for. If one isn't found, as a third project's never is, the approval is unused.
 - An approval that's followed is listed with its turtle if she's printed, and is otherwise silent. One that isn't followed is always pointed out, with the reason.

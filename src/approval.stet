@@ -14,6 +14,8 @@ pub type Change =
   | shell(written: Millimeters, meant: Millimeters?)
   | flipper(tag: Tag, written: Flipper, meant: Flipper?)
   | event(tag: Tag, written: TagEvent, meant: TagEvent)
+  | copy_of(RecordId)
+  | not_a_copy
 
 pub Approval is Shown {
   fn text(self) -> Text {
@@ -24,6 +26,8 @@ pub Approval is Shown {
       :shell(written, meant) => "shell:{length_text(written)}={length_text(meant)}"
       :flipper(tag, written, meant) => "flipper:{tag}:{written.code}={meant?.code else "none"}"
       :event(tag, written, meant) => "event:{tag}:{written.name}={meant.name}"
+      :copy_of(original) => "copy-of:{original}"
+      :not_a_copy => "not-a-copy"
     }
   }
 }
@@ -39,8 +43,14 @@ pub fn Approval.numbers(self) -> List<Tag> {
 
 // Returns the records that have to be fetched by id. A misread number leads to its own record.
 pub fn Approval.records(self) -> List<RecordId> {
-  if @change is :number(_, _) { [] } else { [@record] }
+  match @change {
+    :number(_, _) => []
+    :copy_of(original) => [@record, original]
+    else => [@record]
+  }
 }
+
+pub fn Approval.is_about_copies(self) -> Bool { @change is :copy_of(_) | :not_a_copy }
 
 pub table Mistake | advice: Literal {
   malformed       | "it must look like north/17:AB1284=AB1234, or another form that --help shows"
@@ -51,12 +61,15 @@ pub table Mistake | advice: Literal {
   bad_shell       | "a shell must be 0.1 to 300 cm, or none after the ="
   bad_flipper     | "a flipper must be FL, FR, RL or RR, or none after the ="
   bad_event       | "an event must be seen, applied or removed"
+  own_copy        | "a record can't be a copy of itself"
 }
 
 pub fn parse_approval(text: Str) -> Approval fails Mistake {
   (name, some(rest)) = text.cut(':') else fail Mistake.malformed
   change = parse_change(rest)
-  Approval { record: parse_record_id(name) else fail Mistake.malformed, change }
+  record = parse_record_id(name) else fail Mistake.malformed
+  if change == :copy_of(record) { fail Mistake.own_copy }
+  Approval { record, change }
 }
 
 fn parse_record_id(text: Str) -> RecordId? {
@@ -65,6 +78,11 @@ fn parse_record_id(text: Str) -> RecordId? {
 }
 
 fn parse_change(text: Str) -> Change fails Mistake {
+  if text == "not-a-copy" { return :not_a_copy }
+  if text.strip_prefix("copy-of:") is some(original) {
+    return :copy_of(parse_record_id(original) else fail Mistake.malformed)
+  }
+
   (left, some(meant)) = text.cut('=') else fail Mistake.malformed
   match left.split(':').list() {
     [written] => {
@@ -163,6 +181,8 @@ test "each form is printed as it's read" {
     "north/1:flipper:A100:FL=RR",
     "north/1:flipper:A100:RL=none",
     "north/1:event:A100:applied=seen",
+    "south/7:copy-of:north/7",
+    "north/4:not-a-copy",
     "north/1:SHELL=NIGHT",
   )
   expect "{parse_approval(text)}" == text
@@ -198,5 +218,8 @@ test mistake_in {
   "north/1:flipper:FL=FR"               => :malformed
   "north/1:flipper:A?00:FL=FR"          => :malformed
   "north/1:shell:A100:104=105"          => :malformed
+  "south/7:copy-of:south/7"             => :own_copy
+  "south/7:copy-of:north"               => :malformed
+  "south/7:not-a-copy:north/1"          => :malformed
   "north/1:shell:104"                   => :malformed
 }

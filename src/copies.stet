@@ -20,6 +20,7 @@ pub spec fn is_retyped_copy(records: [Record], a: Record, b: Record) -> Bool {
 
 spec fn can_be_matched(records: [Record], record: Record) -> Bool {
   not record.observation.tags.is_empty()
+    and not record.is_not_a_copy
     and every other in records { record.copy_of != other.id or other.id == record.id }
 }
 
@@ -105,6 +106,14 @@ pub fn group_copies(records: [Record]) -> Partition {
 
   var groups = group_marked_copies(records)
   merge_retyped_copies(edit groups, records)
+  groups
+}
+
+// Groups the records that share a mark or say the same. Whichever marks are ignored, no sighting
+// has records from two of these groups.
+pub fn group_possible_copies(records: [Record]) -> Partition {
+  var groups = group_marked_copies(records), first_alike = Map<Fingerprint, Size>()
+  for at, print in fingerprints(records) { groups.merge(first_alike.get_or_insert(print, at), at) }
   groups
 }
 
@@ -202,6 +211,10 @@ pub fn is_outranked(record: Record, known: Set<RecordId>) -> Bool {
   record.copy_of is some(original) and original != record.id and known.has(original)
 }
 
+fn is_never_matched(record: Record) -> Bool {
+  record.is_not_a_copy or record.observation.tags.is_empty()
+}
+
 fn merge_retyped_copies(edit groups: Partition, records: [Record]) {
   proved require is_sound(groups, records)
   claim is_sound(groups, records)
@@ -218,7 +231,7 @@ fn merge_retyped_copies(edit groups: Partition, records: [Record]) {
         and records[first].copy_of is none
     }
 
-    if record.copy_of is not none or record.observation.tags.is_empty() { continue }
+    if record.copy_of is not none or is_never_matched(record) { continue }
     first = first_alike.get_or_insert(prints[at], at)
     groups.merge(first, at)
   }
@@ -266,7 +279,7 @@ fn stand_ins(records: [Record]) -> List<Size> {
       }
     }
 
-    if record.copy_of is none or record.observation.tags.is_empty() { continue }
+    if record.copy_of is none or is_never_matched(record) { continue }
     if not is_outranked(record, known) { found.push(at) }
   }
 

@@ -8,6 +8,7 @@ import time
 import ./approval { Approval, BadApproval, Mistake, parse_approval, parse_approvals }
 import ./correction { corrected }
 import ./history { history_of, turtles_reached }
+import ./marks { copy_verdicts, remarked }
 import ./nearby { nearby }
 import ./project { Project, configured_projects }
 import ./record { RecordId }
@@ -73,13 +74,14 @@ fn refusal(place: LogLine, text: Str, mistake: Mistake) -> cli.Error {
   )
 }
 
-fn rebuild(search: Search, approvals: [Approval]) -> Turtles {
+// Copies are settled first, so a number or a correction never makes or parts one.
+fn rebuild(search: Search, marks: [Approval], approvals: [Approval]) -> Turtles {
   claim no_record_twice(result.sightings) and is_in_date_order(result.sightings)
   claim every id, _ in search.records {
     any sighting in result.sightings { sighting.has_record(id) }
   }
 
-  as_written = sightings_of(search.records.values())
+  as_written = sightings_of(remarked(search.records.values(), marks))
   var sightings = as_written.map(sighting => corrected(sighting, approvals))
   prove every at, sighting in sightings {
     every id: RecordId { sighting.has_record(id) == as_written[at].has_record(id) }
@@ -97,7 +99,7 @@ fn investigate(take projects: List<Project>, night_tags: [Tag], approvals: [Appr
 
   // **A lookalike changes no history.** The turtles that are printed were built before any
   // lookalike was worked out.
-  claim before rebuild(_, _) { lookalikes never called }
+  claim before rebuild(_, _, _) { lookalikes never called }
   claim if succeeds {
     last rebuild returned built and identical(built, result.turtles)
   }
@@ -107,7 +109,8 @@ fn investigate(take projects: List<Project>, night_tags: [Tag], approvals: [Appr
   // The servers still have the misread numbers, so a search has to start from both ends of each.
   search.follow(night_tags + approvals.flat_map(approval => approval.numbers()))
   search.follow_records(approvals.flat_map(approval => approval.records()))
-  turtles = rebuild(search, approvals)
+  verdicts = copy_verdicts(search.records.values(), approvals)
+  turtles = rebuild(search, verdicts.followed, approvals)
 
   numbers =
     turtles_reached(turtles, night_tags).flat_map(turtle => history_of(turtles, turtle).numbers())
@@ -116,7 +119,8 @@ fn investigate(take projects: List<Project>, night_tags: [Tag], approvals: [Appr
   Findings {
     night_tags,
     approvals,
-    nearby: nearby(turtles, search, approvals),
+    nearby: nearby(turtles, search, verdicts.followed, approvals),
+    verdicts,
     turtles,
     unreadable: search.unreadable.keys(),
   }

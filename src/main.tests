@@ -14,7 +14,7 @@ import ./model {
   numbers_of, row_of, shell_and_tags, visits_to_print,
 }
 import ./fake_projects { FakeProjects, Placeholder, SentTag, reply_with }
-import ./record { Record, RecordId }
+import ./record { Record, RecordId, Species }
 import ./samples { filed, id_of, seen }
 
 with scenarios
@@ -555,6 +555,7 @@ test "a mistake in an approval is quoted before any search, with its line"
       "north/1:species:green=hawksbill",
       "north/1:night:2019-03-01=2019-02-29",
       "north/1:flipper:A100:FL=left",
+      "south/7:copy-of:south/7",
       "north/1",
     )
     write_file("approved.txt", "north/1:shell:140.5=none\n\n{text}  # from the sheet\n")
@@ -563,6 +564,101 @@ test "a mistake in an approval is quoted before any search, with its line"
     run = run_command("A100 {option}")
     expect run.exit_code == 2 and run.stdout == "" and Peers.asked.is_empty()
     expect run.stderr.contains("\"{text}\"") and run.stderr.contains(place)
+  })
+}
+
+// ## Approvals about copies
+
+fn dated_next_morning(tags: Str = "A100:L", species: Species = :green) -> List<Record> {
+  [
+    filed("north/1", seen("2019-07-01", "A100:L")),
+    filed("south/7", seen("2019-07-02", tags, species: species)),
+    filed("north/2", seen("2019-07-13", "A100:L")),
+  ]
+}
+
+test "an approved copy counts once, even if only its id leads to it" with Peers = FakeProjects {} {
+  Peers.records = dated_next_morning(each("A100:L", "K555:L"))
+  with_projects(() => {
+    report = run_command("A100 --approve south/7:copy-of:north/1").stdout
+    expect histories_in(report) == ["north/1 = south/7, north/2"]
+    expect report.contains("2 nests") and report.contains(" 12 days")
+    expect report.contains("- south/7:copy-of:north/1 was followed (Turtle 1).")
+    expect report.contains("south/7 is a copy of north/1, but they differ in: night")
+  })
+}
+
+test "an approved copy no longer differs once its night is corrected"
+    with Peers = FakeProjects { records: dated_next_morning() } {
+  with_projects(() => {
+    approvals: [Text] = ["south/7:night:2019-07-02=2019-07-01", "south/7:copy-of:north/1"]
+    report = run_command("A100" + approving(approvals)).stdout
+    expect histories_in(report) == ["north/1 = south/7, north/2"] and not report.contains("differ")
+  })
+}
+
+test "an approval about a copy that isn't followed is pointed out with the reason"
+    with Peers = FakeProjects { records: dated_next_morning(species: :hawksbill) } {
+  with_projects(() => {
+    (approval, reason) = each(
+      ("south/7:copy-of:north/1", "the species differ"),
+      ("south/7:copy-of:north/8", "north/8 wasn't found"),
+      ("south/8:not-a-copy", "south/8 wasn't found"),
+      ("north/2:copy-of:north/1", "a later approval overrides it"),
+    )
+    report = run_command("A100" + approving([approval, "north/2:not-a-copy"])).stdout
+    expect histories_in(report) == ["north/1, north/2", "south/7"]
+    expect report.contains("- {approval} wasn't used: {reason}")
+  })
+}
+
+fn two_turtles_in_a_night() -> List<Record> {
+  [
+    filed("north/1", seen("2016-07-01", "+A100:L", shell: 900)),
+    filed("north/2", seen("2016-07-05", "+A700:L", shell: 1150)),
+    filed("north/3", seen("2019-07-01", "A100:L", shell: 900)),
+    filed("north/4", seen("2019-07-01", "A100:L", shell: 1150)),
+  ]
+}
+
+test "a record that isn't a copy can have its number corrected by itself"
+    with Peers = FakeProjects { records: two_turtles_in_a_night() } {
+  with_projects(() => {
+    approvals: List<Text> = ["north/4:A100=A700", "north/4:not-a-copy"]
+    report = run_command("A100 A700" + approving(each(approvals, approvals.reversed()))).stdout
+    expect histories_in(report) == ["north/1, north/3", "north/2, north/4"]
+    expect printed_tables(report)[0][1].contains(" 1095 days")
+    expect printed_tables(report)[1][1].contains(" 1091 days")
+    expect not report.contains("Contradictions")
+  })
+}
+
+test "a copy that only a lookalike finds stays with a record that isn't a copy"
+    with Peers = FakeProjects { records: two_turtles_in_a_night() } {
+  Peers.records.push(filed("south/4", seen("2019-07-01", "A400:L"), copy_of: "north/4"))
+  with_projects(() => {
+    expect run_command("A100 --approve north/4:not-a-copy").stdout
+      .contains("south/4 is a copy of north/4, but they differ in: tags.")
+  })
+}
+
+test "every form of approval is read before the servers' addresses are" {
+  scenarios.run(main, autostart: false, () => {
+    write_file(
+      "approved.txt",
+      """
+        north/1:night:2019-07-02=2019-07-01
+        north/1:activity:nest=crawl
+        north/1:shell:140.5=104.5
+        north/1:flipper:a-100:FL=none
+        north/1:event:A100:applied=seen
+        south/7:copy-of:north/1
+        north/4:not-a-copy  # two turtles that night
+        north/4:A100=A700
+        """,
+    )
+    run = run_command("A100 --approvals approved.txt")
+    expect run.exit_code == 2 and run.stdout == "" and run.stderr.contains("HOME_PROJECT_URL")
   })
 }
 

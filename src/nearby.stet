@@ -1,6 +1,7 @@
 // What the search for lookalikes turned up. It's only for suggestions and contradictions, and no
 // printed history is made from it.
 import ./approval { Approval }
+import ./marks { remarked }
 import ./record { Record, RecordId }
 import ./search { Search }
 import ./sighting { Sighting, sightings_of }
@@ -16,15 +17,16 @@ pub data Nearby {
   approved: List<Approval> = [],
 }
 
-// `known` was built from the records that the search had before it looked for lookalikes.
-pub fn nearby(known: Turtles, search: Search, approvals: [Approval]) -> Nearby {
+// `known` was built from the records that the search had before it looked for lookalikes. `marks`
+// are the approvals about copies that it followed.
+pub fn nearby(known: Turtles, search: Search, marks: [Approval], approvals: [Approval]) -> Nearby {
   var sighting_of = Map<RecordId, RecordId>()
   for sighting in known.sightings {
     for id in sighting.record_ids() { sighting_of[id] = sighting.id }
   }
 
   var sightings = copy known.sightings, stray_copies = Map<RecordId, List<Record>>()
-  for sighting in take sightings_of(search.records.values()) {
+  for sighting in take sightings_of(remarked(search.records.values(), marks)) {
     ids = sighting.record_ids()
     if ids.filter_map(id => sighting_of.get(id)).first() is some(copied) {
       for id in ids {

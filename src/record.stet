@@ -72,7 +72,12 @@ pub RecordId is Shown {
   fn text(self) -> Text { "{@project}/{@id}" }
 }
 
-pub data Record { id: RecordId, copy_of: RecordId?, observation: Observation }
+pub data Record {
+  id: RecordId,
+  copy_of: RecordId?,
+  observation: Observation,
+  is_not_a_copy: Bool = false,  // the user has said so, and it's never matched by what it says
+}
 
 pub spec fn have_distinct_ids(records: [Record]) -> Bool {
   every i, a in records {

@@ -8,6 +8,7 @@ import ./history {
   History, are_separate_turtles, histories_of, history_of, leave_nothing_out, mentions_by_number,
   turtles_reached,
 }
+import ./marks { CopyVerdicts }
 import ./misreading { guesses, suggestions }
 import ./nearby { Nearby }
 import ./record { Millimeters, Observation, Reading, RecordId }
@@ -16,11 +17,12 @@ import ./review { Contradiction, DifferingCopy, RefusedLink, contradictions }
 import ./sighting { Sighting, is_in_date_order, no_record_twice }
 import ./tag { Tag }
 import ./turtles { Turtles }
-import ./values { written_value }
+import ./values { Value, written_value }
 
 pub data Findings {
   night_tags: List<Tag>,
   approvals: List<Approval>,
+  verdicts: CopyVerdicts = CopyVerdicts {},
   turtles: Turtles,
   nearby: Nearby,
   unreadable: List<Unreadable>,
@@ -165,42 +167,42 @@ fn approval_lines(findings: Findings, labels: Labels) -> List<Text> {
     followed.extend(sighting.approved)
   }
 
-  followed.extend(findings.nearby.approved)
-  var lines = List<Text>()
+  followed.extend(findings.nearby.approved + findings.verdicts.followed)
+  var lines = List<Text>(), corrected = Set<(Size, Value)>()
   for approval in followed {
-    label = labels.get(turtles.turtle_of(sighting_of[approval.record])) else continue
+    at = sighting_of[approval.record]
+    if written_value(approval.change) is some(value) { corrected.add((at, value)) }
+    label = labels.get(turtles.turtle_of(at)) else continue
     lines.push("- {what_was_done(approval)} (Turtle {label}).")
   }
 
+  refused = Set.of(findings.verdicts.refused)
   for approval in findings.approvals {
     if followed.has(approval) { continue }
-    lines.push("- {approval} wasn't used: {why_unused(approval, sighting_of, followed)}.")
+    lines.push("- {approval} wasn't used: {why_unused(approval, sighting_of, corrected, refused)}.")
   }
 
   lines
 }
 
+// `corrected` has the written values that were corrected, with their sightings.
 fn why_unused(
   approval: Approval,
   sighting_of: Map<RecordId, Size>,
-  followed: Set<Approval>,
+  corrected: Set<(Size, Value)>,
+  refused: Set<Approval>,
 ) -> Text {
   if approval.change is :number(_, _) {
-    return "that record lacks the number, or a later approval overrides it"
-  }
-
-  if approval.records().first_where(id => not sighting_of.has(id)) is some(missing) {
-    return "{missing} wasn't found"
-  }
-
-  is_overridden = followed.any(
-    other => written_value(other.change) == written_value(approval.change)
-      and sighting_of[other.record] == sighting_of[approval.record]
-  )
-  if is_overridden {
-    "a later approval overrides it"
-  } else {
+    "that record lacks the number, or a later approval overrides it"
+  } else if approval.records().first_where(id => not sighting_of.has(id)) is some(missing) {
+    "{missing} wasn't found"
+  } else if refused.has(approval) {
+    "the species differ among the records that it would bring together"
+  } else if written_value(approval.change) is some(value)
+      and not corrected.has((sighting_of[approval.record], value)) {
     "no record of that sighting has that value"
+  } else {
+    "a later approval overrides it"
   }
 }
 

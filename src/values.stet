@@ -21,7 +21,7 @@ pub fn written_value(change: Change) -> Value? {
     :shell(written, _) => :shell(written)
     :flipper(tag, written, _) => :flipper(tag, written)
     :event(tag, written, _) => :event(tag, written)
-    :number(_, _) => none
+    :number(_, _) | :copy_of(_) | :not_a_copy => none
   }
 }
 

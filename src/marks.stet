@@ -1,0 +1,87 @@
+// Follows the user's word on which records are copies, by changing their marks.
+import ./approval { Approval }
+import ./copies { group_copies, group_possible_copies }
+import ./record { Record, RecordId }
+
+// An approval that's in neither list was overridden, or names a record that wasn't found.
+pub data CopyVerdicts {
+  followed: List<Approval> = [],
+  refused: List<Approval> = [],  // these would bring different species into one sighting
+}
+
+pub fn copy_verdicts(records: [Record], approvals: [Approval]) -> CopyVerdicts {
+  var position = Map<RecordId, Size>()
+  for at, record in records { position[record.id] = at }
+  wanted = last_for_each_record(approvals).filter(one => one.records().all(id => position.has(id)))
+  if wanted.is_empty() { return CopyVerdicts {} }
+
+  // An approval can only affect the records in its own group. Trying each on all of the records
+  // would be too slow for a file that covers many seasons.
+  var groups = group_possible_copies(records)
+  for approval in wanted {
+    if approval.change is :copy_of(original) {
+      groups.merge(position[original], position[approval.record])
+    }
+  }
+
+  var verdicts = CopyVerdicts {}
+  for group, related in wanted.group_by(approval => groups.group_of[position[approval.record]]) {
+    followed = those_to_follow(groups.members[group].map(at => records[at]), related)
+    verdicts.refused += related.filter(approval => not followed.has(approval))
+    verdicts.followed += followed
+  }
+
+  verdicts
+}
+
+fn last_for_each_record(approvals: [Approval]) -> List<Approval> {
+  var named = Set<RecordId>(), found = List<Approval>()
+  for approval in reverse approvals {
+    if approval.is_about_copies() and named.add(approval.record) { found.push(approval) }
+  }
+
+  found.reversed()
+}
+
+fn those_to_follow(records: [Record], approvals: [Approval]) -> List<Approval> {
+  // If a project has crossed two marks, neither can be put right without the other.
+  if not would_mix_species(records, approvals) { return copy approvals }
+
+  var followed = List<Approval>()
+  for approval in approvals {
+    followed.push(approval)
+    if would_mix_species(records, followed) { _ = followed.pop() }
+  }
+
+  followed
+}
+
+// Where a project's own mark has put two species together, that's only held against an approval
+// that calls one of those records a copy.
+fn would_mix_species(records: [Record], approvals: [Approval]) -> Bool {
+  before = group_copies(records).group_of
+  after = group_copies(remarked(records, approvals))
+  for i, record in records {
+    species = record.observation.species else continue
+    for j in after.members[after.group_of[i]] {
+      if records[j].observation.species is some(other)
+          and other != species
+          and (before[i] != before[j]
+            or approvals.any(one => one.record == record.id and one.change is :copy_of(_))) {
+        return true
+      }
+    }
+  }
+
+  false
+}
+
+// Returns the records as they're read once these approvals are followed.
+pub fn remarked(records: [Record], approvals: [Approval]) -> List<Record> {
+  change_of = Map.of(approvals, approval => (approval.record, approval.change))
+  records.map(record => match change_of.get(record.id) {
+    some(:copy_of(original)) => Record { ..record, copy_of: original }
+    some(:not_a_copy) => Record { ..record, copy_of: none, is_not_a_copy: true }
+    else => record
+  })
+}

@@ -137,7 +137,26 @@ pub fn drawn_approvals(edit rng: Rng, records: [Record]) -> List<Approval> {
     })
   }
 
+  if rng.below(2) == 0 { approvals += drawn_marks(edit rng, records) }
   rng.shuffle(edit approvals)
+  approvals
+}
+
+// Returns approvals about copies. A few name a record that isn't there.
+pub fn drawn_marks(edit rng: Rng, records: [Record]) -> List<Approval> {
+  ids = records.map(record => record.id) + [id_of("south/99")]
+  var approvals = List<Approval>()
+  for _ in 0..1 + rng.below(6) {
+    (record, original) = (one_of(edit rng, ids), one_of(edit rng, ids))
+    change: Change = if record == original or rng.below(4) == 0 {
+      :not_a_copy
+    } else {
+      :copy_of(original)
+    }
+
+    approvals.push(Approval { record, change })
+  }
+
   approvals
 }
 

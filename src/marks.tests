@@ -1,4 +1,7 @@
+import random { Rng }
 import ./approval { parse_approvals }
+import ./drawn { drawn_marks, drawn_records, one_of }
+import ./model { approved_visits }
 import ./record { Species }
 import ./samples { filed, seen }
 import ./sighting { sightings_of }
@@ -80,4 +83,35 @@ test "copies that are let go can't be matched with another species" {
     nest("s/2", 2, :hawksbill),
   ]
   expect settled(records, "n/1:not-a-copy") == "n/1=n/2=s/1 s/2 (n/1:not-a-copy)"
+}
+
+// Far more of them differ in species than usual.
+fn of_any_species(edit rng: Rng) -> List<Record> {
+  var records = drawn_records(edit rng)
+  for edit record in records {
+    choices: [Species?] = [record.observation.species, none, :green, :hawksbill]
+    record.observation.species = one_of(edit rng, choices)
+  }
+
+  records
+}
+
+test "no approvals bring two species together, and the sightings are a plain model's" (seed: u64) {
+  var rng = random.new(seed)
+  for _ in 0..10 {
+    records = of_any_species(edit rng)
+    approvals = drawn_marks(edit rng, records)
+    before = sightings_of(records)
+    after = sightings_of(remarked(records, copy_verdicts(records, approvals).followed))
+    for green in records.filter(record => record.observation.species == :green) {
+      for other in records.filter(record => record.observation.species == :hawksbill) {
+        if after.any(one => one.has_record(green.id) and one.has_record(other.id)) {
+          expect before.any(one => one.has_record(green.id) and one.has_record(other.id))
+        }
+      }
+    }
+
+    expect after.map(sighting => sighting.record_ids().map(id => "{id}").join(" = ")).sorted()
+      == approved_visits(records, approvals).map(visit => visit.names()).sorted()
+  }
 }

@@ -15,6 +15,8 @@ pub fn closure(records: [Record], night_tags: [Text], approvals: [Approval]) -> 
     } else {
       ids.push(approval.record)
     }
+
+    if approval.change is :copy_of(original) { ids.push(original) }
   }
 
   var found = records.filter(
@@ -78,9 +80,12 @@ pub fn visits_of(found: [Record]) -> List<Visit> {
   }
 
   for at, record in records {
-    if rank(records, record) == 2 { continue }
-    first =
-      records.find_where(other => are_alike(record.observation, other.observation)) else continue
+    if rank(records, record) == 2 or record.is_not_a_copy { continue }
+    first = records.find_where(
+      other => not other.is_not_a_copy
+        and rank(records, other) != 2
+        and are_alike(record.observation, other.observation)
+    ) else continue
     have_originals = [first, at].all(
       one => positions.any(other => groups[other] == groups[one] and records[other].copy_of is none)
     )
@@ -192,8 +197,85 @@ pub fn correct(edit now: Observation, was: Observation, change: Change) -> Bool 
   true
 }
 
+fn as_marked(records: [Record], approvals: [Approval]) -> List<Record> {
+  var marked = copy records
+  for approval in approvals {
+    edit record = marked.first_where(record => record.id == approval.record) else continue
+    record.copy_of = if approval.change is :copy_of(original) { original } else { none }
+    record.is_not_a_copy = approval.change is :not_a_copy
+  }
+
+  marked
+}
+
+// Returns each two records of different species that are in one visit, both ways around.
+fn mixed_pairs(records: [Record]) -> List<(RecordId, RecordId)> {
+  var pairs = List<(RecordId, RecordId)>()
+  for visit in visits_of(records) {
+    known = visit.records.filter(record => record.observation.species is not none)
+    for a in known {
+      for b in known {
+        if a.observation.species != b.observation.species { pairs.push((a.id, b.id)) }
+      }
+    }
+  }
+
+  pairs
+}
+
+fn can_all_be_followed(records: [Record], approvals: [Approval]) -> Bool {
+  called_copies = approvals.filter(one => one.change is :copy_of(_)).map(one => one.record)
+  before = mixed_pairs(records)
+  mixed_pairs(as_marked(records, approvals))
+    .all(pair => before.has(pair) and not called_copies.has(pair.0))
+}
+
+fn are_connected(a: Record, b: Record, approvals: [Approval]) -> Bool {
+  (x, y) = (a.observation, b.observation)
+  a.copy_of == b.id
+    or (a.copy_of is not none and a.copy_of == b.copy_of)
+    or approvals.has(Approval { record: a.id, change: :copy_of(b.id) })
+    or (x.night, beach_of(x), x.activity, x.species, numbers_of(x))
+      == (y.night, beach_of(y), y.activity, y.species, numbers_of(y))
+}
+
+fn marks_to_follow(records: [Record], approvals: [Approval]) -> List<Approval> {
+  var wanted = List<Approval>()
+  for approval in approvals {
+    if approval.change is not :copy_of(_) | :not_a_copy { continue }
+    wanted.retain(earlier => earlier.record != approval.record)
+    ids = records.map(record => record.id)
+    if approval.change is :copy_of(original) and not ids.has(original) { continue }
+    if ids.has(approval.record) { wanted.push(approval) }
+  }
+
+  var groups = List<Int>.filled_by(records.size, at => at), followed = List<Approval>()
+  for i, a in records {
+    for j, b in records {
+      if are_connected(a, b, wanted) { unite(edit groups, i, j) }
+    }
+  }
+
+  group_of = Map.of_pairs(List.filled_by(records.size, at => (records[at].id, groups[at])))
+  for approval in wanted {
+    related = wanted.filter(other => group_of[other.record] == group_of[approval.record])
+    so_far = related.filter(other => followed.has(other) or other == approval)
+    if can_all_be_followed(records, related) or can_all_be_followed(records, so_far) {
+      followed.push(approval)
+    }
+  }
+
+  followed
+}
+
 pub fn approved_visits(found: [Record], approvals: [Approval]) -> List<Visit> {
-  visits_of(found).map(visit => approved(visit, approvals))
+  marks = marks_to_follow(found, approvals)
+  var visits = visits_of(as_marked(found, marks)).map(visit => approved(visit, approvals))
+  for edit visit in visits {
+    visit.followed += marks.filter(mark => visit.records.any(record => record.id == mark.record))
+  }
+
+  visits
 }
 
 // Returns the visits that belong in the report.

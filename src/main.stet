@@ -121,6 +121,7 @@ fn investigate(take projects: List<Project>, night_tags: [Tag], approvals: [Appr
     approvals,
     nearby: nearby(turtles, search, verdicts.followed, approvals),
     verdicts,
+    records: search.records,
     turtles,
     unreadable: search.unreadable.keys(),
   }

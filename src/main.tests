@@ -453,6 +453,22 @@ test "swapped flippers split a history until both are corrected"
   })
 }
 
+// Returns the arguments on each "To accept:" line.
+fn offered_in(report: Str) -> List<Text> {
+  report.lines().filter_map(line => "{try line.cut_text("To accept:").1}")
+}
+
+test "swapped flippers are suggested if they're outvoted among the printed sightings"
+    with Peers = FakeProjects { records: swapped_once() } {
+  with_projects(() => {
+    expect offered_in(run_command("A100").stdout) == [approving(swapped_back)]
+    expect offered_in(run_command("Z0 --approve north/1:activity:nest=crawl").stdout).is_empty()
+
+    Peers.records.truncate(2)
+    expect not run_command("A100").stdout.contains("Likely")
+  })
+}
+
 test "a correction is harmless once the project has mended its record"
     with Peers = FakeProjects { records: swapped_once() } {
   Peers.records[1] = filed("north/2", seen("2019-07-01", "A100:L B234:R"))

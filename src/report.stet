@@ -11,10 +11,11 @@ import ./history {
 import ./marks { CopyVerdicts }
 import ./misreading { guesses, suggestions }
 import ./nearby { Nearby }
-import ./record { Millimeters, Observation, Reading, RecordId }
+import ./record { Millimeters, Observation, Reading, Record, RecordId }
 import ./reply { Unreadable }
 import ./review { Contradiction, DifferingCopy, RefusedLink, contradictions }
 import ./sighting { Sighting, is_in_date_order, no_record_twice }
+import ./slips { swapped_flippers }
 import ./tag { Tag }
 import ./turtles { Turtles }
 import ./values { Value, written_value }
@@ -23,6 +24,7 @@ pub data Findings {
   night_tags: List<Tag>,
   approvals: List<Approval>,
   verdicts: CopyVerdicts = CopyVerdicts {},
+  records: Map<RecordId, Record>,  // as the projects wrote them
   turtles: Turtles,
   nearby: Nearby,
   unreadable: List<Unreadable>,
@@ -49,15 +51,10 @@ pub fn report(findings: Findings, today: Date) -> Text {
   to_review = contradictions(findings.turtles, reached, findings.nearby.stray_copies, today)
     .flat_map(one => contradiction_lines(one, findings.turtles, labels))
   sections.push(section("Contradictions for the projects to review", to_review))
+  misreadings =
+    suggestion_lines(findings.nearby.turtles, findings.night_tags, nearby_labels(findings, labels))
   sections.push(
-    section(
-      "Likely misreadings (not applied)",
-      suggestion_lines(
-        findings.nearby.turtles,
-        findings.night_tags,
-        nearby_labels(findings, labels),
-      ),
-    )
+    section("Likely misreadings (not applied)", misreadings + slip_lines(findings, reached))
   )
   sections.filter(text => not text.is_empty()).join("\n")
 }
@@ -314,10 +311,28 @@ fn suggestion_lines(turtles: Turtles, night_tags: [Tag], labels: Labels) -> List
       lines.push("    Another turtle shares a number with her, so it may turn out otherwise.")
     }
 
-    lines.push("    To accept: --approve {suggestion.approval()}")
+    lines.push(to_accept([suggestion.approval()]))
   }
 
   lines
+}
+
+fn slip_lines(findings: Findings, reached: [Size]) -> List<Text> {
+  printed = reached.flat_map(turtle => history_of(findings.turtles, turtle).sightings)
+  var lines = List<Text>()
+  for swap in swapped_flippers(printed, findings.records) {
+    lines.push(
+      "- {swap.numbers.join(" and ")} on {swap.record} may have their flippers swapped: "
+        + "{swap.opposed} readings have them the other way around, and {swap.agreeing} this way."
+    )
+    lines.push(to_accept(swap.corrections))
+  }
+
+  lines
+}
+
+fn to_accept(approvals: [Approval]) -> Text {
+  "    To accept:" + approvals.map(approval => " --approve {approval}").join("")
 }
 
 // A turtle that isn't printed has no label, so she's described.

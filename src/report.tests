@@ -1,4 +1,4 @@
-import ./samples { date, numbered, seen }
+import ./samples { date, filed, numbered, seen }
 import ./turtles { link }
 
 fn report_on_a1(observations: [Observation]) -> Text {
@@ -6,6 +6,7 @@ fn report_on_a1(observations: [Observation]) -> Text {
   findings = Findings {
     night_tags: ["A1"],
     approvals: [],
+    records: Map.of(turtles.sightings, one => (one.id, filed("{one.id}", one.observation))),
     nearby: Nearby { turtles },
     turtles,
     unreadable: [],

@@ -28,3 +28,7 @@ Contradictions for the projects to review
       south/1  2019-07-02  nest  Playa Norte  green turtle  110.0 cm  A1 FL, B2 FR
   - north/2 and south/3 give one turtle two nests in a night. They were counted as one.
   - north/4 is dated 2052-07-27, which is in the future.
+
+Likely misreadings (not applied)
+  - A1 and B2 on north/3 may have their flippers swapped: 6 readings have them the other way around, and 2 this way.
+      To accept: --approve north/3:flipper:A1:FR=FL --approve north/3:flipper:B2:FL=FR

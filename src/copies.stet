@@ -171,7 +171,7 @@ spec fn is_with(groups: Partition, item: Int, other: Size?) -> Bool {
 }
 
 // What gives away a copy that nobody marked as one.
-data Fingerprint {
+pub data Fingerprint {
   night: Date,
   beach: Text,
   activity: Activity,
@@ -179,7 +179,7 @@ data Fingerprint {
   numbers: List<Tag>,
 }
 
-fn fingerprint(observation: Observation) -> Fingerprint {
+pub fn fingerprint(observation: Observation) -> Fingerprint {
   Fingerprint {
     night: observation.night,
     beach: unicode.name_key(observation.beach),

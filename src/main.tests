@@ -593,6 +593,23 @@ fn dated_next_morning(tags: Str = "A100:L", species: Species = :green) -> List<R
   ]
 }
 
+test "a copy dated next morning is suggested, and joins nothing" with Peers = FakeProjects {} {
+  with_projects(() => {
+    Peers.records = dated_next_morning()
+    report = run_command("A100").stdout
+    expect histories_in(report) == ["north/1, north/2", "south/7"]
+    expect report.ends_with("""
+      Likely misreadings (not applied)
+        - south/7 may be a copy of north/1, dated the next morning.
+            To accept: --approve south/7:copy-of:north/1
+
+      """)
+
+    Peers.records = dated_next_morning(species: :hawksbill)
+    expect not run_command("A100").stdout.contains("Likely")
+  })
+}
+
 test "an approved copy counts once, even if only its id leads to it" with Peers = FakeProjects {} {
   Peers.records = dated_next_morning(each("A100:L", "K555:L"))
   with_projects(() => {

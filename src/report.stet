@@ -15,7 +15,7 @@ import ./record { Millimeters, Observation, Reading, Record, RecordId }
 import ./reply { Unreadable }
 import ./review { Contradiction, DifferingCopy, RefusedLink, contradictions }
 import ./sighting { Sighting, is_in_date_order, no_record_twice }
-import ./slips { swapped_flippers }
+import ./slips { late_copies, swapped_flippers }
 import ./tag { Tag }
 import ./turtles { Turtles }
 import ./values { Value, written_value }
@@ -326,6 +326,11 @@ fn slip_lines(findings: Findings, reached: [Size]) -> List<Text> {
         + "{swap.opposed} readings have them the other way around, and {swap.agreeing} this way."
     )
     lines.push(to_accept(swap.corrections))
+  }
+
+  for late in late_copies(printed, findings.records, findings.verdicts) {
+    lines.push("- {late.later} may be a copy of {late.earlier}, dated the next morning.")
+    lines.push(to_accept([late.approval()]))
   }
 
   lines

@@ -1,6 +1,8 @@
 // Suggests slips on a data sheet, other than misread numbers. It only reads the printed sightings,
 // and can't change them.
 import ./approval { Approval }
+import ./copies { Fingerprint, fingerprint }
+import ./marks { CopyVerdicts }
 import ./record { Flipper, Record, RecordId, Species }
 import ./sighting { Sighting }
 import ./tag { Tag }
@@ -78,3 +80,41 @@ fn flipper_correction(
   ) else panic("one of the records supplied its flipper")
   Approval { record: sighting.id, change: :flipper(own.number, written, meant) }
 }
+
+// A record that may be a copy, dated on the morning after its original's night.
+pub data LateCopy { later: RecordId, earlier: RecordId }
+
+pub fn LateCopy.approval(self) -> Approval {
+  Approval { record: @later, change: :copy_of(@earlier) }
+}
+
+pub fn late_copies(
+  printed: [Sighting],
+  records: Map<RecordId, Record>,
+  verdicts: CopyVerdicts,
+) -> List<LateCopy> {
+  followed = Set.of(verdicts.followed)
+  said = Set.of(verdicts.followed + verdicts.refused)
+  lone = printed.filter(
+    sighting => sighting.observation.activity is :nest
+      and sighting.copies.is_empty()
+      and (records[sighting.id].copy_of is none or followed.has(not_a_copy(sighting.id)))
+  )
+
+  alike = lone.group_by(sighting => fingerprint(sighting.observation))
+  var found = List<LateCopy>()
+  for later in lone {
+    if said.has(not_a_copy(later.id)) { continue }
+    night = later.observation.night.plus_days(-1) else continue
+    for earlier in alike.get(Fingerprint { ..fingerprint(later.observation), night })
+        else continue {
+      if earlier.id.project != later.id.project {
+        found.push(LateCopy { later: later.id, earlier: earlier.id })
+      }
+    }
+  }
+
+  found
+}
+
+fn not_a_copy(record: RecordId) -> Approval { Approval { record, change: :not_a_copy } }

@@ -1,5 +1,6 @@
 import ./approval { parse_approvals }
 import ./correction { corrected }
+import ./marks { copy_verdicts, remarked }
 import ./samples { filed, seen }
 import ./sighting { sightings_of }
 
@@ -52,4 +53,43 @@ test "a swap names each number and flipper as it was written" {
   records.push(filed("s/0", seen("2010-07-01", "A8:R B")))
   expect swaps(records, "n/0:A8=A3 n/0:flipper:A8:FL=none")
     == "n/0:flipper:A8:FR=FL n/0:flipper:B:FL=FR"
+}
+
+fn late(others: [Record], approvals: Str = "") -> Text {
+  records = [filed("n/1", seen("2019-12-31", "A B"))] + others
+  approved = parse_approvals(approvals.replace(" ", "\n"))
+  verdicts = copy_verdicts(records, approved)
+  printed = sightings_of(remarked(records, verdicts.followed)).map(one => corrected(one, approved))
+  found = late_copies(printed, Map.of(records, record => (record.id, record)), verdicts)
+  found.map(one => "{one.approval()}").join(" ")
+}
+
+fn next_morning() -> Record {
+  filed("s/7", seen("2020-01-01", "B:R A", beach: "playa norte "))
+}
+
+test "only a lone unmarked nest at the other project, a night later, is taken for a copy" {
+  expect late([next_morning()]) == "s/7:copy-of:n/1"
+  expect late(
+    each<List<Record>>(
+      [filed("n/7", next_morning().observation)],
+      [filed("s/7", next_morning().observation, copy_of: "east/5")],
+      [next_morning(), filed("s/8", next_morning().observation)],
+      [next_morning(), filed("s/8", seen("2019-12-31", "A B"))],
+      [filed("s/7", seen("2020-01-02", "A B"))],
+      [filed("s/7", seen("2020-01-01", "A"))],
+      [filed("s/7", seen("2020-01-01", "A B", activity: :crawl))],
+      [filed("s/7", seen("2020-01-01", "A B", species: none))],
+      [filed("s/7", seen("2020-01-01", "A B", beach: "Playa Sur"))],
+    )
+  ) == ""
+}
+
+test "a late copy is judged by what has been approved" {
+  expect late([next_morning()], "s/7:not-a-copy") == ""
+  expect late([next_morning()], "n/1:not-a-copy") == "s/7:copy-of:n/1"
+  expect late([next_morning()], "s/7:night:2020-01-01=2019-12-30") == "n/1:copy-of:s/7"
+  expect late([filed("s/7", seen("2020-01-01", "A C"))], "s/7:C=B") == "s/7:copy-of:n/1"
+  expect late([filed("s/7", seen("2019-12-30", "A B"), "east/5")], "s/7:not-a-copy")
+    == "n/1:copy-of:s/7"
 }

@@ -87,6 +87,24 @@ pub fn drawn_records(edit rng: Rng) -> List<Record> {
   records
 }
 
+// Adds records that repeat the others' tags in later years, with flippers often swapped, and copies
+// that are dated the next morning.
+pub fn with_slips(edit rng: Rng, take records: List<Record>) -> List<Record> {
+  for _ in 0..rng.below(8) {
+    var observation = one_of(edit rng, records).observation
+    days = one_of(edit rng, [1, 365, 730])
+    observation.night = observation.night.plus_days(days) else panic("that's a real date")
+    if observation.tags.size > 1 and rng.below(3) == 0 {
+      flippers = observation.tags.map(reading => reading.flipper).reversed()
+      for at, flipper in flippers { observation.tags[at].flipper = flipper }
+    }
+
+    records.push(Record { id: drawn_id(edit rng, records.size), copy_of: none, observation })
+  }
+
+  records
+}
+
 fn drawn_id(edit rng: Rng, at: Int) -> RecordId {
   id_of("{one_of(edit rng, ["north", "south"])}/{at}")
 }

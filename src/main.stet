@@ -20,9 +20,9 @@ import ./turtles { Turtles, link }
 
 // Rebuilds the nesting history of each turtle that a patrol met, from two projects' records.
 data Options {
-  tags: WrittenTags,     // the tag numbers that were read tonight
-  approve: List<Text>,   // accept that a record has a misread number
-  approvals: cli.File?,  // a file with one such approval on each line
+  tags: WrittenTags,           // the tag numbers that were read tonight
+  approve: List<cli.AnyText>,  // accept that a record has a misread number
+  approvals: cli.File?,        // a file with one such approval on each line
 }
 
 type WrittenTags = List<Text> where it.size > 0
@@ -47,8 +47,8 @@ fn checked_tags(options: Options) -> List<Tag> {
 
 // Those on the command line come last, so they override the file's.
 fn all_approvals(options: Options) -> List<Approval> {
-  given = options.approve.map(text => parse_approval(text) catch mistake {
-    fail refusal("--approve", text, mistake)
+  given = options.approve.map(one => parse_approval(one.text()) catch mistake {
+    fail refusal("--approve", one.text(), mistake)
   })
 
   file = options.approvals else return given

@@ -5,16 +5,17 @@ import server/scenarios {
 }
 import random
 import time { Date }
-import ./approval { Approval }
+import ./approval { Approval, parse_approval }
 import ./drawn {
   drawn_approvals, drawn_placeholders, drawn_records, numbers, one_of, placeholder_numbers,
+  with_slips,
 }
 import ./model {
   Visit, adds_nothing, all_numbers, approved_visits, closure, correct, expect_well_linked,
-  numbers_of, row_of, shell_and_tags, visits_to_print,
+  looks_like_late_copy, looks_swapped, numbers_of, row_of, shell_and_tags, visits_to_print,
 }
 import ./fake_projects { FakeProjects, Placeholder, SentTag, reply_with }
-import ./record { Record, RecordId, Species }
+import ./record { Observation, Record, RecordId, Species }
 import ./samples { filed, id_of, seen }
 
 with scenarios
@@ -959,6 +960,75 @@ test "the histories are those of a plain closure, for drawn records, copies and 
       strays = records.filter(record => not found.has(record))
       expect_approvals_to_be_told(run.stdout, approvals, all_visits, histories, strays)
     }
+  })
+}
+
+// Each number is on the flipper that the other had, and nothing else has changed.
+fn is_swapped(before: Observation, after: Observation) -> Bool {
+  var expected = copy before
+  for edit reading in expected.tags {
+    other =
+      before.tags.first_where(other => other.number != reading.number and other.flipper is not none)
+    if reading.flipper is not none { reading.flipper = other?.flipper }
+  }
+
+  after == expected
+}
+
+test "the suggested slips are a plain model's, and each suggestion is followed as printed" (
+  seed: u64,
+) with Peers = FakeProjects {} {
+  var rng = random.new(seed)
+  with_projects(() => {
+    drawn = drawn_records(edit rng)
+    records = with_slips(edit rng, drawn)
+    approvals = drawn_approvals(edit rng, records)
+    night_tags = List<Text>.filled_by(3, _ => one_of(edit rng, numbers))
+    arguments = night_tags.join(" ") + approving(approvals.map(one => "{one}"))
+    Peers.records = records
+    report = run_command(arguments).stdout
+
+    found = closure(records, night_tags, approvals)
+    printed = visits_to_print(approved_visits(found, approvals), night_tags)
+    for visit in printed {
+      id = visit.records[0].id
+      expect report.contains(" on {id} may have their flippers swapped")
+        == looks_swapped(visit, printed)
+      for earlier in printed {
+        expect report.contains("--approve {id}:copy-of:{earlier.records[0].id}\n")
+          == looks_like_late_copy(visit, earlier, approvals)
+      }
+    }
+
+    for offered in offered_in(report) {
+      accepted = offered.trim_prefix(" --approve ")
+        .split_text(" --approve ")
+        .map(text => parse_approval(text))
+      run = run_command(arguments + offered)
+      expect run.exit_code == 0
+        and accepted.all(one => not run.stdout.contains("{one} wasn't used"))
+      if accepted[0].change is :number(_, _) { continue }
+
+      before = printed.first_where(visit => visit.records[0].id == accepted[0].record)
+        else panic("it's printed")
+      after = approved_visits(found, approvals + accepted)
+          .first_where(visit => visit.records.any(record => record.id == accepted[0].record))
+        else panic("it was found")
+      expect histories_in(run.stdout).any(history => history.contains(after.names()))
+      if accepted[0].change is :copy_of(original) {
+        expect after.records[0].id == original
+      } else {
+        expect is_swapped(before.observation(), after.observation())
+      }
+    }
+  })
+}
+
+test "a suggestion is followed as printed, even if a project's name begins with a hyphen"
+    with Peers = FakeProjects { records: dated_next_morning(), misspelled: ("south", "-south") } {
+  with_projects(() => {
+    [offered] = offered_in(run_command("A100").stdout) else panic("there's one suggestion")
+    expect histories_in(run_command("A100{offered}").stdout) == ["north/1 = -south/7, north/2"]
   })
 }
 

@@ -294,6 +294,39 @@ pub fn all_numbers(visit: Visit) -> List<Text> {
   visit.records.flat_map(record => numbers_of(record.observation))
 }
 
+// ## Suggestions
+
+pub fn looks_swapped(visit: Visit, printed: [Visit]) -> Bool {
+  own = visit.observation()
+  [a, b] = Set.of(numbers_of(own)).keys() else return false
+  [at_a] = flippers_of([own], a).keys() else return false
+  [at_b] = flippers_of([own], b).keys() else return false
+  var lead = 0
+  for other in printed.map(one => one.observation()) {
+    if own.species is not none and other.species is not none and own.species != other.species {
+      continue
+    }
+
+    for (number, flipper, vote) in [(a, at_b, 1), (b, at_a, 1), (a, at_a, -1), (b, at_b, -1)] {
+      if flippers_of([other], number).has(flipper) { lead += vote }
+    }
+  }
+
+  lead > 0
+}
+
+pub fn looks_like_late_copy(later: Visit, earlier: Visit, approvals: [Approval]) -> Bool {
+  [a] = earlier.records else return false
+  [b] = later.records else return false
+  last_word =
+    approvals.last_where(one => one.record == b.id and one.change is :copy_of(_) | :not_a_copy)
+  [a, b].all(record => record.copy_of is none and record.observation.activity is :nest)
+    and a.id.project != b.id.project
+    and b.observation.night.day_number() == a.observation.night.day_number() + 1
+    and are_alike(a.observation, Observation { ..b.observation, night: a.observation.night })
+    and last_word?.change != :not_a_copy
+}
+
 // ## Links
 
 // Whether one animal could have been met on all of these occasions.

@@ -53,7 +53,7 @@ pub fn Approval.records(self) -> List<RecordId> {
 pub fn Approval.is_about_copies(self) -> Bool { @change is :copy_of(_) | :not_a_copy }
 
 pub table Mistake | advice: Literal {
-  malformed       | "it must look like north/17:AB1284=AB1234, or another form that --help shows"
+  malformed       | "it must look like north/17:AB1284=AB1234, or another form of approval"
   placeholder     | "has a placeholder in place of a tag number"
   unknown_field   | "only a night, activity, shell, flipper, event or number can be corrected"
   bad_night       | "a night must be a real date, such as 2019-07-01"

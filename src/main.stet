@@ -19,16 +19,27 @@ import ./tag { Tag, is_placeholder, lookalikes, parse_tag }
 import ./turtles { Turtles, link }
 
 // Rebuilds the nesting history of each turtle that a patrol met, from two projects' records.
+//
+// An approval has one of these forms, and a correction ends in WRITTEN=MEANT:
+//
+//     north/1:B284=B234                    a misread number
+//     north/1:night:2019-07-02=2019-07-01  the date on which the patrol began
+//     north/1:activity:nest=crawl          nest, crawl or dead
+//     north/1:shell:140.5=104.5            in cm, and MEANT may be none
+//     north/1:flipper:A100:FL=FR           FL, FR, RL or RR, and MEANT may be none
+//     north/1:event:A100:applied=seen      seen, applied or removed
+//     south/7:copy-of:north/1              the first record is a copy of the second
+//     north/4:not-a-copy                   whatever its mark, and whatever it matches
 data Options {
   tags: WrittenTags,           // the tag numbers that were read tonight
-  approve: List<cli.AnyText>,  // accept that a record has a misread number
+  approve: List<cli.AnyText>,  // correct a record, or settle whether it's a copy
   approvals: cli.File?,        // a file with one such approval on each line
 }
 
 type WrittenTags = List<Text> where it.size > 0
 
 Options is cli.Cli {
-  tags as "TAG", approve as "--approve PROJECT/ID:WRITTEN=MEANT", approvals as "--approvals FILE"
+  tags as "TAG", approve as "--approve APPROVAL", approvals as "--approvals FILE"
 }
 
 // Returns each number once, in the order that it was given.

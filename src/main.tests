@@ -696,6 +696,13 @@ test "every form of approval is read before the servers' addresses are" {
   })
 }
 
+test "the help shows every form of approval" with Peers = FakeProjects {} {
+  with_projects(() => {
+    forms = run_command("--help").stdout.words().filter(word => word.contains("/"))
+    expect forms.map(form => parse_approval(form)).size == 8
+  })
+}
+
 // ## Placeholders
 
 fn on_front_right(record: Str, number: Str) -> Placeholder {

@@ -1,6 +1,6 @@
 # One Turtle, Many Tags
 
-`turtles` takes the flipper tag numbers that a patrol read tonight and looks them up at two beach projects. It then looks up every other tag seen on the same animals, until nothing new turns up. It prints each turtle's history with the intervals between her nests, the contradictions for the projects to review, and the numbers that were probably misread. It changes nothing on either server.
+`turtles` takes the flipper tag numbers that a patrol read tonight and looks them up at two beach projects. It then looks up every other tag seen on the same animals, until nothing new turns up. It prints each turtle's history with the intervals between her nests, the contradictions for the projects to review, and the likely slips: misread numbers, swapped flippers, and copies dated the next morning. It changes nothing on either server.
 
 ## Try it
 Build it with `stet build`, which writes tmp/main. Then, with two made-up projects:
@@ -30,6 +30,22 @@ The report also suggests that CR1284 on north/610 was really CR1234. Nothing is 
 | 2 | A mistake in the command line, the approvals or a server's address |
 | 3 | A server couldn't be searched, so there's no report |
 | 4 | The report couldn't be written |
+
+## Approvals
+Each of these can follow `--approve`, or be a line of the file. A correction ends in WRITTEN=MEANT.
+
+| Approval | What it says |
+|-|-|
+| `north/1:B284=B234` | A number was misread |
+| `north/1:night:2019-07-02=2019-07-01` | The night was another |
+| `north/1:activity:nest=crawl` | The activity was another: nest, crawl or dead |
+| `north/1:shell:140.5=104.5` | The length in cm was another, or `none` |
+| `north/1:flipper:A100:FL=FR` | A100 was on another flipper: FL, FR, RL, RR or `none` |
+| `north/1:event:A100:applied=seen` | A100's event was another: seen, applied or removed |
+| `south/7:copy-of:north/1` | south/7 is a copy of north/1, whatever its own mark says |
+| `north/4:not-a-copy` | north/4 is no copy, whatever its mark says and whatever it matches |
+
+A correction changes every record of that sighting that says WRITTEN, so it's harmless once the project mends its record. Give a tag's number as the project wrote it, even if you've approved another. What's corrected to `none` is missing, so a copy may supply it. A species can't be corrected, and no approval overrides a check or brings two species together. The report lists the approvals that were followed for the turtles it prints, and every one that wasn't, with the reason.
 
 ## When a link is refused
 Sightings that share a number are one turtle, unless her history would then have:
@@ -90,4 +106,4 @@ Also only tested: that the search finds everything or says that it failed, that 
 
 The main test of those runs the whole command on drawn records, copies and approvals. It compares the turtles named for the night's numbers, the printed rows, their intervals, the refused links and the copies that differ with a plain model, src/model.tests, which has its own code for every rule and never looks for lookalikes.
 
-A misread number that fits a similar turtle in every way can't be told from a true one. On 138,000 made-up records of 20,000 turtles, the histories of 200 were exact when the records were. With 2% of readings wrong, 7 of the 333 printed histories mixed two animals, four in five suggestions were right, and they found five in six of the slips. Such a run takes about two seconds against local servers.
+A misread number that fits a similar turtle in every way can't be told from a true one. On 138,000 made-up records of 20,000 turtles, the histories of 200 were exact when the records were. With 2% of readings wrong, 7 of the 333 printed histories mixed two animals, four in five suggestions were right, and they found five in six of the slips. A misread number can also look like swapped flippers. With flippers swapped on 2% of sightings and 30% of unmarked copies dated next morning, 33 of the 200 histories were broken, and none was once those two kinds of suggestion were accepted. Such a run takes two or three seconds against local servers, or about four with a file of 7,000 approvals.

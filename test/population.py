@@ -74,7 +74,7 @@ def report(projects, arguments):
     start = time.monotonic()
     run = subprocess.run([os.environ["PROGRAM"], *arguments], env={**os.environ, **settings},
                          stdout=subprocess.PIPE, text=True, check=True, timeout=120)
-    print(f"{sum(map(len, projects.values()))} records, {len(arguments)} tags: {time.monotonic() - start:.1f} s")
+    print(f"{sum(map(len, projects.values()))} records, {len(arguments)} arguments: {time.monotonic() - start:.1f} s")
     server.shutdown()
     return run.stdout
 
@@ -106,11 +106,16 @@ assert len(names) == len(set(names))
 mixed = [history for history in printed if len({turtle_of[name] for name in history}) > 1]
 assert len(mixed) <= 0.025 * len(printed), (len(mixed), len(printed))
 
-suggested = set(re.findall(r"--approve (\S+)", text))
+offered = set(re.findall(r"--approve (\S+)", text))
+swaps = {each for each in offered if ":flipper:" in each}
+suggested = offered - swaps
 shown = set(names)
 planted = {each for each in misreadings if each.split(":")[0] in shown}
 assert len(suggested & misreadings) >= 0.8 * len(suggested)
 assert len(suggested & planted) >= 0.8 * len(planted)
+
+# A number that's misread as a stranger's can look like swapped flippers, but nothing else does.
+assert {each.split(":")[0] for each in swaps} <= {each.split(":")[0] for each in misreadings}
 
 # A placeholder on every one of a project's records changes nothing.
 for record, number in zip(projects["north"], itertools.cycle(["0", "none", "N/A", ""])):
@@ -123,3 +128,42 @@ for record in projects["north"][::100]:
     record["tags"] = [*record["tags"], {"number": "9999"}]
 shown = {name for history in histories(report(projects, ["9999"])) for name in history}
 assert all(f"north/{at}" in shown for at in unrelated)
+
+# Left and right are swapped on 2% of sightings, and 30% of unmarked copies are dated next morning.
+projects, turtle_of, latest, _ = population(misread_rate=0)
+rng, original_of, approvals = random.Random(3), {}, []
+named = [(f"{project}/{record['id']}", record) for project in projects for record in projects[project]]
+for name, record in named:
+    if "copy_of" in record:
+        continue
+    # A copy has the very same list of tags as its original, so a swap changes both.
+    original_of[id(record["tags"])] = name
+    if rng.random() < 0.02:
+        left, right = record["tags"]
+        left["flipper"], right["flipper"] = right["flipper"], left["flipper"]
+        approvals += [f"{name}:flipper:{left['number']}:FR=FL", f"{name}:flipper:{right['number']}:FL=FR"]
+for name, record in named:
+    if record.get("copy_of", "original") is None and rng.random() < 0.3:
+        record["night"] = str(datetime.date.fromisoformat(record["night"]) + datetime.timedelta(1))
+        approvals.append(f"{name}:copy-of:{original_of[id(record['tags'])]}")
+
+
+def broken(text):
+    """Returns how many of the turtles that were met have no history with just their records."""
+    printed = [sorted(history) for history in histories(text)]
+    return sum(sorted(real[turtle]) not in printed for turtle in met)
+
+
+tonight = [latest[turtle] for turtle in met]
+text = report(projects, tonight)
+offered = re.findall(r"--approve (\S+:(?:flipper|copy-of):\S+)", text)
+accepted = report(projects, tonight + [word for each in offered for word in ["--approve", each]])
+assert set(offered) <= set(approvals) and "wasn't used" not in accepted
+assert broken(text) > 20 and broken(accepted) == 0, (broken(text), broken(accepted))
+
+# A file that settles every slip in every season gives the real histories.
+pathlib.Path("approved.txt").write_text("\n".join(approvals))
+print(f"{len(approvals)} approvals")
+text = report(projects, tonight + ["--approvals", "approved.txt"])
+assert broken(text) == 0 and len(histories(text)) == MET_TONIGHT
+assert "wasn't used" not in text and "Likely misreadings" not in text

@@ -6,14 +6,30 @@ import ./sighting { Sighting }
 import ./tag { Tag }
 import ./values { with_values_corrected }
 
+// A file may have thousands of approvals, so each sighting is only given its own, in their order.
+pub fn all_corrected(sightings: [Sighting], approvals: [Approval]) -> List<Sighting> {
+  claim result.size == sightings.size
+  claim every at, sighting in sightings { has_same_records(result[at], sighting) }
+
+  var positions = Map<RecordId, List<Size>>()
+  for at, approval in approvals { positions.get_or_insert(approval.record, []).push(at) }
+  sightings.map(sighting => {
+    own = sighting.record_ids().flat_map(id => positions.get(id) else []).sorted()
+    corrected(sighting, own.map(at => approvals[at]))
+  })
+}
+
+spec fn has_same_records(after: Sighting, before: Sighting) -> Bool {
+  (every id: RecordId { after.has_record(id) == before.has_record(id) })
+    and if before.names_each_record_once() { after.names_each_record_once() }
+}
+
 // The values go first, since their corrections name each tag by its number as it was written.
 pub fn corrected(sighting: Sighting, approvals: [Approval]) -> Sighting {
-  claim every id: RecordId { result.has_record(id) == sighting.has_record(id) }
-  claim if sighting.names_each_record_once() { result.names_each_record_once() }
+  claim has_same_records(result, sighting)
 
-  own = approvals.filter(approval => sighting.has_record(approval.record))
-  mended = with_values_corrected(sighting, own)
-  finished = with_numbers_corrected(mended, own)
+  mended = with_values_corrected(sighting, approvals)
+  finished = with_numbers_corrected(mended, approvals)
   Sighting { ..finished, approved: finished.approved + mended.approved }
 }
 

@@ -6,7 +6,7 @@ import io
 import system
 import time
 import ./approval { Approval, BadApproval, Mistake, parse_approval, parse_approvals }
-import ./correction { corrected }
+import ./correction { all_corrected }
 import ./history { history_of, turtles_reached }
 import ./marks { copy_verdicts, remarked }
 import ./nearby { nearby }
@@ -93,7 +93,7 @@ fn rebuild(search: Search, marks: [Approval], approvals: [Approval]) -> Turtles 
   }
 
   as_written = sightings_of(remarked(search.records.values(), marks))
-  var sightings = as_written.map(sighting => corrected(sighting, approvals))
+  var sightings = all_corrected(as_written, approvals)
   prove every at, sighting in sightings {
     every id: RecordId { sighting.has_record(id) == as_written[at].has_record(id) }
   }

@@ -43,11 +43,10 @@
 - Checks, intervals, suggestions and printed rows use the corrected values. A "To accept:" line has the number and the flipper as the project wrote them.
 - Copies are settled first, from `copy-of`, `not-a-copy` and the records as written. Numbers and corrections follow, so they never make or part a copy.
 - An approval of a number or a value changes every record of one sighting that says WRITTEN, and can't override a check. They don't chain. The last one for a written value wins, and the command line comes after the file. There can be only one file.
-- Lengths are compared to the millimeter. A tag with no event says `seen`. A missing length or flipper can't be corrected, and nor can a species. One that's corrected to `none` may be supplied by a copy, which for a flipper has to have written the same number.
+- Lengths are compared to the millimeter. A tag with no event says `seen`. A missing length or flipper can't be corrected. A copy only supplies a flipper if it wrote the same number.
 - `copy-of` takes the place of a record's mark. It isn't followed if its sighting would then have a species other than the record's own, or if any two records of different species would come together. Approvals whose records are connected by marks, by approvals or by saying the same are followed together if they can be, and otherwise one at a time, earlier ones first. To turn a project's mark around, add `not-a-copy` for the other record, or the marks run in a circle.
 - `not-a-copy` ignores a record's mark, and that record is never matched by what it says. Records marked as its copies stay with it. It isn't followed if the copies that it lets go would be matched with another species. The last `copy-of` or `not-a-copy` for a record wins.
 - The records that an approval names are fetched by id and searched from, except for a number's approval, whose two numbers are searched for. If one isn't found, as a third project's never is, the approval is unused.
-- An approval that's followed is listed with its turtle if she's printed, and is otherwise silent. One that isn't followed is always pointed out, with the reason.
 - A mistake in an approval is quoted, unless it's a placeholder, and has its line if it's in the file.
 - An unreadable record gives the warning and exit code 1 even if it was only fetched as a lookalike, since it may be the misread one.
 - A call to a server is tried up to four times, for 30 seconds each. Any reply that's cut short uses one of those tries, and is tried again. With no Content-Length, a 2xx is taken to be cut short if it's empty or its JSON stops before its end. A whole reply that isn't the expected JSON gets no second try.

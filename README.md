@@ -78,9 +78,10 @@ A number is a placeholder if, ignoring case, spaces and hyphens, it's empty, is 
 ## What's proved, and what isn't
 The proofs begin at the records that the search has kept, and end at the list of histories that the report lays out. They hold for any records, in any run that finishes.
 
-Copies:
+Copies, going by the marks as your approvals leave them, and the values as they were written:
+- A record's mark changes only as a followed approval asks that names it, and nothing else on it does. Which of those approvals are followed is only tested, and so is that none brings two species into one sighting.
 - Each record is in exactly one sighting.
-- A marked copy is in one sighting with its original and the other copies of it. So are two unmarked records with the same night, beach, activity, species and numbers, if they have any numbers. A marked copy whose original wasn't found is matched in that way too, unless that would merge two originals.
+- A marked copy is in one sighting with its original and the other copies of it. So are two unmarked records with the same night, beach, activity, species and numbers, if they have any numbers and you haven't said that either is not a copy. A marked copy whose original wasn't found is matched in that way too, unless that would merge two originals.
 - Nothing else makes two records one sighting, and two unmarked records that differ in any of those five never are.
 - A sighting says what its original says, and takes from its copies only a missing species, length or flipper. Which record stands among equals, or where the marks run in a circle, is only tested.
 
@@ -95,6 +96,9 @@ Misreadings:
 - The turtles that are printed are built before any lookalike is worked out or searched for.
 - The step that corrects numbers changes one, on a record or its copies, only as an approval asks that names that number and one of those records. It lists each approval that changed anything, and skips one only to follow another for the same reading. That the last of those wins, and that it's given your approvals and no others, are only tested.
 
+Corrections:
+- The step that corrects values changes a night, activity, length, flipper or event only as an approval asks that names that value and one of the sighting's records. It follows such an approval on every record that has the value, unless it follows another for the same value. A length or flipper that's then missing is taken from a copy, and nothing else changes. That the last approval wins, and which ones are listed as followed, are only tested.
+
 Histories:
 - No record is in two of the histories, or twice in one. Each is in date order, and no two of its sightings clash.
 - They leave out no sighting that was fetched before the lookalikes and, once corrected, has one of the night's numbers or a number from a printed history. That they include no strangers is only tested.
@@ -102,8 +106,8 @@ Histories:
 
 The claims share three small helpers with the code, which are only tested: whether two beaches' names match, whether a record has a number, and whether a sighting has a record.
 
-Also only tested: that the search finds everything or says that it failed, that a reply which is cut short is tried again and never used, reading the replies, that placeholders change nothing, the answers to the night's numbers, the contradictions and the reasons that they give, the suggestions, turning the histories into text, and that the command hands each step's answer to the next unchanged. That a refused link has a reason to print is checked on every run.
+Also only tested: that the search finds everything or says that it failed, that a reply which is cut short is tried again and never used, reading the replies, that placeholders change nothing, the answers to the night's numbers, the contradictions and the reasons that they give, the suggestions and that each is followed as printed, the reasons why an approval wasn't used, turning the histories into text, and that the command hands each step's answer to the next unchanged. That a refused link has a reason to print is checked on every run.
 
-The main test of those runs the whole command on drawn records, copies and approvals. It compares the turtles named for the night's numbers, the printed rows, their intervals, the refused links and the copies that differ with a plain model, src/model.tests, which has its own code for every rule and never looks for lookalikes.
+The main test of those runs the whole command on drawn records, copies and approvals. It compares the turtles named for the night's numbers, the printed rows, their intervals, the refused links, the copies that differ and what became of each correction and approval about a copy with a plain model, src/model.tests, which has its own code for every rule and never looks for lookalikes.
 
-A misread number that fits a similar turtle in every way can't be told from a true one. On 138,000 made-up records of 20,000 turtles, the histories of 200 were exact when the records were. With 2% of readings wrong, 7 of the 333 printed histories mixed two animals, four in five suggestions were right, and they found five in six of the slips. A misread number can also look like swapped flippers. With flippers swapped on 2% of sightings and 30% of unmarked copies dated next morning, 33 of the 200 histories were broken, and none was once those two kinds of suggestion were accepted. Such a run takes two or three seconds against local servers, or about four with a file of 7,000 approvals.
+A misread number that fits a similar turtle in every way can't be told from a true one. On 138,000 made-up records of 20,000 turtles, the histories of 200 were exact when the records were. With 2% of readings wrong, 7 of the 333 printed histories mixed two animals, four in five suggestions were right, and they found five in six of the slips. A misread number can also look like swapped flippers. With flippers swapped on 2% of sightings and 30% of unmarked copies dated next morning, 33 of the 200 histories were broken, and none was once those two kinds of suggestion were accepted. Such a run takes two or three seconds against local servers, even with a file of 7,000 approvals.

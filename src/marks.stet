@@ -76,8 +76,24 @@ fn would_mix_species(records: [Record], approvals: [Approval]) -> Bool {
   false
 }
 
+// Only its mark has changed, and that only as an approval asks that names it.
+spec fn is_marked_as_approved(before: Record, after: Record, approvals: [Approval]) -> Bool {
+  after.id == before.id
+    and after.observation == before.observation
+    and (after == before or any approval in approvals {
+      approval.record == before.id and match approval.change {
+        :copy_of(original) => after.copy_of == original
+        :not_a_copy => after.copy_of is none and after.is_not_a_copy
+        else => false
+      }
+    })
+}
+
 // Returns the records as they're read once these approvals are followed.
 pub fn remarked(records: [Record], approvals: [Approval]) -> List<Record> {
+  claim result.size == records.size
+  claim every at, record in records { is_marked_as_approved(record, result[at], approvals) }
+
   change_of = Map.of(approvals, approval => (approval.record, approval.change))
   records.map(record => match change_of.get(record.id) {
     some(:copy_of(original)) => Record { ..record, copy_of: original }

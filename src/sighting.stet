@@ -189,7 +189,7 @@ spec fn copies_another(record: Record, sighting: Sighting) -> Bool {
 
 // The copies supply a species, a length or a tag's flipper if the original has none, and nothing
 // else.
-spec fn only_gaps_are_filled(original: Observation, sighting: Sighting) -> Bool {
+pub spec fn only_gaps_are_filled(original: Observation, sighting: Sighting) -> Bool {
   merged = sighting.observation
   merged
       == Observation { ..original, species: merged.species, shell: merged.shell, tags: merged.tags }

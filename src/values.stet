@@ -2,7 +2,7 @@
 import time { Date }
 import ./approval { Approval, Change }
 import ./record { Activity, Flipper, Millimeters, Observation, Reading, Record, TagEvent }
-import ./sighting { Sighting, filled_in }
+import ./sighting { Sighting, filled_in, only_gaps_are_filled }
 import ./tag { Tag }
 
 // Something that a record says, and that a correction can name.
@@ -25,20 +25,79 @@ pub fn written_value(change: Change) -> Value? {
   }
 }
 
+spec fn asks(change: Change, written: Value, meant: Value) -> Bool {
+  match change {
+    :night(a, b) => written == :night(a) and meant == :night(b)
+    :activity(a, b) => written == :activity(a) and meant == :activity(b)
+    :shell(a, b) => written == :shell(a) and meant == :shell(b)
+    :flipper(tag, a, b) => written == :flipper(tag, a) and meant == :flipper(tag, b)
+    :event(tag, a, b) => written == :event(tag, a) and meant == :event(tag, b)
+    :number(_, _) | :copy_of(_) | :not_a_copy => false
+  }
+}
+
+spec fn is_approved(written: Value, meant: Value, approvals: [Approval]) -> Bool {
+  any approval in approvals { asks(approval.change, written, meant) }
+}
+
+spec fn is_as_approved(written: Value, now: Value, approvals: [Approval]) -> Bool {
+  opaque
+
+  // **No change without approval,** which has to name both values.
+  (now == written or is_approved(written, now, approvals))
+    // **No approval is ignored,** unless another one for the same value is followed.
+    and every meant: Value {
+      if is_approved(written, meant, approvals) { is_approved(written, now, approvals) }
+    }
+}
+
+spec fn is_mended(before: Observation, after: Observation, approvals: [Approval]) -> Bool {
+  after.beach == before.beach
+    and after.species == before.species
+    and is_as_approved(:night(before.night), :night(after.night), approvals)
+    and is_as_approved(:activity(before.activity), :activity(after.activity), approvals)
+    and is_as_approved(:shell(before.shell), :shell(after.shell), approvals)
+    and after.tags.size == before.tags.size
+    and every at, reading in before.tags { is_mended_reading(reading, after.tags[at], approvals) }
+}
+
+spec fn is_mended_reading(before: Reading, after: Reading, approvals: [Approval]) -> Bool {
+  tag = before.number
+  after.number == tag
+    and is_as_approved(:flipper(tag, before.flipper), :flipper(tag, after.flipper), approvals)
+    and is_as_approved(:event(tag, before.event), :event(tag, after.event), approvals)
+}
+
 // The sighting must still have its numbers as they were written.
 pub fn with_values_corrected(sighting: Sighting, approvals: [Approval]) -> Sighting {
+  spec naming_it = approvals.filter(approval => sighting.has_record(approval.record))
+  claim result.id == sighting.id and result.copies.size == sighting.copies.size
+  claim any standing: Observation {
+    is_mended(sighting.observation, standing, naming_it) and only_gaps_are_filled(standing, result)
+  }
+
+  claim every at, other in sighting.copies {
+    result.copies[at].id == other.id
+      and is_mended(other.observation, result.copies[at].observation, naming_it)
+  }
+
   own = approvals.filter(approval => sighting.has_record(approval.record))
   copies =
     sighting.copies.map(other => Record { ..other, observation: mended(other.observation, own) })
 
   said = values_of(sighting.observation)
     + sighting.copies.flat_map(other => values_of(other.observation))
-  Sighting {
+  standing = mended(sighting.observation, own)
+  finished = Sighting {
     id: sighting.id,
-    observation: filled_in(mended(sighting.observation, own), copies),
+    observation: filled_in(standing, copies),
     copies,
     approved: Set.of(said).keys().filter_map(value => correction_of(value, own)),
   }
+
+  prove is_mended(sighting.observation, standing, naming_it)
+  prove only_gaps_are_filled(standing, finished)
+  finished
 }
 
 fn values_of(observation: Observation) -> List<Value> {
@@ -53,6 +112,8 @@ fn values_of(observation: Observation) -> List<Value> {
 }
 
 fn mended(observation: Observation, approvals: [Approval]) -> Observation {
+  claim is_mended(observation, result, approvals)
+
   night = correction_of(:night(observation.night), approvals)?.change
   activity = correction_of(:activity(observation.activity), approvals)?.change
   shell = correction_of(:shell(observation.shell), approvals)?.change
@@ -66,6 +127,8 @@ fn mended(observation: Observation, approvals: [Approval]) -> Observation {
 }
 
 fn mended_reading(reading: Reading, approvals: [Approval]) -> Reading {
+  claim is_mended_reading(reading, result, approvals)
+
   flipper = correction_of(:flipper(reading.number, reading.flipper), approvals)?.change
   event = correction_of(:event(reading.number, reading.event), approvals)?.change
   Reading {

@@ -15,7 +15,7 @@ import ./model {
   looks_like_late_copy, looks_swapped, numbers_of, row_of, shell_and_tags, visits_to_print,
 }
 import ./fake_projects { FakeProjects, Placeholder, SentTag, reply_with }
-import ./record { Observation, Record, RecordId, Species }
+import ./record { Observation, Reading, Record, RecordId, Species }
 import ./samples { filed, id_of, seen }
 
 with scenarios
@@ -700,6 +700,94 @@ test "the help shows every form of approval" with Peers = FakeProjects {} {
   with_projects(() => {
     forms = run_command("--help").stdout.words().filter(word => word.contains("/"))
     expect forms.map(form => parse_approval(form)).size == 8
+  })
+}
+
+// ## Numbers that were read together
+
+// Her only number is a lookalike of A100.
+fn stranger(tag: Str) -> Record { filed("south/5", seen("2013-07-01", "+{tag}")) }
+
+test "swapped flippers don't make a number look misread, whichever turtle is printed"
+    with Peers = FakeProjects { records: swapped_once() + [stranger("A700:R")] } {
+  with_projects(() => {
+    expect offered_in(run_command("A100").stdout) == [approving(swapped_back)]
+    expect histories_in(run_command("A700").stdout) == ["south/5"]
+    expect not run_command("A700").stdout.contains("Likely")
+  })
+}
+
+fn copied_late(tags: Str) -> List<Record> {
+  [
+    filed("north/1", seen("2016-07-01", "+A100:L +B234:R")),
+    filed("north/2", seen("2019-07-01", tags)),
+    filed("south/7", seen("2019-07-02", tags)),
+    stranger("A700:L"),
+  ]
+}
+
+test "a copy dated next morning doesn't make a number look misread"
+    with Peers = FakeProjects { records: copied_late("A100:L B234:R") } {
+  with_projects(() => {
+    expect offered_in(run_command("A100").stdout) == [approving(["south/7:copy-of:north/2"])]
+  })
+}
+
+test "a misreading that a late copy repeats is suggested once the copy is approved"
+    with Peers = FakeProjects { records: copied_late("A100:L B284:R") } {
+  with_projects(() => {
+    as_a_copy = approving(["south/7:copy-of:north/2"])
+    expect offered_in(run_command("A100").stdout) == [as_a_copy]
+    expect offered_in(run_command("A100{as_a_copy}").stdout) == [approving(["north/2:B284=B234"])]
+  })
+}
+
+test "a mistaken length doesn't make a number look misread"
+    with Peers = FakeProjects {
+      records: [
+        filed("north/1", seen("2016-07-01", "A100:L B234:R", shell: 1000)),
+        filed("north/2", seen("2019-07-01", "A100:L B234:R", shell: 1400)),
+        stranger("A700:L"),
+      ],
+    } {
+  with_projects(() => {
+    report = run_command("A100").stdout
+    expect histories_in(report) == ["north/1", "north/2"] and report.contains("would have grown")
+    expect not report.contains("Likely")
+  })
+}
+
+test "two numbers on another species don't clear a number"
+    with Peers = FakeProjects {
+      records: [
+        filed("north/1", seen("2016-07-01", "A100:L B234:R", species: :hawksbill)),
+        filed("north/2", seen("2019-07-01", "A100:L B234:R")),
+        stranger("A700:L"),
+      ],
+    } {
+  with_projects(() => {
+    expect offered_in(run_command("A100").stdout) == [approving(["north/2:A100=A700"])]
+  })
+}
+
+fn with_rear_tag(name: Str, night: Str, number: Tag) -> Record {
+  var record = filed(name, seen(night, "A100:L B234:R"))
+  record.observation.tags.push(Reading { number, flipper: :rear_left })
+  record
+}
+
+test "of three numbers, only the one that wasn't read with the others is suspected"
+    with Peers = FakeProjects {
+      records: [
+        with_rear_tag("north/1", "2016-07-01", "C555"),
+        with_rear_tag("north/2", "2019-07-01", "C556"),
+        with_rear_tag("north/3", "2019-07-13", "C555"),
+      ],
+    } {
+  with_projects(() => {
+    // It's offered once for each of the two histories that have C555.
+    approval = approving(["north/2:C556=C555"])
+    expect offered_in(run_command("A100").stdout) == [approval, approval]
   })
 }
 

@@ -12,7 +12,8 @@ import ./drawn {
 }
 import ./model {
   Visit, adds_nothing, all_numbers, approved_visits, closure, correct, expect_well_linked,
-  looks_like_late_copy, looks_swapped, numbers_of, row_of, shell_and_tags, visits_to_print,
+  looks_like_late_copy, looks_swapped, numbers_of, read_together_elsewhere, row_of, shell_and_tags,
+  visits_in_evidence, visits_to_print,
 }
 import ./fake_projects { FakeProjects, Placeholder, SentTag, reply_with }
 import ./record { Observation, Reading, Record, RecordId, Species }
@@ -1114,6 +1115,36 @@ test "the suggested slips are a plain model's, and each suggestion is followed a
         expect after.records[0].id == original
       } else {
         expect is_swapped(before.observation(), after.observation())
+      }
+    }
+  })
+}
+
+test "no number is called misread that a plain model finds with another on a second sighting" (
+  seed: u64,
+) with Peers = FakeProjects {} {
+  var rng = random.new(seed)
+  with_projects(() => {
+    for _ in 0..5 {
+      drawn = drawn_records(edit rng)
+      records = with_slips(edit rng, drawn)
+      approvals = drawn_approvals(edit rng, records)
+      night_tags = List<Text>.filled_by(1 + rng.below(2), _ => one_of(edit rng, numbers))
+      Peers.records = records
+      Peers.asked = []
+      run = run_command(night_tags.join(" ") + approving(approvals.map(one => "{one}")))
+      expect run.exit_code == 0
+
+      asked = Peers.asked.filter_map(one => "{try one.strip_prefix("north ")}")
+      visits = visits_in_evidence(
+        closure(records, night_tags, approvals),
+        closure(records, asked, approvals),
+        approvals,
+      )
+      for visit in visits {
+        for number in read_together_elsewhere(visit, visits) {
+          expect not run.stdout.contains("- {number} on {visit.records[0].id} may be ")
+        }
       }
     }
   })

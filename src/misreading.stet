@@ -1,6 +1,6 @@
 // Suggests numbers that were probably misread. It only reads the turtles, and can't join them.
 import ./approval { Approval }
-import ./conflict { conflict_between }
+import ./conflict { conflict_between, species_agree }
 import ./correction { with_numbers_corrected }
 import ./history { History, history_of, wearers_by_number }
 import ./record { RecordId }
@@ -26,8 +26,28 @@ pub fn Suggestion.approval(self) -> Approval {
 
 pub type Effect = explains_stray_number | joins_histories | moves_record
 
+// Another sighting that could be of her species has this number, and another of this sighting's.
+spec fn is_confirmed(number: Tag, sighting: Sighting, sightings: [Sighting]) -> Bool {
+  any other in sightings {
+    other.id != sighting.id
+      and species_agree(sighting.observation, other.observation)
+      and other.observation.has_number(number)
+      and any reading in sighting.observation.tags {
+        reading.number != number and other.observation.has_number(reading.number)
+      }
+  }
+}
+
 // Returns the likely misreadings that would change the history of one of the reached turtles.
 pub fn suggestions(turtles: Turtles, reached: [Size]) -> List<Suggestion> {
+  // **Numbers that were read together aren't called misread,** whichever turtle has the other
+  // sighting.
+  claim every one in result {
+    any sighting in turtles.sightings {
+      sighting.id == one.record and not is_confirmed(one.written, sighting, turtles.sightings)
+    }
+  }
+
   wearers = wearers_by_number(turtles)
   is_reached = Set.of(reached)
   histories = List<History>.filled_by(turtles.sightings.size, turtle => history_of(turtles, turtle))

@@ -296,6 +296,31 @@ pub fn all_numbers(visit: Visit) -> List<Text> {
 
 // ## Suggestions
 
+// Returns the visits that were found, and those that only a lookalike led to, among the records
+// that were fetched in the end. A copy that only a lookalike led to is no evidence.
+pub fn visits_in_evidence(
+  found: [Record],
+  fetched: [Record],
+  approvals: [Approval],
+) -> List<Visit> {
+  others = visits_of(as_marked(fetched, marks_to_follow(found, approvals)))
+    .filter(visit => not visit.records.any(record => found.any(known => known.id == record.id)))
+  approved_visits(found, approvals) + others.map(visit => approved(visit, approvals))
+}
+
+// Returns the visit's numbers that were read two or more together on another visit.
+pub fn read_together_elsewhere(visit: Visit, visits: [Visit]) -> Set<Text> {
+  own = visit.observation()
+  var together = Set<Text>()
+  for other in visits.filter(one => one != visit).map(one => one.observation()) {
+    if own.species is some(a) and other.species is some(b) and a != b { continue }
+    in_common = Set.of(numbers_of(own)).intersection(Set.of(numbers_of(other)))
+    if in_common.size > 1 { together.add_all(in_common) }
+  }
+
+  together
+}
+
 pub fn looks_swapped(visit: Visit, printed: [Visit]) -> Bool {
   own = visit.observation()
   [a, b] = Set.of(numbers_of(own)).keys() else return false

@@ -161,6 +161,16 @@ accepted = report(projects, tonight + [word for each in offered for word in ["--
 assert set(offered) <= set(approvals) and "wasn't used" not in accepted
 assert broken(text) > 20 and broken(accepted) == 0, (broken(text), broken(accepted))
 
+# No number was misread, so one is only suspected where its pair was read on no other visit.
+visits_with, pair_on = collections.defaultdict(set), {}
+for name, record in named:
+    pair_on[name] = frozenset(tag["number"] for tag in record["tags"])
+    visits_with[pair_on[name]].add(id(record["tags"]))
+suspected = re.findall(r"--approve (\w+/\d+):\w+=", text)
+confirmed = [name for name in suspected if len(visits_with[pair_on[name]]) > 1]
+print(f"{len(suspected)} suggestions of a misread number")
+assert not confirmed, f"{len(confirmed)} were read together on another visit"
+
 # A file that settles every slip in every season gives the real histories.
 pathlib.Path("approved.txt").write_text("\n".join(approvals))
 print(f"{len(approvals)} approvals")

@@ -4,6 +4,7 @@
 - For swapped flippers, does a sighting with both numbers count twice? I took "count the readings" to mean that it does. So a sighting is outvoted by three others that have just one of its numbers, and not by two.
 - If a record's last `copy-of` isn't followed, should an earlier approval for that record take its place? For now it doesn't, and the record keeps its project's mark.
 - May a later approval clear the way for an earlier `copy-of`, by taking a record of another species out of the sighting? I let it, or two marks that a project had crossed could never be put right. So "earlier approvals go first" only decides between approvals that can't all be followed.
+- Should a suggestion that's ruled out, because its number was read together with another, still hide the weaker suggestions on its record? I took it to be no suggestion at all, so it hides none. That only matters on a sighting with three or more numbers, where the rule can now uncover a suggestion for a number that it doesn't clear.
 
 ## Rules that must always hold
 1. Each sighting belongs to at most one turtle.
@@ -15,6 +16,7 @@
 7. Adding placeholders to any records changes nothing in the report or the exit code.
 8. No history is ever built from part of a reply.
 9. A correction changes only the value that it names, on that one sighting, and only where a record says WRITTEN.
+10. A number is never called misread on a sighting when another sighting that could be of her species has it together with another of that sighting's numbers.
 
 ## Other rules
 - The servers speak the read-only API in README.md, with no sign-in.

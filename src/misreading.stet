@@ -4,9 +4,10 @@ import ./conflict { conflict_between, species_agree }
 import ./correction { with_numbers_corrected }
 import ./history { History, history_of, wearers_by_number }
 import ./record { RecordId }
+import ./review { disagree }
 import ./sighting { Sighting }
 import ./tag { Tag, lookalikes }
-import ./turtles { Turtles }
+import ./turtles { Turtles, holders_by_number, lists_every_holder }
 
 // `turtle` has the record now, and `wearer` has the number that was meant.
 pub data Suggestion {
@@ -38,28 +39,60 @@ spec fn is_confirmed(number: Tag, sighting: Sighting, sightings: [Sighting]) -> 
   }
 }
 
+spec fn is_open_to_doubt(suggestion: Suggestion, sightings: [Sighting]) -> Bool {
+  any sighting in sightings {
+    sighting.id == suggestion.record and not is_confirmed(suggestion.written, sighting, sightings)
+  }
+}
+
 // Returns the likely misreadings that would change the history of one of the reached turtles.
 pub fn suggestions(turtles: Turtles, reached: [Size]) -> List<Suggestion> {
   // **Numbers that were read together aren't called misread,** whichever turtle has the other
   // sighting.
-  claim every one in result {
-    any sighting in turtles.sightings {
-      sighting.id == one.record and not is_confirmed(one.written, sighting, turtles.sightings)
-    }
-  }
+  claim every one in result { is_open_to_doubt(one, turtles.sightings) }
 
   wearers = wearers_by_number(turtles)
+  everything = List<Size>.filled_by(turtles.sightings.size, at => at)
+  holders = holders_by_number(turtles.sightings, everything)
   is_reached = Set.of(reached)
   histories = List<History>.filled_by(turtles.sightings.size, turtle => history_of(turtles, turtle))
   var found = List<Suggestion>()
   for turtle, history in histories {
-    for at in 0..history.sightings.size {
-      likely = likeliest(suggestions_for(histories, wearers, turtle, at))
-      found += likely.filter(one => is_reached.has(turtle) or is_reached.has(one.wearer))
+    invariant every one in found { is_open_to_doubt(one, turtles.sightings) }
+
+    for at, sighting in history.sightings {
+      invariant every one in found { is_open_to_doubt(one, turtles.sightings) }
+
+      prove turtles.sightings.has(sighting)
+      possible = suggestions_for(histories, wearers, turtle, at)
+        .filter(one => not was_read_with_another(one.written, sighting, turtles.sightings, holders))
+      prove every one in possible { is_open_to_doubt(one, turtles.sightings) }
+      found += likeliest(possible)
+        .filter(one => is_reached.has(turtle) or is_reached.has(one.wearer))
     }
   }
 
   found
+}
+
+// Two numbers that were read together twice are seldom misread. Some other slip may have kept the
+// two sightings apart, so this looks at every turtle that has the number.
+fn was_read_with_another(
+  number: Tag,
+  sighting: Sighting,
+  sightings: [Sighting],
+  holders: Map<Tag, List<Size>>,
+) -> Bool {
+  proved require lists_every_holder(holders, sightings)
+  claim result == is_confirmed(number, sighting, sightings)
+
+  others = sighting.observation.numbers().filter(other => other != number)
+  holders[number].any(at => {
+    witness = sightings[at]
+    witness.id != sighting.id
+      and not disagree(sighting.observation.species, witness.observation.species)
+      and others.any(other => witness.observation.has_number(other))
+  })
 }
 
 // Once a record's other number agrees with one suggestion, the rest are coincidences.
@@ -75,6 +108,8 @@ fn suggestions_for(
   turtle: Size,
   at: Size,
 ) -> List<Suggestion> {
+  claim every one in result { one.record == histories[turtle].sightings[at].id }
+
   history = histories[turtle]
   sighting = history.sightings[at]
 

@@ -1,10 +1,11 @@
 import random
+import ./approval { Change }
 import ./correction { corrected }
 import ./drawn { drawn_observation }
 import ./history { turtles_reached }
 import ./model { could_be_one_animal }
-import ./record { Observation }
-import ./samples { numbered, seen }
+import ./record { Observation, Species }
+import ./samples { filed, numbered, seen }
 import ./turtles { link }
 
 fn suggested(tonight: Tag, observations: [Observation]) -> Text {
@@ -79,6 +80,64 @@ test "a number that the user approved isn't questioned again" {
   approval = Approval { record: sightings[1].id, change: :number("B999", "B284") }
   sightings[1] = corrected(sightings[1], [approval])
   expect suggestions(link(sightings), [0, 1]).is_empty()
+}
+
+// The other sighting is a nest on the next night, so it's never in her history.
+fn is_a1_suspected(own: Str, own_species: Species?, other: Str, other_species: Species?) -> Bool {
+  suggested("A7", [
+    seen("2019-07-01", own, species: own_species),
+    seen("2019-07-02", other, species: other_species),
+    seen("2013-07-01", "+A7", species: none),
+  ]).contains("north/0:A1=A7")
+}
+
+test is_a1_suspected {
+  "A1:L B2:R", :green, "A1:L B2:R", :green   => false
+  "A1:L B2:R", :green, "-B2:L +A1:R", :green => false
+  "A1 B2 C3", :green, "D4 C3 A1", :green     => false
+  "A1 B2", :green, "A1 B2", none             => false
+  "A1 B2", none, "A1 B2", :hawksbill         => false
+  "A1 B2", :green, "A1 B2", :hawksbill       => true
+  "A1 B2", :green, "A1 C3", :green           => true
+  "A1 B2 C3", :green, "B2 C3", :green        => true
+  "A1", :green, "A1 B2", :green              => true
+  "A1 B2", :green, "A1 A1", :green           => true
+}
+
+test "two numbers have to be on one sighting, and not just on one turtle" {
+  expect suggested("A7", [
+    seen("2019-07-01", "A1:R B2:L"),
+    seen("2013-07-01", "+A7:R"),
+    seen("2022-07-01", "A1:L C3"),
+    seen("2025-07-01", "B2:R C3"),
+  ]) == "north/0:A1=A7"
+}
+
+test "a sighting's own numbers count as they were approved, and its copies' don't count" {
+  (written, copied, meant, is_suspected) = each(
+    ("A1 B2", "A1 B2", Tag("K5"), true),
+    ("A1 K5", "A1 K5", Tag("B2"), false),
+    ("A1 K5", "A1 B2", Tag("M9"), true),
+  )
+  var sightings =
+    numbered([seen("2019-07-01", "A1 B2"), seen("2019-07-02", written), seen("2013-07-01", "+A7")])
+  sightings[0].copies = [filed("south/0", sightings[0].observation)]
+  sightings[1].copies = [filed("south/1", seen("2019-07-02", copied))]
+  change: Change = :number(sightings[1].observation.tags[1].number, meant)
+  sightings[1] = corrected(sightings[1], [Approval { record: sightings[1].id, change }])
+  turtles = link(sightings)
+  found = suggestions(turtles, turtles_reached(turtles, ["A7"]))
+  expect found.any(one => "{one.approval()}" == "north/0:A1=A7") == is_suspected
+}
+
+// C3 on the second turtle backs north/0:A1=A7, but north/1 rules that out.
+test "a suggestion that's ruled out doesn't hide another on its record" {
+  expect suggested("C8", [
+    seen("2019-07-01", "A1:L B2:R C3"),
+    seen("2013-07-03", "A1:L B2:R"),
+    seen("2013-07-01", "+A7:L C3"),
+    seen("2010-07-01", "+C8"),
+  ]).contains("north/0:C3=C8")
 }
 
 // Returns the positions of the sightings that the suggestion says would be one turtle.

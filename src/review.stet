@@ -126,4 +126,4 @@ fn says_as_much(original: Reading, copied: Reading) -> Bool {
     and (copied.event is :seen or copied.event == original.event)
 }
 
-fn disagree<T: Equal>(a: T?, b: T?) -> Bool { a is not none and b is not none and a != b }
+pub fn disagree<T: Equal>(a: T?, b: T?) -> Bool { a is not none and b is not none and a != b }

@@ -139,8 +139,18 @@ spec fn all_hold(sightings: [Sighting], holders: [Size], number: Str) -> Bool {
   }
 }
 
+// Each number is listed with the sightings that have it, and with no others.
+pub spec fn lists_every_holder(by_number: Map<Tag, List<Size>>, sightings: [Sighting]) -> Bool {
+  (every number, holders in by_number { all_hold(sightings, holders, number) })
+    and every at, sighting in sightings {
+      every reading in sighting.observation.tags {
+        by_number.get(reading.number) is some(holders) and holders.has(at)
+      }
+    }
+}
+
 // Returns the sightings that have each number, out of those at these positions.
-fn holders_by_number(sightings: [Sighting], among: [Size]) -> Map<Tag, List<Size>> {
+pub fn holders_by_number(sightings: [Sighting], among: [Size]) -> Map<Tag, List<Size>> {
   claim every number, holders in result { all_hold(sightings, holders, number) }
   claim every at in among {
     every reading in sightings[at].observation.tags {

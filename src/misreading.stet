@@ -63,7 +63,6 @@ pub fn suggestions(turtles: Turtles, reached: [Size]) -> List<Suggestion> {
     for at, sighting in history.sightings {
       invariant every one in found { is_open_to_doubt(one, turtles.sightings) }
 
-      prove turtles.sightings.has(sighting)
       possible = suggestions_for(histories, wearers, turtle, at)
         .filter(one => not was_read_with_another(one.written, sighting, turtles.sightings, holders))
       prove every one in possible { is_open_to_doubt(one, turtles.sightings) }

@@ -585,6 +585,20 @@ test "a mistake in an approval is quoted before any search, with its line"
   })
 }
 
+test "a mistaken approval is refused before the servers' addresses are read" {
+  scenarios.run(main, autostart: false, () => {
+    write_file("approved.txt", "south/7:copy-of:north/2\nnorth/2:B284\n")
+    (option, message) = each(
+      ("--approve north/2:shell:140=301", "north/2:shell:140=301"),
+      ("--approve north/2:flipper:NONE:FR=FL", "placeholder"),
+      ("--approve north/2:event:A100:applied=none", "north/2:event:A100:applied=none"),
+      ("--approvals approved.txt", "line 2"),
+    )
+    run = run_command("A100 {option}")
+    expect run.exit_code == 2 and run.stdout == "" and run.stderr.contains(message)
+  })
+}
+
 // ## Approvals about copies
 
 fn dated_next_morning(tags: Str = "A100:L", species: Species = :green) -> List<Record> {

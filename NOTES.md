@@ -1,9 +1,6 @@
 # Notes
 
 ## Open questions
-- For swapped flippers, does a sighting with both numbers count twice? I took "count the readings" to mean that it does. So a sighting is outvoted by three others that have just one of its numbers, and not by two.
-- If a record's last `copy-of` isn't followed, should an earlier approval for that record take its place? For now it doesn't, and the record keeps its project's mark.
-- May a later approval clear the way for an earlier `copy-of`, by taking a record of another species out of the sighting? I let it, or two marks that a project had crossed could never be put right. So "earlier approvals go first" only decides between approvals that can't all be followed.
 - Should a suggestion that's ruled out, because its number was read together with another, still hide the weaker suggestions on its record? I took it to be no suggestion at all, so it hides none. That only matters on a sighting with three or more numbers, where the rule can now uncover a suggestion for a number that it doesn't clear.
 
 ## Rules that must always hold
@@ -40,14 +37,14 @@
 - An approval corrects a number, and doesn't choose a turtle. So a suggestion says that it may turn out otherwise if the history that it would make shares a number with another.
 - A newly applied tag is only suspected of being a number that was read at least twice, and never applied.
 - One of the night's numbers gets guesses only if no living turtle still wears it: a tag is gone once it's removed, or another takes its place. To follow a guess, run again with that number.
-- Swapped flippers are suggested for a printed sighting with exactly two numbers, on different flippers, if more readings have those numbers on each other's flippers than on these. Each printed sighting's readings count once, including its own, unless both sightings have a species and they differ.
+- Swapped flippers are suggested for a printed sighting with exactly two numbers, on different flippers, if more readings have those numbers on each other's flippers than on these. Each printed sighting's readings count once, including its own, unless both sightings have a species and they differ. One with both numbers has two readings, so a sighting is outvoted by three others that have just one of its numbers, and not by two.
 - A copy dated next morning is suggested for two printed nests that are one night apart, with the same beach, species and numbers, if each is a lone unmarked record and their projects differ. It isn't if I've said that the later is not a copy. Neither of these two suggestions promises a join.
 - Checks, intervals, suggestions and printed rows use the corrected values. A "To accept:" line has the number and the flipper as the project wrote them.
 - Copies are settled first, from `copy-of`, `not-a-copy` and the records as written. Numbers and corrections follow, so they never make or part a copy.
 - An approval of a number or a value changes every record of one sighting that says WRITTEN, and can't override a check. They don't chain. The last one for a written value wins, and the command line comes after the file. There can be only one file.
 - Lengths are compared to the millimeter. A tag with no event says `seen`. A missing length or flipper can't be corrected. A copy only supplies a flipper if it wrote the same number.
-- `copy-of` takes the place of a record's mark. It isn't followed if its sighting would then have a species other than the record's own, or if any two records of different species would come together. Approvals whose records are connected by marks, by approvals or by saying the same are followed together if they can be, and otherwise one at a time, earlier ones first. To turn a project's mark around, add `not-a-copy` for the other record, or the marks run in a circle.
-- `not-a-copy` ignores a record's mark, and that record is never matched by what it says. Records marked as its copies stay with it. It isn't followed if the copies that it lets go would be matched with another species. The last `copy-of` or `not-a-copy` for a record wins.
+- `copy-of` takes the place of a record's mark. It isn't followed if its sighting would then have a species other than the record's own, or if any two records of different species would come together. Approvals whose records are connected by marks, by approvals or by saying the same are followed together if they can be, and otherwise one at a time, earlier ones first. So a later approval may clear the way for an earlier `copy-of`, by taking a record of another species out of the sighting. To turn a project's mark around, add `not-a-copy` for the other record, or the marks run in a circle.
+- `not-a-copy` ignores a record's mark, and that record is never matched by what it says. Records marked as its copies stay with it. It isn't followed if the copies that it lets go would be matched with another species. The last `copy-of` or `not-a-copy` for a record wins. If that one isn't followed, no earlier one takes its place, and the record keeps its project's mark.
 - The records that an approval names are fetched by id and searched from, except for a number's approval, whose two numbers are searched for. If one isn't found, as a third project's never is, the approval is unused.
 - A mistake in an approval is quoted, unless it's a placeholder, and has its line if it's in the file.
 - An unreadable record gives the warning and exit code 1 even if it was only fetched as a lookalike, since it may be the misread one.

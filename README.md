@@ -57,6 +57,15 @@ Sightings that share a number are one turtle, unless her history would then have
 
 Both turtles are then printed, with the records that clash. A copy that differs from the record that was used is shown under it in the same way.
 
+## Numbers that were read together
+A number on a sighting isn't called misread if another sighting has both that number and another of this sighting's numbers. The other sighting may be any turtle's, printed or not, with any flippers and events, but it doesn't count if both have a species and they differ. Each sighting goes by its own numbers, as you've approved them, and its copies aren't other sightings. This holds whether or not the suspected sighting is printed.
+
+The rule has limits:
+- It can't help a sighting with one number, or with numbers that were never read together on another. If swapped flippers or another slip has split that sighting off, its number may still be called a stranger's.
+- A misreading that a late copy repeats looks like two sightings that agree, so it isn't suggested until that copy is approved.
+
+So settle swapped flippers and late copies first, and run again.
+
 ## What a server has to answer
 `GET /sightings?tags=A,B` returns every record with any of those numbers, ignoring case, spaces and hyphens in the stored ones. `GET /sightings?ids=1,2` returns the records with those ids. A request has up to 50, and the commas are percent-encoded. No match is an empty list, not a 404. A reply that's cut short is tried again, with or without a Content-Length, up to four tries in all.
 
@@ -94,6 +103,7 @@ Links:
 Misreadings:
 - A turtle's sightings are always connected by numbers that match exactly, so a lookalike links nothing.
 - The turtles that are printed are built before any lookalike is worked out or searched for.
+- The step that suggests misread numbers never suspects one on a sighting if another sighting that it's given, and that could be of the same species, has that number with another of the first one's. That it's given every such sighting once, as approved, and that it still suggests the rest, are only tested.
 - The step that corrects numbers changes one, on a record or its copies, only as an approval asks that names that number and one of those records. It lists each approval that changed anything, and skips one only to follow another for the same reading. That the last of those wins, and that it's given your approvals and no others, are only tested.
 
 Corrections:
@@ -106,8 +116,8 @@ Histories:
 
 The claims share three small helpers with the code, which are only tested: whether two beaches' names match, whether a record has a number, and whether a sighting has a record.
 
-Also only tested: that the search finds everything or says that it failed, that a reply which is cut short is tried again and never used, reading the replies, that placeholders change nothing, the answers to the night's numbers, the contradictions and the reasons that they give, the suggestions and that each is followed as printed, the reasons why an approval wasn't used, turning the histories into text, and that the command hands each step's answer to the next unchanged. That a refused link has a reason to print is checked on every run.
+Also only tested: that the search finds everything or says that it failed, that a reply which is cut short is tried again and never used, reading the replies, that placeholders change nothing, the answers to the night's numbers, the contradictions and the reasons that they give, all else about the suggestions, including that each is followed as printed, the reasons why an approval wasn't used, turning the histories into text, and that the command hands each step's answer to the next unchanged. That a refused link has a reason to print is checked on every run.
 
-The main test of those runs the whole command on drawn records, copies and approvals. It compares the turtles named for the night's numbers, the printed rows, their intervals, the refused links, the copies that differ and what became of each correction and approval about a copy with a plain model, src/model.tests, which has its own code for every rule and never looks for lookalikes.
+The main test of those runs the whole command on drawn records, copies and approvals. It compares the turtles named for the night's numbers, the printed rows, their intervals, the refused links, the copies that differ and what became of each correction and approval about a copy with a plain model, src/model.tests, which has its own code for every rule and never looks for lookalikes. Another runs the command in the same way, and checks that no number is called misread that the model finds with another on a second sighting.
 
-A misread number that fits a similar turtle in every way can't be told from a true one. On 138,000 made-up records of 20,000 turtles, the histories of 200 were exact when the records were. With 2% of readings wrong, 7 of the 333 printed histories mixed two animals, four in five suggestions were right, and they found five in six of the slips. A misread number can also look like swapped flippers. With flippers swapped on 2% of sightings and 30% of unmarked copies dated next morning, 33 of the 200 histories were broken, and none was once those two kinds of suggestion were accepted. Such a run takes two or three seconds against local servers, even with a file of 7,000 approvals.
+A misread number that fits a similar turtle in every way can't be told from a true one. On 138,000 made-up records of 20,000 turtles, the histories of 200 were exact when the records were. With 2% of readings wrong, 7 of the 333 printed histories mixed two animals, four in five suggestions were right, and they found five in six of the slips. A misread number can also look like swapped flippers. With flippers swapped on 2% of sightings and 30% of unmarked copies dated next morning, 33 of the 200 histories were broken, and none was once those two kinds of suggestion were accepted. Those records had no misread number, but there were 6 suggestions of one, on 3 sightings, and accepting those too left 3 histories broken. Such a run takes two or three seconds against local servers, even with a file of 7,000 approvals.

@@ -1,7 +1,7 @@
 # Notes
 
 ## Open questions
-- Should a suggestion that's ruled out, because its number was read together with another, still hide the weaker suggestions on its record? I took it to be no suggestion at all, so it hides none. That only matters on a sighting with three or more numbers, where the rule can now uncover a suggestion for a number that it doesn't clear.
+- With `--seasons`, which project recorded a nest that both have? It's always one nest. I took a copy to be no recording of its own, since it has to count once (rule 2), so only the project of the record that stands gets it. For an unmarked copy that's the first by name, until `copy-of` says otherwise, and for a copy of a third project's record it's the project that has the copy. But if each project has its own record of the nest, and neither is a copy, both recorded it. The line then reads `1 nest (north 1, south 1)`, so the brackets can add up to more than the nests.
 
 ## Rules that must always hold
 1. Each sighting belongs to at most one turtle.
@@ -14,6 +14,8 @@
 8. No history is ever built from part of a reply.
 9. A correction changes only the value that it names, on that one sighting, and only where a record says WRITTEN.
 10. A number is never called misread on a sighting when another sighting that could be of her species has it together with another of that sighting's numbers.
+11. `--seasons` adds a last section, and changes nothing else in the report, nor the exit code.
+12. The month that's given to `--seasons` never changes the last line.
 
 ## Other rules
 - The servers speak the read-only API in README.md, with no sign-in.
@@ -34,6 +36,7 @@
 - One of the night's numbers names each turtle that has it on any record, and says so if it's only on an overruled copy.
 - A lookalike is one slip away: a confusable character (src/tag.stet lists them), or two neighbors swapped.
 - A record is suspected of a misreading only if one of its numbers was read on that turtle no other time, and only if the corrected history passes every check. If its other tag agrees with a suggestion, those without such support are dropped.
+- A suggestion that's ruled out, because its number was read together with another, hides no other.
 - An approval corrects a number, and doesn't choose a turtle. So a suggestion says that it may turn out otherwise if the history that it would make shares a number with another.
 - A newly applied tag is only suspected of being a number that was read at least twice, and never applied.
 - One of the night's numbers gets guesses only if no living turtle still wears it: a tag is gone once it's removed, or another takes its place. To follow a guess, run again with that number.
@@ -48,4 +51,5 @@
 - The records that an approval names are fetched by id and searched from, except for a number's approval, whose two numbers are searched for. If one isn't found, as a third project's never is, the approval is unused.
 - A mistake in an approval is quoted, unless it's a placeholder, and has its line if it's in the file.
 - An unreadable record gives the warning and exit code 1 even if it was only fetched as a lookalike, since it may be the misread one.
+- The nests by season are those in the printed turtles' headings, by their nights and activities as approved. So a nest that's dated in the future counts, and so do the nests of a turtle who's only printed for a refused link. Projects' names are put in order with capitals first.
 - A call to a server is tried up to four times, for 30 seconds each. Any reply that's cut short uses one of those tries, and is tried again. With no Content-Length, a 2xx is taken to be cut short if it's empty or its JSON stops before its end. A whole reply that isn't the expected JSON gets no second try.

@@ -1,7 +1,7 @@
 // One turtle's sightings, and which turtles the night's tags lead to.
 import time { Date }
 import ./conflict { could_be_one_turtle }
-import ./record { Reading, Species }
+import ./record { Name, Reading, Species }
 import ./sighting { Sighting, is_in_date_order, no_record_twice, share_no_record }
 import ./tag { Tag }
 import ./turtles { Turtles }
@@ -143,10 +143,15 @@ pub fn History.readings_of(self, number: Tag) -> List<Reading> {
   @sightings.flat_map(one => one.observation.tags.filter(reading => reading.number == number))
 }
 
-// Two records of a nest on one night are one nest.
-pub fn History.nest_count(self) -> Size {
-  nests = @sightings.filter(sighting => sighting.observation.activity is :nest)
-  Set.of(nests.map(sighting => sighting.observation.night)).size
+// `projects` has the project of each sighting of the nest. A copy adds none.
+pub data Nest { night: Date, projects: List<Name> }
+
+// Returns her nests from the earliest on. Two records of a nest on one night are one nest.
+pub fn History.nests(self) -> List<Nest> {
+  nesting = @sightings.filter(sighting => sighting.observation.activity is :nest)
+  nesting
+    .group_by(sighting => sighting.observation.night)
+    .map((night, sightings) => Nest { night, projects: sightings.map(one => one.id.project) })
 }
 
 // Returns the days since the latest nest before this night, or none if there's no earlier nest.

@@ -2,7 +2,7 @@ import random
 import ./drawn { drawn_observation }
 import ./model { could_be_one_animal }
 import ./record { Observation }
-import ./samples { date, numbered, seen }
+import ./samples { date, filed, id_of, numbered, seen }
 import ./turtles { link }
 
 test "a crawl isn't a nest, and a nest that was written down twice is one" {
@@ -15,9 +15,22 @@ test "a crawl isn't a nest, and a nest that was written down twice is one" {
     ]),
   }
 
-  expect history.nest_count() == 2
+  expect history.nests().map(nest => "{nest.night}") == ["2024-02-20", "2024-03-03"]
   expect history.days_since_nest(date("2024-02-20")) is none
   expect history.days_since_nest(date("2024-03-03")) == 12
+}
+
+test "a nest has the project of each record of it that isn't a copy" {
+  night = seen("2024-03-03", "A1")
+  history = History {
+    sightings: [
+      Sighting { id: id_of("north/1"), observation: night, copies: [filed("east/1", night)] },
+      Sighting { id: id_of("south/1"), observation: night },
+      Sighting { id: id_of("west/1"), observation: seen("2024-03-03", "A1", activity: :crawl) },
+    ],
+  }
+
+  expect history.nests() == [Nest { night: night.night, projects: ["north", "south"] }]
 }
 
 test "the trail goes on past a refused link, and not to strangers" {

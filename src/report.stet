@@ -125,7 +125,7 @@ fn history_table(history: History, label: Int) -> Text {
   }
 
   species = history.species()?.title else "species unknown"
-  nests = history.nest_count().with_noun("nest", "nests")
+  nests = history.nests().size.with_noun("nest", "nests")
   section(
     "Turtle {label}: {species}, {nests}, tagged {history.numbers().join(", ")}",
     aligned(rows),

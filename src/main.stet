@@ -1,4 +1,4 @@
-// turtles [--approve APPROVAL]... [--approvals FILE] TAG...
+// turtles [--approve APPROVAL]... [--approvals FILE] [--seasons MONTH] TAG...
 //
 // HOME_PROJECT_URL and PARTNER_PROJECT_URL say where the two projects' servers are.
 import cli
@@ -34,12 +34,16 @@ data Options {
   tags: WrittenTags,           // the tag numbers that were read tonight
   approve: List<cli.AnyText>,  // correct a record, or settle whether it's a copy
   approvals: cli.File?,        // a file with one such approval on each line
+  seasons: time.Month?,        // count the nests by seasons that begin in MONTH, from 1 to 12
 }
 
 type WrittenTags = List<Text> where it.size > 0
 
 Options is cli.Cli {
-  tags as "TAG", approve as "--approve APPROVAL", approvals as "--approvals FILE"
+  tags as "TAG",
+  approve as "--approve APPROVAL",
+  approvals as "--approvals FILE",
+  seasons as "--seasons MONTH"
 }
 
 // Returns each number once, in the order that it was given.
@@ -147,7 +151,7 @@ fn main() -> u8 {
     return io.report(3, "turtles: {system.unquoted_line(e.message)}")
   }
 
-  text = report(findings, today: time.date(Clock.now()))
+  text = report(findings, today: time.date(Clock.now()), seasons_begin: options.seasons)
   io.write_stdout(text) catch e { return io.report(4, "turtles: output was lost: {e}") }
   if findings.unreadable.is_empty() { 0 } else { 1 }
 }

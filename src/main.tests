@@ -806,6 +806,108 @@ test "of three numbers, only the one that wasn't read with the others is suspect
   })
 }
 
+// ## Nests by season
+
+// Each is given as its record's name and its night.
+fn nests_of_a100(nests: [(Str, Str)]) -> List<Record> {
+  nests.map(((name, night)) => filed(name, seen(night, "A100:L")))
+}
+
+fn season_lines_in(report: Str) -> List<Text> {
+  section = report.cut_text("\n\nNests by season\n").1 else panic("there's no such section")
+  section.lines().map(line => "{line.trim_prefix("  ")}")
+}
+
+test "nests are counted by season and project, in a last section" with Peers = FakeProjects {} {
+  Peers.records = nests_of_a100([
+    ("north/1", "2016-07-01"),
+    ("south/1", "2019-07-01"),
+    ("north/2", "2019-07-13"),
+    ("north/4", "2019-07-25"),
+  ])
+  Peers.records.push(filed("north/3", seen("2019-07-24", "A100:L", activity: :crawl)))
+  with_projects(() => {
+    run = run_command("A100 --seasons 1")
+    expect run.exit_code == 0 and run.stderr == ""
+    expect run.stdout == run_command("A100").stdout + """
+
+      Nests by season
+        Turtle 1, 2016: 1 nest (north 1)
+        Turtle 1, 2019: 3 nests (north 2, south 1)
+        In all: 4 nests (north 3, south 1)
+
+      """
+  })
+}
+
+test "a season may run over the new year, and goes by the night as approved"
+    with Peers = FakeProjects {} {
+  Peers.records = nests_of_a100([
+    ("north/1", "2019-09-30"),
+    ("north/2", "2019-12-20"),
+    ("south/1", "2020-01-02"),
+    ("north/3", "2020-10-01"),
+  ])
+  with_projects(() => {
+    expect season_lines_in(run_command("A100 --seasons 10").stdout) == [
+      "Turtle 1, 2018/2019: 1 nest (north 1)",
+      "Turtle 1, 2019/2020: 2 nests (north 1, south 1)",
+      "Turtle 1, 2020/2021: 1 nest (north 1)",
+      "In all: 4 nests (north 3, south 1)",
+    ]
+
+    approval = approving(["north/1:night:2019-09-30=2019-10-01"])
+    expect season_lines_in(run_command("A100 --seasons 10{approval}").stdout) == [
+      "Turtle 1, 2019/2020: 3 nests (north 2, south 1)",
+      "Turtle 1, 2020/2021: 1 nest (north 1)",
+      "In all: 4 nests (north 3, south 1)",
+    ]
+  })
+}
+
+test "each printed turtle has her own lines, and the last adds them up"
+    with Peers = FakeProjects {
+      records: [
+        filed("north/1", seen("2016-07-01", "A100:L")),
+        filed("south/1", seen("2019-07-01", "K555:L")),
+        filed("south/2", seen("2019-07-13", "K555:L")),
+      ],
+    } {
+  with_projects(() => {
+    expect season_lines_in(run_command("--seasons 1 A100 K555").stdout) == [
+      "Turtle 1, 2016: 1 nest (north 1)",
+      "Turtle 2, 2019: 2 nests (south 2)",
+      "In all: 3 nests (north 1, south 2)",
+    ]
+  })
+}
+
+test "with no nests or no turtles, there's only the last line" with Peers = FakeProjects {} {
+  Peers.records = [filed("north/1", seen("2019-07-01", "A100:L", activity: each(:crawl, :dead)))]
+  with_projects(() => {
+    report = run_command("{each("A100", "Z9")} --seasons 1").stdout
+    expect report.ends_with("\n\nNests by season\n  In all: 0 nests\n")
+  })
+}
+
+test "any other month, or a second one, is refused before the servers' addresses are read" {
+  scenarios.run(main, autostart: false, () => {
+    (month, message) = each(
+      (each("13", "0", "-1", "1.5", "July", "99999999999999999999", "''", ""), "--seasons"),
+      ("1 --seasons {each(1, 10)}", "--seasons"),
+      ("12", "HOME_PROJECT_URL"),
+    )
+    run = run_command("A100 --seasons {month}")
+    expect run.exit_code == 2 and run.stdout == "" and run.stderr.contains(message)
+  })
+}
+
+test "the help shows --seasons" with Peers = FakeProjects {} {
+  with_projects(() => {
+    expect run_command("--help").stdout.contains("--seasons MONTH")
+  })
+}
+
 // ## Placeholders
 
 fn on_front_right(record: Str, number: Str) -> Placeholder {

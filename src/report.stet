@@ -1,12 +1,12 @@
 // Words the night's findings for the patrol and the projects.
 import printf
-import time { Date }
+import time { Date, Month }
 import unicode
 import ./approval { Approval }
 import ./conflict { Problem, growth_mm_per_year, measuring_error_mm, min_days_between_nests }
 import ./history {
-  History, are_separate_turtles, histories_of, history_of, leave_nothing_out, mentions_by_number,
-  turtles_reached,
+  History, Nest, are_separate_turtles, histories_of, history_of, leave_nothing_out,
+  mentions_by_number, turtles_reached,
 }
 import ./marks { CopyVerdicts }
 import ./misreading { guesses, suggestions }
@@ -14,6 +14,7 @@ import ./nearby { Nearby }
 import ./record { Millimeters, Observation, Reading, Record, RecordId }
 import ./reply { Unreadable }
 import ./review { Contradiction, DifferingCopy, RefusedLink, contradictions }
+import ./seasons { by_project, by_season, season_name }
 import ./sighting { Sighting, is_in_date_order, no_record_twice }
 import ./slips { late_copies, swapped_flippers }
 import ./tag { Tag }
@@ -33,7 +34,8 @@ pub data Findings {
 // The number that each printed turtle goes by in this report.
 type Labels = Map<Size, Int>
 
-pub fn report(findings: Findings, today: Date) -> Text {
+// The nests are only counted by season if there's a month in which the seasons begin.
+pub fn report(findings: Findings, today: Date, seasons_begin: Month? = none) -> Text {
   proved require no_record_twice(findings.turtles.sightings)
     and is_in_date_order(findings.turtles.sightings)
   claim history_tables.calls.size == 1
@@ -46,7 +48,8 @@ pub fn report(findings: Findings, today: Date) -> Text {
   for at, turtle in reached { labels[turtle] = at + 1 }
 
   var sections: List<Text> = [left_out(findings.unreadable), tonight(findings, labels)]
-  sections += history_tables(histories_of(findings.turtles, reached))
+  histories = histories_of(findings.turtles, reached)
+  sections += history_tables(histories)
   sections.push(section("Approvals", approval_lines(findings, labels)))
   to_review = contradictions(findings.turtles, reached, findings.nearby.stray_copies, today)
     .flat_map(one => contradiction_lines(one, findings.turtles, labels))
@@ -56,6 +59,10 @@ pub fn report(findings: Findings, today: Date) -> Text {
   sections.push(
     section("Likely misreadings (not applied)", misreadings + slip_lines(findings, reached))
   )
+  if seasons_begin is some(month) {
+    sections.push(section("Nests by season", season_lines(histories, month)))
+  }
+
   sections.filter(text => not text.is_empty()).join("\n")
 }
 
@@ -346,4 +353,26 @@ fn described(turtles: Turtles, turtle: Size, labels: Labels) -> Text {
   history = history_of(turtles, turtle)
   last = history.sightings[history.sightings.size - 1].observation
   "the {history.species()?.title else "turtle"} tagged {history.numbers().join(", ")} (last seen {last.night})"
+}
+
+fn season_lines(histories: [History], first_month: Month) -> List<Text> {
+  var lines = List<Text>()
+  for at, history in histories {
+    for season, nests in by_season(history.nests(), first_month) {
+      lines.push("Turtle {at + 1}, {season_name(season, first_month)}: {counted(nests)}")
+    }
+  }
+
+  lines.push(total_line(histories))
+  lines
+}
+
+fn total_line(histories: [History]) -> Text {
+  "In all: {counted(histories.flat_map(history => history.nests()))}"
+}
+
+fn counted(nests: [Nest]) -> Text {
+  if nests.is_empty() { return "0 nests" }
+  shares = by_project(nests).map(((project, count)) => "{project} {count}")
+  "{nests.size} {if nests.size == 1 { "nest" } else { "nests" }} ({shares.join(", ")})"
 }

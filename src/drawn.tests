@@ -105,6 +105,17 @@ pub fn with_slips(edit rng: Rng, take records: List<Record>) -> List<Record> {
   records
 }
 
+// Moves half of the records to the first or the last day of a month, where a season may turn.
+pub fn over_the_year(edit rng: Rng, take records: List<Record>) -> List<Record> {
+  for edit record in records {
+    if rng.below(2) == 0 { continue }
+    first = date("2018-01-01").plus_months(rng.below(24))
+    record.observation.night = first?.plus_days(-rng.below(2)) else panic("that's a real date")
+  }
+
+  records
+}
+
 fn drawn_id(edit rng: Rng, at: Int) -> RecordId {
   id_of("{one_of(edit rng, ["north", "south"])}/{at}")
 }

@@ -7,13 +7,13 @@ import random
 import time { Date }
 import ./approval { Approval, parse_approval }
 import ./drawn {
-  drawn_approvals, drawn_placeholders, drawn_records, numbers, one_of, placeholder_numbers,
-  with_slips,
+  drawn_approvals, drawn_placeholders, drawn_records, numbers, one_of, over_the_year,
+  placeholder_numbers, with_slips,
 }
 import ./model {
   Visit, adds_nothing, all_numbers, approved_visits, closure, correct, expect_well_linked,
-  looks_like_late_copy, looks_swapped, numbers_of, read_together_elsewhere, row_of, shell_and_tags,
-  visits_in_evidence, visits_to_print,
+  looks_like_late_copy, looks_swapped, nests_by_season, numbers_of, read_together_elsewhere, row_of,
+  shell_and_tags, visits_in_evidence, visits_to_print,
 }
 import ./fake_projects { FakeProjects, Placeholder, SentTag, reply_with }
 import ./record { Observation, Reading, Record, RecordId, Species }
@@ -890,6 +890,57 @@ test "with no nests or no turtles, there's only the last line" with Peers = Fake
   })
 }
 
+test "nests are counted by their activities as approved" with Peers = FakeProjects {} {
+  Peers.records = [
+    filed("north/1", seen("2019-07-01", "A100:L")),
+    filed("south/1", seen("2022-07-01", "A100:L", activity: :crawl)),
+  ]
+  with_projects(() => {
+    approvals = approving(["north/1:activity:nest=crawl", "south/1:activity:crawl=nest"])
+    expect season_lines_in(run_command("A100 --seasons 1{approvals}").stdout)
+      == ["Turtle 1, 2022: 1 nest (south 1)", "In all: 1 nest (south 1)"]
+  })
+}
+
+test "a nest that's on two records is one, and a copy adds no project"
+    with Peers = FakeProjects {} {
+  night = seen("2019-07-01", "A100:L")
+  with_more = seen("2019-07-01", "A100:L B234:R")
+  (other, approval, projects) = each(
+    (filed("north/1", night, copy_of: "south/1"), "", "south 1"),
+    (filed("north/1", night), "", "north 1"),
+    (filed("north/1", night), "--approve north/1:copy-of:south/1", "south 1"),
+    (filed("north/1", night), "--approve north/1:not-a-copy", "north 1, south 1"),
+    (filed("north/1", with_more), "", "north 1, south 1"),
+    (filed("south/2", with_more), "", "south 1"),
+  )
+  Peers.records = [filed("south/1", night), other]
+  with_projects(() => {
+    expect season_lines_in(run_command("A100 --seasons 1 {approval}").stdout)
+      == ["Turtle 1, 2019: 1 nest ({projects})", "In all: 1 nest ({projects})"]
+  })
+}
+
+test "a copy of a third project's nest counts for the project that has it"
+    with Peers = FakeProjects {
+      records: [filed("south/1", seen("2019-07-01", "A100:L"), copy_of: "east/2")],
+    } {
+  with_projects(() => {
+    expect run_command("A100 --seasons 1").stdout.ends_with("In all: 1 nest (south 1)\n")
+  })
+}
+
+test "the earliest and the latest nights have their seasons" with Peers = FakeProjects {} {
+  Peers.records = nests_of_a100([("north/1", "9999-12-31"), ("north/2", "0000-01-01")])
+  with_projects(() => {
+    expect season_lines_in(run_command("A100 --seasons 12").stdout) == [
+      "Turtle 1, -1/0: 1 nest (north 1)",
+      "Turtle 1, 9999/10000: 1 nest (north 1)",
+      "In all: 2 nests (north 2)",
+    ]
+  })
+}
+
 test "any other month, or a second one, is refused before the servers' addresses are read" {
   scenarios.run(main, autostart: false, () => {
     (month, message) = each(
@@ -1266,6 +1317,37 @@ test "no number is called misread that a plain model finds with another on a sec
   })
 }
 
+test "the nests by season are a plain model's, and the month changes nothing else" (seed: u64)
+    with Peers = FakeProjects {} {
+  var rng = random.new(seed)
+  with_projects(() => {
+    drawn = drawn_records(edit rng)
+    records = over_the_year(edit rng, with_slips(edit rng, drawn))
+    approvals = drawn_approvals(edit rng, records)
+    night_tags = List<Text>.filled_by(3, _ => one_of(edit rng, numbers))
+    arguments = night_tags.join(" ") + approving(approvals.map(one => "{one}"))
+    Peers.records = records
+    without = run_command(arguments)
+
+    visits = approved_visits(closure(records, night_tags, approvals), approvals)
+    histories = printed_tables(without.stdout).map(
+      rows => rows.map(
+        row => visits.first_where(visit => visit.names() == record_column(row))
+          else panic("it was found")
+      )
+    )
+    var last_lines = Set<Text>()
+    for month in [1, 7, 2 + rng.below(11)] {
+      run = run_command("{arguments} --seasons {month}")
+      expect run.exit_code == without.exit_code and run.stderr == without.stderr
+      expect run.stdout == "{without.stdout}\n{nests_by_season(histories, month)}"
+      last_lines.add(run.stdout.lines().last() else panic("there's a report"))
+    }
+
+    expect last_lines.size == 1
+  })
+}
+
 test "a suggestion is followed as printed, even if a project's name begins with a hyphen"
     with Peers = FakeProjects { records: dated_next_morning(), misspelled: ("south", "-south") } {
   with_projects(() => {
@@ -1284,6 +1366,19 @@ test "an unreadable record is left out, with a warning and exit code 1"
     run = run_command("D4")
     expect run.exit_code == 1 and run.stdout.starts_with("WARNING")
     expect run.stdout.count("south/1: ") == 1 and run.stdout.contains("3 nests, tagged A1, C3, D4")
+  })
+}
+
+test "--seasons keeps the warning and its exit code, and prints nothing if a project fails"
+    with Peers = FakeProjects { records: wanderer(), misspelled: ("2019-07-01", "July 2019") } {
+  with_projects(() => {
+    run = run_command("D4 --seasons 1")
+    expect run.exit_code == 1 and run.stdout.starts_with(run_command("D4").stdout)
+    expect run.stdout.ends_with("In all: 3 nests (north 2, south 1)\n")
+
+    set_peer_behavior("south", Behavior { response: :status(404) })
+    failed = run_command("D4 --seasons 1")
+    expect failed.exit_code == 3 and failed.stdout == ""
   })
 }
 

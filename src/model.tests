@@ -352,6 +352,44 @@ pub fn looks_like_late_copy(later: Visit, earlier: Visit, approvals: [Approval])
     and last_word?.change != :not_a_copy
 }
 
+// ## Seasons
+
+// Returns the report's last section.
+pub fn nests_by_season(histories: [List<Visit>], month: Int) -> Text {
+  var section = "Nests by season\n", all = List<(Int, Record)>()
+  for at, history in histories {
+    nests = history
+      .map(visit => (at, visit.records[0]))
+      .filter(one => one.1.observation.activity is :nest)
+    all += nests
+    for year in 2000..2050 {
+      (begins, next) = ("{year}-{month.zero_pad(2)}-01", "{year + 1}-{month.zero_pad(2)}-01")
+      during = nests.filter(one => begins <= "{one.1.observation.night}" < next)
+      if during.is_empty() { continue }
+      name = if month == 1 { "{year}" } else { "{year}/{year + 1}" }
+      section += "  Turtle {at + 1}, {name}: {nests_in_words(during)}\n"
+    }
+  }
+
+  section + "  In all: {nests_in_words(all)}\n"
+}
+
+// Each record comes with its turtle, who lays one nest in a night.
+fn nests_in_words(records: [(Int, Record)]) -> Text {
+  var shares = List<Text>()
+  for project in ["north", "south"] {
+    own = records.filter(one => one.1.id.project == project)
+    if not own.is_empty() { shares.push("{project} {nests_among(own)}") }
+  }
+
+  words = nests_among(records).with_noun("nest")
+  if shares.is_empty() { words } else { "{words} ({shares.join(", ")})" }
+}
+
+fn nests_among(records: [(Int, Record)]) -> Size {
+  Set.of(records.map(((turtle, record)) => (turtle, record.observation.night))).size
+}
+
 // ## Links
 
 // Whether one animal could have been met on all of these occasions.

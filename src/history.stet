@@ -148,6 +148,29 @@ pub data Nest { night: Date, projects: List<Name> }
 
 // Returns her nests from the earliest on. Two records of a nest on one night are one nest.
 pub fn History.nests(self) -> List<Nest> {
+  // **No nest is counted twice,** none is missed, and none is made up.
+  claim every j in 0..result.size {
+    every i in 0..j { result[i].night != result[j].night }
+  }
+
+  claim every sighting in @sightings {
+    if sighting.observation.activity is :nest {
+      any nest in result {
+        nest.night == sighting.observation.night and nest.projects.has(sighting.id.project)
+      }
+    }
+  }
+
+  claim every nest in result {
+    not nest.projects.is_empty() and every project in nest.projects {
+      any sighting in @sightings {
+        sighting.observation.activity is :nest
+          and sighting.observation.night == nest.night
+          and sighting.id.project == project
+      }
+    }
+  }
+
   nesting = @sightings.filter(sighting => sighting.observation.activity is :nest)
   nesting
     .group_by(sighting => sighting.observation.night)

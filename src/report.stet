@@ -356,6 +356,9 @@ fn described(turtles: Turtles, turtle: Size, labels: Labels) -> Text {
 }
 
 fn season_lines(histories: [History], first_month: Month) -> List<Text> {
+  // **The month never changes the last line.**
+  claim result.last() == total_line(histories)
+
   var lines = List<Text>()
   for at, history in histories {
     for season, nests in by_season(history.nests(), first_month) {

@@ -34,7 +34,7 @@ data Options {
   tags: WrittenTags,           // the tag numbers that were read tonight
   approve: List<cli.AnyText>,  // correct a record, or settle whether it's a copy
   approvals: cli.File?,        // a file with one such approval on each line
-  seasons: time.Month?,        // count the nests by seasons that begin in MONTH, from 1 to 12
+  seasons: time.Month?,        // count the nests by seasons that begin in MONTH
 }
 
 type WrittenTags = List<Text> where it.size > 0

@@ -36,5 +36,16 @@ for option in [["--approve", "north/610:CR1284=CR1234"], ["--approvals", "approv
     run = turtles("NT4915", *option)
     assert run.returncode == 0 and "3 nests, tagged CR1233, CR1234, NT3340, NT4915\n" in run.stdout, run
 
+run = turtles("NT5561", "--seasons", "1")
+assert run.returncode == 0 and run.stdout.endswith("""
+Nests by season
+  Turtle 1, 2016: 1 nest (south 1)
+  Turtle 1, 2019: 2 nests (north 2)
+  Turtle 1, 2022: 1 nest (south 1)
+  Turtle 1, 2025: 1 nest (north 1)
+  Turtle 2, 2023: 1 nest (south 1)
+  In all: 6 nests (north 3, south 3)
+"""), run
+
 run = turtles("NT4915", partner="nowhere")
 assert (run.returncode, run.stdout) == (3, ""), run

@@ -95,6 +95,22 @@ for name, turtle in turtle_of.items():
 assert sorted(map(sorted, histories(text))) == sorted(sorted(real[turtle]) for turtle in met)
 assert "Contradictions" not in text and "Likely misreadings" not in text
 
+# Each of their visits was a nest, on the beach of the project that recorded it. Only a mark can show
+# which of two matching records is the copy, so without one it's north's.
+recorded_by = {}
+for project, records in projects.items():
+    for record in records:
+        turtle = turtle_of[f"{project}/{record['id']}"]
+        if turtle in met and not record.get("copy_of"):
+            recorded_by.setdefault((turtle, record["night"]), project)
+shares = collections.Counter(recorded_by.values())
+counted = report(projects, [latest[turtle] for turtle in met] + ["--seasons", "8"])
+before, lines = counted.split("\nNests by season\n")
+*seasons, in_all = lines.splitlines()
+assert before == text
+assert in_all == f"  In all: {len(recorded_by)} nests (north {shares['north']}, south {shares['south']})"
+assert sum(int(line.split(": ")[1].split()[0]) for line in seasons) == len(recorded_by) > 1000
+
 # With misread digits, no record is in two histories, and most slips are found.
 projects, turtle_of, latest, misreadings = population(misread_rate=0.02)
 text = report(projects, [latest[turtle] for turtle in met])

@@ -31,6 +31,23 @@ The report also suggests that CR1284 on north/610 was really CR1234. Nothing is 
 | 3 | A server couldn't be searched, so there's no report |
 | 4 | The report couldn't be written |
 
+## Nests by season
+`--seasons MONTH` adds a last section, and changes nothing else. MONTH is a number from 1 to 12, and a season lasts a year from its first day. For `tmp/main NT5561 --seasons 1`, the section is:
+
+    Nests by season
+      Turtle 1, 2016: 1 nest (south 1)
+      Turtle 1, 2019: 2 nests (north 2)
+      Turtle 1, 2022: 1 nest (south 1)
+      Turtle 1, 2025: 1 nest (north 1)
+      Turtle 2, 2023: 1 nest (south 1)
+      In all: 6 nests (north 3, south 3)
+
+With any other month, a season is named by both of its years, as in 2019/2020. There's a line for each printed turtle and each season in which she nested, going by the nights and activities as you've approved them. Crawls and deaths aren't nests. The last line is the same for every month, and with no nests it's `In all: 0 nests`.
+
+The brackets say how many of those nests each project recorded:
+- A copied record counts once, for the project that's first in its row's Record column. If neither record is marked as the copy, that's the first by name, and `copy-of` can change it.
+- If both projects have their own record of one nest, and neither is a copy, it's one nest that both recorded: `1 nest (north 1, south 1)`. So the brackets can add up to more than the nests. The report lists each such nest among its contradictions.
+
 ## Approvals
 Each of these can follow `--approve`, or be a line of the file. A correction ends in WRITTEN=MEANT.
 
@@ -85,7 +102,7 @@ So settle swapped flippers and late copies first, and run again.
 A number is a placeholder if, ignoring case, spaces and hyphens, it's empty, is all zeros, or is NONE, NA, N/A, NOTAG or UNKNOWN. A record is read as if its entries with a placeholder weren't there, whatever their flipper or event. A placeholder is never searched for, suggested or guessed. As one of the night's numbers, or in an approval, it's a mistake.
 
 ## What's proved, and what isn't
-The proofs begin at the records that the search has kept, and end at the list of histories that the report lays out. They hold for any records, in any run that finishes.
+The proofs begin at the records that the search has kept, and end at the histories and the counts that the report lays out. They hold for any records, in any run that finishes.
 
 Copies, going by the marks as your approvals leave them, and the values as they were written:
 - A record's mark changes only as a followed approval asks that names it, and nothing else on it does. Which of those approvals are followed is only tested, and so is that none brings two species into one sighting.
@@ -114,10 +131,16 @@ Histories:
 - They leave out no sighting that was fetched before the lookalikes and, once corrected, has one of the night's numbers or a number from a printed history. That they include no strangers is only tested.
 - An interval is the number of days since the latest earlier nest in the history.
 
+Nests by season:
+- A history's nests are the nights on which one of its sightings is a nest, each once. A nest's projects are those of the records that stand for those sightings.
+- The step that sorts nests into seasons puts each in the season that its night falls in and no other, and lists no season without one.
+- The step that counts nests by project gives each project that recorded any its exact count, in order of name, and lists no other.
+- The last of the section's lines is worked out from the histories alone, so the month can't change it. The order of the lines, the seasons' names, that each line is given the right nests, and that the rest of the report and the exit code stay the same, are only tested.
+
 The claims share three small helpers with the code, which are only tested: whether two beaches' names match, whether a record has a number, and whether a sighting has a record.
 
 Also only tested: that the search finds everything or says that it failed, that a reply which is cut short is tried again and never used, reading the replies, that placeholders change nothing, the answers to the night's numbers, the contradictions and the reasons that they give, all else about the suggestions, including that each is followed as printed, the reasons why an approval wasn't used, turning the histories into text, and that the command hands each step's answer to the next unchanged. That a refused link has a reason to print is checked on every run.
 
-The main test of those runs the whole command on drawn records, copies and approvals. It compares the turtles named for the night's numbers, the printed rows, their intervals, the refused links, the copies that differ and what became of each correction and approval about a copy with a plain model, src/model.tests, which has its own code for every rule and never looks for lookalikes. Another runs the command in the same way, and checks that no number is called misread that the model finds with another on a second sighting.
+The main test of those runs the whole command on drawn records, copies and approvals. It compares the turtles named for the night's numbers, the printed rows, their intervals, the refused links, the copies that differ and what became of each correction and approval about a copy with a plain model, src/model.tests, which has its own code for every rule and never looks for lookalikes. Another runs the command in the same way, and checks that no number is called misread that the model finds with another on a second sighting. A third compares the nests by season with the model's, for several months, and the rest of the report with a run without `--seasons`.
 
 A misread number that fits a similar turtle in every way can't be told from a true one. On 138,000 made-up records of 20,000 turtles, the histories of 200 were exact when the records were. With 2% of readings wrong, 7 of the 333 printed histories mixed two animals, four in five suggestions were right, and they found five in six of the slips. A misread number can also look like swapped flippers. With flippers swapped on 2% of sightings and 30% of unmarked copies dated next morning, 33 of the 200 histories were broken, and none was once those two kinds of suggestion were accepted. Those records had no misread number, but there were 6 suggestions of one, on 3 sightings, and accepting those too left 3 histories broken. Such a run takes two or three seconds against local servers, even with a file of 7,000 approvals.

@@ -70,7 +70,8 @@ Sightings that share a number are one turtle, unless her history would then have
 - a shell that shrank by over 5 cm, or grew by over 5 cm plus 2 cm a year;
 - a tag that changed flippers, or was read before it was applied or after it was removed;
 - a tag that came back after its flipper was seen with another tag and without it;
-- nests 1 to 6 days apart, or on two beaches in one night, or a visit after her death.
+- nests 1 to 6 days apart, or on two beaches in one night;
+- a nest or crawl on a night after she was found dead. She may be found dead again, however much later.
 
 Both turtles are then printed, with the records that clash. A copy that differs from the record that was used is shown under it in the same way.
 
@@ -102,44 +103,55 @@ So settle swapped flippers and late copies first, and run again.
 A number is a placeholder if, ignoring case, spaces and hyphens, it's empty, is all zeros, or is NONE, NA, N/A, NOTAG or UNKNOWN. A record is read as if its entries with a placeholder weren't there, whatever their flipper or event. A placeholder is never searched for, suggested or guessed. As one of the night's numbers, or in an approval, it's a mistake.
 
 ## What's proved, and what isn't
-The proofs begin at the records that the search has kept, and end at the histories and the counts that the report lays out. They hold for any records, in any run that finishes.
+A record is one entry on a project's server. A sighting is one visit by a turtle: a record and its copies.
 
-Copies, going by the marks as your approvals leave them, and the values as they were written:
-- A record's mark changes only as a followed approval asks that names it, and nothing else on it does. Which of those approvals are followed is only tested, and so is that none brings two species into one sighting.
+The rules below are proved for any records, in any run that finishes. Each is proved of one step, between the search and the printed text. That the command gives each step the right input, including your approvals and no others, is only tested.
+
+Copies, judged by their marks as you've approved them, and by their values as they were written:
+- A record's mark changes only as an approval for that record asks, and that changes nothing else on it. Which of those approvals are followed is only tested, and so is that none brings two species into one sighting.
 - Each record is in exactly one sighting.
-- A marked copy is in one sighting with its original and the other copies of it. So are two unmarked records with the same night, beach, activity, species and numbers, if they have any numbers and you haven't said that either is not a copy. A marked copy whose original wasn't found is matched in that way too, unless that would merge two originals.
-- Nothing else makes two records one sighting, and two unmarked records that differ in any of those five never are.
-- A sighting says what its original says, and takes from its copies only a missing species, length or flipper. Which record stands among equals, or where the marks run in a circle, is only tested.
+- A marked copy is in one sighting with its original and the other copies of it.
+- Two unmarked records are one sighting if they have the same night, beach, activity, species and numbers, unless they have no numbers or you've said that either is not a copy. A marked copy whose original wasn't found is matched in that way too, unless that would merge two originals.
+- Nothing else makes two records one sighting. Two unmarked records that differ in any of those five are never one.
+- A sighting says what its original says, and takes from its copies only a missing species, length or flipper. Which record is used when there's no single original is only tested.
 
-Links:
-- Linking puts each sighting in exactly one turtle.
+Links, judged by what each sighting says. What a copy says against its original isn't checked here, so a project's wrong mark can put a hawksbill's record in a green turtle's row. That it's then reported as a copy that differs is only tested.
+- Each sighting is in exactly one turtle.
 - No turtle has sightings of two species, even through one of unknown species, and even after an approval.
-- No turtle's sightings break any of the rules above on shells, tags and dates, including the one on a tag that came back.
+- No two of a turtle's sightings break the rules under "When a link is refused", and no tag of hers comes back.
 - Sightings that share a number are one turtle, unless their two turtles together would break one of those rules. Which turtle gets a sighting that fits two is only tested.
+- Two sightings are one turtle only if a chain of exactly matching numbers leads from one to the other. That the chain stays within her own sightings, and doesn't pass through another turtle's, is only tested.
 
 Misreadings:
-- A turtle's sightings are always connected by numbers that match exactly, so a lookalike links nothing.
-- The turtles that are printed are built before any lookalike is worked out or searched for.
-- The step that suggests misread numbers never suspects one on a sighting if another sighting that it's given, and that could be of the same species, has that number with another of the first one's. That it's given every such sighting once, as approved, and that it still suggests the rest, are only tested.
-- The step that corrects numbers changes one, on a record or its copies, only as an approval asks that names that number and one of those records. It lists each approval that changed anything, and skips one only to follow another for the same reading. That the last of those wins, and that it's given your approvals and no others, are only tested.
+- The printed turtles are built before any lookalike is worked out or searched for, so a lookalike changes no history.
+- A number on a sighting isn't called misread if it was read together with another of its numbers on a second sighting that could be of the same species. That the other misreadings are still suggested is only tested.
 
 Corrections:
-- The step that corrects values changes a night, activity, length, flipper or event only as an approval asks that names that value and one of the sighting's records. It follows such an approval on every record that has the value, unless it follows another for the same value. A length or flipper that's then missing is taken from a copy, and nothing else changes. That the last approval wins, and which ones are listed as followed, are only tested.
+- A number, night, activity, length, flipper or event changes only as an approval asks. The approval has to name that value and one of the sighting's records.
+- Such an approval is followed on each of the sighting's records that has the value, unless another approval for the same value is followed instead. That the last one wins is only tested.
+- A length or flipper that's corrected to `none` is taken from a copy, if one has it. Nothing else changes.
+- Each approval that changed a number is listed as followed. For other corrections, that's only tested.
 
 Histories:
-- No record is in two of the histories, or twice in one. Each is in date order, and no two of its sightings clash.
-- They leave out no sighting that was fetched before the lookalikes and, once corrected, has one of the night's numbers or a number from a printed history. That they include no strangers is only tested.
+- No record is in two of the histories, or twice in one. Each history is in date order.
+- If the search found a sighting with one of the night's numbers, or with a number from a printed history, then it's in a history. This goes by the numbers as you've approved them, and leaves out what only a lookalike found. That the histories include no strangers is only tested.
 - An interval is the number of days since the latest earlier nest in the history.
 
 Nests by season:
-- A history's nests are the nights on which one of its sightings is a nest, each once. A nest's projects are those of the records that stand for those sightings.
-- The step that sorts nests into seasons puts each in the season that its night falls in and no other, and lists no season without one.
-- The step that counts nests by project gives each project that recorded any its exact count, in order of name, and lists no other.
-- The last of the section's lines is worked out from the histories alone, so the month can't change it. The order of the lines, the seasons' names, that each line is given the right nests, and that the rest of the report and the exit code stay the same, are only tested.
+- A turtle has one nest for each night on which one of her sightings is a nest. It's credited to the project of each such sighting, and a copy adds no project.
+- Each nest is put in the season that its night falls in, and in no other. No season is listed without a nest.
+- The counts by project are exact and in order of name, and leave out just the projects with no nest.
+- For the same histories, the "In all" line is the same for every month.
+- That each line adds up the right nests, even the "In all" line, is only tested. So are the lines' order, the seasons' names, and that the rest of the report and the exit code stay the same.
 
-The claims share three small helpers with the code, which are only tested: whether two beaches' names match, whether a record has a number, and whether a sighting has a record.
+The proofs rely on three small helpers that are only tested: whether two beaches' names match, whether a record has a number, and whether a sighting has a record.
 
-Also only tested: that the search finds everything or says that it failed, that a reply which is cut short is tried again and never used, reading the replies, that placeholders change nothing, the answers to the night's numbers, the contradictions and the reasons that they give, all else about the suggestions, including that each is followed as printed, the reasons why an approval wasn't used, turning the histories into text, and that the command hands each step's answer to the next unchanged. That a refused link has a reason to print is checked on every run.
+These are also only tested:
+- The search finds everything, or says that it failed.
+- Replies are read correctly, and placeholders change nothing. A reply that's cut short is tried again and never used. REVIEWS.md has one kind that isn't tried again.
+- The answers to the night's numbers, the contradictions, and the reasons why an approval wasn't used. That a refused link has a reason to print is checked on every run.
+- All else about the suggestions, including that each is followed as printed.
+- The report's text.
 
 The main test of those runs the whole command on drawn records, copies and approvals. It compares the turtles named for the night's numbers, the printed rows, their intervals, the refused links, the copies that differ and what became of each correction and approval about a copy with a plain model, src/model.tests, which has its own code for every rule and never looks for lookalikes. Another runs the command in the same way, and checks that no number is called misread that the model finds with another on a second sighting. A third compares the nests by season with the model's, for several months, and the rest of the report with a run without `--seasons`.
 

@@ -388,6 +388,69 @@ test "an approval that matches no record is pointed out, and one for another tur
   })
 }
 
+fn approvals_in(report: Str) -> List<Text> {
+  section = report.cut_text("\n\nApprovals\n").1 else return []
+  section.cut_text("\n\n").0.lines().map(line => "{line.trim_prefix("  ")}")
+}
+
+test "an approval that takes one of the night's numbers off a record is listed"
+    with Peers = FakeProjects {} {
+  Peers.records = nests_of_a100([("north/2", "2019-07-01"), ("north/1", "2016-07-01")])
+  with_projects(() => {
+    line = "- A100 on north/2 was taken as Q555 (not printed)."
+    report = run_command("A100 --approve north/2:A100=Q555").stdout
+    expect histories_in(report) == ["north/1"] and approvals_in(report) == [line]
+
+    Peers.records.truncate(1)
+    expect run_command("A100 --approve north/2:A100=Q555").stdout
+      == "Tonight's tags\n  A100  no sightings\n\nApprovals\n  {line}\n"
+  })
+}
+
+test "an approval that takes a printed number off a record is listed, and a stranger's isn't"
+    with Peers = FakeProjects {
+      records: [
+        filed("north/1", seen("2016-07-01", "A100:L B200:R")),
+        filed("north/2", seen("2019-07-01", "B200:R")),
+        filed("north/9", seen("2019-07-01", "C300:L")),
+      ],
+    } {
+  with_projects(() => {
+    report = run_command("A100" + approving(["north/2:B200=Q555", "north/9:C300=C800"])).stdout
+    expect histories_in(report) == ["north/1"]
+    expect approvals_in(report) == ["- B200 on north/2 was taken as Q555 (not printed)."]
+  })
+}
+
+// K555 is only on her overruled copy, and B200 is no longer hers once it's corrected.
+test "approvals for turtles that aren't printed come after the others that were followed, as given"
+    with Peers = FakeProjects {
+      records: [
+        filed("north/1", seen("2016-07-01", "A100:L B200:R")),
+        filed("south/1", seen("2016-07-01", "K555:L"), copy_of: "north/1"),
+        filed("north/2", seen("2019-07-01", "A100:L")),
+        filed("north/3", seen("2022-07-01", "K555:L")),
+        filed("north/4", seen("2025-07-01", "B200:R")),
+      ],
+    } {
+  with_projects(() => {
+    approvals: [Text] = [
+      "north/8:shell:99=98",
+      "north/3:K555=Q3",
+      "north/4:B200=Q4",
+      "north/2:A100=Q2",
+      "north/2:A100=Q2",
+      "north/1:B200=Q1",
+    ]
+    expect approvals_in(run_command("A100" + approving(approvals)).stdout) == [
+      "- B200 on north/1 was taken as Q1 (Turtle 1).",
+      "- K555 on north/3 was taken as Q3 (not printed).",
+      "- A100 on north/2 was taken as Q2 (not printed).",
+      "- north/8:shell:99=98 wasn't used: north/8 wasn't found.",
+    ]
+  })
+}
+
 test "an approval that corrects only a copy isn't said to be unused"
     with Peers = FakeProjects { records: mistyped_copy() } {
   with_projects(() => {

@@ -1252,6 +1252,33 @@ fn expect_approvals_to_be_told(
   }
 }
 
+// One that's followed is listed if its turtle is printed, or if its number leads to one that is.
+fn expect_numbers_to_be_told(
+  report: Str,
+  night_tags: [Text],
+  approvals: [Approval],
+  all_visits: [Visit],
+  histories: [List<Visit>],
+) {
+  in_report = night_tags + histories.flat_map(history => history.flat_map(one => all_numbers(one)))
+  var not_printed = List<Text>()
+  for approval in approvals {
+    :number(written, meant) = approval.change else continue
+    taken = "- {written} on {approval.record} was taken as {meant} "
+    visit = all_visits.first_where(visit => visit.followed.has(approval))
+    expect report.contains("- {approval} wasn't used: ") == (visit is none)
+    if histories.find_where(history => history.any(one => one == visit)) is some(at) {
+      expect report.count(taken) == 1 and report.contains("{taken}(Turtle {at + 1}).")
+    } else if visit is not none and in_report.has(written) {
+      not_printed.push_unique("{taken}(not printed).")
+    } else {
+      expect not report.contains(taken)
+    }
+  }
+
+  expect approvals_in(report).filter(line => line.ends_with("(not printed).")) == not_printed
+}
+
 // The model never looks for lookalikes, so this also shows that they change no history.
 test "the histories are those of a plain closure, for drawn records, copies and approvals" (
   seed: u64,
@@ -1285,6 +1312,39 @@ test "the histories are those of a plain closure, for drawn records, copies and 
       expect_copies_to_be_shown(run.stdout, visits)
       strays = records.filter(record => not found.has(record))
       expect_approvals_to_be_told(run.stdout, approvals, all_visits, histories, strays)
+      expect_numbers_to_be_told(run.stdout, night_tags, approvals, all_visits, histories)
+    }
+  })
+}
+
+// It takes the report's word for which numbers were changed, and knows no rule for approving them.
+test "a sighting that the written numbers lead to is printed, unless the report says why not" (
+  seed: u64,
+) with Peers = FakeProjects {} {
+  var rng = random.new(seed)
+  with_projects(() => {
+    for _ in 0..5 {
+      records = drawn_records(edit rng)
+      approvals = drawn_approvals(edit rng, records)
+      night_tags = List<Text>.filled_by(1 + rng.below(2), _ => one_of(edit rng, numbers))
+      Peers.records = records
+      report = run_command(night_tags.join(" ") + approving(approvals.map(one => "{one}"))).stdout
+
+      others = approvals.filter(approval => approval.change is not :number(_, _))
+      var visits = approved_visits(closure(records, night_tags, approvals), others)
+      for edit visit in visits {
+        ids = visit.records.map(record => record.id)
+        for edit record in visit.records {
+          record.observation.tags.retain(
+            reading => not ids.any(
+              id => report.contains("- {reading.number} on {id} was taken as ")
+            )
+          )
+        }
+      }
+
+      printed = printed_tables(report).flat_map(rows => rows.map(row => record_column(row)))
+      for visit in visits_to_print(visits, night_tags) { expect printed.has(visit.names()) }
     }
   })
 }

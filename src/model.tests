@@ -162,7 +162,9 @@ pub fn approved(visit: Visit, approvals: [Approval]) -> Visit {
     :number(written, meant) = approval.change else continue
     for at, record in visit.records {
       for place, reading in record.observation.tags {
-        if reading.number == written { records[at].observation.tags[place].number = meant }
+        if reading.number != written { continue }
+        records[at].observation.tags[place].number = meant
+        followed[written] = approval
       }
     }
   }

@@ -16,6 +16,7 @@
 10. A number is never called misread on a sighting when another sighting that could be of her species has it together with another of that sighting's numbers.
 11. `--seasons` adds a last section, and changes nothing else in the report, nor the exit code.
 12. The month that's given to `--seasons` never changes the last line.
+13. If an approved number takes a sighting out of my report, the report says so.
 
 ## Other rules
 - The servers speak the read-only API in README.md, with no sign-in.

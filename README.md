@@ -62,7 +62,11 @@ Each of these can follow `--approve`, or be a line of the file. A correction end
 | `south/7:copy-of:north/1` | south/7 is a copy of north/1, whatever its own mark says |
 | `north/4:not-a-copy` | north/4 is no copy, whatever its mark says and whatever it matches |
 
-A correction changes every record of that sighting that says WRITTEN, so it's harmless once the project mends its record. Give a tag's number as the project wrote it, even if you've approved another. What's corrected to `none` is missing, so a copy may supply it. A species can't be corrected, and no approval overrides a check or brings two species together. The report lists the approvals that were followed for the turtles it prints, and every one that wasn't, with the reason.
+A correction changes every record of that sighting that says WRITTEN, so it's harmless once the project mends its record. Give a tag's number as the project wrote it, even if you've approved another. What's corrected to `none` is missing, so a copy may supply it. A species can't be corrected, and no approval overrides a check or brings two species together.
+
+The report lists the approvals that were followed for the turtles it prints, and every one that wasn't followed, with the reason. Between those, in the order given, are the approved numbers that kept a sighting out of the report, because WRITTEN is one of the night's numbers or is on a printed turtle's record, as approved:
+
+    - A100 on north/2 was taken as Q555 (not printed).
 
 ## When a link is refused
 Sightings that share a number are one turtle, unless her history would then have:
@@ -150,9 +154,10 @@ These are also only tested:
 - The search finds everything, or says that it failed.
 - Replies are read correctly, and placeholders change nothing. A reply that's cut short is tried again and never used. REVIEWS.md has one kind that isn't tried again.
 - The answers to the night's numbers, the contradictions, and the reasons why an approval wasn't used. That a refused link has a reason to print is checked on every run.
+- If an approved number takes a sighting out of the report, the report says so.
 - All else about the suggestions, including that each is followed as printed.
 - The report's text.
 
-The main test of those runs the whole command on drawn records, copies and approvals. It compares the turtles named for the night's numbers, the printed rows, their intervals, the refused links, the copies that differ and what became of each correction and approval about a copy with a plain model, src/model.tests, which has its own code for every rule and never looks for lookalikes. Another runs the command in the same way, and checks that no number is called misread that the model finds with another on a second sighting. A third compares the nests by season with the model's, for several months, and the rest of the report with a run without `--seasons`.
+The main test of those runs the whole command on drawn records, copies and approvals. It compares the turtles named for the night's numbers, the printed rows, their intervals, the refused links, the copies that differ and what became of each approval with a plain model, src/model.tests, which has its own code for every rule and never looks for lookalikes. Another runs the command in the same way, and checks that no number is called misread that the model finds with another on a second sighting. A third compares the nests by season with the model's, for several months, and the rest of the report with a run without `--seasons`.
 
 A misread number that fits a similar turtle in every way can't be told from a true one. On 138,000 made-up records of 20,000 turtles, the histories of 200 were exact when the records were. With 2% of readings wrong, 7 of the 333 printed histories mixed two animals, four in five suggestions were right, and they found five in six of the slips. A misread number can also look like swapped flippers. With flippers swapped on 2% of sightings and 30% of unmarked copies dated next morning, 33 of the 200 histories were broken, and none was once those two kinds of suggestion were accepted. Those records had no misread number, but there were 6 suggestions of one, on 3 sightings, and accepting those too left 3 histories broken. Such a run takes two or three seconds against local servers, even with a file of 7,000 approvals.

@@ -50,7 +50,7 @@ pub fn report(findings: Findings, today: Date, seasons_begin: Month? = none) -> 
   var sections: List<Text> = [left_out(findings.unreadable), tonight(findings, labels)]
   histories = histories_of(findings.turtles, reached)
   sections += history_tables(histories)
-  sections.push(section("Approvals", approval_lines(findings, labels)))
+  sections.push(section("Approvals", approval_lines(findings, labels, histories)))
   to_review = contradictions(findings.turtles, reached, findings.nearby.stray_copies, today)
     .flat_map(one => contradiction_lines(one, findings.turtles, labels))
   sections.push(section("Contradictions for the projects to review", to_review))
@@ -162,8 +162,9 @@ fn tag_as_read(reading: Reading) -> Text {
   words.join(" ")
 }
 
-// Says which approvals shaped the printed histories, and which changed nothing anywhere.
-fn approval_lines(findings: Findings, labels: Labels) -> List<Text> {
+// Says which approvals shaped the printed histories, which kept a sighting out of them, and which
+// changed nothing anywhere.
+fn approval_lines(findings: Findings, labels: Labels, printed: [History]) -> List<Text> {
   turtles = findings.turtles
   var sighting_of = Map<RecordId, Size>(), followed = Set<Approval>()
   for at, sighting in turtles.sightings {
@@ -178,6 +179,18 @@ fn approval_lines(findings: Findings, labels: Labels) -> List<Text> {
     if written_value(approval.change) is some(value) { corrected.add((at, value)) }
     label = labels.get(turtles.turtle_of(at)) else continue
     lines.push("- {what_was_done(approval)} (Turtle {label}).")
+  }
+
+  // Any record that still had one of these numbers would have been printed.
+  sightings = printed.flat_map(history => history.sightings)
+  trail = Set.of(findings.night_tags + sightings.flat_map(one => one.numbers_in_any_record()))
+  for approval in Set.of(findings.approvals) {
+    if approval.change is :number(written, _)
+        and trail.has(written)
+        and followed.has(approval)
+        and not labels.has(turtles.turtle_of(sighting_of[approval.record])) {
+      lines.push("- {what_was_done(approval)} (not printed).")
+    }
   }
 
   refused = Set.of(findings.verdicts.refused)

@@ -478,6 +478,29 @@ test "a mistake in the file of approvals is refused by its line" with Peers = Fa
   })
 }
 
+test "a bare carriage return ends a line of the approvals"
+    with Peers = FakeProjects { records: misread() } {
+  with_projects(() => {
+    write_file("approved", "# checked\rnorth/1:B284=B234\r")
+    expect approvals_in(run_command("A100 --approvals approved").stdout)
+      == ["- B284 on north/1 was taken as B234 (Turtle 1)."]
+  })
+}
+
+test "a bare carriage return counts towards a mistake's line" {
+  scenarios.run(main, autostart: false, () => {
+    (text, message) = each(
+      ("# checked\rnorth/1:B284\r", "line 2"),
+      ("north/1:night:2019-07-02=2019-07-01\rnorth/1:activity:nest=crawl\r", "HOME_PROJECT_URL"),
+      ("# checked\r\nnorth/1:B284=B234  # the sheet has it\r\rnorth/2:B284\n", "line 4"),
+      ("# checked\rnorth/1:B284=B234\rnorth/2:B284=NONE\r", "placeholder"),
+    )
+    write_file("approved.txt", text)
+    run = run_command("A100 --approvals approved.txt")
+    expect run.exit_code == 2 and run.stdout == "" and run.stderr.contains(message)
+  })
+}
+
 // ## Corrections
 
 fn approving(approvals: [Text]) -> Text { approvals.map(one => " --approve {one}").join("") }

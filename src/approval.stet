@@ -147,6 +147,23 @@ test "a file may have comments, blank lines and Windows line endings" {
   expect "{approvals[0]}" == "north/N-1:B8=B3" and approvals.size == 1
 }
 
+test "however a file's lines end, each approval is read, and a mistake is on its own line" {
+  var text = "", expected = List<Text>()
+  for number in 1..=3 {
+    approval = "north/{number}:B8=B3"
+    line = each("", "# checked", approval, "{approval}  # checked")
+    ending = each("\n", "\r", "\r\n")
+
+    // An empty line needs a space here, or two endings would run together as one.
+    if text.ends_with("\r") and line.is_empty() and ending == "\n" { text += " " }
+    text += line + ending
+    if line.starts_with(approval) { expected.push(approval) }
+  }
+
+  expect parse_approvals(text).map(approval => "{approval}") == expected
+  expect parse_approvals("{text}B8") fails BadApproval { line_number: 4, text: "B8", .. }
+}
+
 test "a line that isn't an approval is refused" {
   line = each("B8=B3", "north/1:B8", "/1:B8=B3", "north/1:B8=B3=B5", "north/1:B2?4=B3")
   expect parse_approvals("# 2027\n{line}") fails BadApproval {

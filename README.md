@@ -49,7 +49,7 @@ The brackets say how many of those nests each project recorded:
 - If both projects have their own record of one nest, and neither is a copy, it's one nest that both recorded: `1 nest (north 1, south 1)`. So the brackets can add up to more than the nests. The report lists each such nest among its contradictions.
 
 ## Approvals
-Each of these can follow `--approve`, or be a line of the file. A correction ends in WRITTEN=MEANT.
+Each of these can follow `--approve`, or be a line of the file, where a line ends in a carriage return, a line feed or that pair. A correction ends in WRITTEN=MEANT.
 
 | Approval | What it says |
 |-|-|

@@ -129,7 +129,8 @@ pub type BadApproval { pub line_number: Int, pub text: Text, pub mistake: Mistak
 // Reads a file that has an approval on each line. A # begins a comment.
 pub fn parse_approvals(text: Str) -> List<Approval> {
   var approvals = List<Approval>()
-  for at, line in text.trim_prefix("\u{feff}").lines() {
+  with_line_feeds = text.replace("\r\n", "\n").replace("\r", "\n")
+  for at, line in with_line_feeds.trim_prefix("\u{feff}").lines() {
     entry = line.cut('#').0.trim()
     if entry.is_empty() { continue }
     approval = parse_approval(entry) catch mistake {

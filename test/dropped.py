@@ -10,8 +10,11 @@ RECORD = {"id": "1", "night": "2019-07-01", "beach": "Playa Norte", "activity": 
           "species": "green", "tags": [{"number": "A100", "flipper": "front_left"}]}
 
 
-def run_with(drops, error=None):
-    """Returns the exit code, the report, and how many times north was asked for A100."""
+def run_with(drops, error=None, chunk=None):
+    """Returns the exit code, the report, and how many times north was asked for A100.
+
+    With `chunk`, that's all the body of each dropped reply, whose chunks still end properly.
+    """
     tries = 0
 
     class Handler(http.server.BaseHTTPRequestHandler):
@@ -22,6 +25,10 @@ def run_with(drops, error=None):
             reply = {"project": self.path.split("/")[1], "sightings": [RECORD] if is_the_search else []}
             body = json.dumps(reply).encode()
             is_dropped = is_the_search and tries <= drops
+            if is_dropped and chunk is not None:
+                self.wfile.write(b"HTTP/1.1 200 OK\r\nConnection: close\r\nTransfer-Encoding: chunked\r\n\r\n"
+                                 + (b"%x\r\n%s\r\n" % (len(chunk), chunk) if chunk else b"") + b"0\r\n\r\n")
+                return
             if is_dropped and error:
                 # Only a length can show that an error was cut short.
                 self.send_response(error)
@@ -54,3 +61,9 @@ for drops, expected in [(3, (0, usual, 4)), (4, (3, "", 4))]:
 for error in [404, 503]:
     outcome = run_with(drops=1, error=error)
     assert outcome == (0, usual, 2), (error, outcome)
+
+midway = b'{"project": "north", "sightings": [{"id": "1", "ni'
+for drops, chunk, expected in [(3, midway, (0, usual, 4)), (1, b"", (0, usual, 2)), (4, midway, (3, "", 4)),
+                               (1, b"<html>no</html>", (3, "", 1))]:
+    outcome = run_with(drops, chunk=chunk)
+    assert outcome == expected, (drops, chunk, outcome)

@@ -6,6 +6,12 @@ fn until_closed(body: [u8], status: u16 = 200) -> web.SendResult {
   :response(web.Response { status, body: copy body, maybe_truncated: true })
 }
 
+// Chunks may end properly too, as when a proxy has lost the server behind it.
+fn in_chunks(body: [u8], status: u16 = 200) -> web.SendResult {
+  headers = web.Headers.of([("transfer-encoding", "chunked")])
+  :response(web.Response { status, headers, body: copy body })
+}
+
 // With `truncate_body`, this is what the client makes of an error whose body broke off.
 fn broken_error(status: u16) -> web.SendResult {
   headers = web.Headers.of([("content-length", "90")])
@@ -27,24 +33,33 @@ fn asked_with(take replies: List<web.SendResult>) -> (Reply?, Size) {
 const whole = `{"project": "north", "sightings": [{"id": "1", "beach": "Caño \"}]}\" \u00e9 🐢",`
   + ` "species": null, "shell_cm": 1.04E+2, "depth": -0.5e-1, "notes": [true, false, {}]}]}`
 
-test "a reply is tried again wherever it stops" {
+test "a reply is tried again wherever it stops, and however it's sent without a length" {
   body = each("", "\u{feff}") + whole
-  (reply, tries) = asked_with([until_closed(body.bytes[..each(0..body.size)]), until_closed(body)])
+  part = body.bytes[..each(0..body.size)]
+  (reply, tries) = asked_with([each(until_closed(part), in_chunks(part)), until_closed(body)])
   expect reply == json.decode<Reply>(whole) and tries == 2
 }
 
-test "a whole reply takes one try, even if it's no use" {
-  expect asked_with([until_closed(whole + each("", "\r\n"))]) == (json.decode<Reply>(whole), 1)
+test "a whole reply takes one try" {
+  body = whole + each("", "\r\n")
+  expect asked_with([each(until_closed(body), in_chunks(body))]) == (json.decode<Reply>(whole), 1)
+}
 
+test "a whole reply takes one try, even if it's no use" {
+  (body, status) = each(
+    ("<html>", 200),
+    ("not found", 200),
+    (`{"project": "north"}`, 200),
+    (`{"project": north`, 200),
+    (whole.replace("null", "NaN"), 200),
+    (whole + "1", 200),
+    ("", 404),
+  )
   useless = each(
-    until_closed("<html>"),
-    until_closed("not found"),
-    until_closed(`{"project": "north"}`),
-    until_closed(`{"project": north`),
-    until_closed(whole.replace("null", "NaN")),
-    until_closed(whole + "1"),
-    until_closed("", status: 404),
+    until_closed(body, u16(status)),
+    in_chunks(body, u16(status)),
     web.reply(200, `{"project": `),
+    web.reply(204),
   )
   expect asked_with([useless]) == (none, 1)
 }
@@ -63,6 +78,7 @@ test "a reply that's too large is said to be, and isn't taken for one that was c
 test "every way of failing shares the same four tries" {
   failures: [web.SendResult] = [
     until_closed(whole[..40]),
+    in_chunks(whole[..40]),
     :truncated(200, :ended_early),
     :truncated(200, :stalled),
     broken_error(404),

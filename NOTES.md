@@ -53,4 +53,4 @@
 - A mistake in an approval is quoted, unless it's a placeholder, and has its line if it's in the file.
 - An unreadable record gives the warning and exit code 1 even if it was only fetched as a lookalike, since it may be the misread one.
 - The nests by season are those in the printed turtles' headings, by their nights and activities as approved. So a nest that's dated in the future counts, and so do the nests of a turtle who's only printed for a refused link. Projects' names are put in order with capitals first, and a count has no commas, as in `1200 nests`.
-- A call to a server is tried up to four times, for 30 seconds each. Any reply that's cut short uses one of those tries, and is tried again. With no Content-Length, a 2xx is taken to be cut short if it's empty or its JSON stops before its end. A whole reply that isn't the expected JSON gets no second try.
+- A call to a server is tried up to four times, for 30 seconds each. Any reply that's cut short uses one of those tries, and is tried again. With no Content-Length, a 2xx is taken to be cut short if it's empty or its JSON stops before its end, even if its chunks end properly. A whole reply that isn't the expected JSON, such as a 204, gets no second try.

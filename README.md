@@ -152,7 +152,7 @@ The proofs rely on three small helpers that are only tested: whether two beaches
 
 These are also only tested:
 - The search finds everything, or says that it failed.
-- Replies are read correctly, and placeholders change nothing. A reply that's cut short is tried again and never used. REVIEWS.md has one kind that isn't tried again.
+- Replies are read correctly, and placeholders change nothing. A reply that's cut short is tried again and never used.
 - The answers to the night's numbers, the contradictions, and the reasons why an approval wasn't used. That a refused link has a reason to print is checked on every run.
 - If an approved number takes a sighting out of the report, the report says so.
 - All else about the suggestions, including that each is followed as printed.

@@ -61,11 +61,17 @@ fn checked_for_cut(take sent: web.SendResult) -> web.SendResult {
     if response.truncated and not retry.statuses.has(status) { return :lost(:unusable_body) }
   } else if response.truncated {
     return :too_large(status, :body)  // A 2xx is only marked so if it's over `max_body`.
-  } else if response.maybe_truncated and ends_too_soon(response.body) {
+  } else if has_body_without_length(response) and ends_too_soon(response.body) {
     return :truncated(status, :ended_early)
   }
 
   :response(web.Response { ..response, maybe_truncated: false, may_have_dropped: false })
+}
+
+// Chunks that end properly don't show that a body is whole. A proxy may end them when the server
+// behind it breaks off.
+fn has_body_without_length(response: web.Response) -> Bool {
+  response.maybe_truncated or response.header("transfer-encoding") is not none
 }
 
 // Whether this is the start of some JSON, and not all of it. Without a Content-Length, that's the

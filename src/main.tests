@@ -501,6 +501,67 @@ test "a bare carriage return counts towards a mistake's line" {
   })
 }
 
+// ## Records that were mended
+
+// She was given A101 and A102, and the sheet was one off.
+const one_off = "+A102:L +A103:R"
+const one_off_approvals: List<Text> = ["north/1:A102=A101", "north/1:A103=A102"]
+
+fn tagged_and_seen(tagged: Str = "+A101:L +A102:R", later: Str = "A101:L A102:R") -> List<Record> {
+  [filed("north/1", seen("2016-07-01", tagged)), filed("north/2", seen("2019-07-01", later))]
+}
+
+test "approvals that mended a record don't spoil it once its project has mended it too"
+    with Peers = FakeProjects { records: tagged_and_seen(one_off) } {
+  with_projects(() => {
+    arguments = "A101" + approving(one_off_approvals)
+    before = run_command(arguments).stdout
+    expect approvals_in(before) == [
+      "- A102 on north/1 was taken as A101 (Turtle 1).",
+      "- A103 on north/1 was taken as A102 (Turtle 1).",
+    ]
+
+    Peers.records = tagged_and_seen()
+    after = run_command(arguments).stdout
+    expect histories_in(after) == ["north/1, north/2"] and after.contains(" 1095 days")
+    expect printed_tables(after) == printed_tables(before) and not after.contains("Contradictions")
+    expect approvals_in(after) == [
+      "- north/1:A102=A101 wasn't used: that record already has A101.",
+      "- north/1:A103=A102 wasn't used: that record lacks the number, or a later approval overrides it.",
+    ]
+  })
+}
+
+test "a copy that wasn't mended with its original is still corrected"
+    with Peers = FakeProjects { records: tagged_and_seen() } {
+  with_projects(() => {
+    (mark, said) = each((some("north/1"), ""), (none, " --approve south/1:copy-of:north/1"))
+    Peers.records.push(filed("south/1", seen("2016-07-01", one_off), copy_of: mark))
+    report = run_command("A101" + approving(one_off_approvals) + said).stdout
+    expect histories_in(report) == ["north/1 = south/1, north/2"]
+    expect report.contains(" A101 FL applied, A102 FR applied ")
+    expect not report.contains("Contradictions") and not report.contains("wasn't used")
+    expect approvals_in(report)[..2] == [
+      "- A102 on north/1 was taken as A101 (Turtle 1).",
+      "- A103 on north/1 was taken as A102 (Turtle 1).",
+    ]
+  })
+}
+
+test "two numbers are never exchanged, whether or not their record was mended"
+    with Peers = FakeProjects {} {
+  with_projects(() => {
+    (later, turtles) = each(("A101:L A102:R", 1), ("A102:L A101:R", 2))
+    Peers.records = tagged_and_seen(later: later)
+    report = run_command("A101" + approving(["north/2:A102=A101", "north/2:A101=A102"])).stdout
+    expect histories_in(report).size == turtles
+    expect approvals_in(report) == [
+      "- north/2:A102=A101 wasn't used: that record already has A101.",
+      "- north/2:A101=A102 wasn't used: that record already has A102.",
+    ]
+  })
+}
+
 // ## Corrections
 
 fn approving(approvals: [Text]) -> Text { approvals.map(one => " --approve {one}").join("") }

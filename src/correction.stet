@@ -118,6 +118,18 @@ fn approvals_followed(sighting: Sighting, approvals: [Approval]) -> List<Approva
   numbers.filter_map(number => approval_of(number, approvals))
 }
 
+// **A mend is final.** Once a record has the numbers that its approvals gave it, they don't change
+// it again. That can't be said if it gained a number that has an approval of its own, since it then
+// looks like a record that was never mended.
+pub proof fn a_mend_is_final(written: Observation, mended: Observation, approvals: [Approval]) {
+  claim if mended.numbers() == renumbered(written, approvals).numbers()
+      and every reading in mended.tags {
+        written.has_number(reading.number) or approval_of(reading.number, approvals) is none
+      } {
+    renumbered(mended, approvals) == mended
+  }
+}
+
 fn renumbered(observation: Observation, approvals: [Approval]) -> Observation {
   tags = observation.tags.map(reading => Reading {
     ..reading,

@@ -157,6 +157,11 @@ pub fn drawn_approvals(edit rng: Rng, records: [Record]) -> List<Approval> {
     approvals.push(Approval { record: record.id, change: :number(written, meant) })
   }
 
+  if rng.below(3) == 0 {
+    record = one_of(edit rng, records)
+    approvals += drawn_tangle(edit rng, record)
+  }
+
   for _ in 0..one_of(edit rng, [0, 0, 1, 3, 8]) {
     record = one_of(edit rng, records)
     named = mostly(edit rng, [record.id, record.copy_of else id_of("north/99")])
@@ -169,6 +174,16 @@ pub fn drawn_approvals(edit rng: Rng, records: [Record]) -> List<Approval> {
   if rng.below(2) == 0 { approvals += drawn_marks(edit rng, records) }
   rng.shuffle(edit approvals)
   approvals
+}
+
+// Returns approvals that mostly turn a record's numbers into each other, in chains and circles.
+pub fn drawn_tangle(edit rng: Rng, record: Record) -> List<Approval> {
+  own = record.observation.numbers()
+  choices = own + own + [one_of(edit rng, numbers)]
+  List.filled_by(1 + rng.below(4), _ => Approval {
+    record: record.id,
+    change: :number(one_of(edit rng, choices), one_of(edit rng, choices)),
+  })
 }
 
 // Returns approvals about copies. A few name a record that isn't there.

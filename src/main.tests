@@ -1351,6 +1351,8 @@ fn expect_numbers_to_be_told(
     taken = "- {written} on {approval.record} was taken as {meant} "
     visit = all_visits.first_where(visit => visit.followed.has(approval))
     expect report.contains("- {approval} wasn't used: ") == (visit is none)
+    expect report.contains("- {approval} wasn't used: that record already has {meant}.\n")
+      == (visit is none and all_visits.any(one => one.last_words.has(approval)))
     if histories.find_where(history => history.any(one => one == visit)) is some(at) {
       expect report.count(taken) == 1 and report.contains("{taken}(Turtle {at + 1}).")
     } else if visit is not none and in_report.has(written) {

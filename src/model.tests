@@ -2,6 +2,7 @@
 // with the program, or one slip would change both.
 import ./approval { Approval, Change }
 import ./record { Flipper, Observation, Reading, Record, RecordId }
+import ./tag { Tag }
 
 // ## The search
 
@@ -38,7 +39,12 @@ pub fn closure(records: [Record], night_tags: [Text], approvals: [Approval]) -> 
 // ## Copies and approvals
 
 // The records of one visit, with the one that stands first.
-pub data Visit { records: List<Record>, followed: List<Approval> = [] }
+pub data Visit {
+  records: List<Record>,
+  followed: List<Approval> = [],
+  // These are the approvals that are each the last for a number on one of the records.
+  last_words: List<Approval> = [],
+}
 
 pub fn Visit.names(self) -> Text { @records.map(record => "{record.id}").join(" = ") }
 
@@ -158,18 +164,36 @@ pub fn approved(visit: Visit, approvals: [Approval]) -> Visit {
   }
 
   supply_flippers(edit records)
+  var meant_for = Map<Text, Text>(), last_words = Map<Text, Approval>()
   for approval in own {
     :number(written, meant) = approval.change else continue
-    for at, record in visit.records {
-      for place, reading in record.observation.tags {
-        if reading.number != written { continue }
-        records[at].observation.tags[place].number = meant
-        followed[written] = approval
+    meant_for[written] = meant
+    if all_numbers(visit).has(written) { last_words[written] = approval }
+  }
+
+  for at, record in visit.records {
+    for place, reading in record.observation.tags {
+      if is_changed(reading.number, numbers_of(record.observation), meant_for) {
+        records[at].observation.tags[place].number = Tag(meant_for[reading.number])
+        followed[reading.number] = last_words[reading.number]
       }
     }
   }
 
-  Visit { records, followed: followed.values() }
+  Visit { records, followed: followed.values(), last_words: last_words.values() }
+}
+
+// An approval isn't followed on a record that already has MEANT, unless another that's followed
+// there changes that number. Those that wait for each other in a circle are never followed.
+fn is_changed(
+  number: Str,
+  on_record: [Text],
+  meant_for: Map<Text, Text>,
+  waiting: [Text] = [],
+) -> Bool {
+  meant = meant_for.get(number) else return false
+  if waiting.has(number) { return false }
+  not on_record.has(meant) or is_changed(meant, on_record, meant_for, waiting + ["{number}"])
 }
 
 // Returns whether the record, as it was written, has the value that's to be corrected.

@@ -1,6 +1,7 @@
 # Notes
 
 ## Open questions
+- Does rule 14 cover an approval that had no effect on a record until it was mended? With `B8=B3` and `B3=B5`, a record that's mended from B8 to B3 is then read as B5, since it can't be told from one that always said B3. I took the rule to cover the approvals that were followed on that record, because the ticket allows just one exception to how numbers are corrected. README.md gives this as a limit.
 - With `--seasons`, which project recorded a nest that both have? It's always one nest. I took a copy to be no recording of its own, since it has to count once (rule 2), so only the project of the record that stands gets it. For an unmarked copy that's the first by name, until `copy-of` says otherwise, and for a copy of a third project's record it's the project that has the copy. But if each project has its own record of the nest, and neither is a copy, both recorded it. The line then reads `1 nest (north 1, south 1)`, so the brackets can add up to more than the nests.
 
 ## Rules that must always hold
@@ -17,6 +18,7 @@
 11. `--seasons` adds a last section, and changes nothing else in the report, nor the exit code.
 12. The month that's given to `--seasons` never changes the last line.
 13. If an approved number takes a sighting out of my report, the report says so.
+14. Once a record is mended as my approvals of numbers had it, those approvals don't change it again.
 
 ## Other rules
 - The servers speak the read-only API in README.md, with no sign-in.
@@ -45,7 +47,10 @@
 - A copy dated next morning is suggested for two printed nests that are one night apart, with the same beach, species and numbers, if each is a lone unmarked record and their projects differ. It isn't if I've said that the later is not a copy. Neither of these two suggestions promises a join.
 - Checks, intervals, suggestions and printed rows use the corrected values. A "To accept:" line has the number and the flipper as the project wrote them.
 - Copies are settled first, from `copy-of`, `not-a-copy` and the records as written. Numbers and corrections follow, so they never make or part a copy.
-- An approval of a number or a value changes every record of one sighting that says WRITTEN, and can't override a check. They don't chain. The last one for a written value wins, and the command line comes after the file. There can be only one file.
+- An approval of a number or a value changes every record of one sighting that says WRITTEN, apart from README.md's exception for a record that already has MEANT, and can't override a check. They don't chain. The last one for a written value wins, and the command line comes after the file. If the last isn't followed, no earlier one takes its place. There can be only one file.
+- Approvals only run in a circle on a record that has all of their numbers. One whose MEANT is its WRITTEN is such a circle, so it cancels the earlier ones and is itself unused.
+- An approval of a number is listed as followed if it changed any record of its sighting. Its reason is only that the record already has MEANT if it's the last for its WRITTEN, and one of those records has WRITTEN.
+- An approval's MEANT isn't called misread on its sighting while one of that sighting's records has WRITTEN, even if the approval isn't followed because MEANT is already there.
 - Lengths are compared to the millimeter. A tag with no event says `seen`. A missing length or flipper can't be corrected. A copy only supplies a flipper if it wrote the same number.
 - `copy-of` takes the place of a record's mark. It isn't followed if its sighting would then have a species other than the record's own, or if any two records of different species would come together. Approvals whose records are connected by marks, by approvals or by saying the same are followed together if they can be, and otherwise one at a time, earlier ones first. So a later approval may clear the way for an earlier `copy-of`, by taking a record of another species out of the sighting. To turn a project's mark around, add `not-a-copy` for the other record, or the marks run in a circle.
 - `not-a-copy` ignores a record's mark, and that record is never matched by what it says. Records marked as its copies stay with it. It isn't followed if the copies that it lets go would be matched with another species. The last `copy-of` or `not-a-copy` for a record wins. If that one isn't followed, no earlier one takes its place, and the record keeps its project's mark.

@@ -62,11 +62,23 @@ Each of these can follow `--approve`, or be a line of the file, where a line end
 | `south/7:copy-of:north/1` | south/7 is a copy of north/1, whatever its own mark says |
 | `north/4:not-a-copy` | north/4 is no copy, whatever its mark says and whatever it matches |
 
-A correction changes every record of that sighting that says WRITTEN, so it's harmless once the project mends its record. Give a tag's number as the project wrote it, even if you've approved another. What's corrected to `none` is missing, so a copy may supply it. A species can't be corrected, and no approval overrides a check or brings two species together.
+A correction changes every record of that sighting that says WRITTEN, with the exception for numbers under "When a project mends its record". Give a tag's number as the project wrote it, even if you've approved another. What's corrected to `none` is missing, so a copy may supply it. A species can't be corrected, and no approval overrides a check or brings two species together.
 
 The report lists the approvals that were followed for the turtles it prints, and every one that wasn't followed, with the reason. Between those, in the order given, are the approved numbers that kept a sighting out of the report, because WRITTEN is one of the night's numbers or is on a printed turtle's record, as approved:
 
     - A100 on north/2 was taken as Q555 (not printed).
+
+## When a project mends its record
+An approval of a number isn't followed on a record that already has MEANT, unless another approval that's followed there changes that number. Each record of a sighting is judged by itself. So `north/1:A102=A101` and `north/1:A103=A102` correct a record that has A102 and A103, and leave it alone once it has A101 and A102. The first is then unused, since "that record already has A101".
+
+Approvals that run in a circle on a record, such as an exchange of two of its numbers, are never followed there, since nothing shows whether it was mended. In place of an exchange, correct the flippers, and any events: `north/2:flipper:A102:FL=FR` and `north/2:flipper:A101:FR=FL`.
+
+You can leave approvals in after a mend, with these limits:
+- An unmarked copy that wasn't mended too may no longer match its original, and is then a second sighting. It needs `copy-of`.
+- A mended record is changed again if it gained a number or a value that's the WRITTEN of another approval for that sighting. With `B8=B3` and `B3=B5`, B8 is read as B3, but as B5 once it's mended to B3. Remove the second approval.
+- A correction of a flipper or an event names its tag as written. Once that number is mended, it applies to no tag, or to the tag that has the number now. Remove it, or give it the new number.
+- A copy that wasn't mended supplies a missing flipper by the numbers that it wrote. So its A102 can give the wrong flipper to the mended record's A102. It's then reported as a copy that differs.
+- A record that's half mended, so that it has A102 twice, has both changed.
 
 ## When a link is refused
 Sightings that share a number are one turtle, unless her history would then have:
@@ -132,7 +144,9 @@ Misreadings:
 
 Corrections:
 - A number, night, activity, length, flipper or event changes only as an approval asks. The approval has to name that value and one of the sighting's records.
-- Such an approval is followed on each of the sighting's records that has the value, unless another approval for the same value is followed instead. That the last one wins is only tested.
+- Such an approval is followed on each of the sighting's records that has the value, unless another approval for the same value is followed instead, or the value is a number and an approval for it asks for one that the record already has and keeps. That the last one wins is only tested.
+- No number is changed into one that its record already has and keeps. That approvals in a circle are never followed is only tested.
+- Once a record has the numbers that its approvals gave it, they don't change its numbers again, unless it gained a number that has an approval of its own.
 - A length or flipper that's corrected to `none` is taken from a copy, if one has it. Nothing else changes.
 - Each approval that changed a number is listed as followed. For other corrections, that's only tested.
 

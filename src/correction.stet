@@ -58,14 +58,26 @@ spec fn is_corrected(
         and (meant == written or is_approved(approvals, sighting, written, meant))
         // **No change in secret.** The user is told of those that were followed.
         and (meant == written or is_approved(followed, sighting, written, meant))
-        // **No approval is ignored,** unless another one for the same reading is followed.
+        // **No number is doubled** that the record already has, and keeps.
+        and (meant == written or not keeps(meant, before, after))
+        // **No approval is ignored,** unless another one for the same reading is followed, or one
+        // of them asks for a number that the record keeps.
         and every approval in approvals {
           if approval.change is :number(_, asked)
               and is_approved(approvals, sighting, written, asked) {
-            is_approved(approvals, sighting, written, meant)
+            is_approved(approvals, sighting, written, meant) or any kept in before.tags {
+              keeps(kept.number, before, after)
+                and is_approved(approvals, sighting, written, kept.number)
+            }
           }
         }
     }
+}
+
+spec fn keeps(number: Tag, before: Observation, after: Observation) -> Bool {
+  any at, reading in before.tags {
+    reading.number == number and after.tags.get(at)?.number == number
+  }
 }
 
 pub fn with_numbers_corrected(sighting: Sighting, approvals: [Approval]) -> Sighting {
@@ -90,6 +102,21 @@ pub fn with_numbers_corrected(sighting: Sighting, approvals: [Approval]) -> Sigh
   }
 
   own = approvals.filter(approval => sighting.has_record(approval.record))
+  followed = approvals_followed(sighting, own)
+  prove is_read_from(own, approvals, sighting)
+  proof corrects(sighting.observation, sighting, approvals, own, followed)
+  prove every other in sighting.copies {
+    is_corrected(
+      other.observation,
+      renumbered(other.observation, own),
+      sighting,
+      approvals,
+      followed,
+    )
+  } by {
+    corrects(other.observation, sighting, approvals, own, followed)
+  }
+
   Sighting {
     id: sighting.id,
     observation: renumbered(sighting.observation, own),
@@ -97,7 +124,9 @@ pub fn with_numbers_corrected(sighting: Sighting, approvals: [Approval]) -> Sigh
       ..other,
       observation: renumbered(other.observation, own),
     }),
-    approved: approvals_followed(sighting, own),
+    approved: followed,
+    held_back: approvals_of(sighting.numbers_in_any_record(), own)
+      .filter(one => not followed.has(one)),
   }
 }
 
@@ -108,14 +137,45 @@ fn approvals_followed(sighting: Sighting, approvals: [Approval]) -> List<Approva
       and sighting.mentions(written)
   }
 
-  claim every number: Tag {
-    if sighting.mentions(number) and approval_of(number, approvals) is some(approval) {
-      result.has(approval)
+  claim lists_each_change(result, sighting.observation, approvals)
+  claim every other in sighting.copies { lists_each_change(result, other.observation, approvals) }
+
+  changed = numbers_to_change(sighting.observation, approvals)
+    + sighting.copies.flat_map(other => numbers_to_change(other.observation, approvals))
+  approvals_of(sighting.numbers_in_any_record().filter(number => changed.has(number)), approvals)
+}
+
+spec fn lists_each_change(
+  followed: [Approval],
+  record: Observation,
+  approvals: [Approval],
+) -> Bool {
+  every number in numbers_to_change(record, approvals) {
+    approval_of(number, approvals) is some(approval) and followed.has(approval)
+  }
+}
+
+// `own` gives a meaning to just those numbers that have an approval for this sighting.
+spec fn is_read_from(own: [Approval], approvals: [Approval], sighting: Sighting) -> Bool {
+  every written: Tag {
+    if meant_by(written, own) is some(meant) {
+      is_approved(approvals, sighting, written, meant)
+    } else {
+      every meant: Tag { not is_approved(approvals, sighting, written, meant) }
     }
   }
+}
 
-  numbers = Set.of(sighting.numbers_in_any_record()).keys()
-  numbers.filter_map(number => approval_of(number, approvals))
+proof fn corrects(
+  record: Observation,
+  sighting: Sighting,
+  approvals: [Approval],
+  own: [Approval],
+  followed: [Approval],
+) {
+  require is_read_from(own, approvals, sighting), lists_each_change(followed, record, own)
+  require every approval in own { sighting.has_record(approval.record) }
+  claim is_corrected(record, renumbered(record, own), sighting, approvals, followed)
 }
 
 // **A mend is final.** Once a record has the numbers that its approvals gave it, they don't change
@@ -127,13 +187,51 @@ pub proof fn a_mend_is_final(written: Observation, mended: Observation, approval
         written.has_number(reading.number) or approval_of(reading.number, approvals) is none
       } {
     renumbered(mended, approvals) == mended
+  } by {
+    spec first = renumbered(written, approvals)
+    prove first.tags.size == mended.tags.size
+    prove every at, reading in mended.tags { reading.number == first.tags[at].number } by {
+      prove mended.numbers()[at] == first.numbers()[at]
+    }
+
+    prove every reading in written.tags {
+      if meant_by(reading.number, approvals) is some(meant) { first.has_number(meant) }
+    }
+
+    prove every reading in mended.tags {
+      if meant_by(reading.number, approvals) is some(meant) { mended.has_number(meant) }
+    }
+
+    prove numbers_to_change(mended, approvals).size == 0
   }
 }
 
+spec fn is_renumbered(before: Observation, after: Observation, approvals: [Approval]) -> Bool {
+  after == Observation { ..before, tags: after.tags }
+    and after.tags.size == before.tags.size
+    and every at, reading in before.tags {
+      now = after.tags[at].number
+      after.tags[at] == Reading { ..reading, number: now }
+        and if meant_by(reading.number, approvals) is some(meant)
+            and not keeps(meant, before, after) {
+              now == meant
+            } else {
+              now == reading.number
+            }
+    }
+}
+
 fn renumbered(observation: Observation, approvals: [Approval]) -> Observation {
+  claim is_renumbered(observation, result, approvals)
+  claim every at, reading in observation.tags {
+    (result.tags[at].number != reading.number)
+      == numbers_to_change(observation, approvals).has(reading.number)
+  }
+
+  changed = numbers_to_change(observation, approvals)
   tags = observation.tags.map(reading => Reading {
     ..reading,
-    number: if approval_of(reading.number, approvals)?.change is some(:number(_, meant)) {
+    number: if changed.has(reading.number) and meant_by(reading.number, approvals) is some(meant) {
       meant
     } else {
       reading.number
@@ -141,6 +239,67 @@ fn renumbered(observation: Observation, approvals: [Approval]) -> Observation {
   })
 
   Observation { ..observation, tags }
+}
+
+// A record that already has MEANT may have been mended, so an approval waits until another has
+// changed that number. Those that run in a circle wait for each other, and are never followed.
+fn numbers_to_change(observation: Observation, approvals: [Approval]) -> List<Tag> {
+  claim every number: Tag {
+    result.has(number) == is_free_to_change(number, observation, approvals, result)
+  }
+
+  claim none_runs_in_a_circle(result, observation, approvals)
+
+  var changed = List<Tag>()
+  loop {
+    invariant every number in changed { is_free_to_change(number, observation, approvals, changed) }
+    invariant none_runs_in_a_circle(changed, observation, approvals)
+
+    next = observation.tags.first_where(
+      reading => meant_by(reading.number, approvals) is some(meant)
+        and not changed.has(reading.number)
+        and (changed.has(meant) or not observation.has_number(meant))
+    ) else return changed
+    changed.push(next.number)
+  }
+}
+
+spec fn is_free_to_change(
+  number: Tag,
+  observation: Observation,
+  approvals: [Approval],
+  changed: [Tag],
+) -> Bool {
+  observation.has_number(number)
+    and meant_by(number, approvals) is some(meant)
+    and meant != number
+    and (changed.has(meant) or not observation.has_number(meant))
+}
+
+// If anything changes, it begins with a number that the record lacks.
+spec fn none_runs_in_a_circle(
+  changed: [Tag],
+  observation: Observation,
+  approvals: [Approval],
+) -> Bool {
+  changed.size == 0
+    or (meant_by(changed[0], approvals) is some(meant) and not observation.has_number(meant))
+}
+
+fn meant_by(number: Tag, approvals: [Approval]) -> Tag? {
+  if approval_of(number, approvals)?.change is some(:number(_, meant)) { meant } else { none }
+}
+
+fn approvals_of(numbers: [Tag], approvals: [Approval]) -> List<Approval> {
+  claim every approval in result {
+    approvals.has(approval) and approval.change is :number(written, _) and numbers.has(written)
+  }
+
+  claim every number in numbers {
+    if approval_of(number, approvals) is some(approval) { result.has(approval) }
+  }
+
+  Set.of(numbers).keys().filter_map(number => approval_of(number, approvals))
 }
 
 // The last one wins, so that a user can change their mind by adding a line.

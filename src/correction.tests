@@ -20,7 +20,12 @@ test numbers_after {
   "north/1:B6=B3"                => "A1 B8 A1 B8"
   "north/1:B8=B3\nnorth/1:B8=B6" => "A1 B6 A1 B6"
   "north/1:B8=B3\nnorth/1:B3=B5" => "A1 B3 A1 B3"
-  "north/1:B8=A1\nnorth/1:A1=B8" => "B8 A1 B8 A1"
+  "north/1:B8=A1\nnorth/1:A1=B8" => "A1 B8 A1 B8"
+  "north/1:B8=A1"                => "A1 B8 A1 B8"
+  "north/1:B8=A1\nsouth/9:A1=A7" => "A7 A1 A7 A1"
+  "north/1:B8=B3\nnorth/1:B8=A1" => "A1 B8 A1 B8"
+  "north/1:B8=B3\nnorth/1:B8=B8" => "A1 B8 A1 B8"
+  "north/1:B8=B3\nnorth/1:B3=B8" => "A1 B3 A1 B3"
 }
 
 test "each record is corrected as a plain model's is, and not again once it's mended" (seed: u64) {

@@ -548,6 +548,17 @@ test "a copy that wasn't mended with its original is still corrected"
   })
 }
 
+// To accept north/1:A101=A107 would free A101, and the old approval would then take A102 away.
+test "a number that was approved isn't questioned again once its record is mended"
+    with Peers = FakeProjects {
+      records: [tagged_and_seen("A101:L A102:R")[0], stranger("A107:L")],
+    } {
+  with_projects(() => {
+    expect offered_in(run_command("A101").stdout) == [approving(["north/1:A101=A107"])]
+    expect offered_in(run_command("A101" + approving(one_off_approvals)).stdout).is_empty()
+  })
+}
+
 test "two numbers are never exchanged, whether or not their record was mended"
     with Peers = FakeProjects {} {
   with_projects(() => {
@@ -559,6 +570,10 @@ test "two numbers are never exchanged, whether or not their record was mended"
       "- north/2:A102=A101 wasn't used: that record already has A101.",
       "- north/2:A101=A102 wasn't used: that record already has A102.",
     ]
+
+    // Correcting the flippers has the effect that was wanted, before the mend and after it.
+    flippers = approving(["north/2:flipper:A102:FL=FR", "north/2:flipper:A101:FR=FL"])
+    expect histories_in(run_command("A101{flippers}").stdout) == ["north/1, north/2"]
   })
 }
 

@@ -119,11 +119,7 @@ fn suggestions_for(
 
   var found = List<Suggestion>()
   for reading in sighting.observation.tags {
-    if sighting.approved.any(
-      approval => approval.change is :number(_, meant) and meant == reading.number
-    ) {
-      continue
-    }
+    if is_approved_on(sighting, reading.number) { continue }
 
     for meant in lookalikes(reading.number) {
       if sighting.observation.has_number(meant) { continue }
@@ -160,6 +156,13 @@ fn suggestions_for(
   }
 
   found
+}
+
+// An approval that's held back counts too, since changing its MEANT would set it loose.
+fn is_approved_on(sighting: Sighting, number: Tag) -> Bool {
+  (sighting.approved + sighting.held_back).any(
+    approval => approval.change is :number(_, meant) and meant == number
+  )
 }
 
 // Returns the sighting's numbers, apart from the suspect, that this history has on other nights.

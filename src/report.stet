@@ -193,7 +193,8 @@ fn approval_lines(findings: Findings, labels: Labels, printed: [History]) -> Lis
     }
   }
 
-  refused = Set.of(findings.verdicts.refused)
+  held_back = turtles.sightings.flat_map(sighting => sighting.held_back)
+  refused = Set.of(findings.verdicts.refused + held_back)
   for approval in findings.approvals {
     if followed.has(approval) { continue }
     lines.push("- {approval} wasn't used: {why_unused(approval, sighting_of, corrected, refused)}.")
@@ -202,14 +203,16 @@ fn approval_lines(findings: Findings, labels: Labels, printed: [History]) -> Lis
   lines
 }
 
-// `corrected` has the written values that were corrected, with their sightings.
+// `corrected` has the written values that were corrected, with their sightings. `refused` has the
+// approvals that applied, and that a rule kept from being followed.
 fn why_unused(
   approval: Approval,
   sighting_of: Map<RecordId, Size>,
   corrected: Set<(Size, Value)>,
   refused: Set<Approval>,
 ) -> Text {
-  if approval.change is :number(_, _) {
+  if approval.change is :number(_, meant) {
+    if refused.has(approval) { return "that record already has {meant}" }
     "that record lacks the number, or a later approval overrides it"
   } else if approval.records().first_where(id => not sighting_of.has(id)) is some(missing) {
     "{missing} wasn't found"

@@ -9,7 +9,8 @@ pub data Sighting {
   id: RecordId,
   observation: Observation,
   copies: List<Record> = [],
-  approved: List<Approval> = [],  // the corrections that have been made to it
+  approved: List<Approval> = [],   // the corrections that have been made to it
+  held_back: List<Approval> = [],  // each record with their WRITTEN already has their MEANT
 }
 
 pub fn Sighting.has_record(self, id: RecordId) -> Bool {

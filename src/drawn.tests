@@ -6,7 +6,7 @@ import ./fake_projects { Placeholder, SentTag }
 import ./record {
   Activity, Flipper, Millimeters, Observation, Reading, Record, RecordId, Species, TagEvent,
 }
-import ./samples { date, id_of }
+import ./samples { date, id_of, seen }
 import ./tag { Tag }
 
 // They come in pairs of lookalikes.
@@ -82,6 +82,26 @@ pub fn drawn_records(edit rng: Rng) -> List<Record> {
     }
 
     records.push(record)
+  }
+
+  records
+}
+
+// Returns one sighting's records, which often leave things out, and often disagree on the rest.
+pub fn drawn_versions(edit rng: Rng) -> List<Record> {
+  species: [Species?] = [none, none, :green, :hawksbill]
+  shells: [Millimeters?] = [none, none, 1000, 1050]
+  flippers: [Flipper?] = [none, none, :front_left, :front_right]
+  var records = List<Record>()
+  for at in 0..3 + rng.below(3) {
+    var observation =
+      seen("2019-07-01", "", species: one_of(edit rng, species), shell: one_of(edit rng, shells))
+    for _ in 0..1 + rng.below(3) {
+      number = one_of(edit rng, numbers[..3])
+      observation.tags.push(Reading { number, flipper: one_of(edit rng, flippers) })
+    }
+
+    records.push(Record { id: drawn_id(edit rng, at), copy_of: records.first()?.id, observation })
   }
 
   records

@@ -7,13 +7,13 @@ import random
 import time { Date }
 import ./approval { Approval, parse_approval }
 import ./drawn {
-  drawn_approvals, drawn_placeholders, drawn_records, numbers, one_of, over_the_year,
-  placeholder_numbers, with_slips,
+  drawn_approvals, drawn_placeholders, drawn_records, drawn_versions, numbers, one_of,
+  over_the_year, placeholder_numbers, with_slips,
 }
 import ./model {
   Visit, adds_nothing, all_numbers, approved_visits, closure, correct, expect_well_linked,
   looks_like_late_copy, looks_swapped, nests_by_season, numbers_of, read_together_elsewhere, row_of,
-  shell_and_tags, visits_in_evidence, visits_to_print,
+  shell_and_tags, sources_against, visits_in_evidence, visits_to_print,
 }
 import ./fake_projects { FakeProjects, Placeholder, SentTag, reply_with }
 import ./record { Observation, Reading, Record, RecordId, Species }
@@ -1394,6 +1394,7 @@ fn expect_copies_to_be_shown(report: Str, visits: [Visit]) {
       found = lines.find_where(line => line.starts_with("  - {other.id} is a copy of "))
       expect (found is none) == adds_nothing(other.observation, visit.observation())
       at = found else continue
+      expect lines[at].ends_with(" was used." + sources_against(other.observation, visit))
       expect lines[at + 1].words().list().join(" ")
         == row_of(visit.records[0].id, visit.observation())
       expect lines[at + 2].words().list().join(" ") == row_of(other.id, other.observation)
@@ -1496,6 +1497,21 @@ test "the histories are those of a plain closure, for drawn records, copies and 
       strays = records.filter(record => not found.has(record))
       expect_approvals_to_be_told(run.stdout, approvals, all_visits, histories, strays)
       expect_numbers_to_be_told(run.stdout, night_tags, approvals, all_visits, histories)
+    }
+  })
+}
+
+test "whatever a copy contradicts is put down to the record that said it, as in a plain model" (
+  seed: u64,
+) with Peers = FakeProjects {} {
+  var rng = random.new(seed)
+  with_projects(() => {
+    for _ in 0..5 {
+      records = drawn_versions(edit rng)
+      approvals = drawn_approvals(edit rng, records)
+      Peers.records = records
+      report = run_command(numbers.join(" ") + approving(approvals.map(one => "{one}"))).stdout
+      expect_copies_to_be_shown(report, approved_visits(records, approvals))
     }
   })
 }

@@ -44,6 +44,8 @@ pub data Visit {
   followed: List<Approval> = [],
   // These are the approvals that are each the last for a number on one of the records.
   last_words: List<Approval> = [],
+  // by the place of a reading whose flipper was supplied
+  flipper_from: Map<Size, RecordId> = Map(),
 }
 
 pub fn Visit.names(self) -> Text { @records.map(record => "{record.id}").join(" = ") }
@@ -103,13 +105,56 @@ pub fn visits_of(found: [Record]) -> List<Visit> {
   })
 }
 
-fn supply_flippers(edit records: List<Record>) {
-  copied = records[1..].flat_map(record => record.observation.tags)
-  for edit reading in records[0].observation.tags {
-    flippers =
-      copied.filter(other => other.number == reading.number).filter_map(other => other.flipper)
-    reading.flipper = reading.flipper else flippers.first()
+// Returns the record that supplied each flipper.
+fn supply_flippers(edit records: List<Record>) -> Map<Size, RecordId> {
+  var flipper_from = Map<Size, RecordId>()
+  for other in copy records[1..] {
+    for copied in other.observation.tags {
+      for place in 0..records[0].observation.tags.size {
+        edit reading = records[0].observation.tags[place]
+        if reading.number == copied.number
+            and reading.flipper is none
+            and copied.flipper is not none {
+          reading.flipper = copied.flipper
+          flipper_from[place] = other.id
+        }
+      }
+    }
   }
+
+  flipper_from
+}
+
+// Returns a sentence for each thing that the copy contradicts, and that another record supplied.
+pub fn sources_against(copied: Observation, visit: Visit) -> Text {
+  (own, used) = (visit.records[0].observation, visit.observation())
+  var sentences = List<Text>()
+  for record in visit.records {
+    if own.species is none
+        and not [none, used.species].has(copied.species)
+        and record.observation.species == used.species {
+      sentences.push(" The species is from {record.id}.")
+      break
+    }
+  }
+
+  for record in visit.records {
+    if own.shell is none
+        and not [none, used.shell].has(copied.shell)
+        and record.observation.shell == used.shell {
+      sentences.push(" The shell is from {record.id}.")
+      break
+    }
+  }
+
+  for place, reading in used.tags {
+    source = visit.flipper_from.get(place) else continue
+    if not flippers_of([used], reading.number).has_all(flippers_of([copied], reading.number)) {
+      sentences.push_unique(" The flipper of {reading.number} is from {source}.")
+    }
+  }
+
+  sentences.join("")
 }
 
 // Whether the copy has the same numbers, and all else that it says can be read from the sighting.
@@ -163,7 +208,7 @@ pub fn approved(visit: Visit, approvals: [Approval]) -> Visit {
     }
   }
 
-  supply_flippers(edit records)
+  flipper_from = supply_flippers(edit records)
   var meant_for = Map<Text, Text>(), last_words = Map<Text, Approval>()
   for approval in own {
     :number(written, meant) = approval.change else continue
@@ -180,7 +225,7 @@ pub fn approved(visit: Visit, approvals: [Approval]) -> Visit {
     }
   }
 
-  Visit { records, followed: followed.values(), last_words: last_words.values() }
+  Visit { records, followed: followed.values(), last_words: last_words.values(), flipper_from }
 }
 
 // An approval isn't followed on a record that already has MEANT, unless another that's followed

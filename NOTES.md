@@ -29,7 +29,7 @@
 - Unmarked records that match are one sighting, even within one project, and even if their shells or flippers clash. The difference is reported, and only `not-a-copy` or `copy-of` can part them.
 - A marked copy is matched by what it says only if its original wasn't found, and never so as to merge two unmarked records that differ.
 - An original overrules its copies, which only supply a missing species, length or flipper. If the original wasn't found, a copy of it overrules the copies made from that copy. Among equals, or where the marks run in a circle, the first by project and id stands. A copy that differs is reported, as is one that alone says that a tag was applied or removed.
-- Under each copy that differs are two rows. The first is the record that was used, with whatever its copies supplied. The second is the copy, with only what it says itself. Both have their numbers and values as approved.
+- Under each copy that differs are two rows. The first is the record that was used, with whatever its copies supplied. The second is the copy, with only what it says itself. Both have their numbers and values as approved, and so has the line above them. A shell or flipper that's corrected to `none` isn't given by its record. Flippers are named in the order of the used record's tags.
 - A copy that only a lookalike finds is no evidence, until the night's numbers or an approval, even an unused one, lead to it. It's reported as a copy that differs, with its sighting's corrections, but it supplies no species, length or flipper and can't stand for the sighting. One that's mistyped by more than one slip isn't found at all.
 - Every contradiction breaks a link, even left and right swapped on a data sheet, until it's corrected. The limits are those in README.md: 5 cm, 2 cm a year and 7 days.
 - A tag's flipper need only be written down once for the rule on a tag that came back to apply to all of its readings. So does that of the tag that took its place.

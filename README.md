@@ -89,7 +89,7 @@ Sightings that share a number are one turtle, unless her history would then have
 - nests 1 to 6 days apart, or on two beaches in one night;
 - a nest or crawl on a night after she was found dead. She may be found dead again, however much later.
 
-Both turtles are then printed, with the records that clash. A copy that differs from the record that was used is shown under it in the same way.
+Both turtles are then printed, with the records that clash. A copy that differs from the record that was used is shown under it in the same way. If it disagrees with a species, shell or flipper that the used record doesn't give itself, its line names the record that supplied each, as in `The shell is from south/1.` For a species that's known only from her other sightings, that's the record that gave it to the earliest.
 
 ## Numbers that were read together
 A number on a sighting isn't called misread if another sighting has both that number and another of this sighting's numbers. The other sighting may be any turtle's, printed or not, with any flippers and events, but it doesn't count if both have a species and they differ. Each sighting goes by its own numbers, as you've approved them, and its copies aren't other sightings. This holds whether or not the suspected sighting is printed.
@@ -172,6 +172,6 @@ These are also only tested:
 - All else about the suggestions, including that each is followed as printed.
 - The report's text.
 
-The main test of those runs the whole command on drawn records, copies and approvals. It compares the turtles named for the night's numbers, the printed rows, their intervals, the refused links, the copies that differ and what became of each approval with a plain model, src/model.tests, which has its own code for every rule and never looks for lookalikes. Another runs the command in the same way, and checks that no number is called misread that the model finds with another on a second sighting. A third compares the nests by season with the model's, for several months, and the rest of the report with a run without `--seasons`.
+The main test of those runs the whole command on drawn records, copies and approvals. It compares the turtles named for the night's numbers, the printed rows, their intervals, the refused links, the copies that differ, the records that supplied what they contradict, and what became of each approval with a plain model, src/model.tests, which has its own code for every rule and never looks for lookalikes. Another runs the command in the same way, and checks that no number is called misread that the model finds with another on a second sighting. A third compares the nests by season with the model's, for several months, and the rest of the report with a run without `--seasons`.
 
 A misread number that fits a similar turtle in every way can't be told from a true one. On 138,000 made-up records of 20,000 turtles, the histories of 200 were exact when the records were. With 2% of readings wrong, 7 of the 333 printed histories mixed two animals, four in five suggestions were right, and they found five in six of the slips. A misread number can also look like swapped flippers. With flippers swapped on 2% of sightings and 30% of unmarked copies dated next morning, 33 of the 200 histories were broken, and none was once those two kinds of suggestion were accepted. Those records had no misread number, but there were 6 suggestions of one, on 3 sightings, and accepting those too left 3 histories broken. Such a run takes two or three seconds against local servers, even with a file of 7,000 approvals.

@@ -382,6 +382,21 @@ test "a species from her other sightings is from the record that gave it to the 
   })
 }
 
+test "a copy that only a lookalike finds is told of what its own sighting's copies supplied"
+    with Peers = FakeProjects {} {
+  Peers.records = with_copies([
+    seen("2019-07-01", "A100:L", species: none),
+    seen("2019-07-01", "A100:L", shell: 1000),
+    seen("2019-07-01", "A700:R", species: :hawksbill, shell: 1200),
+  ]) + nests_of_a100([("north/2", "2016-07-01")])
+  with_projects(() => {
+    expect copy_lines_in(run_command("A100").stdout) == [
+      "- south/2 is a copy of north/1, but they differ in: species, shell, tags. north/1 was used. "
+        + "The species is from south/1. The shell is from south/1.",
+    ]
+  })
+}
+
 fn past_turtles() -> List<Record> {
   [
     filed("north/1", seen("2019-07-01", "A300:L -B500:R +B600:R")),

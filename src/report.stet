@@ -17,6 +17,7 @@ import ./review { Contradiction, DifferingCopy, RefusedLink, contradictions }
 import ./seasons { by_project, by_season, season_name }
 import ./sighting { Sighting, is_in_date_order, no_record_twice }
 import ./slips { late_copies, swapped_flippers }
+import ./sources { Source }
 import ./tag { Tag }
 import ./turtles { Turtles }
 import ./values { Value, written_value }
@@ -51,8 +52,9 @@ pub fn report(findings: Findings, today: Date, seasons_begin: Month? = none) -> 
   histories = histories_of(findings.turtles, reached)
   sections += history_tables(histories)
   sections.push(section("Approvals", approval_lines(findings, labels, histories)))
-  to_review = contradictions(findings.turtles, reached, findings.nearby.stray_copies, today)
-    .flat_map(one => contradiction_lines(one, findings.turtles, labels))
+  to_review = contradictions(
+    findings.turtles, reached, findings.records, findings.nearby.stray_copies, today,
+  ).flat_map(one => contradiction_lines(one, findings.turtles, labels))
   sections.push(section("Contradictions for the projects to review", to_review))
   misreadings =
     suggestion_lines(findings.nearby.turtles, findings.night_tags, nearby_labels(findings, labels))
@@ -260,9 +262,18 @@ fn copy_lines(differing: DifferingCopy) -> List<Text> {
   (other, original) = (differing.other, differing.original)
   names = differing.details.map(detail => "{detail.name}").join(", ")
   with_rows(
-    "- {other.id} is a copy of {original}, but they differ in: {names}. {original} was used.",
+    "- {other.id} is a copy of {original}, but they differ in: {names}. {original} was used."
+      + differing.sources.map(source => " {attribution(source)}").join(""),
     [record_row(original, differing.used), record_row(other.id, other.observation)],
   )
+}
+
+fn attribution(source: Source) -> Text {
+  match source.supplied {
+    :species => "The species is from {source.record}."
+    :shell => "The shell is from {source.record}."
+    :flipper(number) => "The flipper of {number} is from {source.record}."
+  }
 }
 
 fn with_rows(heading: Str, rows: [List<Text>]) -> List<Text> {

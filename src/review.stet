@@ -1,9 +1,10 @@
 // Finds the contradictions that the projects should look into.
 import time { Date }
 import ./conflict { Conflict }
-import ./history { history_of, wearers_by_number }
+import ./history { History, history_of, wearers_by_number }
 import ./record { Observation, Reading, Record, RecordId }
 import ./sighting { Sighting }
+import ./sources { Source, Supplied, sources_of }
 import ./tag { Tag }
 import ./turtles { Turtles }
 
@@ -17,6 +18,7 @@ pub data DifferingCopy {
   original: RecordId,
   used: Observation,
   details: List<Detail>,
+  sources: List<Source>,  // of what it contradicts, where that isn't from `original`
 }
 
 pub type Contradiction =
@@ -26,10 +28,11 @@ pub type Contradiction =
   | number_written_twice(record: RecordId, number: Tag)
   | in_the_future(record: RecordId, night: Date)
 
-// Returns what's wrong in the records of these turtles.
+// Returns what's wrong in the records of these turtles. `records` are as the projects wrote them.
 pub fn contradictions(
   turtles: Turtles,
   reached: [Size],
+  records: Map<RecordId, Record>,
   stray_copies: Map<RecordId, List<Record>>,
   today: Date,
 ) -> List<Contradiction> {
@@ -38,11 +41,11 @@ pub fn contradictions(
     var nest_on = Map<Date, RecordId>()
     history = history_of(turtles, turtle)
     for sighting in history.sightings {
-      found += differing_copies(sighting, sighting.observation, sighting.copies)
+      found += differing_copies(sighting, sighting.observation, sighting.copies, history, records)
       if stray_copies.get(sighting.id) is some(strays) {
         // A stray had no say in her species, so it's checked against all that she's known to be.
         as_known = Observation { ..copy sighting.observation, species: history.species() }
-        found += differing_copies(sighting, as_known, strays)
+        found += differing_copies(sighting, as_known, strays, history, records)
       }
 
       found += repeated_numbers(sighting)
@@ -93,16 +96,40 @@ fn differing_copies(
   sighting: Sighting,
   as_known: Observation,
   copies: [Record],
+  history: History,
+  records: Map<RecordId, Record>,
 ) -> List<Contradiction> {
+  if copies.is_empty() { return [] }
+
+  sources = sources_of(sighting, history, records)
   var found = List<Contradiction>()
   for other in copies {
     details = Detail.all.filter(detail => differs(detail, as_known, other.observation))
     if details.is_empty() { continue }
-    differing = DifferingCopy { other, original: sighting.id, used: sighting.observation, details }
+    differing = DifferingCopy {
+      other,
+      original: sighting.id,
+      used: sighting.observation,
+      details,
+      sources: sources.filter(source => disputes(source.supplied, as_known, other.observation)),
+    }
+
     found.push(:copy_differs(differing))
   }
 
   found
+}
+
+fn disputes(supplied: Supplied, original: Observation, copied: Observation) -> Bool {
+  match supplied {
+    :species => differs(:species, original, copied)
+    :shell => differs(:shell, original, copied)
+    :flipper(number) => copied.tags.any(
+      reading => reading.number == number
+        and reading.flipper is not none
+        and not original.tags.any(own => own.number == number and own.flipper == reading.flipper)
+    )
+  }
 }
 
 // A copy may leave out the species, the length, a flipper or an event without contradicting its

@@ -6,15 +6,23 @@ import ./samples { date, filed, numbered, seen }
 import ./sighting { sightings_of }
 import ./turtles { link }
 
-fn found_from(number: Tag, sightings: [Sighting]) -> List<Contradiction> {
+fn by_id(records: [Record]) -> Map<RecordId, Record> { Map.of(records, one => (one.id, one)) }
+
+// The records are only needed if there are copies.
+fn found_from(number: Tag, sightings: [Sighting], records: [Record] = []) -> List<Contradiction> {
   turtles = link(sightings)
-  contradictions(turtles, turtles_reached(turtles, [number]), Map(), today: date("2027-03-01"))
+  reached = turtles_reached(turtles, [number])
+  contradictions(turtles, reached, by_id(records), Map(), today: date("2027-03-01"))
+}
+
+fn found_in(records: [Record]) -> List<Contradiction> {
+  found_from("A1", sightings_of(records), records)
 }
 
 fn details_that_differ(copied: Observation) -> List<Detail> {
   original = filed("north/1", seen("2022-07-03", "A1:L B2:R", shell: 1010))
-  sightings = sightings_of([original, filed("south/1", copied, copy_of: "north/1")])
-  if found_from("A1", sightings) is [:copy_differs(found)] { found.details } else { [] }
+  records = [original, filed("south/1", copied, copy_of: "north/1")]
+  if found_in(records) is [:copy_differs(found)] { found.details } else { [] }
 }
 
 test details_that_differ {
@@ -52,11 +60,11 @@ test "the records of every turtle that was reached are reviewed" {
 
 // The bare copy stands, since neither is marked and north sorts first.
 fn found_with_copy(original: Str, copied: Str, later: Str) -> List<Contradiction> {
-  found_from("A1", sightings_of([
+  found_in([
     filed("south/1", seen("2018-07-01", original)),
     filed("north/1", seen("2018-07-01", copied)),
     filed("south/2", seen("2022-07-01", later)),
-  ]))
+  ])
 }
 
 test "a bare copy doesn't hide a tag that changed flippers, or was removed" {
@@ -73,9 +81,10 @@ test "a copy is reported exactly if its sighting leaves out or overrules somethi
   seed: u64,
 ) {
   var rng = random.new(seed)
-  turtles = link(sightings_of(drawn_records(edit rng)))
+  records = drawn_records(edit rng)
+  turtles = link(sightings_of(records))
   everyone = Set.of(turtles.groups.group_of).keys()
-  found = contradictions(turtles, everyone, Map(), today: date("2027-03-01"))
+  found = contradictions(turtles, everyone, by_id(records), Map(), today: date("2027-03-01"))
   for sighting in turtles.sightings {
     for other in sighting.copies {
       is_reported = found.any(one => one is :copy_differs(differing) and differing.other == other)

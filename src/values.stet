@@ -111,7 +111,7 @@ fn values_of(observation: Observation) -> List<Value> {
     + observation.tags.map(reading => Value.event(reading.number, reading.event))
 }
 
-fn mended(observation: Observation, approvals: [Approval]) -> Observation {
+pub fn mended(observation: Observation, approvals: [Approval]) -> Observation {
   claim is_mended(observation, result, approvals)
 
   night = correction_of(:night(observation.night), approvals)?.change

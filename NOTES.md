@@ -2,7 +2,6 @@
 
 ## Open questions
 - Does rule 14 cover an approval that had no effect on a record until it was mended? With `B8=B3` and `B3=B5`, a record that's mended from B8 to B3 is then read as B5, since it can't be told from one that always said B3. I took the rule to cover the approvals that were followed on that record, because the ticket allows just one exception to how numbers are corrected. README.md gives this as a limit.
-- With `--seasons`, which project recorded a nest that both have? It's always one nest. I took a copy to be no recording of its own, since it has to count once (rule 2), so only the project of the record that stands gets it. For an unmarked copy that's the first by name, until `copy-of` says otherwise, and for a copy of a third project's record it's the project that has the copy. But if each project has its own record of the nest, and neither is a copy, both recorded it. The line then reads `1 nest (north 1, south 1)`, so the brackets can add up to more than the nests.
 
 ## Rules that must always hold
 1. Each sighting belongs to at most one turtle.
@@ -58,4 +57,5 @@
 - A mistake in an approval is quoted, unless it's a placeholder, and has its line if it's in the file.
 - An unreadable record gives the warning and exit code 1 even if it was only fetched as a lookalike, since it may be the misread one.
 - The nests by season are those in the printed turtles' headings, by their nights and activities as approved. So a nest that's dated in the future counts, and so do the nests of a turtle who's only printed for a refused link. Projects' names are put in order with capitals first, and a count has no commas, as in `1200 nests`.
+- A nest that both projects have is always one nest. A copy is no recording of its own (rule 2), so only the project of the record that stands gets it. For an unmarked copy that's the first by name, until `copy-of` says otherwise, and for a copy of a third project's record it's the project that has the copy. If each project has its own record of the nest, and neither is a copy, both recorded it, so the brackets can add up to more than the nests.
 - A call to a server is tried up to four times, for 30 seconds each. Any reply that's cut short uses one of those tries, and is tried again. With no Content-Length, a 2xx is taken to be cut short if it's empty or its JSON stops before its end, even if its chunks end properly. A whole reply that isn't the expected JSON, such as a 204, gets no second try.

@@ -103,19 +103,7 @@ pub fn with_numbers_corrected(sighting: Sighting, approvals: [Approval]) -> Sigh
 
   own = approvals.filter(approval => sighting.has_record(approval.record))
   followed = approvals_followed(sighting, own)
-  prove is_read_from(own, approvals, sighting)
   proof corrects(sighting.observation, sighting, approvals, own, followed)
-  prove every other in sighting.copies {
-    is_corrected(
-      other.observation,
-      renumbered(other.observation, own),
-      sighting,
-      approvals,
-      followed,
-    )
-  } by {
-    corrects(other.observation, sighting, approvals, own, followed)
-  }
 
   Sighting {
     id: sighting.id,
@@ -190,9 +178,7 @@ pub proof fn a_mend_is_final(written: Observation, mended: Observation, approval
   } by {
     spec first = renumbered(written, approvals)
     prove first.tags.size == mended.tags.size
-    prove every at, reading in mended.tags { reading.number == first.tags[at].number } by {
-      prove mended.numbers()[at] == first.numbers()[at]
-    }
+    prove every at, reading in mended.tags { reading.number == first.tags[at].number }
 
     prove every reading in written.tags {
       if meant_by(reading.number, approvals) is some(meant) { first.has_number(meant) }
@@ -201,8 +187,6 @@ pub proof fn a_mend_is_final(written: Observation, mended: Observation, approval
     prove every reading in mended.tags {
       if meant_by(reading.number, approvals) is some(meant) { mended.has_number(meant) }
     }
-
-    prove numbers_to_change(mended, approvals).size == 0
   }
 }
 

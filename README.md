@@ -148,7 +148,7 @@ Corrections:
 - No number is changed into one that its record already has and keeps. That approvals in a circle are never followed is only tested.
 - Once a record has the numbers that its approvals gave it, they don't change its numbers again, unless it gained a number that has an approval of its own.
 - A length or flipper that's corrected to `none` is taken from a copy, if one has it. Nothing else changes.
-- Each approval that changed a number is listed as followed. For other corrections, that's only tested.
+- Each approval that changed a number counts as followed. For other corrections, that's only tested, and so is which of them the report lists.
 
 Histories:
 - No record is in two of the histories, or twice in one. Each history is in date order.

@@ -170,24 +170,26 @@ proof fn corrects(
 // it again. That can't be said if it gained a number that has an approval of its own, since it then
 // looks like a record that was never mended.
 pub proof fn a_mend_is_final(written: Observation, mended: Observation, approvals: [Approval]) {
-  claim if mended.numbers() == renumbered(written, approvals).numbers()
+  claim if have_same_numbers(renumbered(written, approvals), mended)
       and every reading in mended.tags {
         written.has_number(reading.number) or approval_of(reading.number, approvals) is none
       } {
     renumbered(mended, approvals) == mended
   } by {
-    spec first = renumbered(written, approvals)
-    prove first.tags.size == mended.tags.size
-    prove every at, reading in mended.tags { reading.number == first.tags[at].number }
-
     prove every reading in written.tags {
-      if meant_by(reading.number, approvals) is some(meant) { first.has_number(meant) }
+      if meant_by(reading.number, approvals) is some(meant) {
+        renumbered(written, approvals).has_number(meant)
+      }
     }
 
     prove every reading in mended.tags {
       if meant_by(reading.number, approvals) is some(meant) { mended.has_number(meant) }
     }
   }
+}
+
+spec fn have_same_numbers(a: Observation, b: Observation) -> Bool {
+  every number: Tag { a.has_number(number) == b.has_number(number) }
 }
 
 spec fn is_renumbered(before: Observation, after: Observation, approvals: [Approval]) -> Bool {
@@ -232,12 +234,12 @@ fn numbers_to_change(observation: Observation, approvals: [Approval]) -> List<Ta
     result.has(number) == is_free_to_change(number, observation, approvals, result)
   }
 
-  claim none_runs_in_a_circle(result, observation, approvals)
+  claim begins_with_a_new_number(result, observation, approvals)
 
   var changed = List<Tag>()
   loop {
     invariant every number in changed { is_free_to_change(number, observation, approvals, changed) }
-    invariant none_runs_in_a_circle(changed, observation, approvals)
+    invariant begins_with_a_new_number(changed, observation, approvals)
 
     next = observation.tags.first_where(
       reading => meant_by(reading.number, approvals) is some(meant)
@@ -260,8 +262,8 @@ spec fn is_free_to_change(
     and (changed.has(meant) or not observation.has_number(meant))
 }
 
-// If anything changes, it begins with a number that the record lacks.
-spec fn none_runs_in_a_circle(
+// So nothing changes on a record that already has each MEANT.
+spec fn begins_with_a_new_number(
   changed: [Tag],
   observation: Observation,
   approvals: [Approval],

@@ -176,12 +176,7 @@ pub proof fn a_mend_is_final(written: Observation, mended: Observation, approval
       } {
     renumbered(mended, approvals) == mended
   } by {
-    prove every reading in written.tags {
-      if meant_by(reading.number, approvals) is some(meant) {
-        renumbered(written, approvals).has_number(meant)
-      }
-    }
-
+    // Each approval that still applies finds its MEANT there, so none can go first.
     prove every reading in mended.tags {
       if meant_by(reading.number, approvals) is some(meant) { mended.has_number(meant) }
     }

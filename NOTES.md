@@ -1,8 +1,5 @@
 # Notes
 
-## Open questions
-- Does rule 14 cover an approval that had no effect on a record until it was mended? With `B8=B3` and `B3=B5`, a record that's mended from B8 to B3 is then read as B5, since it can't be told from one that always said B3. I took the rule to cover the approvals that were followed on that record, because the ticket allows just one exception to how numbers are corrected. README.md gives this as a limit.
-
 ## Rules that must always hold
 1. Each sighting belongs to at most one turtle.
 2. A record that was copied between projects counts once.
@@ -17,7 +14,7 @@
 11. `--seasons` adds a last section, and changes nothing else in the report, nor the exit code.
 12. The month that's given to `--seasons` never changes the last line.
 13. If an approved number takes a sighting out of my report, the report says so.
-14. Once a record is mended as my approvals of numbers had it, those approvals don't change it again.
+14. Once a project mends a record as my approvals of numbers had it, the approvals that were followed on that record don't change it again.
 
 ## Other rules
 - The servers speak the read-only API in README.md, with no sign-in.

@@ -1,23 +1,31 @@
 // These tests run the real main against two fake projects, on a simulated network. The date is
 // 2027-03-01.
+import random
+import time { Date }
 import server/scenarios {
   Behavior, Peers, peer_address, run_command, set_peer, set_peer_behavior, write_file,
 }
-import random
-import time { Date }
 import ./approval { Approval, parse_approval }
+import ./command/examples {
+  approving, dated_next_morning, misread, mistyped_copy, nests_of_a100, stranger, swapped_back,
+  swapped_once, wanderer,
+}
+import ./command/printed {
+  approvals_in, histories_in, offered_in, printed_tables, record_column, season_lines_in,
+}
 import ./drawn {
   drawn_approvals, drawn_placeholders, drawn_records, drawn_versions, numbers, one_of,
   over_the_year, placeholder_numbers, with_slips,
 }
+import ./fake_projects { FakeProjects, Placeholder, SentTag, reply_with }
 import ./model {
   Visit, adds_nothing, all_numbers, approved_visits, closure, correct, expect_well_linked,
   looks_like_late_copy, looks_swapped, nests_by_season, numbers_of, read_together_elsewhere, row_of,
   shell_and_tags, sources_against, visits_in_evidence, visits_to_print,
 }
-import ./fake_projects { FakeProjects, Placeholder, SentTag, reply_with }
 import ./record { Observation, Reading, Record, RecordId, Species }
 import ./samples { filed, id_of, seen }
+import ./tag { Tag }
 
 with scenarios
 
@@ -27,18 +35,6 @@ fn with_projects(scene: fn()) {
     "PARTNER_PROJECT_URL={peer_address("south")}",
   ]
   scenarios.run(main, autostart: false, settings: settings, scene)
-}
-
-// One turtle goes back and forth between the beaches, and ends with neither of her first tags.
-fn wanderer() -> List<Record> {
-  [
-    filed("south/1", seen("2019-07-01", "+A1:L +B2:R", shell: 1010, beach: "Playa Sur")),
-    filed("north/1", seen("2022-07-03", "A1:L +C3:R", shell: 1022)),
-    filed("north/2", seen("2022-07-15", "A1:L C3:R")),
-    filed("south/2", seen("2022-07-15", "A1:L C3:R"), copy_of: "north/2"),
-    filed("south/3", seen("2025-08-02", "+D4:L C3:R", shell: 1035, beach: "Playa Sur")),
-    filed("north/3", seen("2025-08-09", "+X8:L +Y9:R")),
-  ]
 }
 
 // ## The search
@@ -54,14 +50,6 @@ test "the search follows every other tag, and asks each project once about each"
 
     expect not Peers.asked.has("north X8")
   })
-}
-
-fn mistyped_copy() -> List<Record> {
-  [
-    filed("north/1", seen("2022-07-03", "A1:L")),
-    filed("north/2", seen("2022-07-15", "A1:L")),
-    filed("south/1", seen("2022-07-15", "Q5:L"), copy_of: "north/2"),
-  ]
 }
 
 test "a copy leads to its original even if they share no number"
@@ -183,15 +171,6 @@ test "a server can't write to the terminal through a beach's name"
 }
 
 // ## Misreadings
-
-// In 2022 she had lost A100, and B234 was written down as B284. Nothing else ties the halves.
-fn misread() -> List<Record> {
-  [
-    filed("south/1", seen("2019-07-01", "+A100:L +B234:R", shell: 1010)),
-    filed("north/1", seen("2022-07-03", "+C700:L B284:R", shell: 1022)),
-    filed("north/2", seen("2025-07-15", "C700:L +D900:R")),
-  ]
-}
 
 test "a misreading is suggested from either end, and joins nothing"
     with Peers = FakeProjects { records: misread() } {
@@ -485,11 +464,6 @@ test "an approval that matches no record is pointed out, and one for another tur
   })
 }
 
-fn approvals_in(report: Str) -> List<Text> {
-  section = report.cut_text("\n\nApprovals\n").1 else return []
-  section.cut_text("\n\n").0.lines().map(line => "{line.trim_prefix("  ")}")
-}
-
 test "an approval that takes one of the night's numbers off a record is listed"
     with Peers = FakeProjects {} {
   Peers.records = nests_of_a100([("north/2", "2019-07-01"), ("north/1", "2016-07-01")])
@@ -676,23 +650,6 @@ test "two numbers are never exchanged, whether or not their record was mended"
 
 // ## Corrections
 
-fn approving(approvals: [Text]) -> Text { approvals.map(one => " --approve {one}").join("") }
-
-// Returns the records of each printed history.
-fn histories_in(report: Str) -> List<Text> {
-  printed_tables(report).map(rows => rows.map(row => record_column(row)).join(", "))
-}
-
-fn swapped_once() -> List<Record> {
-  [
-    filed("north/1", seen("2016-07-01", "A100:L B234:R")),
-    filed("north/2", seen("2019-07-01", "A100:R B234:L")),
-    filed("north/3", seen("2019-07-13", "A100:L B234:R")),
-  ]
-}
-
-const swapped_back: List<Text> = ["north/2:flipper:A100:FR=FL", "north/2:flipper:B234:FL=FR"]
-
 test "swapped flippers split a history until both are corrected"
     with Peers = FakeProjects { records: swapped_once() } {
   with_projects(() => {
@@ -712,11 +669,6 @@ test "swapped flippers split a history until both are corrected"
 
       """)
   })
-}
-
-// Returns the arguments on each "To accept:" line.
-fn offered_in(report: Str) -> List<Text> {
-  report.lines().filter_map(line => "{try line.cut_text("To accept:").1}")
 }
 
 test "swapped flippers are suggested if they're outvoted among the printed sightings"
@@ -860,14 +812,6 @@ test "a mistaken approval is refused before the servers' addresses are read" {
 
 // ## Approvals about copies
 
-fn dated_next_morning(tags: Str = "A100:L", species: Species = :green) -> List<Record> {
-  [
-    filed("north/1", seen("2019-07-01", "A100:L")),
-    filed("south/7", seen("2019-07-02", tags, species: species)),
-    filed("north/2", seen("2019-07-13", "A100:L")),
-  ]
-}
-
 test "a copy dated next morning is suggested, and joins nothing" with Peers = FakeProjects {} {
   with_projects(() => {
     Peers.records = dated_next_morning()
@@ -979,9 +923,6 @@ test "the help shows every form of approval" with Peers = FakeProjects {} {
 
 // ## Numbers that were read together
 
-// Her only number is a lookalike of A100.
-fn stranger(tag: Str) -> Record { filed("south/5", seen("2013-07-01", "+{tag}")) }
-
 test "swapped flippers don't make a number look misread, whichever turtle is printed"
     with Peers = FakeProjects { records: swapped_once() + [stranger("A700:R")] } {
   with_projects(() => {
@@ -1066,16 +1007,6 @@ test "of three numbers, only the one that wasn't read with the others is suspect
 }
 
 // ## Nests by season
-
-// Each is given as its record's name and its night.
-fn nests_of_a100(nests: [(Str, Str)]) -> List<Record> {
-  nests.map(((name, night)) => filed(name, seen(night, "A100:L")))
-}
-
-fn season_lines_in(report: Str) -> List<Text> {
-  section = report.cut_text("\n\nNests by season\n").1 else panic("there's no such section")
-  section.lines().map(line => "{line.trim_prefix("  ")}")
-}
 
 test "nests are counted by season and project, in a last section" with Peers = FakeProjects {} {
   Peers.records = nests_of_a100([
@@ -1328,16 +1259,6 @@ test "a number that's one slip from a placeholder is real, and doesn't lead to i
 }
 
 // ## Against a plain model
-
-// Returns the rows of each printed history, without their headings.
-fn printed_tables(report: Str) -> List<List<Text>> {
-  sections = report.split_text("\n\n").filter(section => section.starts_with("Turtle "))
-  sections.map(section => section.lines()[2..].map(row => "{row.trim()}"))
-}
-
-fn record_column(row: Str) -> Text {
-  (row.split_text("  ").last() else panic("a row has cells")).trim()
-}
 
 fn expect_rows_to_show(rows: [Text], history: [Visit]) {
   expect history.map(visit => visit.observation().night).is_sorted()

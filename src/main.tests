@@ -2,13 +2,11 @@
 // 2027-03-01.
 import random
 import time { Date }
-import server/scenarios {
-  Behavior, Peers, peer_address, run_command, set_peer, set_peer_behavior, write_file,
-}
+import server/scenarios { Peers, peer_address, run_command, write_file }
 import ./approval { Approval, parse_approval }
 import ./command/examples {
   approving, dated_next_morning, misread, mistyped_copy, nests_of_a100, stranger, swapped_back,
-  swapped_once, wanderer,
+  swapped_once,
 }
 import ./command/printed {
   approvals_in, histories_in, offered_in, printed_tables, record_column, season_lines_in,
@@ -17,7 +15,7 @@ import ./drawn {
   drawn_approvals, drawn_placeholders, drawn_records, drawn_versions, numbers, one_of,
   over_the_year, placeholder_numbers, with_slips,
 }
-import ./fake_projects { FakeProjects, Placeholder, SentTag, reply_with }
+import ./fake_projects { FakeProjects, Placeholder, SentTag }
 import ./model {
   Visit, adds_nothing, all_numbers, approved_visits, closure, correct, expect_well_linked,
   looks_like_late_copy, looks_swapped, nests_by_season, numbers_of, read_together_elsewhere, row_of,
@@ -29,145 +27,12 @@ import ./tag { Tag }
 
 with scenarios
 
-fn with_projects(scene: fn()) {
+pub fn with_projects(scene: fn()) {
   settings: [Str] = [
     "HOME_PROJECT_URL={peer_address("north")}",
     "PARTNER_PROJECT_URL={peer_address("south")}",
   ]
   scenarios.run(main, autostart: false, settings: settings, scene)
-}
-
-// ## The search
-
-test "the search follows every other tag, and asks each project once about each"
-    with Peers = FakeProjects { records: wanderer() } {
-  with_projects(() => {
-    expect run_command("d-4 D4").stdout.contains("4 nests, tagged A1, B2, C3, D4\n")
-    for tag in ["A1", "B2", "C3", "D4"] {
-      expect Peers.asked.count(asked => asked == "north {tag}") == 1
-      expect Peers.asked.count(asked => asked == "south {tag}") == 1
-    }
-
-    expect not Peers.asked.has("north X8")
-  })
-}
-
-test "a copy leads to its original even if they share no number"
-    with Peers = FakeProjects { records: mistyped_copy() } {
-  with_projects(() => {
-    expect run_command("Q5").stdout.contains("2 nests, tagged A1\n")
-  })
-}
-
-test "a number that's only on an overruled copy isn't said to have no sightings"
-    with Peers = FakeProjects { records: mistyped_copy() } {
-  with_projects(() => {
-    expect run_command("Q5").stdout
-      .contains("Q5  Turtle 1 (but only on a copy that was overruled)\n")
-  })
-}
-
-test "a third project's record is known from its copy alone"
-    with Peers = FakeProjects {
-      records: [filed("south/1", seen("2022-07-15", "A1"), copy_of: "east/2")],
-    } {
-  with_projects(() => {
-    expect run_command("A1").stdout.contains("1 nest, tagged A1\n")
-  })
-}
-
-fn long_chain() -> List<Record> {
-  List.filled_by(
-    60,
-    at => filed(
-      "{if at % 2 == 0 { "north" } else { "south" }}/{at}",
-      seen("{1960 + at}-07-01", "K{at} +K{at + 1}"),
-    ),
-  )
-}
-
-test "a chain of sixty replacements is followed to both ends"
-    with Peers = FakeProjects { records: long_chain() } {
-  with_projects(() => {
-    expect run_command("K30").stdout.contains("60 nests, tagged K0, K1,")
-  })
-}
-
-// Each copy has the number A1, and its original has a number of its own that's on one more record.
-fn many_mistyped_copies() -> List<Record> {
-  List<Int>.filled_by(120, at => at).flat_map(at => [
-    filed("south/{at}", seen("2022-07-01", "A1"), copy_of: "north/{at}"),
-    filed("north/{at}", seen("2022-07-01", "KK{at}")),
-    filed("north/later-{at}", seen("2025-07-01", "KK{at}")),
-  ])
-}
-
-test "more originals and numbers than fit in one request are all followed"
-    with Peers = FakeProjects { records: many_mistyped_copies() } {
-  with_projects(() => {
-    expect run_command("A1").stdout.count("green turtle, 2 nests") == 120
-  })
-}
-
-test "records that weren't asked for are ignored" with Peers = FakeProjects {} {
-  with_projects(() => {
-    set_peer_behavior("north", Behavior { body: reply_with("north", [wanderer()[5]]) })
-    expect run_command("A1").stdout.contains("A1  no sightings") and not Peers.asked.has("south X8")
-  })
-}
-
-test "a record that comes along with an original is ignored"
-    with Peers = FakeProjects { records: mistyped_copy() } {
-  with_projects(() => {
-    body = reply_with("north", [mistyped_copy()[1], wanderer()[5]])
-    set_peer_behavior("north", Behavior { body })
-    expect run_command("Q5").stdout.contains("1 nest, tagged A1\n")
-      and not Peers.asked.has("south X8")
-  })
-}
-
-// ## The report
-
-const wanderer_report: [u8] = embed "../test/expected/wanderer.txt"
-
-test "each turtle is printed once, with the intervals between her nests"
-    with Peers = FakeProjects { records: wanderer() } {
-  with_projects(() => {
-    run = run_command("D4 X8 C3 Z0")
-    expect run.exit_code == 0 and run.stderr == "" and run.stdout.bytes == wanderer_report
-  })
-}
-
-fn muddled() -> List<Record> {
-  [
-    filed("north/1", seen("2019-07-01", "+A1:L +B2:R", shell: 1010)),
-    filed("south/1", seen("2019-07-02", "A1:L B2:R", shell: 1100), copy_of: "north/1"),
-    filed("south/2", seen("2021-04-11", "A1:L", species: :leatherback, beach: "Playa Sur")),
-    filed("north/2", seen("2022-07-03", "A1:L B2:R")),
-    filed("south/3", seen("2022-07-03", "B2:R")),
-    filed("north/3", seen("2022-07-15", "A1:R B2:L")),
-    filed("north/4", seen("2052-07-27", "B2:R")),
-  ]
-}
-
-const muddled_report: [u8] = embed "../test/expected/muddled.txt"
-
-test "each contradiction is printed with the records that show it"
-    with Peers = FakeProjects { records: muddled() } {
-  with_projects(() => {
-    run = run_command("B2")
-    expect run.exit_code == 0 and run.stdout.bytes == muddled_report
-  })
-}
-
-test "a server can't write to the terminal through a beach's name"
-    with Peers = FakeProjects {
-      records: [filed("north/1", seen("2022-07-03", "A1", beach: "\u{1b}[2J"))],
-    } {
-  with_projects(() => {
-    report = run_command("A1").stdout
-    expect report.contains("[2J") and not report.contains("\u{1b}")
-  })
 }
 
 // ## Misreadings
@@ -1611,105 +1476,6 @@ test "a suggestion is followed as printed, even if a project's name begins with 
   with_projects(() => {
     [offered] = offered_in(run_command("A100").stdout) else panic("there's one suggestion")
     expect histories_in(run_command("A100{offered}").stdout) == ["north/1 = -south/7, north/2"]
-  })
-}
-
-// ## Failures
-
-test "an unreadable record is left out, with a warning and exit code 1"
-    with Peers = FakeProjects { records: wanderer() } {
-  with_projects(() => {
-    body = reply_with("south", [wanderer()[0], wanderer()[4]]).replace("2019-07-01", "July 2019")
-    set_peer_behavior("south", Behavior { body })
-    run = run_command("D4")
-    expect run.exit_code == 1 and run.stdout.starts_with("WARNING")
-    expect run.stdout.count("south/1: ") == 1 and run.stdout.contains("3 nests, tagged A1, C3, D4")
-  })
-}
-
-test "--seasons keeps the warning and its exit code, and prints nothing if a project fails"
-    with Peers = FakeProjects { records: wanderer(), misspelled: ("2019-07-01", "July 2019") } {
-  with_projects(() => {
-    run = run_command("D4 --seasons 1")
-    expect run.exit_code == 1 and run.stdout.starts_with(run_command("D4").stdout)
-    expect run.stdout.ends_with("In all: 3 nests (north 2, south 1)\n")
-
-    set_peer_behavior("south", Behavior { response: :status(404) })
-    failed = run_command("D4 --seasons 1")
-    expect failed.exit_code == 3 and failed.stdout == ""
-  })
-}
-
-test "an unreadable record gives the warning even if only a lookalike finds it"
-    with Peers = FakeProjects {
-      records: [
-        filed("north/1", seen("2022-07-01", "A1")),
-        filed("south/1", seen("2025-07-01", "A7")),
-      ],
-    } {
-  Peers.misspelled = ("2025-07-01", "July 2025")
-  with_projects(() => {
-    run = run_command("A1")
-    expect run.exit_code == 1
-      and run.stdout.starts_with("WARNING")
-      and run.stdout.contains("south/1: ")
-  })
-}
-
-test "two different records with one id aren't taken for one" with Peers = FakeProjects {} {
-  with_projects(() => {
-    twins = [filed("south/1", seen("2019-07-01", "A1")), filed("south/1", seen("2022-07-01", "A1"))]
-    set_peer_behavior("south", Behavior { body: reply_with("south", twins) })
-    run = run_command("A1")
-    expect run.exit_code == 1 and run.stdout.contains("south/1: another record has this id")
-  })
-}
-
-test "a project that fails gives no report, and is named"
-    with Peers = FakeProjects { records: wanderer() } {
-  with_projects(() => {
-    set_peer_behavior(
-      "south",
-      each(
-        Behavior { response: :status(404) },
-        Behavior { response: :status(503) },
-        Behavior { delay: 10m },
-        Behavior { body: "<html>" },
-        Behavior { body: `{"project": "south"}` },
-      ),
-    )
-    run = run_command("D4")
-    expect run.exit_code == 3 and run.stdout == ""
-    expect run.stderr.contains("can't search PARTNER_PROJECT_URL")
-  })
-}
-
-test "a call is tried four times" with Peers = FakeProjects { records: wanderer() } {
-  with_projects(() => {
-    (refusals, exit_code) = each((3, 0), (4, 3))
-    Peers.refusals_from_south = refusals
-    expect run_command("D4").exit_code == exit_code
-  })
-}
-
-test "whatever the network does, the report is whole or there's none"
-    with Peers = FakeProjects { records: wanderer() } {
-  with_projects(() => {
-    whole = run_command("D4").stdout
-    set_peer("south", :flaky(30))
-    run = simulate(() => run_command("D4"))
-
-    // The machine may be stopped between the report and the exit.
-    was_killed_after_printing = run.exit_code == 137 and not run.stdout.is_empty()
-    expect run.stdout == if run.exit_code == 0 or was_killed_after_printing { whole } else { "" }
-  })
-}
-
-test "two addresses of one project are refused" with Peers = FakeProjects {} {
-  with_projects(() => {
-    set_peer_behavior("south", Behavior { body: reply_with("north", []) })
-    run = run_command("D4")
-    expect run.exit_code == 3 and run.stderr.contains("both servers say")
   })
 }
 

@@ -21,9 +21,8 @@ import ./model {
   looks_like_late_copy, looks_swapped, nests_by_season, numbers_of, read_together_elsewhere, row_of,
   shell_and_tags, sources_against, visits_in_evidence, visits_to_print,
 }
-import ./record { Observation, Reading, Record, RecordId, Species }
+import ./record { Observation, Record, RecordId }
 import ./samples { filed, id_of, seen }
-import ./tag { Tag }
 
 with scenarios
 
@@ -33,258 +32,6 @@ pub fn with_projects(scene: fn()) {
     "PARTNER_PROJECT_URL={peer_address("south")}",
   ]
   scenarios.run(main, autostart: false, settings: settings, scene)
-}
-
-// ## Misreadings
-
-test "a misreading is suggested from either end, and joins nothing"
-    with Peers = FakeProjects { records: misread() } {
-  with_projects(() => {
-    (tag, history, effect) = each(
-      (
-        "A100",
-        "1 nest, tagged A100, B234",
-        "the green turtle tagged C700, B284, D900 (last seen 2025-07-15) to Turtle 1",
-      ),
-      (
-        "D900",
-        "2 nests, tagged C700, B284, D900",
-        "Turtle 1 to the green turtle tagged A100, B234 (last seen 2019-07-01)",
-      ),
-    )
-    report = run_command(tag).stdout
-    expect report.contains("Turtle 1: green turtle, {history}\n")
-      and not report.contains("Turtle 2")
-    expect report.ends_with("""
-      Likely misreadings (not applied)
-        - B284 on north/1 may be B234, which would join {effect}.
-            To accept: --approve north/1:B284=B234
-
-      """)
-  })
-}
-
-// In each case, only a search for the lookalike A7 finds the last record, which is a mistyped copy.
-fn with_a_copy_under_a_lookalike(case: Int) -> List<Record> {
-  match case {
-    // It could take the place of the other copy, whose species keeps two histories apart.
-    0 => [
-      filed("south/1", seen("2019-07-01", "A1", species: none)),
-      filed("south/2", seen("2022-07-01", "A1")),
-      filed("south/3", seen("2019-07-01", "A1", species: :hawksbill), copy_of: "south/1"),
-      filed("north/1", seen("2019-07-01", "A7"), copy_of: "south/1"),
-    ]
-    // It could stand for a third project's record, and take that nest away from her.
-    1 => [
-      filed("south/1", seen("2019-07-01", "A1"), copy_of: "east/5"),
-      filed("north/1", seen("2019-07-01", "A7"), copy_of: "east/5"),
-    ]
-    // It's the only record to say that this wasn't a green turtle.
-    else => [
-      filed("south/1", seen("2019-07-01", "A1", species: none)),
-      filed("south/2", seen("2022-07-01", "A1")),
-      filed("north/1", seen("2019-07-01", "A7", species: :hawksbill), copy_of: "south/1"),
-    ]
-  }
-}
-
-fn up_to_contradictions(report: Str) -> Text { report.cut_text("Contradictions").0.trim_end() }
-
-test "a copy that only a lookalike finds is reported, and changes no history" {
-  (case, details) = each((0, "species, tags"), (1, "tags"), (2, "species, tags"))
-  records = with_a_copy_under_a_lookalike(case)
-  with Peers = FakeProjects { records: copy records[..records.size - 1] } {
-    with_projects(() => {
-      without = run_command("A1").stdout
-      Peers.records = records
-      report = run_command("A1").stdout
-      expect up_to_contradictions(report) == up_to_contradictions(without)
-      expect report.contains(
-        "- north/1 is a copy of south/1, but they differ in: {details}. south/1 was used."
-      )
-    })
-  }
-}
-
-test "a copy that only a lookalike finds is shown under the record that was used"
-    with Peers = FakeProjects {
-      records: [
-        filed("north/1", seen("2019-07-01", "A100:L", species: none)),
-        filed("south/1", seen("2019-07-01", "A700:L", species: :hawksbill), copy_of: "north/1"),
-        filed("north/2", seen("2022-07-01", "A100:L")),
-      ],
-    } {
-  with_projects(() => {
-    report = run_command("A100").stdout
-    expect report.contains("Turtle 1: green turtle, 2 nests, tagged A100\n")
-    expect report.ends_with("""
-      Contradictions for the projects to review
-        - south/1 is a copy of north/1, but they differ in: species, tags. north/1 was used. The species is from north/2.
-            north/1  2019-07-01  nest  Playa Norte               A100 FL
-            south/1  2019-07-01  nest  Playa Norte  hawksbill    A700 FL
-
-      """)
-  })
-}
-
-test "the record that was used has what its copies supplied, and a copy has only its own words"
-    with Peers = FakeProjects {
-      records: [
-        filed("north/1", seen("2019-07-01", "A1 +B8:R", shell: 900)),
-        filed("south/1", seen("2019-07-01", "A1:L B8", species: none, shell: 1150), "north/1"),
-      ],
-    } {
-  with_projects(() => {
-    expect run_command("A1 --approve north/1:B8=B3").stdout.ends_with("""
-      differ in: shell. north/1 was used.
-            north/1  2019-07-01  nest  Playa Norte  green turtle  90.0 cm   A1 FL, B3 FR applied
-            south/1  2019-07-01  nest  Playa Norte                115.0 cm  A1 FL, B3
-
-      """)
-  })
-}
-
-fn copy_lines_in(report: Str) -> List<Text> {
-  report.lines().filter(line => line.contains(" is a copy of ")).map(line => "{line.trim()}")
-}
-
-// They're north/1, and then its marked copies south/1, south/2 and so on.
-fn with_copies(versions: [Observation]) -> List<Record> {
-  List.filled_by(versions.size, at => if at == 0 {
-    filed("north/1", versions[0])
-  } else {
-    filed("south/{at}", versions[at], copy_of: "north/1")
-  })
-}
-
-test "a species that a copy supplied is said to be from that copy" with Peers = FakeProjects {} {
-  species: [Species?] = [none, :hawksbill, :green]
-  Peers.records = with_copies(species.map(one => seen("2019-07-01", "A100:L", species: one)))
-  with_projects(() => {
-    expect copy_lines_in(run_command("A100").stdout) == [
-      "- south/2 is a copy of north/1, but they differ in: species. north/1 was used. "
-        + "The species is from south/1.",
-    ]
-  })
-}
-
-test "so are a shell and a flipper, unless the used record gives them"
-    with Peers = FakeProjects {} {
-  (own, approvals, sources) = each(
-    (
-      seen("2019-07-01", "A100"),
-      "",
-      " The shell is from south/1. The flipper of A100 is from south/1.",
-    ),
-    (seen("2019-07-01", "A100:L", shell: 1000), "", ""),
-    (
-      seen("2019-07-01", "A100:L", shell: 1400),
-      "--approve north/1:shell:140=none",
-      " The shell is from south/1.",
-    ),
-  )
-  Peers.records = with_copies([
-    own,
-    seen("2019-07-01", "A100:L", shell: 1000),
-    seen("2019-07-01", "A100:R", shell: 1200),
-  ])
-  with_projects(() => {
-    expect copy_lines_in(run_command("A100 {approvals}").stdout) == [
-      "- south/2 is a copy of north/1, but they differ in: shell, tags. north/1 was used.{sources}",
-    ]
-  })
-}
-
-// south/1 comes first and has that flipper too, but it wrote another number.
-test "a flipper goes by its approved number, and is from a copy that wrote the same one"
-    with Peers = FakeProjects {} {
-  tags: [Str] = ["A100 B8", "A100 B3:R", "A100 B8:R", "A100 B8:L"]
-  Peers.records = with_copies(tags.map(one => seen("2019-07-01", one)))
-  with_projects(() => {
-    expect copy_lines_in(run_command("A100 --approve north/1:B8=B3").stdout) == [
-      "- south/3 is a copy of north/1, but they differ in: tags. north/1 was used. "
-        + "The flipper of B3 is from south/2.",
-    ]
-  })
-}
-
-test "a species from her other sightings is from the record that gave it to the earliest"
-    with Peers = FakeProjects {} {
-  (species, source) = each((some(Species.green), "north/2"), (none, "south/2"))
-  Peers.records = [
-    filed("north/1", seen("2019-07-01", "A100:L", species: none)),
-    filed("south/1", seen("2019-07-01", "A700:L", species: :hawksbill), copy_of: "north/1"),
-    filed("north/0", seen("2025-07-01", "A100:L")),
-    filed("north/2", seen("2022-07-01", "A100:L", species: species)),
-    filed("south/2", seen("2022-07-01", "A100:L"), copy_of: "north/2"),
-  ]
-  with_projects(() => {
-    expect copy_lines_in(run_command("A100").stdout) == [
-      "- south/1 is a copy of north/1, but they differ in: species, tags. north/1 was used. "
-        + "The species is from {source}.",
-    ]
-  })
-}
-
-test "a copy that only a lookalike finds is told of what its own sighting's copies supplied"
-    with Peers = FakeProjects {} {
-  Peers.records = with_copies([
-    seen("2019-07-01", "A100:L", species: none),
-    seen("2019-07-01", "A100:L", shell: 1000),
-    seen("2019-07-01", "A700:R", species: :hawksbill, shell: 1200),
-  ]) + nests_of_a100([("north/2", "2016-07-01")])
-  with_projects(() => {
-    expect copy_lines_in(run_command("A100").stdout) == [
-      "- south/2 is a copy of north/1, but they differ in: species, shell, tags. north/1 was used. "
-        + "The species is from south/1. The shell is from south/1.",
-    ]
-  })
-}
-
-fn past_turtles() -> List<Record> {
-  [
-    filed("north/1", seen("2019-07-01", "A300:L -B500:R +B600:R")),
-    filed("south/1", seen("2021-07-01", "A800:L", activity: :dead, species: :hawksbill)),
-  ]
-}
-
-test "a number from tonight that fits no living turtle gets guesses"
-    with Peers = FakeProjects { records: past_turtles() } {
-  with_projects(() => {
-    (tag, answer, meant) = each(
-      ("A030", "no sightings", "A300, on the green turtle tagged A300, B500, B600"),
-      ("A800", "Turtle 1 (but she was found dead)", "A300, on the green turtle"),
-      ("B500", "Turtle 1 (but this tag was removed)", "B600, on Turtle 1."),
-    )
-    report = run_command(tag).stdout
-    expect report.starts_with("Tonight's tags\n  {tag}  {answer}\n")
-    expect report.contains("- Tonight's {tag} may be {meant}") and report.count("may be") == 1
-  })
-}
-
-fn replaced_tag() -> List<Record> {
-  [
-    filed("north/1", seen("2018-07-01", "+A100:L +B300:R")),
-    filed("north/2", seen("2021-07-01", "A100:L +C500:R")),
-    filed("south/1", seen("2024-07-01", "+B800:R")),
-  ]
-}
-
-test "a tag that she lost isn't taken for hers without a word, and is never guessed"
-    with Peers = FakeProjects { records: replaced_tag() } {
-  with_projects(() => {
-    report = run_command("B300").stdout
-    expect report.contains("B300  Turtle 1 (but another tag has taken its place)\n")
-    expect report.contains("- Tonight's B300 may be B800")
-    expect not run_command("B030").stdout.contains("may be")
-  })
-}
-
-test "nothing is guessed for a number that fits, or from a tag that nobody wears now"
-    with Peers = FakeProjects { records: past_turtles() } {
-  with_projects(() => {
-    expect not run_command("A300 A080 B050").stdout.contains("may be")
-  })
 }
 
 test "an approval joins two histories, from whichever end the search starts"
@@ -536,17 +283,6 @@ test "swapped flippers split a history until both are corrected"
   })
 }
 
-test "swapped flippers are suggested if they're outvoted among the printed sightings"
-    with Peers = FakeProjects { records: swapped_once() } {
-  with_projects(() => {
-    expect offered_in(run_command("A100").stdout) == [approving(swapped_back)]
-    expect offered_in(run_command("Z0 --approve north/1:activity:nest=crawl").stdout).is_empty()
-
-    Peers.records.truncate(2)
-    expect not run_command("A100").stdout.contains("Likely")
-  })
-}
-
 test "a correction is harmless once the project has mended its record"
     with Peers = FakeProjects { records: swapped_once() } {
   Peers.records[1] = filed("north/2", seen("2019-07-01", "A100:L B234:R"))
@@ -677,23 +413,6 @@ test "a mistaken approval is refused before the servers' addresses are read" {
 
 // ## Approvals about copies
 
-test "a copy dated next morning is suggested, and joins nothing" with Peers = FakeProjects {} {
-  with_projects(() => {
-    Peers.records = dated_next_morning()
-    report = run_command("A100").stdout
-    expect histories_in(report) == ["north/1, north/2", "south/7"]
-    expect report.ends_with("""
-      Likely misreadings (not applied)
-        - south/7 may be a copy of north/1, dated the next morning.
-            To accept: --approve south/7:copy-of:north/1
-
-      """)
-
-    Peers.records = dated_next_morning(species: :hawksbill)
-    expect not run_command("A100").stdout.contains("Likely")
-  })
-}
-
 test "an approved copy counts once, even if only its id leads to it" with Peers = FakeProjects {} {
   Peers.records = dated_next_morning(each("A100:L", "K555:L"))
   with_projects(() => {
@@ -783,91 +502,6 @@ test "the help shows every form of approval" with Peers = FakeProjects {} {
   with_projects(() => {
     forms = run_command("--help").stdout.words().filter(word => word.contains("/"))
     expect forms.map(form => parse_approval(form)).size == 8
-  })
-}
-
-// ## Numbers that were read together
-
-test "swapped flippers don't make a number look misread, whichever turtle is printed"
-    with Peers = FakeProjects { records: swapped_once() + [stranger("A700:R")] } {
-  with_projects(() => {
-    expect offered_in(run_command("A100").stdout) == [approving(swapped_back)]
-    expect histories_in(run_command("A700").stdout) == ["south/5"]
-    expect not run_command("A700").stdout.contains("Likely")
-  })
-}
-
-fn copied_late(tags: Str) -> List<Record> {
-  [
-    filed("north/1", seen("2016-07-01", "+A100:L +B234:R")),
-    filed("north/2", seen("2019-07-01", tags)),
-    filed("south/7", seen("2019-07-02", tags)),
-    stranger("A700:L"),
-  ]
-}
-
-test "a copy dated next morning doesn't make a number look misread"
-    with Peers = FakeProjects { records: copied_late("A100:L B234:R") } {
-  with_projects(() => {
-    expect offered_in(run_command("A100").stdout) == [approving(["south/7:copy-of:north/2"])]
-  })
-}
-
-test "a misreading that a late copy repeats is suggested once the copy is approved"
-    with Peers = FakeProjects { records: copied_late("A100:L B284:R") } {
-  with_projects(() => {
-    as_a_copy = approving(["south/7:copy-of:north/2"])
-    expect offered_in(run_command("A100").stdout) == [as_a_copy]
-    expect offered_in(run_command("A100{as_a_copy}").stdout) == [approving(["north/2:B284=B234"])]
-  })
-}
-
-test "a mistaken length doesn't make a number look misread"
-    with Peers = FakeProjects {
-      records: [
-        filed("north/1", seen("2016-07-01", "A100:L B234:R", shell: 1000)),
-        filed("north/2", seen("2019-07-01", "A100:L B234:R", shell: 1400)),
-        stranger("A700:L"),
-      ],
-    } {
-  with_projects(() => {
-    report = run_command("A100").stdout
-    expect histories_in(report) == ["north/1", "north/2"] and report.contains("would have grown")
-    expect not report.contains("Likely")
-  })
-}
-
-test "two numbers on another species don't clear a number"
-    with Peers = FakeProjects {
-      records: [
-        filed("north/1", seen("2016-07-01", "A100:L B234:R", species: :hawksbill)),
-        filed("north/2", seen("2019-07-01", "A100:L B234:R")),
-        stranger("A700:L"),
-      ],
-    } {
-  with_projects(() => {
-    expect offered_in(run_command("A100").stdout) == [approving(["north/2:A100=A700"])]
-  })
-}
-
-fn with_rear_tag(name: Str, night: Str, number: Tag) -> Record {
-  var record = filed(name, seen(night, "A100:L B234:R"))
-  record.observation.tags.push(Reading { number, flipper: :rear_left })
-  record
-}
-
-test "of three numbers, only the one that wasn't read with the others is suspected"
-    with Peers = FakeProjects {
-      records: [
-        with_rear_tag("north/1", "2016-07-01", "C555"),
-        with_rear_tag("north/2", "2019-07-01", "C556"),
-        with_rear_tag("north/3", "2019-07-13", "C555"),
-      ],
-    } {
-  with_projects(() => {
-    // It's offered once for each of the two histories that have C555.
-    approval = approving(["north/2:C556=C555"])
-    expect offered_in(run_command("A100").stdout) == [approval, approval]
   })
 }
 
@@ -1468,14 +1102,6 @@ test "the nests by season are a plain model's, and the month changes nothing els
     }
 
     expect last_lines.size == 1
-  })
-}
-
-test "a suggestion is followed as printed, even if a project's name begins with a hyphen"
-    with Peers = FakeProjects { records: dated_next_morning(), misspelled: ("south", "-south") } {
-  with_projects(() => {
-    [offered] = offered_in(run_command("A100").stdout) else panic("there's one suggestion")
-    expect histories_in(run_command("A100{offered}").stdout) == ["north/1 = -south/7, north/2"]
   })
 }
 

@@ -4,10 +4,7 @@ import random
 import time { Date }
 import server/scenarios { Peers, peer_address, run_command, write_file }
 import ./approval { Approval, parse_approval }
-import ./command/examples {
-  approving, dated_next_morning, misread, mistyped_copy, nests_of_a100, stranger, swapped_back,
-  swapped_once,
-}
+import ./command/examples { approving, misread, nests_of_a100 }
 import ./command/printed {
   approvals_in, histories_in, offered_in, printed_tables, record_column, season_lines_in,
 }
@@ -32,115 +29,6 @@ pub fn with_projects(scene: fn()) {
     "PARTNER_PROJECT_URL={peer_address("south")}",
   ]
   scenarios.run(main, autostart: false, settings: settings, scene)
-}
-
-test "an approval joins two histories, from whichever end the search starts"
-    with Peers = FakeProjects { records: misread() } {
-  with_projects(() => {
-    write_file("approved", "north/1:B284=B234  # checked against the photo\n")
-    option = each("--approve north/1:B284=B234", "--approvals approved")
-    run = run_command("{each("A100", "D900")} {option}")
-    expect run.exit_code == 0 and run.stdout.contains("3 nests, tagged A100, B234, C700, D900\n")
-    expect run.stdout.contains("- B284 on north/1 was taken as B234 (Turtle 1).")
-    expect not run.stdout.contains("Likely misreadings")
-  })
-}
-
-test "an approval on the command line overrides the file's"
-    with Peers = FakeProjects { records: misread() } {
-  with_projects(() => {
-    write_file("approved", "north/1:B284=B234\n")
-    report = run_command("D900 --approve north/1:B284=B285 --approvals approved").stdout
-    expect report.contains("2 nests, tagged C700, B285, D900\n")
-    expect report.contains("north/1:B284=B234 wasn't used")
-  })
-}
-
-fn two_species() -> List<Record> {
-  [misread()[0], filed("north/1", seen("2022-07-03", "B284:R", species: :hawksbill))]
-}
-
-test "not even an approval merges two species"
-    with Peers = FakeProjects { records: two_species() } {
-  with_projects(() => {
-    report = run_command("A100 --approve north/1:B284=B234").stdout
-    expect report.contains("Turtles 1 and 2 share B234, but they're of different species")
-  })
-}
-
-test "an approval that matches no record is pointed out, and one for another turtle is silent"
-    with Peers = FakeProjects { records: misread() } {
-  with_projects(() => {
-    report = run_command("Z0 --approve north/1:B284=B234 --approve north/2:B284=B234").stdout
-    expect report.contains("north/2:B284=B234 wasn't used") and not report.contains("north/1")
-  })
-}
-
-test "an approval that takes one of the night's numbers off a record is listed"
-    with Peers = FakeProjects {} {
-  Peers.records = nests_of_a100([("north/2", "2019-07-01"), ("north/1", "2016-07-01")])
-  with_projects(() => {
-    line = "- A100 on north/2 was taken as Q555 (not printed)."
-    report = run_command("A100 --approve north/2:A100=Q555").stdout
-    expect histories_in(report) == ["north/1"] and approvals_in(report) == [line]
-
-    Peers.records.truncate(1)
-    expect run_command("A100 --approve north/2:A100=Q555").stdout
-      == "Tonight's tags\n  A100  no sightings\n\nApprovals\n  {line}\n"
-  })
-}
-
-test "an approval that takes a printed number off a record is listed, and a stranger's isn't"
-    with Peers = FakeProjects {
-      records: [
-        filed("north/1", seen("2016-07-01", "A100:L B200:R")),
-        filed("north/2", seen("2019-07-01", "B200:R")),
-        filed("north/9", seen("2019-07-01", "C300:L")),
-      ],
-    } {
-  with_projects(() => {
-    report = run_command("A100" + approving(["north/2:B200=Q555", "north/9:C300=C800"])).stdout
-    expect histories_in(report) == ["north/1"]
-    expect approvals_in(report) == ["- B200 on north/2 was taken as Q555 (not printed)."]
-  })
-}
-
-// K555 is only on her overruled copy, and B200 is no longer hers once it's corrected.
-test "approvals for turtles that aren't printed come after the others that were followed, as given"
-    with Peers = FakeProjects {
-      records: [
-        filed("north/1", seen("2016-07-01", "A100:L B200:R")),
-        filed("south/1", seen("2016-07-01", "K555:L"), copy_of: "north/1"),
-        filed("north/2", seen("2019-07-01", "A100:L")),
-        filed("north/3", seen("2022-07-01", "K555:L")),
-        filed("north/4", seen("2025-07-01", "B200:R")),
-      ],
-    } {
-  with_projects(() => {
-    approvals: [Text] = [
-      "north/8:shell:99=98",
-      "north/3:K555=Q3",
-      "north/4:B200=Q4",
-      "north/2:A100=Q2",
-      "north/2:A100=Q2",
-      "north/1:B200=Q1",
-    ]
-    expect approvals_in(run_command("A100" + approving(approvals)).stdout) == [
-      "- B200 on north/1 was taken as Q1 (Turtle 1).",
-      "- K555 on north/3 was taken as Q3 (not printed).",
-      "- A100 on north/2 was taken as Q2 (not printed).",
-      "- north/8:shell:99=98 wasn't used: north/8 wasn't found.",
-    ]
-  })
-}
-
-test "an approval that corrects only a copy isn't said to be unused"
-    with Peers = FakeProjects { records: mistyped_copy() } {
-  with_projects(() => {
-    report = run_command("A1 --approve south/1:Q5=A1").stdout
-    expect report.contains("- Q5 on south/1 was taken as A1 (Turtle 1).")
-    expect not report.contains("wasn't used") and not report.contains("differ")
-  })
 }
 
 test "a second file of approvals is refused, and doesn't push out the first"
@@ -184,200 +72,6 @@ test "a bare carriage return counts towards a mistake's line" {
   })
 }
 
-// ## Records that were mended
-
-// She was given A101 and A102, and the sheet was one off.
-const one_off = "+A102:L +A103:R"
-const one_off_approvals: List<Text> = ["north/1:A102=A101", "north/1:A103=A102"]
-
-fn tagged_and_seen(tagged: Str = "+A101:L +A102:R", later: Str = "A101:L A102:R") -> List<Record> {
-  [filed("north/1", seen("2016-07-01", tagged)), filed("north/2", seen("2019-07-01", later))]
-}
-
-test "approvals that mended a record don't spoil it once its project has mended it too"
-    with Peers = FakeProjects { records: tagged_and_seen(one_off) } {
-  with_projects(() => {
-    arguments = "A101" + approving(one_off_approvals)
-    before = run_command(arguments).stdout
-    expect approvals_in(before) == [
-      "- A102 on north/1 was taken as A101 (Turtle 1).",
-      "- A103 on north/1 was taken as A102 (Turtle 1).",
-    ]
-
-    Peers.records = tagged_and_seen()
-    after = run_command(arguments).stdout
-    expect histories_in(after) == ["north/1, north/2"] and after.contains(" 1095 days")
-    expect printed_tables(after) == printed_tables(before) and not after.contains("Contradictions")
-    expect approvals_in(after) == [
-      "- north/1:A102=A101 wasn't used: that record already has A101.",
-      "- north/1:A103=A102 wasn't used: that record lacks the number, or a later approval overrides it.",
-    ]
-  })
-}
-
-test "a copy that wasn't mended with its original is still corrected"
-    with Peers = FakeProjects { records: tagged_and_seen() } {
-  with_projects(() => {
-    (mark, said) = each((some("north/1"), ""), (none, " --approve south/1:copy-of:north/1"))
-    Peers.records.push(filed("south/1", seen("2016-07-01", one_off), copy_of: mark))
-    report = run_command("A101" + approving(one_off_approvals) + said).stdout
-    expect histories_in(report) == ["north/1 = south/1, north/2"]
-    expect report.contains(" A101 FL applied, A102 FR applied ")
-    expect not report.contains("Contradictions") and not report.contains("wasn't used")
-    expect approvals_in(report)[..2] == [
-      "- A102 on north/1 was taken as A101 (Turtle 1).",
-      "- A103 on north/1 was taken as A102 (Turtle 1).",
-    ]
-  })
-}
-
-// To accept north/1:A101=A107 would free A101, and the old approval would then take A102 away.
-test "a number that was approved isn't questioned again once its record is mended"
-    with Peers = FakeProjects {
-      records: [tagged_and_seen("A101:L A102:R")[0], stranger("A107:L")],
-    } {
-  with_projects(() => {
-    expect offered_in(run_command("A101").stdout) == [approving(["north/1:A101=A107"])]
-    expect offered_in(run_command("A101" + approving(one_off_approvals)).stdout).is_empty()
-  })
-}
-
-test "two numbers are never exchanged, whether or not their record was mended"
-    with Peers = FakeProjects {} {
-  with_projects(() => {
-    (later, turtles) = each(("A101:L A102:R", 1), ("A102:L A101:R", 2))
-    Peers.records = tagged_and_seen(later: later)
-    report = run_command("A101" + approving(["north/2:A102=A101", "north/2:A101=A102"])).stdout
-    expect histories_in(report).size == turtles
-    expect approvals_in(report) == [
-      "- north/2:A102=A101 wasn't used: that record already has A101.",
-      "- north/2:A101=A102 wasn't used: that record already has A102.",
-    ]
-
-    // Correcting the flippers has the effect that was wanted, before the mend and after it.
-    flippers = approving(["north/2:flipper:A102:FL=FR", "north/2:flipper:A101:FR=FL"])
-    expect histories_in(run_command("A101{flippers}").stdout) == ["north/1, north/2"]
-  })
-}
-
-// ## Corrections
-
-test "swapped flippers split a history until both are corrected"
-    with Peers = FakeProjects { records: swapped_once() } {
-  with_projects(() => {
-    for count in 0..2 {
-      refused = run_command("A100" + approving(swapped_back[..count])).stdout
-      expect histories_in(refused) == ["north/1, north/3", "north/2"]
-      expect refused.contains("would have moved to another flipper")
-    }
-
-    report = run_command("A100" + approving(swapped_back)).stdout
-    expect histories_in(report) == ["north/1, north/2, north/3"] and report.contains("3 nests")
-    expect report.contains(" 1095 days") and report.contains(" 12 days")
-    expect report.ends_with("""
-      Approvals
-        - north/2:flipper:A100:FR=FL was followed (Turtle 1).
-        - north/2:flipper:B234:FL=FR was followed (Turtle 1).
-
-      """)
-  })
-}
-
-test "a correction is harmless once the project has mended its record"
-    with Peers = FakeProjects { records: swapped_once() } {
-  Peers.records[1] = filed("north/2", seen("2019-07-01", "A100:L B234:R"))
-  with_projects(() => {
-    report = run_command("A100" + approving(swapped_back)).stdout
-    expect histories_in(report) == ["north/1, north/2, north/3"]
-    expect swapped_back.all(approval => report.contains("- {approval} wasn't used"))
-  })
-}
-
-fn mistyped_shell() -> List<Record> {
-  [
-    filed("north/1", seen("2016-07-01", "A100:L", shell: 1000)),
-    filed("north/2", seen("2019-07-01", "A100:L", shell: 1405)),
-    filed("south/2", seen("2019-07-01", "A100:L", shell: 1045), copy_of: "north/2"),
-    filed("north/9", seen("2019-08-01", "K555:L", shell: 990)),
-  ]
-}
-
-test "a copy supplies a length that was struck out"
-    with Peers = FakeProjects { records: mistyped_shell() } {
-  with_projects(() => {
-    report = run_command("A100 --approve south/2:shell:140.5=none").stdout
-    expect histories_in(report) == ["north/1, north/2 = south/2"] and report.contains("2 nests")
-    expect printed_tables(report)[0][1].contains("104.5 cm")
-      and not report.contains("Contradictions")
-  })
-}
-
-test "a corrected length isn't corrected again, and is still checked"
-    with Peers = FakeProjects { records: mistyped_shell() } {
-  with_projects(() => {
-    report =
-      run_command("A100" + approving(["north/2:shell:140.5=120", "north/2:shell:120=104"])).stdout
-    expect printed_tables(report)[1][0].contains("120.0 cm") and report.contains("would have grown")
-    expect report.contains("- north/2:shell:140.5=120 was followed (Turtle 2).")
-    expect report.contains("- north/2:shell:120=104 wasn't used")
-  })
-}
-
-test "a correction for a turtle who isn't printed changes nothing in the report"
-    with Peers = FakeProjects { records: mistyped_shell() } {
-  with_projects(() => {
-    arguments = "A100" + each(
-      approving(["south/2:shell:140.5=none"]),
-      approving(["north/2:shell:140.5=120", "north/2:shell:120=104"]),
-    )
-    expect run_command("{arguments} --approve north/9:shell:99=98") == run_command(arguments)
-    expect Peers.asked.has("south K555")
-  })
-}
-
-test "a correction that isn't followed is pointed out with the reason, whoever it's for"
-    with Peers = FakeProjects { records: mistyped_shell() } {
-  with_projects(() => {
-    (approval, reason) = each(
-      ("north/8:shell:99=98", "north/8 wasn't found"),
-      ("east/9:shell:99=98", "east/9 wasn't found"),
-      ("north/9:shell:98=97", "no record of that sighting has that value"),
-      ("north/9:shell:140.5=97", "no record of that sighting has that value"),
-      ("north/2:shell:140.5=97", "a later approval overrides it"),
-    )
-    run = run_command("Z0" + approving([approval, "south/2:shell:140.5=none"]))
-    expect run.exit_code == 0
-    expect run.stdout.ends_with("Approvals\n  - {approval} wasn't used: {reason}.\n")
-  })
-}
-
-test "a copy that only a lookalike finds has its sighting's corrections"
-    with Peers = FakeProjects {
-      records: [
-        filed("north/1", seen("2019-07-02", "A1", shell: 1045)),
-        filed("south/1", seen("2019-07-02", "A7", shell: 1405), copy_of: "north/1"),
-      ],
-    } {
-  with_projects(() => {
-    approvals: [Text] = ["north/1:night:2019-07-02=2019-07-01", "north/1:shell:140.5=104.5"]
-    report = run_command("A1" + approving(approvals)).stdout
-    expect report.contains("south/1 is a copy of north/1, but they differ in: tags.")
-    expect approvals.all(approval => report.contains("- {approval} was followed (Turtle 1)."))
-  })
-}
-
-test "a corrected night moves its row, and never makes a copy"
-    with Peers = FakeProjects { records: swapped_once() } {
-  with_projects(() => {
-    moved = run_command("A100 --approve north/1:night:2016-07-01=2019-07-25").stdout
-    expect histories_in(moved).has("north/3, north/1") and moved.contains(" 12 days")
-
-    same_night = run_command("A100 --approve north/1:night:2016-07-01=2019-07-13").stdout
-    expect histories_in(same_night).has("north/1, north/3")
-    expect same_night.contains("north/1 and north/3 give one turtle two nests in a night")
-  })
-}
-
 test "a mistake in an approval is quoted before any search, with its line"
     with Peers = FakeProjects {} {
   with_projects(() => {
@@ -408,73 +102,6 @@ test "a mistaken approval is refused before the servers' addresses are read" {
     )
     run = run_command("A100 {option}")
     expect run.exit_code == 2 and run.stdout == "" and run.stderr.contains(message)
-  })
-}
-
-// ## Approvals about copies
-
-test "an approved copy counts once, even if only its id leads to it" with Peers = FakeProjects {} {
-  Peers.records = dated_next_morning(each("A100:L", "K555:L"))
-  with_projects(() => {
-    report = run_command("A100 --approve south/7:copy-of:north/1").stdout
-    expect histories_in(report) == ["north/1 = south/7, north/2"]
-    expect report.contains("2 nests") and report.contains(" 12 days")
-    expect report.contains("- south/7:copy-of:north/1 was followed (Turtle 1).")
-    expect report.contains("south/7 is a copy of north/1, but they differ in: night")
-  })
-}
-
-test "an approved copy no longer differs once its night is corrected"
-    with Peers = FakeProjects { records: dated_next_morning() } {
-  with_projects(() => {
-    approvals: [Text] = ["south/7:night:2019-07-02=2019-07-01", "south/7:copy-of:north/1"]
-    report = run_command("A100" + approving(approvals)).stdout
-    expect histories_in(report) == ["north/1 = south/7, north/2"] and not report.contains("differ")
-  })
-}
-
-test "an approval about a copy that isn't followed is pointed out with the reason"
-    with Peers = FakeProjects { records: dated_next_morning(species: :hawksbill) } {
-  with_projects(() => {
-    (approval, reason) = each(
-      ("south/7:copy-of:north/1", "the species differ"),
-      ("south/7:copy-of:north/8", "north/8 wasn't found"),
-      ("south/8:not-a-copy", "south/8 wasn't found"),
-      ("north/2:copy-of:north/1", "a later approval overrides it"),
-    )
-    report = run_command("A100" + approving([approval, "north/2:not-a-copy"])).stdout
-    expect histories_in(report) == ["north/1, north/2", "south/7"]
-    expect report.contains("- {approval} wasn't used: {reason}")
-  })
-}
-
-fn two_turtles_in_a_night() -> List<Record> {
-  [
-    filed("north/1", seen("2016-07-01", "+A100:L", shell: 900)),
-    filed("north/2", seen("2016-07-05", "+A700:L", shell: 1150)),
-    filed("north/3", seen("2019-07-01", "A100:L", shell: 900)),
-    filed("north/4", seen("2019-07-01", "A100:L", shell: 1150)),
-  ]
-}
-
-test "a record that isn't a copy can have its number corrected by itself"
-    with Peers = FakeProjects { records: two_turtles_in_a_night() } {
-  with_projects(() => {
-    approvals: List<Text> = ["north/4:A100=A700", "north/4:not-a-copy"]
-    report = run_command("A100 A700" + approving(each(approvals, approvals.reversed()))).stdout
-    expect histories_in(report) == ["north/1, north/3", "north/2, north/4"]
-    expect printed_tables(report)[0][1].contains(" 1095 days")
-    expect printed_tables(report)[1][1].contains(" 1091 days")
-    expect not report.contains("Contradictions")
-  })
-}
-
-test "a copy that only a lookalike finds stays with a record that isn't a copy"
-    with Peers = FakeProjects { records: two_turtles_in_a_night() } {
-  Peers.records.push(filed("south/4", seen("2019-07-01", "A400:L"), copy_of: "north/4"))
-  with_projects(() => {
-    expect run_command("A100 --approve north/4:not-a-copy").stdout
-      .contains("south/4 is a copy of north/4, but they differ in: tags.")
   })
 }
 

@@ -1,24 +1,20 @@
 // Runs the command on drawn records, copies and approvals, and compares what it prints with the
 // plain model in model.tests.
-import random
 import time { Date }
-import server/scenarios { Peers, run_command }
+import server/scenarios { Peers }
 import ../approval { Approval, parse_approval }
-import ../drawn {
-  drawn_approvals, drawn_records, drawn_versions, numbers, one_of, over_the_year, with_slips,
-}
+import ../drawn { numbers }
 import ../fake_projects { FakeProjects }
-import ../main { with_projects }
 import ../model {
   Visit, adds_nothing, all_numbers, approved_visits, closure, correct, expect_well_linked,
   looks_like_late_copy, looks_swapped, nests_by_season, numbers_of, read_together_elsewhere, row_of,
   shell_and_tags, sources_against, visits_in_evidence, visits_to_print,
 }
 import ../record { Observation, Record, RecordId }
-import ./examples { approving }
 import ./printed { approvals_in, histories_in, offered_in, printed_tables, record_column }
+import ./trials { each_trial }
 
-with scenarios
+with scenarios, Peers = FakeProjects {}
 
 fn expect_rows_to_show(rows: [Text], history: [Visit]) {
   expect history.map(visit => visit.observation().night).is_sorted()
@@ -162,85 +158,62 @@ fn expect_numbers_to_be_told(
 // The model never looks for lookalikes, so this also shows that they change no history.
 test "the histories are those of a plain closure, for drawn records, copies and approvals" (
   seed: u64,
-) with Peers = FakeProjects {} {
-  var rng = random.new(seed)
-  with_projects(() => {
-    for _ in 0..5 {
-      records = drawn_records(edit rng)
-      approvals = drawn_approvals(edit rng, records)
-      night_tags = List<Text>.filled_by(1 + rng.below(2), _ => one_of(edit rng, numbers))
-      Peers.records = records
-      run = run_command((night_tags + approvals.map(one => "--approve {one}")).join(" "))
-      expect run.exit_code == 0
+) {
+  each_trial(seed, count: 5, :ordinary, :one_or_two, (trial, _) => {
+    run = trial.run()
+    expect run.exit_code == 0
 
-      found = closure(records, night_tags, approvals)
-      all_visits = approved_visits(found, approvals)
-      visits = visits_to_print(all_visits, night_tags)
-      tables = printed_tables(run.stdout)
-      expect tables.flat_map(rows => rows.map(row => record_column(row))).sorted()
-        == visits.map(visit => visit.names()).sorted()
+    found = trial.found()
+    all_visits = approved_visits(found, trial.approvals)
+    visits = visits_to_print(all_visits, trial.night_tags)
+    tables = printed_tables(run.stdout)
+    expect tables.flat_map(rows => rows.map(row => record_column(row))).sorted()
+      == visits.map(visit => visit.names()).sorted()
 
-      histories = tables.map(
-        rows => rows.filter_map(
-          row => visits.first_where(visit => visit.names() == record_column(row))
-        )
+    histories = tables.map(
+      rows => rows.filter_map(
+        row => visits.first_where(visit => visit.names() == record_column(row))
       )
-      expect_well_linked(histories.map(history => history.map(visit => visit.observation())))
-      for at, rows in tables { expect_rows_to_show(rows, histories[at]) }
-      expect_tonight_to_be_answered(run.stdout, night_tags, histories)
-      expect_refusals_to_be_told(run.stdout, histories)
-      expect_copies_to_be_shown(run.stdout, visits)
-      strays = records.filter(record => not found.has(record))
-      expect_approvals_to_be_told(run.stdout, approvals, all_visits, histories, strays)
-      expect_numbers_to_be_told(run.stdout, night_tags, approvals, all_visits, histories)
-    }
+    )
+    expect_well_linked(histories.map(history => history.map(visit => visit.observation())))
+    for at, rows in tables { expect_rows_to_show(rows, histories[at]) }
+    expect_tonight_to_be_answered(run.stdout, trial.night_tags, histories)
+    expect_refusals_to_be_told(run.stdout, histories)
+    expect_copies_to_be_shown(run.stdout, visits)
+    strays = trial.records.filter(record => not found.has(record))
+    expect_approvals_to_be_told(run.stdout, trial.approvals, all_visits, histories, strays)
+    expect_numbers_to_be_told(run.stdout, trial.night_tags, trial.approvals, all_visits, histories)
   })
 }
 
 test "whatever a copy contradicts is put down to the record that said it, as in a plain model" (
   seed: u64,
-) with Peers = FakeProjects {} {
-  var rng = random.new(seed)
-  with_projects(() => {
-    for _ in 0..5 {
-      records = drawn_versions(edit rng)
-      approvals = drawn_approvals(edit rng, records)
-      Peers.records = records
-      report = run_command(numbers.join(" ") + approving(approvals.map(one => "{one}"))).stdout
-      expect_copies_to_be_shown(report, approved_visits(records, approvals))
-    }
+) {
+  each_trial(seed, count: 5, :of_one_sighting, :all, (trial, _) => {
+    expect_copies_to_be_shown(trial.run().stdout, approved_visits(trial.records, trial.approvals))
   })
 }
 
 // It takes the report's word for which numbers were changed, and knows no rule for approving them.
 test "a sighting that the written numbers lead to is printed, unless the report says why not" (
   seed: u64,
-) with Peers = FakeProjects {} {
-  var rng = random.new(seed)
-  with_projects(() => {
-    for _ in 0..5 {
-      records = drawn_records(edit rng)
-      approvals = drawn_approvals(edit rng, records)
-      night_tags = List<Text>.filled_by(1 + rng.below(2), _ => one_of(edit rng, numbers))
-      Peers.records = records
-      report = run_command(night_tags.join(" ") + approving(approvals.map(one => "{one}"))).stdout
+) {
+  each_trial(seed, count: 5, :ordinary, :one_or_two, (trial, _) => {
+    report = trial.run().stdout
 
-      others = approvals.filter(approval => approval.change is not :number(_, _))
-      var visits = approved_visits(closure(records, night_tags, approvals), others)
-      for edit visit in visits {
-        ids = visit.records.map(record => record.id)
-        for edit record in visit.records {
-          record.observation.tags.retain(
-            reading => not ids.any(
-              id => report.contains("- {reading.number} on {id} was taken as ")
-            )
-          )
-        }
+    others = trial.approvals.filter(approval => approval.change is not :number(_, _))
+    var visits = approved_visits(trial.found(), others)
+    for edit visit in visits {
+      ids = visit.records.map(record => record.id)
+      for edit record in visit.records {
+        record.observation.tags.retain(
+          reading => not ids.any(id => report.contains("- {reading.number} on {id} was taken as "))
+        )
       }
-
-      printed = printed_tables(report).flat_map(rows => rows.map(row => record_column(row)))
-      for visit in visits_to_print(visits, night_tags) { expect printed.has(visit.names()) }
     }
+
+    printed = printed_tables(report).flat_map(rows => rows.map(row => record_column(row)))
+    for visit in visits_to_print(visits, trial.night_tags) { expect printed.has(visit.names()) }
   })
 }
 
@@ -258,26 +231,17 @@ fn is_swapped(before: Observation, after: Observation) -> Bool {
 
 test "the suggested slips are a plain model's, and each suggestion is followed as printed" (
   seed: u64,
-) with Peers = FakeProjects {} {
-  var rng = random.new(seed)
-  with_projects(() => {
-    drawn = drawn_records(edit rng)
-    records = with_slips(edit rng, drawn)
-    approvals = drawn_approvals(edit rng, records)
-    night_tags = List<Text>.filled_by(3, _ => one_of(edit rng, numbers))
-    arguments = night_tags.join(" ") + approving(approvals.map(one => "{one}"))
-    Peers.records = records
-    report = run_command(arguments).stdout
-
-    found = closure(records, night_tags, approvals)
-    printed = visits_to_print(approved_visits(found, approvals), night_tags)
+) {
+  each_trial(seed, count: 1, :with_slips, :three, (trial, _) => {
+    report = trial.run().stdout
+    printed = visits_to_print(trial.visits(), trial.night_tags)
     for visit in printed {
       id = visit.records[0].id
       expect report.contains(" on {id} may have their flippers swapped")
         == looks_swapped(visit, printed)
       for earlier in printed {
         expect report.contains("--approve {id}:copy-of:{earlier.records[0].id}\n")
-          == looks_like_late_copy(visit, earlier, approvals)
+          == looks_like_late_copy(visit, earlier, trial.approvals)
       }
     }
 
@@ -285,14 +249,14 @@ test "the suggested slips are a plain model's, and each suggestion is followed a
       accepted = offered.trim_prefix(" --approve ")
         .split_text(" --approve ")
         .map(text => parse_approval(text))
-      run = run_command(arguments + offered)
+      run = trial.run(offered)
       expect run.exit_code == 0
         and accepted.all(one => not run.stdout.contains("{one} wasn't used"))
       if accepted[0].change is :number(_, _) { continue }
 
       before = printed.first_where(visit => visit.records[0].id == accepted[0].record)
         else panic("it's printed")
-      after = approved_visits(found, approvals + accepted)
+      after = approved_visits(trial.found(), trial.approvals + accepted)
           .first_where(visit => visit.records.any(record => record.id == accepted[0].record))
         else panic("it was found")
       expect histories_in(run.stdout).any(history => history.contains(after.names()))
@@ -307,47 +271,30 @@ test "the suggested slips are a plain model's, and each suggestion is followed a
 
 test "no number is called misread that a plain model finds with another on a second sighting" (
   seed: u64,
-) with Peers = FakeProjects {} {
-  var rng = random.new(seed)
-  with_projects(() => {
-    for _ in 0..5 {
-      drawn = drawn_records(edit rng)
-      records = with_slips(edit rng, drawn)
-      approvals = drawn_approvals(edit rng, records)
-      night_tags = List<Text>.filled_by(1 + rng.below(2), _ => one_of(edit rng, numbers))
-      Peers.records = records
-      Peers.asked = []
-      run = run_command(night_tags.join(" ") + approving(approvals.map(one => "{one}")))
-      expect run.exit_code == 0
+) {
+  each_trial(seed, count: 5, :with_slips, :one_or_two, (trial, _) => {
+    run = trial.run()
+    expect run.exit_code == 0
 
-      asked = Peers.asked.filter_map(one => "{try one.strip_prefix("north ")}")
-      visits = visits_in_evidence(
-        closure(records, night_tags, approvals),
-        closure(records, asked, approvals),
-        approvals,
-      )
-      for visit in visits {
-        for number in read_together_elsewhere(visit, visits) {
-          expect not run.stdout.contains("- {number} on {visit.records[0].id} may be ")
-        }
+    asked = Peers.asked.filter_map(one => "{try one.strip_prefix("north ")}")
+    visits = visits_in_evidence(
+      trial.found(),
+      closure(trial.records, asked, trial.approvals),
+      trial.approvals,
+    )
+    for visit in visits {
+      for number in read_together_elsewhere(visit, visits) {
+        expect not run.stdout.contains("- {number} on {visit.records[0].id} may be ")
       }
     }
   })
 }
 
-test "the nests by season are a plain model's, and the month changes nothing else" (seed: u64)
-    with Peers = FakeProjects {} {
-  var rng = random.new(seed)
-  with_projects(() => {
-    drawn = drawn_records(edit rng)
-    records = over_the_year(edit rng, with_slips(edit rng, drawn))
-    approvals = drawn_approvals(edit rng, records)
-    night_tags = List<Text>.filled_by(3, _ => one_of(edit rng, numbers))
-    arguments = night_tags.join(" ") + approving(approvals.map(one => "{one}"))
-    Peers.records = records
-    without = run_command(arguments)
+test "the nests by season are a plain model's, and the month changes nothing else" (seed: u64) {
+  each_trial(seed, count: 1, :with_slips_over_the_year, :three, (trial, edit rng) => {
+    without = trial.run()
 
-    visits = approved_visits(closure(records, night_tags, approvals), approvals)
+    visits = trial.visits()
     histories = printed_tables(without.stdout).map(
       rows => rows.map(
         row => visits.first_where(visit => visit.names() == record_column(row))
@@ -356,7 +303,7 @@ test "the nests by season are a plain model's, and the month changes nothing els
     )
     var last_lines = Set<Text>()
     for month in [1, 7, 2 + rng.below(11)] {
-      run = run_command("{arguments} --seasons {month}")
+      run = trial.run(" --seasons {month}")
       expect run.exit_code == without.exit_code and run.stderr == without.stderr
       expect run.stdout == "{without.stdout}\n{nests_by_season(histories, month)}"
       last_lines.add(run.stdout.lines().last() else panic("there's a report"))

@@ -1,13 +1,13 @@
 // What a data sheet writes for a bare flipper.
-import random
 import server/scenarios { Peers, run_command }
-import ../drawn { drawn_approvals, drawn_placeholders, drawn_records, numbers, placeholder_numbers }
+import ../drawn { drawn_placeholders, placeholder_numbers }
 import ../fake_projects { FakeProjects, Placeholder, SentTag }
 import ../main { with_projects }
 import ../record { Record }
 import ../samples { filed, id_of, seen }
 import ../tag { Tag }
 import ./printed { histories_in }
+import ./trials { each_trial }
 
 with scenarios
 
@@ -73,21 +73,15 @@ test "a placeholder isn't searched for or guessed as a lookalike"
 
 test "adding placeholders to any records changes nothing that's asked or printed" (seed: u64)
     with Peers = FakeProjects {} {
-  var rng = random.new(seed)
-  with_projects(() => {
-    records = drawn_records(edit rng)
-    approvals = drawn_approvals(edit rng, records).map(one => "--approve {one}")
-    arguments = ([numbers[rng.below(numbers.size)], "008"] + approvals).join(" ")
-    Peers.records = records
-
+  each_trial(seed, count: 1, :ordinary, :one_and("008"), (trial, edit rng) => {
     // The warning about an unreadable record has to stay the same too.
     if rng.below(3) == 0 { Peers.misspelled = ("front_right", "right") }
-    without = run_command(arguments)
+    without = trial.run()
     asked = Peers.asked.sorted()
 
     Peers.asked = []
-    Peers.placeholders = drawn_placeholders(edit rng, records)
-    expect run_command(arguments) == without and Peers.asked.sorted() == asked
+    Peers.placeholders = drawn_placeholders(edit rng, trial.records)
+    expect trial.run() == without and Peers.asked.sorted() == asked
   })
 }
 

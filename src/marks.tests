@@ -1,14 +1,13 @@
 import random { Rng }
-import ./approval { parse_approvals }
 import ./drawn { drawn_marks, drawn_records, one_of }
 import ./model { approved_visits }
 import ./record { Species }
-import ./samples { filed, seen }
+import ./samples { filed, given, seen }
 import ./sighting { sightings_of }
 
 // Names each sighting's records, and then the approvals that were refused.
 fn settled(records: [Record], approvals: Str) -> Text {
-  verdicts = copy_verdicts(records, parse_approvals(approvals.replace(" ", "\n")))
+  verdicts = copy_verdicts(records, given(approvals))
   sightings = sightings_of(remarked(records, verdicts.followed))
   names = sightings.map(sighting => sighting.record_ids().map(id => "{id}").join("="))
   (names + verdicts.refused.map(approval => "({approval})")).join(" ")

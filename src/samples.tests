@@ -1,5 +1,6 @@
 // Short ways to write the records that the tests use.
 import time { Date }
+import ./approval { Approval, parse_approval }
 import ./record { Activity, Flipper, Millimeters, Observation, Reading, Record, RecordId, Species }
 import ./sighting { Sighting }
 import ./tag { Tag }
@@ -51,6 +52,9 @@ pub fn id_of(name: Str) -> RecordId {
 pub fn filed(name: Str, observation: Observation, copy_of: Str? = none) -> Record {
   Record { id: id_of(name), copy_of: copy_of.map(original => id_of(original)), observation }
 }
+
+// Reads approvals that have spaces between them, such as "n/1:B8=B3 n/2:not-a-copy".
+pub fn given(approvals: Str) -> List<Approval> { approvals.words().map(one => parse_approval(one)) }
 
 // Makes a sighting of each, named north/0, north/1 and so on.
 pub fn numbered(observations: [Observation]) -> List<Sighting> {

@@ -1,11 +1,10 @@
-import ./approval { parse_approvals }
 import ./correction { corrected }
 import ./marks { copy_verdicts, remarked }
-import ./samples { filed, seen }
+import ./samples { filed, given, seen }
 import ./sighting { sightings_of }
 
 fn swaps(records: [Record], approvals: Str = "") -> Text {
-  approved = parse_approvals(approvals.replace(" ", "\n"))
+  approved = given(approvals)
   printed = sightings_of(records).map(sighting => corrected(sighting, approved))
   found = swapped_flippers(printed, Map.of(records, record => (record.id, record)))
   found.flat_map(swap => swap.corrections).map(approval => "{approval}").join(" ")
@@ -57,7 +56,7 @@ test "a swap names each number and flipper as it was written" {
 
 fn late(others: [Record], approvals: Str = "") -> Text {
   records = [filed("n/1", seen("2019-12-31", "A B"))] + others
-  approved = parse_approvals(approvals.replace(" ", "\n"))
+  approved = given(approvals)
   verdicts = copy_verdicts(records, approved)
   printed = sightings_of(remarked(records, verdicts.followed)).map(one => corrected(one, approved))
   found = late_copies(printed, Map.of(records, record => (record.id, record)), verdicts)

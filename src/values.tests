@@ -1,7 +1,6 @@
-import ./approval { parse_approvals }
 import ./correction { corrected }
 import ./model { row_of }
-import ./samples { filed, seen }
+import ./samples { filed, given, seen }
 import ./sighting { sightings_of }
 
 // Returns what the sighting says, and then what its copy does.
@@ -10,7 +9,7 @@ fn rows_after(approvals: Str) -> Text {
     filed("n/1", seen("2019-07-02", "+A1:L B8:R", species: none, shell: 1405, beach: "N")),
     filed("s/9", seen("2019-07-02", "A1:R B8:R", species: none, shell: 1045, beach: "N"), "n/1"),
   ]
-  sighting = corrected(sightings_of(records)[0], parse_approvals(approvals.replace(" ", "\n")))
+  sighting = corrected(sightings_of(records)[0], given(approvals))
   row_of(sighting.id, sighting.observation)
     + " | "
     + row_of(records[1].id, sighting.copies[0].observation)

@@ -1,25 +1,14 @@
 #!/usr/bin/env python3
 # Runs README.md's examples with the built program, over a real socket.
-import os
 import pathlib
-import subprocess
 import sys
 
 sys.dont_write_bytecode = True
-sys.path.insert(0, str(pathlib.Path(__file__).resolve().parent.parent / "demo"))
-import serve
+from program import serve, turtles
 
-serve.start(int(os.environ["PORT"]), serve.demo_projects())
-url = os.environ["URL"].rstrip("/")
+server = serve.start(0, serve.demo_projects())
 
-
-def turtles(*arguments, partner="south"):
-    settings = {"HOME_PROJECT_URL": f"{url}/north", "PARTNER_PROJECT_URL": f"{url}/{partner}"}
-    command = [os.environ["PROGRAM"], *arguments]
-    return subprocess.run(command, env={**os.environ, **settings}, capture_output=True, text=True)
-
-
-run = turtles("NT5561", "NT4915", "PS7179")
+run = turtles(server, "NT5561", "NT4915", "PS7179")
 assert run.returncode == 0, run
 for line in [
     "Turtle 1: green turtle, 5 nests, tagged CR4102, CR4103, NT2207, PS7719, NT5561\n",
@@ -33,10 +22,10 @@ for line in [
 
 pathlib.Path("approved.txt").write_text("north/610:CR1284=CR1234\n")
 for option in [["--approve", "north/610:CR1284=CR1234"], ["--approvals", "approved.txt"]]:
-    run = turtles("NT4915", *option)
+    run = turtles(server, "NT4915", *option)
     assert run.returncode == 0 and "3 nests, tagged CR1233, CR1234, NT3340, NT4915\n" in run.stdout, run
 
-run = turtles("NT5561", "--seasons", "1")
+run = turtles(server, "NT5561", "--seasons", "1")
 assert run.returncode == 0 and run.stdout.endswith("""
 Nests by season
   Turtle 1, 2016: 1 nest (south 1)
@@ -47,5 +36,5 @@ Nests by season
   In all: 6 nests (north 3, south 3)
 """), run
 
-run = turtles("NT4915", partner="nowhere")
+run = turtles(server, "NT4915", partner="nowhere")
 assert (run.returncode, run.stdout) == (3, ""), run

@@ -2,9 +2,11 @@
 # Runs the built program against servers that send no Content-Length, which the fake ones can't do.
 import http.server
 import json
-import os
-import subprocess
+import sys
 import threading
+
+sys.dont_write_bytecode = True
+from program import turtles
 
 RECORD = {"id": "1", "night": "2019-07-01", "beach": "Playa Norte", "activity": "nest",
           "species": "green", "tags": [{"number": "A100", "flipper": "front_left"}]}
@@ -43,10 +45,7 @@ def run_with(drops, error=None, chunk=None):
 
     server = http.server.ThreadingHTTPServer(("127.0.0.1", 0), Handler)
     threading.Thread(target=server.serve_forever, daemon=True).start()
-    url = f"http://127.0.0.1:{server.server_port}"
-    settings = {"HOME_PROJECT_URL": f"{url}/north", "PARTNER_PROJECT_URL": f"{url}/south"}
-    run = subprocess.run([os.environ["PROGRAM"], "A100"], env={**os.environ, **settings},
-                         capture_output=True, text=True, timeout=60)
+    run = turtles(server, "A100", timeout=60)
     server.shutdown()
     return run.returncode, run.stdout, tries
 

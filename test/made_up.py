@@ -1,17 +1,11 @@
 # Makes up decades of records, where it's known which turtle is which, and runs the built program on them.
 import datetime
 import itertools
-import os
-import pathlib
 import random
 import re
-import subprocess
-import sys
 import time
 
-sys.dont_write_bytecode = True
-sys.path.insert(0, str(pathlib.Path(__file__).resolve().parent.parent / "demo"))
-import serve
+from program import serve, turtles
 
 TURTLES = 20_000
 MET_TONIGHT = 200
@@ -68,11 +62,9 @@ def population(misread_rate):
 
 def report(projects, arguments):
     server = serve.start(0, projects)
-    url = f"http://127.0.0.1:{server.server_port}"
-    settings = {"HOME_PROJECT_URL": f"{url}/north", "PARTNER_PROJECT_URL": f"{url}/south"}
     start = time.monotonic()
-    run = subprocess.run([os.environ["PROGRAM"], *arguments], env={**os.environ, **settings},
-                         stdout=subprocess.PIPE, text=True, check=True, timeout=120)
+    run = turtles(server, *arguments)
+    assert run.returncode == 0, (run.returncode, run.stderr)
     print(f"{sum(map(len, projects.values()))} records, {len(arguments)} arguments: {time.monotonic() - start:.1f} s")
     server.shutdown()
     return run.stdout

@@ -35,6 +35,21 @@ test "a bad command line or a missing address is refused before any search"
   })
 }
 
+test "the numbers and the approvals are checked before the servers' addresses are read" {
+  scenarios.run(main, autostart: false, () => {
+    write_file("approved.txt", "\u{feff}north/1:b-284=B 234\n\n   north/2:A100=A100   # cancelled")
+    write_file("more.txt", "north/4:not-a-copy\n")
+    (arguments, message) = each(
+      ("A100 'AB12?4'", "isn't a tag number"),
+      ("A100 --approvals approved.txt --approvals more.txt", "twice"),
+      ("A100 --approve north/1:flipper:A100:none=FL", "north/1:flipper:A100:none=FL"),
+      ("'a-1 00' --approvals approved.txt", "HOME_PROJECT_URL"),
+    )
+    run = run_command(arguments)
+    expect run.exit_code == 2 and run.stdout == "" and run.stderr.contains(message)
+  })
+}
+
 test "a placeholder from the user is refused before any search" with Peers = FakeProjects {} {
   with_projects(() => {
     write_file("approved.txt", "north/1:B284=B234\nnorth/2:0=B234  # the sheet has it\n")

@@ -4,7 +4,8 @@ import ../fake_projects { FakeProjects }
 import ../main { with_projects }
 import ../record { Observation, Record, Species }
 import ../samples { filed, seen }
-import ./examples { nests_of_a100 }
+import ./examples { approving, nests_of_a100 }
+import ./printed { histories_in }
 
 with scenarios
 
@@ -186,5 +187,30 @@ test "a copy that only a lookalike finds is told of what its own sighting's copi
       "- south/2 is a copy of north/1, but they differ in: species, shell, tags. north/1 was used. "
         + "The species is from south/1. The shell is from south/1.",
     ]
+  })
+}
+
+test "a copy that only a lookalike finds is set against its sighting as that was corrected"
+    with Peers = FakeProjects {} {
+  Peers.records = with_copies([
+    seen("2019-07-02", "A100:L", shell: 1400),
+    seen("2019-07-02", "A100:L", shell: 1040),
+    seen("2019-07-02", "A700:L", shell: 1200),
+  ])
+  with_projects(() => {
+    approvals: [Text] = ["north/1:shell:140=none", "north/1:night:2019-07-02=2019-07-01"]
+    report = run_command("A100" + approving(approvals)).stdout
+    expect histories_in(report) == ["north/1 = south/1"]
+    expect report.ends_with("""
+      Approvals
+        - north/1:night:2019-07-02=2019-07-01 was followed (Turtle 1).
+        - north/1:shell:140=none was followed (Turtle 1).
+
+      Contradictions for the projects to review
+        - south/2 is a copy of north/1, but they differ in: shell, tags. north/1 was used. The shell is from south/1.
+            north/1  2019-07-01  nest  Playa Norte  green turtle  104.0 cm  A100 FL
+            south/2  2019-07-01  nest  Playa Norte  green turtle  120.0 cm  A700 FL
+
+      """)
   })
 }

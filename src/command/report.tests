@@ -4,7 +4,8 @@ import ../fake_projects { FakeProjects }
 import ../main { with_projects }
 import ../record { Record }
 import ../samples { filed, seen }
-import ./examples { wanderer }
+import ./examples { approving, wanderer }
+import ./printed { histories_in }
 
 with scenarios
 
@@ -37,6 +38,39 @@ test "each contradiction is printed with the records that show it"
   with_projects(() => {
     run = run_command("B2")
     expect run.exit_code == 0 and run.stdout.bytes == muddled_report
+  })
+}
+
+test "the approvals are listed by sighting, then those about copies, then each that wasn't used"
+    with Peers = FakeProjects {
+      records: [
+        filed("north/1", seen("2016-07-01", "A100:L", shell: 1400)),
+        filed("north/2", seen("2019-07-01", "A100:L B284:R", activity: :crawl)),
+        filed("south/2", seen("2019-07-01", "A100:L B284:R")),
+      ],
+    } {
+  with_projects(() => {
+    approvals: [Text] = [
+      "north/9:B284=B234",
+      "south/2:copy-of:north/2",
+      "north/2:activity:crawl=nest",
+      "north/2:B284=B234",
+      "north/1:shell:140=100",
+      "north/1:shell:140=100",
+      "north/9:B284=B234",
+    ]
+    report = run_command("A100" + approving(approvals)).stdout
+    expect histories_in(report).size == 1 and report.contains("2 nests")
+    expect report.ends_with("""
+      Approvals
+        - north/1:shell:140=100 was followed (Turtle 1).
+        - B284 on north/2 was taken as B234 (Turtle 1).
+        - north/2:activity:crawl=nest was followed (Turtle 1).
+        - south/2:copy-of:north/2 was followed (Turtle 1).
+        - north/9:B284=B234 wasn't used: that record lacks the number, or a later approval overrides it.
+        - north/9:B284=B234 wasn't used: that record lacks the number, or a later approval overrides it.
+
+      """)
   })
 }
 

@@ -2,7 +2,7 @@
 import server/scenarios { Peers, run_command }
 import ../fake_projects { FakeProjects }
 import ../main { with_projects }
-import ../samples { filed, seen }
+import ../samples { date, filed, seen }
 import ./examples { approving, nests_of_a100 }
 import ./printed { season_lines_in }
 
@@ -128,5 +128,19 @@ test "the earliest and the latest nights have their seasons" with Peers = FakePr
       "Turtle 1, 9999/10000: 1 nest (north 1)",
       "In all: 2 nests (north 2)",
     ]
+  })
+}
+
+test "a thousand nests have a comma in her heading, and none in the last line"
+    with Peers = FakeProjects {} {
+  Peers.records = List.filled_by(1000, week => {
+    night = date("1990-01-01").plus_days(7 * week) else panic("that's a real date")
+    filed("north/{week}", seen("{night}", "A100:L"))
+  })
+
+  with_projects(() => {
+    report = run_command("A100 --seasons 1").stdout
+    expect report.contains("\nTurtle 1: green turtle, 1,000 nests, tagged A100\n")
+    expect report.ends_with("\n  In all: 1000 nests (north 1000)\n")
   })
 }

@@ -100,6 +100,22 @@ test "swapped flippers are suggested if they're outvoted among the printed sight
   })
 }
 
+test "a swap names a flipper that a copy supplied as that copy wrote it"
+    with Peers = FakeProjects { records: swapped_once() } {
+  Peers.records[1] = filed("north/2", seen("2019-07-01", "A100:R B284"))
+  Peers.records.push(filed("south/2", seen("2019-07-01", "A100 B284:L"), copy_of: "north/2"))
+  with_projects(() => {
+    report = run_command("A100 --approve north/2:B284=B234").stdout
+    expect histories_in(report).size == 2
+    expect report.ends_with("""
+      Likely misreadings (not applied)
+        - A100 and B234 on north/2 may have their flippers swapped: 4 readings have them the other way around, and 2 this way.
+            To accept: --approve north/2:flipper:A100:FR=FL --approve north/2:flipper:B284:FL=FR
+
+      """)
+  })
+}
+
 test "a copy dated next morning is suggested, and joins nothing" with Peers = FakeProjects {} {
   with_projects(() => {
     Peers.records = dated_next_morning()

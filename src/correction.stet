@@ -28,9 +28,9 @@ spec fn has_same_records(after: Sighting, before: Sighting) -> Bool {
 pub fn corrected(sighting: Sighting, approvals: [Approval]) -> Sighting {
   claim has_same_records(result, sighting)
 
-  mended = with_values_corrected(sighting, approvals)
-  finished = with_numbers_corrected(mended, approvals)
-  Sighting { ..finished, approved: finished.approved + mended.approved }
+  with_values = with_values_corrected(sighting, approvals)
+  finished = with_numbers_corrected(with_values, approvals)
+  Sighting { ..finished, approved: finished.approved + with_values.approved }
 }
 
 spec fn is_approved(approvals: [Approval], sighting: Sighting, written: Tag, meant: Tag) -> Bool {

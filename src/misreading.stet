@@ -138,8 +138,8 @@ fn suggestions_for(
           continue
         }
 
-        mended = with_numbers_corrected(sighting, [approval])
-        if would_fit(mended, effect, history, histories[wearer]) {
+        as_meant = with_numbers_corrected(sighting, [approval])
+        if would_fit(as_meant, effect, history, histories[wearer]) {
           found.push(Suggestion {
             record: sighting.id,
             written: reading.number,
@@ -148,7 +148,7 @@ fn suggestions_for(
             wearer,
             effect,
             is_backed: not backing.is_empty(),
-            is_certain: not is_contested(mended, effect, histories, wearers, turtle, wearer),
+            is_certain: not is_contested(as_meant, effect, histories, wearers, turtle, wearer),
           })
         }
       }

@@ -48,10 +48,10 @@ pub fn nearby(known: Turtles, search: Search, marks: [Approval], approvals: [App
       copies: sighting.copies.map(other => search.records[other.id]) + strays,
     }
 
-    mended =
+    corrected =
       with_values_corrected(as_written, approvals.filter(one => sighting.has_record(one.record)))
-    strays = copy mended.copies[sighting.copies.size..]
-    approved += mended.approved
+    strays = copy corrected.copies[sighting.copies.size..]
+    approved += corrected.approved
   }
 
   sightings.sort_by(sighting => (sighting.observation.night, sighting.id))

@@ -3,7 +3,7 @@ import ./history { History }
 import ./record { Record, RecordId }
 import ./sighting { Sighting }
 import ./tag { Tag }
-import ./values { mended }
+import ./values { corrected_observation }
 
 // A flipper goes by its number as approved.
 pub type Supplied = species | shell | flipper(Tag)
@@ -43,7 +43,7 @@ pub fn sources_of(
 fn own_words(sighting: Sighting, records: Map<RecordId, Record>) -> List<Record> {
   sighting.record_ids().map(id => Record {
     ..records[id],
-    observation: mended(records[id].observation, sighting.approved),
+    observation: corrected_observation(records[id].observation, sighting.approved),
   })
 }
 

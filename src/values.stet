@@ -51,17 +51,19 @@ spec fn is_as_approved(written: Value, now: Value, approvals: [Approval]) -> Boo
     }
 }
 
-spec fn is_mended(before: Observation, after: Observation, approvals: [Approval]) -> Bool {
+spec fn is_corrected(before: Observation, after: Observation, approvals: [Approval]) -> Bool {
   after.beach == before.beach
     and after.species == before.species
     and is_as_approved(:night(before.night), :night(after.night), approvals)
     and is_as_approved(:activity(before.activity), :activity(after.activity), approvals)
     and is_as_approved(:shell(before.shell), :shell(after.shell), approvals)
     and after.tags.size == before.tags.size
-    and every at, reading in before.tags { is_mended_reading(reading, after.tags[at], approvals) }
+    and every at, reading in before.tags {
+      is_corrected_reading(reading, after.tags[at], approvals)
+    }
 }
 
-spec fn is_mended_reading(before: Reading, after: Reading, approvals: [Approval]) -> Bool {
+spec fn is_corrected_reading(before: Reading, after: Reading, approvals: [Approval]) -> Bool {
   tag = before.number
   after.number == tag
     and is_as_approved(:flipper(tag, before.flipper), :flipper(tag, after.flipper), approvals)
@@ -73,21 +75,24 @@ pub fn with_values_corrected(sighting: Sighting, approvals: [Approval]) -> Sight
   spec naming_it = approvals.filter(approval => sighting.has_record(approval.record))
   claim result.id == sighting.id and result.copies.size == sighting.copies.size
   claim any standing: Observation {
-    is_mended(sighting.observation, standing, naming_it) and only_gaps_are_filled(standing, result)
+    is_corrected(sighting.observation, standing, naming_it)
+      and only_gaps_are_filled(standing, result)
   }
 
   claim every at, other in sighting.copies {
     result.copies[at].id == other.id
-      and is_mended(other.observation, result.copies[at].observation, naming_it)
+      and is_corrected(other.observation, result.copies[at].observation, naming_it)
   }
 
   own = approvals.filter(approval => sighting.has_record(approval.record))
-  copies =
-    sighting.copies.map(other => Record { ..other, observation: mended(other.observation, own) })
+  copies = sighting.copies.map(other => Record {
+    ..other,
+    observation: corrected_observation(other.observation, own),
+  })
 
   said = values_of(sighting.observation)
     + sighting.copies.flat_map(other => values_of(other.observation))
-  standing = mended(sighting.observation, own)
+  standing = corrected_observation(sighting.observation, own)
   finished = Sighting {
     id: sighting.id,
     observation: filled_in(standing, copies),
@@ -95,7 +100,7 @@ pub fn with_values_corrected(sighting: Sighting, approvals: [Approval]) -> Sight
     approved: Set.of(said).keys().filter_map(value => correction_of(value, own)),
   }
 
-  prove is_mended(sighting.observation, standing, naming_it)
+  prove is_corrected(sighting.observation, standing, naming_it)
   prove only_gaps_are_filled(standing, finished)
   finished
 }
@@ -111,8 +116,8 @@ fn values_of(observation: Observation) -> List<Value> {
     + observation.tags.map(reading => Value.event(reading.number, reading.event))
 }
 
-pub fn mended(observation: Observation, approvals: [Approval]) -> Observation {
-  claim is_mended(observation, result, approvals)
+pub fn corrected_observation(observation: Observation, approvals: [Approval]) -> Observation {
+  claim is_corrected(observation, result, approvals)
 
   night = correction_of(:night(observation.night), approvals)?.change
   activity = correction_of(:activity(observation.activity), approvals)?.change
@@ -122,12 +127,12 @@ pub fn mended(observation: Observation, approvals: [Approval]) -> Observation {
     night: if night is some(:night(_, meant)) { meant } else { observation.night },
     activity: if activity is some(:activity(_, meant)) { meant } else { observation.activity },
     shell: if shell is some(:shell(_, meant)) { meant } else { observation.shell },
-    tags: observation.tags.map(reading => mended_reading(reading, approvals)),
+    tags: observation.tags.map(reading => corrected_reading(reading, approvals)),
   }
 }
 
-fn mended_reading(reading: Reading, approvals: [Approval]) -> Reading {
-  claim is_mended_reading(reading, result, approvals)
+fn corrected_reading(reading: Reading, approvals: [Approval]) -> Reading {
+  claim is_corrected_reading(reading, result, approvals)
 
   flipper = correction_of(:flipper(reading.number, reading.flipper), approvals)?.change
   event = correction_of(:event(reading.number, reading.event), approvals)?.change

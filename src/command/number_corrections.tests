@@ -128,7 +128,7 @@ fn tagged_and_seen(tagged: Str = "+A101:L +A102:R", later: Str = "A101:L A102:R"
   [filed("north/1", seen("2016-07-01", tagged)), filed("north/2", seen("2019-07-01", later))]
 }
 
-test "approvals that mended a record don't spoil it once its project has mended it too"
+test "approvals that corrected a record don't spoil it once its project has mended it too"
     with Peers = FakeProjects { records: tagged_and_seen(one_off) } {
   with_projects(() => {
     arguments = "A101" + approving(one_off_approvals)

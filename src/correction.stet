@@ -1,10 +1,10 @@
-// Applies the user's approvals. This is the only code that changes a number, and it knows nothing
-// of suggestions.
+// Applies the approvals that end in WRITTEN=MEANT. A record is "corrected" by those, for one run.
+// It's only "mended" once its project has fixed it on the server.
 import ./approval { Approval }
-import ./record { Observation, Reading, Record, RecordId }
+import ./number_correction { with_numbers_corrected }
+import ./record { RecordId }
 import ./sighting { Sighting }
-import ./tag { Tag }
-import ./values { with_values_corrected }
+import ./value_correction { with_values_corrected }
 
 // A file may have thousands of approvals, so each sighting is only given its own, in their order.
 pub fn all_corrected(sightings: [Sighting], approvals: [Approval]) -> List<Sighting> {
@@ -19,11 +19,6 @@ pub fn all_corrected(sightings: [Sighting], approvals: [Approval]) -> List<Sight
   })
 }
 
-spec fn has_same_records(after: Sighting, before: Sighting) -> Bool {
-  (every id: RecordId { after.has_record(id) == before.has_record(id) })
-    and if before.names_each_record_once() { after.names_each_record_once() }
-}
-
 // The values go first, since their corrections name each tag by its number as it was written.
 pub fn corrected(sighting: Sighting, approvals: [Approval]) -> Sighting {
   claim has_same_records(result, sighting)
@@ -33,257 +28,7 @@ pub fn corrected(sighting: Sighting, approvals: [Approval]) -> Sighting {
   Sighting { ..finished, approved: finished.approved + with_values.approved }
 }
 
-spec fn is_approved(approvals: [Approval], sighting: Sighting, written: Tag, meant: Tag) -> Bool {
-  any approval in approvals {
-    approval.change == :number(written, meant)
-      and (approval.record == sighting.id
-        or any other in sighting.copies { approval.record == other.id })
-  }
-}
-
-// One of the sighting's records has been corrected, by the approvals in `followed`.
-spec fn is_corrected(
-  before: Observation,
-  after: Observation,
-  sighting: Sighting,
-  approvals: [Approval],
-  followed: [Approval],
-) -> Bool {
-  after == Observation { ..before, tags: after.tags }
-    and after.tags.size == before.tags.size
-    and every at, reading in before.tags {
-      (written, meant) = (reading.number, after.tags[at].number)
-      after.tags[at] == Reading { ..reading, number: meant }
-        // **No change without approval,** which has to name this sighting and both numbers.
-        and (meant == written or is_approved(approvals, sighting, written, meant))
-        // **No change in secret.** The user is told of those that were followed.
-        and (meant == written or is_approved(followed, sighting, written, meant))
-        // **No number is doubled** that the record already has, and keeps.
-        and (meant == written or not keeps(meant, before, after))
-        // **No approval is ignored,** unless another one for the same reading is followed, or one
-        // of them asks for a number that the record keeps.
-        and every approval in approvals {
-          if approval.change is :number(_, asked)
-              and is_approved(approvals, sighting, written, asked) {
-            is_approved(approvals, sighting, written, meant) or any kept in before.tags {
-              keeps(kept.number, before, after)
-                and is_approved(approvals, sighting, written, kept.number)
-            }
-          }
-        }
-    }
-}
-
-spec fn keeps(number: Tag, before: Observation, after: Observation) -> Bool {
-  any at, reading in before.tags {
-    reading.number == number and after.tags.get(at)?.number == number
-  }
-}
-
-pub fn with_numbers_corrected(sighting: Sighting, approvals: [Approval]) -> Sighting {
-  claim result.id == sighting.id and result.copies.size == sighting.copies.size
-  claim is_corrected(sighting.observation, result.observation, sighting, approvals, result.approved)
-  claim every at, other in sighting.copies {
-    result.copies[at].id == other.id
-      and is_corrected(
-        other.observation,
-        result.copies[at].observation,
-        sighting,
-        approvals,
-        result.approved,
-      )
-  }
-
-  claim every approval in result.approved {
-    approvals.has(approval)
-      and sighting.has_record(approval.record)
-      and approval.change is :number(written, _)
-      and sighting.mentions(written)
-  }
-
-  own = approvals.filter(approval => sighting.has_record(approval.record))
-  followed = approvals_followed(sighting, own)
-  proof corrects(sighting.observation, sighting, approvals, own, followed)
-
-  Sighting {
-    id: sighting.id,
-    observation: renumbered(sighting.observation, own),
-    copies: sighting.copies.map(other => Record {
-      ..other,
-      observation: renumbered(other.observation, own),
-    }),
-    approved: followed,
-    held_back: approvals_of(sighting.numbers_in_any_record(), own)
-      .filter(one => not followed.has(one)),
-  }
-}
-
-fn approvals_followed(sighting: Sighting, approvals: [Approval]) -> List<Approval> {
-  claim every approval in result {
-    approvals.has(approval)
-      and approval.change is :number(written, _)
-      and sighting.mentions(written)
-  }
-
-  claim lists_each_change(result, sighting.observation, approvals)
-  claim every other in sighting.copies { lists_each_change(result, other.observation, approvals) }
-
-  changed = numbers_to_change(sighting.observation, approvals)
-    + sighting.copies.flat_map(other => numbers_to_change(other.observation, approvals))
-  approvals_of(sighting.numbers_in_any_record().filter(number => changed.has(number)), approvals)
-}
-
-spec fn lists_each_change(
-  followed: [Approval],
-  record: Observation,
-  approvals: [Approval],
-) -> Bool {
-  every number in numbers_to_change(record, approvals) {
-    approval_of(number, approvals) is some(approval) and followed.has(approval)
-  }
-}
-
-// `own` gives a meaning to just those numbers that have an approval for this sighting.
-spec fn is_read_from(own: [Approval], approvals: [Approval], sighting: Sighting) -> Bool {
-  every written: Tag {
-    if meant_by(written, own) is some(meant) {
-      is_approved(approvals, sighting, written, meant)
-    } else {
-      every meant: Tag { not is_approved(approvals, sighting, written, meant) }
-    }
-  }
-}
-
-proof fn corrects(
-  record: Observation,
-  sighting: Sighting,
-  approvals: [Approval],
-  own: [Approval],
-  followed: [Approval],
-) {
-  require is_read_from(own, approvals, sighting), lists_each_change(followed, record, own)
-  require every approval in own { sighting.has_record(approval.record) }
-  claim is_corrected(record, renumbered(record, own), sighting, approvals, followed)
-}
-
-// **A mend is final.** Once a record has the numbers that its approvals gave it, they don't change
-// it again. That can't be said if it gained a number that has an approval of its own, since it then
-// looks like a record that was never mended.
-pub proof fn a_mend_is_final(written: Observation, mended: Observation, approvals: [Approval]) {
-  claim if have_same_numbers(renumbered(written, approvals), mended)
-      and every reading in mended.tags {
-        written.has_number(reading.number) or approval_of(reading.number, approvals) is none
-      } {
-    renumbered(mended, approvals) == mended
-  } by {
-    // Each approval that still applies finds its MEANT there, so none can go first.
-    prove every reading in mended.tags {
-      if meant_by(reading.number, approvals) is some(meant) { mended.has_number(meant) }
-    }
-  }
-}
-
-spec fn have_same_numbers(a: Observation, b: Observation) -> Bool {
-  every number: Tag { a.has_number(number) == b.has_number(number) }
-}
-
-spec fn is_renumbered(before: Observation, after: Observation, approvals: [Approval]) -> Bool {
-  after == Observation { ..before, tags: after.tags }
-    and after.tags.size == before.tags.size
-    and every at, reading in before.tags {
-      now = after.tags[at].number
-      after.tags[at] == Reading { ..reading, number: now }
-        and if meant_by(reading.number, approvals) is some(meant)
-            and not keeps(meant, before, after) {
-              now == meant
-            } else {
-              now == reading.number
-            }
-    }
-}
-
-fn renumbered(observation: Observation, approvals: [Approval]) -> Observation {
-  claim is_renumbered(observation, result, approvals)
-  claim every at, reading in observation.tags {
-    (result.tags[at].number != reading.number)
-      == numbers_to_change(observation, approvals).has(reading.number)
-  }
-
-  changed = numbers_to_change(observation, approvals)
-  tags = observation.tags.map(reading => Reading {
-    ..reading,
-    number: if changed.has(reading.number) and meant_by(reading.number, approvals) is some(meant) {
-      meant
-    } else {
-      reading.number
-    },
-  })
-
-  Observation { ..observation, tags }
-}
-
-// A record that already has MEANT may have been mended, so an approval waits until another has
-// changed that number. Those that run in a circle wait for each other, and are never followed.
-fn numbers_to_change(observation: Observation, approvals: [Approval]) -> List<Tag> {
-  claim every number: Tag {
-    result.has(number) == is_free_to_change(number, observation, approvals, result)
-  }
-
-  claim begins_with_a_new_number(result, observation, approvals)
-
-  var changed = List<Tag>()
-  loop {
-    invariant every number in changed { is_free_to_change(number, observation, approvals, changed) }
-    invariant begins_with_a_new_number(changed, observation, approvals)
-
-    next = observation.tags.first_where(
-      reading => meant_by(reading.number, approvals) is some(meant)
-        and not changed.has(reading.number)
-        and (changed.has(meant) or not observation.has_number(meant))
-    ) else return changed
-    changed.push(next.number)
-  }
-}
-
-spec fn is_free_to_change(
-  number: Tag,
-  observation: Observation,
-  approvals: [Approval],
-  changed: [Tag],
-) -> Bool {
-  observation.has_number(number)
-    and meant_by(number, approvals) is some(meant)
-    and meant != number
-    and (changed.has(meant) or not observation.has_number(meant))
-}
-
-// So nothing changes on a record that already has each MEANT.
-spec fn begins_with_a_new_number(
-  changed: [Tag],
-  observation: Observation,
-  approvals: [Approval],
-) -> Bool {
-  changed.size == 0
-    or (meant_by(changed[0], approvals) is some(meant) and not observation.has_number(meant))
-}
-
-fn meant_by(number: Tag, approvals: [Approval]) -> Tag? {
-  if approval_of(number, approvals)?.change is some(:number(_, meant)) { meant } else { none }
-}
-
-fn approvals_of(numbers: [Tag], approvals: [Approval]) -> List<Approval> {
-  claim every approval in result {
-    approvals.has(approval) and approval.change is :number(written, _) and numbers.has(written)
-  }
-
-  claim every number in numbers {
-    if approval_of(number, approvals) is some(approval) { result.has(approval) }
-  }
-
-  Set.of(numbers).keys().filter_map(number => approval_of(number, approvals))
-}
-
-// The last one wins, so that a user can change their mind by adding a line.
-fn approval_of(number: Tag, approvals: [Approval]) -> Approval? {
-  approvals.last_where(approval => approval.change is :number(written, _) and written == number)
+spec fn has_same_records(after: Sighting, before: Sighting) -> Bool {
+  (every id: RecordId { after.has_record(id) == before.has_record(id) })
+    and if before.names_each_record_once() { after.names_each_record_once() }
 }

@@ -1,7 +1,7 @@
 // Suggests numbers that were probably misread. It only reads the turtles, and can't join them.
 import ./approval { Approval }
 import ./conflict { conflict_between, species_agree }
-import ./correction { with_numbers_corrected }
+import ./number_correction { with_numbers_corrected }
 import ./history { History, history_of, wearers_by_number }
 import ./record { RecordId }
 import ./review { disagree }

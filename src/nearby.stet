@@ -6,7 +6,7 @@ import ./record { Record, RecordId }
 import ./search { Search }
 import ./sighting { Sighting, sightings_of }
 import ./turtles { Turtles, link }
-import ./values { with_values_corrected }
+import ./value_correction { with_values_corrected }
 
 pub data Nearby {
   // These are the turtles that were known already, and those that wear a lookalike.

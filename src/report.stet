@@ -20,7 +20,7 @@ import ./slips { late_copies, swapped_flippers }
 import ./sources { Source }
 import ./tag { Tag }
 import ./turtles { Turtles }
-import ./values { Value, written_value }
+import ./value_correction { Value, written_value }
 
 pub data Findings {
   night_tags: List<Tag>,

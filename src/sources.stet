@@ -3,7 +3,7 @@ import ./history { History }
 import ./record { Record, RecordId }
 import ./sighting { Sighting }
 import ./tag { Tag }
-import ./values { corrected_observation }
+import ./value_correction { corrected_observation }
 
 // A flipper goes by its number as approved.
 pub type Supplied = species | shell | flipper(Tag)

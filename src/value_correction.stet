@@ -5,6 +5,8 @@ import ./record { Activity, Flipper, Millimeters, Observation, Reading, Record, 
 import ./sighting { Sighting, filled_in, only_gaps_are_filled }
 import ./tag { Tag }
 
+// ## The code
+
 // Something that a record says, and that a correction can name.
 pub type Value =
   | night(Date)
@@ -23,51 +25,6 @@ pub fn written_value(change: Change) -> Value? {
     :event(tag, written, _) => :event(tag, written)
     :number(_, _) | :copy_of(_) | :not_a_copy => none
   }
-}
-
-spec fn asks(change: Change, written: Value, meant: Value) -> Bool {
-  match change {
-    :night(a, b) => written == :night(a) and meant == :night(b)
-    :activity(a, b) => written == :activity(a) and meant == :activity(b)
-    :shell(a, b) => written == :shell(a) and meant == :shell(b)
-    :flipper(tag, a, b) => written == :flipper(tag, a) and meant == :flipper(tag, b)
-    :event(tag, a, b) => written == :event(tag, a) and meant == :event(tag, b)
-    :number(_, _) | :copy_of(_) | :not_a_copy => false
-  }
-}
-
-spec fn is_approved(written: Value, meant: Value, approvals: [Approval]) -> Bool {
-  any approval in approvals { asks(approval.change, written, meant) }
-}
-
-spec fn is_as_approved(written: Value, now: Value, approvals: [Approval]) -> Bool {
-  opaque
-
-  // **No change without approval,** which has to name both values.
-  (now == written or is_approved(written, now, approvals))
-    // **No approval is ignored,** unless another one for the same value is followed.
-    and every meant: Value {
-      if is_approved(written, meant, approvals) { is_approved(written, now, approvals) }
-    }
-}
-
-spec fn is_corrected(before: Observation, after: Observation, approvals: [Approval]) -> Bool {
-  after.beach == before.beach
-    and after.species == before.species
-    and is_as_approved(:night(before.night), :night(after.night), approvals)
-    and is_as_approved(:activity(before.activity), :activity(after.activity), approvals)
-    and is_as_approved(:shell(before.shell), :shell(after.shell), approvals)
-    and after.tags.size == before.tags.size
-    and every at, reading in before.tags {
-      is_corrected_reading(reading, after.tags[at], approvals)
-    }
-}
-
-spec fn is_corrected_reading(before: Reading, after: Reading, approvals: [Approval]) -> Bool {
-  tag = before.number
-  after.number == tag
-    and is_as_approved(:flipper(tag, before.flipper), :flipper(tag, after.flipper), approvals)
-    and is_as_approved(:event(tag, before.event), :event(tag, after.event), approvals)
 }
 
 // The sighting must still have its numbers as they were written.
@@ -146,4 +103,51 @@ fn corrected_reading(reading: Reading, approvals: [Approval]) -> Reading {
 // The last one wins, so that a user can change their mind by adding a line.
 fn correction_of(value: Value, approvals: [Approval]) -> Approval? {
   approvals.last_where(approval => written_value(approval.change) == value)
+}
+
+// ## What the user is promised
+
+spec fn is_corrected(before: Observation, after: Observation, approvals: [Approval]) -> Bool {
+  after.beach == before.beach
+    and after.species == before.species
+    and is_as_approved(:night(before.night), :night(after.night), approvals)
+    and is_as_approved(:activity(before.activity), :activity(after.activity), approvals)
+    and is_as_approved(:shell(before.shell), :shell(after.shell), approvals)
+    and after.tags.size == before.tags.size
+    and every at, reading in before.tags {
+      is_corrected_reading(reading, after.tags[at], approvals)
+    }
+}
+
+spec fn is_corrected_reading(before: Reading, after: Reading, approvals: [Approval]) -> Bool {
+  tag = before.number
+  after.number == tag
+    and is_as_approved(:flipper(tag, before.flipper), :flipper(tag, after.flipper), approvals)
+    and is_as_approved(:event(tag, before.event), :event(tag, after.event), approvals)
+}
+
+spec fn is_as_approved(written: Value, now: Value, approvals: [Approval]) -> Bool {
+  opaque
+
+  // **No change without approval,** which has to name both values.
+  (now == written or is_approved(written, now, approvals))
+    // **No approval is ignored,** unless another one for the same value is followed.
+    and every meant: Value {
+      if is_approved(written, meant, approvals) { is_approved(written, now, approvals) }
+    }
+}
+
+spec fn is_approved(written: Value, meant: Value, approvals: [Approval]) -> Bool {
+  any approval in approvals { asks(approval.change, written, meant) }
+}
+
+spec fn asks(change: Change, written: Value, meant: Value) -> Bool {
+  match change {
+    :night(a, b) => written == :night(a) and meant == :night(b)
+    :activity(a, b) => written == :activity(a) and meant == :activity(b)
+    :shell(a, b) => written == :shell(a) and meant == :shell(b)
+    :flipper(tag, a, b) => written == :flipper(tag, a) and meant == :flipper(tag, b)
+    :event(tag, a, b) => written == :event(tag, a) and meant == :event(tag, b)
+    :number(_, _) | :copy_of(_) | :not_a_copy => false
+  }
 }

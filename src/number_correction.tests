@@ -1,4 +1,5 @@
 import random
+import ./correction { corrected }
 import ./drawn { drawn_tangle, numbers, one_of }
 import ./model { Visit, approved }
 import ./samples { filed, given, seen }

@@ -1,10 +1,10 @@
 // Applies the approvals that end in WRITTEN=MEANT. A record is "corrected" by those, for one run.
 // It's only "mended" once its project has fixed it on the server.
 import ./approval { Approval }
-import ./number_correction { with_numbers_corrected }
+import ./number_correction { number_verdicts, with_numbers_corrected }
 import ./record { RecordId }
 import ./sighting { Sighting }
-import ./value_correction { with_values_corrected }
+import ./value_correction { value_verdicts, with_values_corrected }
 
 // A file may have thousands of approvals, so each sighting is only given its own, in their order.
 pub fn all_corrected(sightings: [Sighting], approvals: [Approval]) -> List<Sighting> {
@@ -24,8 +24,10 @@ pub fn corrected(sighting: Sighting, approvals: [Approval]) -> Sighting {
   claim has_same_records(result, sighting)
 
   with_values = with_values_corrected(sighting, approvals)
-  finished = with_numbers_corrected(with_values, approvals)
-  Sighting { ..finished, approved: finished.approved + with_values.approved }
+  Sighting {
+    ..with_numbers_corrected(with_values, approvals),
+    verdicts: number_verdicts(with_values, approvals) + value_verdicts(sighting, approvals),
+  }
 }
 
 spec fn has_same_records(after: Sighting, before: Sighting) -> Bool {

@@ -17,6 +17,7 @@ import ./search { Search }
 import ./sighting { is_in_date_order, no_record_twice, sightings_of }
 import ./tag { Tag, is_placeholder, lookalikes, parse_tag }
 import ./turtles { Turtles, link }
+import ./verdict { followed_approvals }
 
 // Rebuilds the nesting history of each turtle that a patrol met, from two projects' records.
 //
@@ -124,18 +125,20 @@ fn investigate(take projects: List<Project>, night_tags: [Tag], approvals: [Appr
   // The servers still have the misread numbers, so a search has to start from both ends of each.
   search.follow(night_tags + approvals.flat_map(approval => approval.numbers()))
   search.follow_records(approvals.flat_map(approval => approval.records()))
-  verdicts = copy_verdicts(search.records.values(), approvals)
-  turtles = rebuild(search, verdicts.followed, approvals)
+  on_copies = copy_verdicts(search.records.values(), approvals)
+  marks = followed_approvals(on_copies)
+  turtles = rebuild(search, marks, approvals)
 
   numbers =
     turtles_reached(turtles, night_tags).flat_map(turtle => history_of(turtles, turtle).numbers())
   search.follow((night_tags + numbers).flat_map(number => lookalikes(number)))
+  near = nearby(turtles, search, marks, approvals)
 
   Findings {
     night_tags,
     approvals,
-    nearby: nearby(turtles, search, verdicts.followed, approvals),
-    verdicts,
+    verdicts: turtles.sightings.flat_map(sighting => sighting.verdicts) + near.verdicts + on_copies,
+    nearby: near,
     records: search.records,
     turtles,
     unreadable: search.unreadable.keys(),

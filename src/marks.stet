@@ -2,18 +2,21 @@
 import ./approval { Approval }
 import ./copies { group_copies, group_possible_copies }
 import ./record { Record, RecordId }
+import ./verdict { Outcome, Verdict }
 
-// An approval that's in neither list was overridden, or names a record that wasn't found.
-pub data CopyVerdicts {
-  followed: List<Approval> = [],
-  refused: List<Approval> = [],  // these would bring different species into one sighting
-}
-
-pub fn copy_verdicts(records: [Record], approvals: [Approval]) -> CopyVerdicts {
+// Judges each approval about copies whose records are all among these.
+pub fn copy_verdicts(records: [Record], approvals: [Approval]) -> List<Verdict> {
   var position = Map<RecordId, Size>()
   for at, record in records { position[record.id] = at }
+  found =
+    approvals.filter(one => one.is_about_copies() and one.records().all(id => position.has(id)))
+  if found.is_empty() { return [] }
+
   wanted = last_for_each_record(approvals).filter(one => one.records().all(id => position.has(id)))
-  if wanted.is_empty() { return CopyVerdicts {} }
+  is_wanted = Set.of(wanted)
+  var verdicts = found
+    .filter(approval => not is_wanted.has(approval))
+    .map(approval => Verdict { approval, outcome: :unused(:overridden) })
 
   // An approval can only affect the records in its own group. Trying each on all of the records
   // would be too slow for a file that covers many seasons.
@@ -24,11 +27,12 @@ pub fn copy_verdicts(records: [Record], approvals: [Approval]) -> CopyVerdicts {
     }
   }
 
-  var verdicts = CopyVerdicts {}
   for group, related in wanted.group_by(approval => groups.group_of[position[approval.record]]) {
     followed = those_to_follow(groups.members[group].map(at => records[at]), related)
-    verdicts.refused += related.filter(approval => not followed.has(approval))
-    verdicts.followed += followed
+    for approval in related {
+      outcome: Outcome = if followed.has(approval) { :followed } else { :unused(:species_differ) }
+      verdicts.push(Verdict { approval, outcome })
+    }
   }
 
   verdicts

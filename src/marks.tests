@@ -4,13 +4,15 @@ import ./model { approved_visits }
 import ./record { Species }
 import ./samples { filed, given, seen }
 import ./sighting { sightings_of }
+import ./verdict { followed_approvals }
 
 // Names each sighting's records, and then the approvals that were refused.
 fn settled(records: [Record], approvals: Str) -> Text {
   verdicts = copy_verdicts(records, given(approvals))
-  sightings = sightings_of(remarked(records, verdicts.followed))
+  sightings = sightings_of(remarked(records, followed_approvals(verdicts)))
   names = sightings.map(sighting => sighting.record_ids().map(id => "{id}").join("="))
-  (names + verdicts.refused.map(approval => "({approval})")).join(" ")
+  refused = verdicts.filter(verdict => verdict.outcome == :unused(:species_differ))
+  (names + refused.map(verdict => "({verdict.approval})")).join(" ")
 }
 
 // Its night is the day of the month.
@@ -101,7 +103,7 @@ test "no approvals bring two species together, and the sightings are a plain mod
     records = of_any_species(edit rng)
     approvals = drawn_marks(edit rng, records)
     before = sightings_of(records)
-    after = sightings_of(remarked(records, copy_verdicts(records, approvals).followed))
+    after = sightings_of(remarked(records, followed_approvals(copy_verdicts(records, approvals))))
     for green in records.filter(record => record.observation.species == :green) {
       for other in records.filter(record => record.observation.species == :hawksbill) {
         if after.any(one => one.has_record(green.id) and one.has_record(other.id)) {

@@ -158,11 +158,10 @@ fn suggestions_for(
   found
 }
 
-// An approval that's held back counts too, since changing its MEANT would set it loose.
+// An approval that's unused because its record already has MEANT counts too, since changing that
+// number would set it loose.
 fn is_approved_on(sighting: Sighting, number: Tag) -> Bool {
-  (sighting.approved + sighting.held_back).any(
-    approval => approval.change is :number(_, meant) and meant == number
-  )
+  sighting.verdicts.any(verdict => verdict.approval.change is :number(_, meant) and meant == number)
 }
 
 // Returns the sighting's numbers, apart from the suspect, that this history has on other nights.

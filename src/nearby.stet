@@ -6,15 +6,16 @@ import ./record { Record, RecordId }
 import ./search { Search }
 import ./sighting { Sighting, sightings_of }
 import ./turtles { Turtles, link }
-import ./value_correction { with_values_corrected }
+import ./value_correction { verdicts_on_observation, with_values_corrected }
+import ./verdict { Verdict }
 
 pub data Nearby {
   // These are the turtles that were known already, and those that wear a lookalike.
   turtles: Turtles,
   // These are copies whose numbers were mistyped, by the id of the known sighting that they copy.
   stray_copies: Map<RecordId, List<Record>> = Map(),
-  // These are the corrections that were followed on those sightings, counting their stray copies.
-  approved: List<Approval> = [],
+  // These are on the corrections of what those copies say.
+  verdicts: List<Verdict> = [],
 }
 
 // `known` was built from the records that the search had before it looked for lookalikes. `marks`
@@ -39,7 +40,7 @@ pub fn nearby(known: Turtles, search: Search, marks: [Approval], approvals: [App
     }
   }
 
-  var approved = List<Approval>()
+  var verdicts = List<Verdict>()
   for sighting in known.sightings {
     edit strays = stray_copies.get(sighting.id) else continue
     as_written = Sighting {
@@ -48,12 +49,12 @@ pub fn nearby(known: Turtles, search: Search, marks: [Approval], approvals: [App
       copies: sighting.copies.map(other => search.records[other.id]) + strays,
     }
 
-    corrected =
-      with_values_corrected(as_written, approvals.filter(one => sighting.has_record(one.record)))
+    own = approvals.filter(one => sighting.has_record(one.record))
+    verdicts += strays.flat_map(stray => verdicts_on_observation(stray.observation, own))
+    corrected = with_values_corrected(as_written, own)
     strays = copy corrected.copies[sighting.copies.size..]
-    approved += corrected.approved
   }
 
   sightings.sort_by(sighting => (sighting.observation.night, sighting.id))
-  Nearby { turtles: link(sightings), stray_copies, approved }
+  Nearby { turtles: link(sightings), stray_copies, verdicts }
 }

@@ -1,18 +1,20 @@
 // Corrects misread numbers, as the user has approved. This is the only code that changes a number,
 // and it knows nothing of suggestions.
 //
-// The claims of `with_numbers_corrected` and `a_mend_is_final` are promises to the user. Every
-// other claim here is only a step in proving those.
+// The claims of `with_numbers_corrected`, `number_verdicts` and `a_mend_is_final` are promises to
+// the user. Every other claim here is only a step in proving those.
 import ./approval { Approval }
 import ./record { Observation, Reading, Record }
 import ./sighting { Sighting }
 import ./tag { Tag }
+import ./verdict { Outcome, Verdict, followed_approvals }
 
 // ## The code
 
 pub fn with_numbers_corrected(sighting: Sighting, approvals: [Approval]) -> Sighting {
+  spec followed = followed_approvals(number_verdicts(sighting, approvals))
   claim result.id == sighting.id and result.copies.size == sighting.copies.size
-  claim is_corrected(sighting.observation, result.observation, sighting, approvals, result.approved)
+  claim is_corrected(sighting.observation, result.observation, sighting, approvals, followed)
   claim every at, other in sighting.copies {
     result.copies[at].id == other.id
       and is_corrected(
@@ -20,32 +22,45 @@ pub fn with_numbers_corrected(sighting: Sighting, approvals: [Approval]) -> Sigh
         result.copies[at].observation,
         sighting,
         approvals,
-        result.approved,
+        followed,
       )
   }
 
-  claim every approval in result.approved {
-    approvals.has(approval)
-      and sighting.has_record(approval.record)
-      and approval.change is :number(written, _)
-      and sighting.mentions(written)
-  }
-
   own = approvals.filter(approval => sighting.has_record(approval.record))
-  followed = approvals_followed(sighting, own)
   proof corrects(sighting.observation, sighting, approvals, own, followed)
 
   Sighting {
-    id: sighting.id,
+    ..sighting,
     observation: renumbered(sighting.observation, own),
     copies: sighting.copies.map(other => Record {
       ..other,
       observation: renumbered(other.observation, own),
     }),
-    approved: followed,
-    held_back: approvals_of(sighting.numbers_in_any_record(), own)
-      .filter(one => not followed.has(one)),
   }
+}
+
+// Judges the last approval for each number that one of the sighting's records has, as it was
+// written. It's followed if it changes any of them.
+pub fn number_verdicts(sighting: Sighting, approvals: [Approval]) -> List<Verdict> {
+  claim every verdict in result {
+    approvals.has(verdict.approval)
+      and sighting.has_record(verdict.approval.record)
+      and verdict.approval.change is :number(written, _)
+      and sighting.mentions(written)
+  }
+
+  own = approvals.filter(approval => sighting.has_record(approval.record))
+  changed = numbers_to_change(sighting.observation, own)
+    + sighting.copies.flat_map(other => numbers_to_change(other.observation, own))
+  Set.of(sighting.numbers_in_any_record())
+    .keys()
+    .filter_map(number => verdict_on(number, changed, own))
+}
+
+fn verdict_on(number: Tag, changed: [Tag], approvals: [Approval]) -> Verdict? {
+  meant = try meant_by(number, approvals)
+  outcome: Outcome = if changed.has(number) { :followed } else { :unused(:already_has(meant)) }
+  Verdict { approval: try approval_of(number, approvals), outcome }
 }
 
 fn renumbered(observation: Observation, approvals: [Approval]) -> Observation {
@@ -93,33 +108,6 @@ fn numbers_to_change(observation: Observation, approvals: [Approval]) -> List<Ta
 
 fn meant_by(number: Tag, approvals: [Approval]) -> Tag? {
   if approval_of(number, approvals)?.change is some(:number(_, meant)) { meant } else { none }
-}
-
-fn approvals_followed(sighting: Sighting, approvals: [Approval]) -> List<Approval> {
-  claim every approval in result {
-    approvals.has(approval)
-      and approval.change is :number(written, _)
-      and sighting.mentions(written)
-  }
-
-  claim lists_each_change(result, sighting.observation, approvals)
-  claim every other in sighting.copies { lists_each_change(result, other.observation, approvals) }
-
-  changed = numbers_to_change(sighting.observation, approvals)
-    + sighting.copies.flat_map(other => numbers_to_change(other.observation, approvals))
-  approvals_of(sighting.numbers_in_any_record().filter(number => changed.has(number)), approvals)
-}
-
-fn approvals_of(numbers: [Tag], approvals: [Approval]) -> List<Approval> {
-  claim every approval in result {
-    approvals.has(approval) and approval.change is :number(written, _) and numbers.has(written)
-  }
-
-  claim every number in numbers {
-    if approval_of(number, approvals) is some(approval) { result.has(approval) }
-  }
-
-  Set.of(numbers).keys().filter_map(number => approval_of(number, approvals))
 }
 
 // The last one wins, so that a user can change their mind by adding a line.

@@ -37,13 +37,13 @@ test "each record is corrected as a plain model's is, and not again once it's me
     approvals = drawn_tangle(edit rng, original)
     first = corrected(sightings_of([original])[0], approvals)
     records = [filed("north/1", first.observation), unmended]
-    again = corrected(sightings_of(records)[0], first.approved)
+    again = corrected(sightings_of(records)[0], followed_approvals(first.verdicts))
     expect again.observation == first.observation
       and again.copies[0].observation == first.observation
 
     with_all = corrected(sightings_of(records)[0], approvals)
     plain = approved(Visit { records }, approvals)
     expect with_all.observation == plain.observation() and with_all.copies == plain.records[1..]
-    expect Set.of(with_all.approved) == Set.of(plain.followed)
+    expect Set.of(followed_approvals(with_all.verdicts)) == Set.of(plain.followed)
   }
 }

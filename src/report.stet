@@ -8,9 +8,9 @@ import ./history {
   History, Nest, are_separate_turtles, histories_of, history_of, leave_nothing_out,
   mentions_by_number, turtles_reached,
 }
-import ./marks { CopyVerdicts }
 import ./misreading { guesses, suggestions }
 import ./nearby { Nearby }
+import ./notices { Notice, notices }
 import ./record { Millimeters, Observation, Reading, Record, RecordId }
 import ./reply { Unreadable }
 import ./review { Contradiction, DifferingCopy, RefusedLink, contradictions }
@@ -20,12 +20,12 @@ import ./slips { late_copies, swapped_flippers }
 import ./sources { Source }
 import ./tag { Tag }
 import ./turtles { Turtles }
-import ./value_correction { Value, written_value }
+import ./verdict { Reason, Verdict }
 
 pub data Findings {
   night_tags: List<Tag>,
   approvals: List<Approval>,
-  verdicts: CopyVerdicts = CopyVerdicts {},
+  verdicts: List<Verdict> = [],    // in the order that the report lists those that were followed
   records: Map<RecordId, Record>,  // as the projects wrote them
   turtles: Turtles,
   nearby: Nearby,
@@ -51,7 +51,14 @@ pub fn report(findings: Findings, today: Date, seasons_begin: Month? = none) -> 
   var sections: List<Text> = [left_out(findings.unreadable), tonight(findings, labels)]
   histories = histories_of(findings.turtles, reached)
   sections += history_tables(histories)
-  sections.push(section("Approvals", approval_lines(findings, labels, histories)))
+  on_approvals = notices(
+    findings.approvals,
+    findings.verdicts,
+    findings.turtles,
+    Set.of(reached),
+    findings.night_tags,
+  ).map(notice => notice_line(notice, labels))
+  sections.push(section("Approvals", on_approvals))
   to_review = contradictions(
     findings.turtles, reached, findings.records, findings.nearby.stray_copies, today,
   ).flat_map(one => contradiction_lines(one, findings.turtles, labels))
@@ -164,67 +171,22 @@ fn tag_as_read(reading: Reading) -> Text {
   words.join(" ")
 }
 
-// Says which approvals shaped the printed histories, which kept a sighting out of them, and which
-// changed nothing anywhere.
-fn approval_lines(findings: Findings, labels: Labels, printed: [History]) -> List<Text> {
-  turtles = findings.turtles
-  var sighting_of = Map<RecordId, Size>(), followed = Set<Approval>()
-  for at, sighting in turtles.sightings {
-    for id in sighting.record_ids() { sighting_of[id] = at }
-    followed.extend(sighting.approved)
+fn notice_line(notice: Notice, labels: Labels) -> Text {
+  match notice {
+    :followed(approval, turtle) => "- {what_was_done(approval)} (Turtle {labels[turtle]})."
+    :kept_out(approval) => "- {what_was_done(approval)} (not printed)."
+    :unused(approval, reason) => "- {approval} wasn't used: {why_unused(reason)}."
   }
-
-  followed.extend(findings.nearby.approved + findings.verdicts.followed)
-  var lines = List<Text>(), corrected = Set<(Size, Value)>()
-  for approval in followed {
-    at = sighting_of[approval.record]
-    if written_value(approval.change) is some(value) { corrected.add((at, value)) }
-    label = labels.get(turtles.turtle_of(at)) else continue
-    lines.push("- {what_was_done(approval)} (Turtle {label}).")
-  }
-
-  // Any record that still had one of these numbers would have been printed.
-  sightings = printed.flat_map(history => history.sightings)
-  trail = Set.of(findings.night_tags + sightings.flat_map(one => one.numbers_in_any_record()))
-  for approval in Set.of(findings.approvals) {
-    if approval.change is :number(written, _)
-        and trail.has(written)
-        and followed.has(approval)
-        and not labels.has(turtles.turtle_of(sighting_of[approval.record])) {
-      lines.push("- {what_was_done(approval)} (not printed).")
-    }
-  }
-
-  held_back = turtles.sightings.flat_map(sighting => sighting.held_back)
-  refused = Set.of(findings.verdicts.refused + held_back)
-  for approval in findings.approvals {
-    if followed.has(approval) { continue }
-    lines.push("- {approval} wasn't used: {why_unused(approval, sighting_of, corrected, refused)}.")
-  }
-
-  lines
 }
 
-// `corrected` has the written values that were corrected, with their sightings. `refused` has the
-// approvals that applied, and that a rule kept from being followed.
-fn why_unused(
-  approval: Approval,
-  sighting_of: Map<RecordId, Size>,
-  corrected: Set<(Size, Value)>,
-  refused: Set<Approval>,
-) -> Text {
-  if approval.change is :number(_, meant) {
-    if refused.has(approval) { return "that record already has {meant}" }
-    "that record lacks the number, or a later approval overrides it"
-  } else if approval.records().first_where(id => not sighting_of.has(id)) is some(missing) {
-    "{missing} wasn't found"
-  } else if refused.has(approval) {
-    "the species differ among the records that it would bring together"
-  } else if written_value(approval.change) is some(value)
-      and not corrected.has((sighting_of[approval.record], value)) {
-    "no record of that sighting has that value"
-  } else {
-    "a later approval overrides it"
+fn why_unused(reason: Reason) -> Text {
+  match reason {
+    :overridden => "a later approval overrides it"
+    :already_has(meant) => "that record already has {meant}"
+    :species_differ => "the species differ among the records that it would bring together"
+    :not_found(record) => "{record} wasn't found"
+    :lacks_value => "no record of that sighting has that value"
+    :lacks_number_or_overridden => "that record lacks the number, or a later approval overrides it"
   }
 }
 

@@ -1,16 +1,15 @@
 // Turns records into sightings, so that one that was copied between projects counts once.
-import ./approval { Approval }
 import ./copies { group_copies, is_marked_copy, is_outranked, is_retyped_copy, no_copy_crosses }
 import ./record { Flipper, Observation, Reading, Record, RecordId, have_distinct_ids }
 import ./tag { Tag }
+import ./verdict { Verdict }
 
 // `id` and `observation` are the original record's. `copies` are the other records of it.
 pub data Sighting {
   id: RecordId,
   observation: Observation,
   copies: List<Record> = [],
-  approved: List<Approval> = [],   // the corrections that have been made to it
-  held_back: List<Approval> = [],  // each record with their WRITTEN already has their MEANT
+  verdicts: List<Verdict> = [],  // on the corrections of what its records say
 }
 
 pub fn Sighting.has_record(self, id: RecordId) -> Bool {

@@ -2,10 +2,10 @@
 // and can't change them.
 import ./approval { Approval }
 import ./copies { Fingerprint, fingerprint }
-import ./marks { CopyVerdicts }
 import ./record { Flipper, Record, RecordId, Species }
 import ./sighting { Sighting }
 import ./tag { Tag }
+import ./verdict { Outcome, Verdict, followed_approvals }
 
 // The counts are of the readings that have the two numbers on these flippers, and on each other's.
 pub data Swap {
@@ -76,7 +76,8 @@ fn flipper_correction(
   flippers =
     ([own] + copied.filter(other => other.number == own.number)).filter_map(one => one.flipper)
   written = flippers.first_where(
-    flipper => not sighting.approved.any(one => one.change == :flipper(own.number, flipper, none))
+    flipper => not followed_approvals(sighting.verdicts)
+      .any(one => one.change == :flipper(own.number, flipper, none))
   ) else panic("one of the records supplied its flipper")
   Approval { record: sighting.id, change: :flipper(own.number, written, meant) }
 }
@@ -91,20 +92,26 @@ pub fn LateCopy.approval(self) -> Approval {
 pub fn late_copies(
   printed: [Sighting],
   records: Map<RecordId, Record>,
-  verdicts: CopyVerdicts,
+  verdicts: [Verdict],
 ) -> List<LateCopy> {
-  followed = Set.of(verdicts.followed)
-  said = Set.of(verdicts.followed + verdicts.refused)
+  // These have the user's last word that they aren't copies.
+  var said = Map<RecordId, Outcome>()
+  for verdict in verdicts {
+    if verdict.approval.change is :not_a_copy and verdict.outcome != :unused(:overridden) {
+      said[verdict.approval.record] = verdict.outcome
+    }
+  }
+
   lone = printed.filter(
     sighting => sighting.observation.activity is :nest
       and sighting.copies.is_empty()
-      and (records[sighting.id].copy_of is none or followed.has(not_a_copy(sighting.id)))
+      and (records[sighting.id].copy_of is none or said.get(sighting.id) == :followed)
   )
 
   alike = lone.group_by(sighting => fingerprint(sighting.observation))
   var found = List<LateCopy>()
   for later in lone {
-    if said.has(not_a_copy(later.id)) { continue }
+    if said.has(later.id) { continue }
     night = later.observation.night.plus_days(-1) else continue
     for earlier in alike.get(Fingerprint { ..fingerprint(later.observation), night })
         else continue {
@@ -116,5 +123,3 @@ pub fn late_copies(
 
   found
 }
-
-fn not_a_copy(record: RecordId) -> Approval { Approval { record, change: :not_a_copy } }

@@ -2,6 +2,7 @@ import ./correction { corrected }
 import ./marks { copy_verdicts, remarked }
 import ./samples { filed, given, seen }
 import ./sighting { sightings_of }
+import ./verdict { followed_approvals }
 
 fn swaps(records: [Record], approvals: Str = "") -> Text {
   approved = given(approvals)
@@ -58,7 +59,8 @@ fn late(others: [Record], approvals: Str = "") -> Text {
   records = [filed("n/1", seen("2019-12-31", "A B"))] + others
   approved = given(approvals)
   verdicts = copy_verdicts(records, approved)
-  printed = sightings_of(remarked(records, verdicts.followed)).map(one => corrected(one, approved))
+  printed = sightings_of(remarked(records, followed_approvals(verdicts)))
+    .map(one => corrected(one, approved))
   found = late_copies(printed, Map.of(records, record => (record.id, record)), verdicts)
   found.map(one => "{one.approval()}").join(" ")
 }

@@ -3,6 +3,7 @@ import ./history { History }
 import ./record { Record, RecordId }
 import ./sighting { Sighting }
 import ./tag { Tag }
+import ./verdict { followed_approvals }
 import ./value_correction { corrected_observation }
 
 // A flipper goes by its number as approved.
@@ -43,7 +44,10 @@ pub fn sources_of(
 fn own_words(sighting: Sighting, records: Map<RecordId, Record>) -> List<Record> {
   sighting.record_ids().map(id => Record {
     ..records[id],
-    observation: corrected_observation(records[id].observation, sighting.approved),
+    observation: corrected_observation(
+      records[id].observation,
+      followed_approvals(sighting.verdicts),
+    ),
   })
 }
 

@@ -4,11 +4,12 @@ import ./approval { Approval, Change }
 import ./record { Activity, Flipper, Millimeters, Observation, Reading, Record, TagEvent }
 import ./sighting { Sighting, filled_in, only_gaps_are_filled }
 import ./tag { Tag }
+import ./verdict { Outcome, Verdict }
 
 // ## The code
 
 // Something that a record says, and that a correction can name.
-pub type Value =
+type Value =
   | night(Date)
   | activity(Activity)
   | shell(Millimeters?)
@@ -16,7 +17,7 @@ pub type Value =
   | event(Tag, TagEvent)
 
 // Returns none if the change isn't a correction.
-pub fn written_value(change: Change) -> Value? {
+fn written_value(change: Change) -> Value? {
   match change {
     :night(written, _) => :night(written)
     :activity(written, _) => :activity(written)
@@ -47,30 +48,12 @@ pub fn with_values_corrected(sighting: Sighting, approvals: [Approval]) -> Sight
     observation: corrected_observation(other.observation, own),
   })
 
-  said = values_of(sighting.observation)
-    + sighting.copies.flat_map(other => values_of(other.observation))
   standing = corrected_observation(sighting.observation, own)
-  finished = Sighting {
-    id: sighting.id,
-    observation: filled_in(standing, copies),
-    copies,
-    approved: Set.of(said).keys().filter_map(value => correction_of(value, own)),
-  }
+  finished = Sighting { id: sighting.id, observation: filled_in(standing, copies), copies }
 
   prove is_corrected(sighting.observation, standing, naming_it)
   prove only_gaps_are_filled(standing, finished)
   finished
-}
-
-fn values_of(observation: Observation) -> List<Value> {
-  values: List<Value> = [
-    :night(observation.night),
-    :activity(observation.activity),
-    :shell(observation.shell),
-  ]
-  values
-    + observation.tags.map(reading => Value.flipper(reading.number, reading.flipper))
-    + observation.tags.map(reading => Value.event(reading.number, reading.event))
 }
 
 pub fn corrected_observation(observation: Observation, approvals: [Approval]) -> Observation {
@@ -98,6 +81,38 @@ fn corrected_reading(reading: Reading, approvals: [Approval]) -> Reading {
     flipper: if flipper is some(:flipper(_, _, meant)) { meant } else { reading.flipper },
     event: if event is some(:event(_, _, meant)) { meant } else { reading.event },
   }
+}
+
+// Judges each correction of a value that one of the sighting's records has, as it was written.
+pub fn value_verdicts(sighting: Sighting, approvals: [Approval]) -> List<Verdict> {
+  own = approvals.filter(approval => sighting.has_record(approval.record))
+  verdicts_on_observation(sighting.observation, own)
+    + sighting.copies.flat_map(other => verdicts_on_observation(other.observation, own))
+}
+
+pub fn verdicts_on_observation(observation: Observation, approvals: [Approval]) -> List<Verdict> {
+  var verdicts = List<Verdict>()
+  for value in values_of(observation) {
+    last = correction_of(value, approvals) else continue
+    for approval in approvals {
+      if written_value(approval.change) != value { continue }
+      outcome: Outcome = if approval == last { :followed } else { :unused(:overridden) }
+      verdicts.push(Verdict { approval, outcome })
+    }
+  }
+
+  verdicts
+}
+
+fn values_of(observation: Observation) -> List<Value> {
+  values: List<Value> = [
+    :night(observation.night),
+    :activity(observation.activity),
+    :shell(observation.shell),
+  ]
+  values
+    + observation.tags.map(reading => Value.flipper(reading.number, reading.flipper))
+    + observation.tags.map(reading => Value.event(reading.number, reading.event))
 }
 
 // The last one wins, so that a user can change their mind by adding a line.

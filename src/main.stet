@@ -14,7 +14,7 @@ import ./project { Project, configured_projects }
 import ./record { RecordId }
 import ./report { Findings, report }
 import ./search { Search }
-import ./sighting { is_in_date_order, no_record_twice, sightings_of }
+import ./sighting { is_in_date_order, no_record_twice, sightings_of, sort_by_night }
 import ./tag { Tag, is_placeholder, lookalikes, parse_tag }
 import ./turtles { Turtles, link }
 import ./verdict { followed_approvals }
@@ -104,7 +104,7 @@ fn rebuild(search: Search, marks: [Approval], approvals: [Approval]) -> Turtles 
   }
 
   // A corrected night may have moved a sighting.
-  sightings.sort_by(sighting => (sighting.observation.night, sighting.id))
+  sort_by_night(edit sightings)
   link(sightings)
 }
 
@@ -132,7 +132,7 @@ fn investigate(take projects: List<Project>, night_tags: [Tag], approvals: [Appr
   numbers =
     turtles_reached(turtles, night_tags).flat_map(turtle => history_of(turtles, turtle).numbers())
   search.follow((night_tags + numbers).flat_map(number => lookalikes(number)))
-  near = nearby(turtles, search, marks, approvals)
+  near = nearby(turtles, search.records, marks, approvals)
 
   Findings {
     night_tags,

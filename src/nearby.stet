@@ -3,58 +3,83 @@
 import ./approval { Approval }
 import ./marks { remarked }
 import ./record { Record, RecordId }
-import ./search { Search }
-import ./sighting { Sighting, sightings_of }
+import ./sighting { Sighting, sightings_of, sort_by_night }
 import ./turtles { Turtles, link }
-import ./value_correction { verdicts_on_observation, with_values_corrected }
+import ./value_correction { corrected_observation, verdicts_on_observation }
 import ./verdict { Verdict }
 
+// A stray is a copy that only a lookalike found, because its numbers were mistyped. Each is listed
+// under the id of the known sighting that it copies.
+pub type StrayCopies = Map<RecordId, List<Record>>
+
 pub data Nearby {
-  // These are the turtles that were known already, and those that wear a lookalike.
-  turtles: Turtles,
-  // These are copies whose numbers were mistyped, by the id of the known sighting that they copy.
-  stray_copies: Map<RecordId, List<Record>> = Map(),
-  // These are on the corrections of what those copies say.
-  verdicts: List<Verdict> = [],
+  turtles: Turtles,  // those that were known already, and those that wear a lookalike
+  stray_copies: StrayCopies = Map(),
+  verdicts: List<Verdict> = [],  // on the corrections of what the strays say
 }
 
-// `known` was built from the records that the search had before it looked for lookalikes. `marks`
-// are the approvals about copies that it followed.
-pub fn nearby(known: Turtles, search: Search, marks: [Approval], approvals: [Approval]) -> Nearby {
+// `known` was built from those of the records that were found before the search for lookalikes.
+// `marks` are the approvals about copies that it followed.
+pub fn nearby(
+  known: Turtles,
+  records: Map<RecordId, Record>,
+  marks: [Approval],
+  approvals: [Approval],
+) -> Nearby {
+  (strays, new_sightings) = sorted_out(known.sightings, records, marks)
+  (stray_copies, verdicts) = corrected_strays(strays, known.sightings, approvals)
+  Nearby { turtles: linked_together(known.sightings, new_sightings), stray_copies, verdicts }
+}
+
+// Parts the records that only a lookalike found into copies of the known sightings, and new
+// sightings.
+fn sorted_out(
+  known: [Sighting],
+  records: Map<RecordId, Record>,
+  marks: [Approval],
+) -> (StrayCopies, List<Sighting>) {
   var sighting_of = Map<RecordId, RecordId>()
-  for sighting in known.sightings {
+  for sighting in known {
     for id in sighting.record_ids() { sighting_of[id] = sighting.id }
   }
 
-  var sightings = copy known.sightings, stray_copies = Map<RecordId, List<Record>>()
-  for sighting in take sightings_of(remarked(search.records.values(), marks)) {
+  var strays = StrayCopies(), new_sightings = List<Sighting>()
+  for sighting in take sightings_of(remarked(records.values(), marks)) {
     ids = sighting.record_ids()
     if ids.filter_map(id => sighting_of.get(id)).first() is some(copied) {
       for id in ids {
-        if not sighting_of.has(id) {
-          stray_copies.get_or_insert(copied, []).push(search.records[id])
-        }
+        if not sighting_of.has(id) { strays.get_or_insert(copied, []).push(records[id]) }
       }
     } else {
-      sightings.push(sighting)
+      new_sightings.push(sighting)
     }
   }
 
+  (strays, new_sightings)
+}
+
+// Gives each stray the corrections of the sighting that it copies. None has a number to correct,
+// since the search for that number would have found it.
+fn corrected_strays(
+  take strays: StrayCopies,
+  known: [Sighting],
+  approvals: [Approval],
+) -> (StrayCopies, List<Verdict>) {
   var verdicts = List<Verdict>()
-  for sighting in known.sightings {
-    edit strays = stray_copies.get(sighting.id) else continue
-    as_written = Sighting {
-      id: sighting.id,
-      observation: search.records[sighting.id].observation,
-      copies: sighting.copies.map(other => search.records[other.id]) + strays,
+  for sighting in known {
+    edit copies = strays.get(sighting.id) else continue
+    own = approvals.filter(approval => sighting.has_record(approval.record))
+    for edit stray in copies {
+      verdicts += verdicts_on_observation(stray.observation, own)
+      stray.observation = corrected_observation(stray.observation, own)
     }
-
-    own = approvals.filter(one => sighting.has_record(one.record))
-    verdicts += strays.flat_map(stray => verdicts_on_observation(stray.observation, own))
-    corrected = with_values_corrected(as_written, own)
-    strays = copy corrected.copies[sighting.copies.size..]
   }
 
-  sightings.sort_by(sighting => (sighting.observation.night, sighting.id))
-  Nearby { turtles: link(sightings), stray_copies, verdicts }
+  (strays, verdicts)
+}
+
+fn linked_together(known: [Sighting], take new_sightings: List<Sighting>) -> Turtles {
+  var sightings = known + new_sightings
+  sort_by_night(edit sightings)
+  link(sightings)
 }

@@ -2,6 +2,7 @@
 import time { Date }
 import ./conflict { Conflict }
 import ./history { History, history_of, wearers_by_number }
+import ./nearby { StrayCopies }
 import ./record { Observation, Reading, Record, RecordId }
 import ./sighting { Sighting }
 import ./sources { Source, Supplied, sources_of }
@@ -33,7 +34,7 @@ pub fn contradictions(
   turtles: Turtles,
   reached: [Size],
   records: Map<RecordId, Record>,
-  stray_copies: Map<RecordId, List<Record>>,
+  stray_copies: StrayCopies,
   today: Date,
 ) -> List<Contradiction> {
   var found = refused_links(turtles, reached).map(refused => Contradiction.refused_link(refused))

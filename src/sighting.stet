@@ -52,6 +52,11 @@ pub spec fn is_in_date_order(sightings: [Sighting]) -> Bool {
   }
 }
 
+// The id settles a tie, so that no history depends on the order of the servers' replies.
+pub fn sort_by_night(edit sightings: List<Sighting>) {
+  sightings.sort_by(sighting => (sighting.observation.night, sighting.id))
+}
+
 // Returns the sightings from the earliest night on, whatever order the records came in.
 pub fn sightings_of(records: [Record]) -> List<Sighting> {
   proved require have_distinct_ids(records)
@@ -142,7 +147,7 @@ pub fn sightings_of(records: [Record]) -> List<Sighting> {
   }
 
   prove no_record_twice(sightings)
-  sightings.sort_by(sighting => (sighting.observation.night, sighting.id))
+  sort_by_night(edit sightings)
   sightings
 }
 

@@ -4,7 +4,6 @@ import ./conflict { conflict_between, species_agree }
 import ./number_correction { with_numbers_corrected }
 import ./history { History, history_of, wearers_by_number }
 import ./record { RecordId }
-import ./review { disagree }
 import ./sighting { Sighting }
 import ./tag { Tag, lookalikes }
 import ./turtles { Turtles, holders_by_number, lists_every_holder }
@@ -89,7 +88,7 @@ fn was_read_with_another(
   holders[number].any(at => {
     witness = sightings[at]
     witness.id != sighting.id
-      and not disagree(sighting.observation.species, witness.observation.species)
+      and not sighting.observation.is_of_another_species(witness.observation)
       and others.any(other => witness.observation.has_number(other))
   })
 }

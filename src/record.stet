@@ -50,6 +50,11 @@ pub fn Observation.is_on_same_beach(self, other: Observation) -> Bool {
   unicode.name_key(@beach) == unicode.name_key(other.beach)
 }
 
+// One with no species could be of any.
+pub fn Observation.is_of_another_species(self, other: Observation) -> Bool {
+  @species is not none and other.species is not none and @species != other.species
+}
+
 pub fn Observation.numbers(self) -> List<Tag> { @tags.map(reading => reading.number) }
 
 pub fn Observation.has_number(self, number: Str) -> Bool {

@@ -13,11 +13,10 @@ import ./nearby { Nearby }
 import ./notices { Notice, notices }
 import ./record { Millimeters, Observation, Reading, Record, RecordId }
 import ./reply { Unreadable }
-import ./review { Contradiction, DifferingCopy, RefusedLink, contradictions }
+import ./review { Contradiction, DifferingCopy, RefusedLink, Source, contradictions }
 import ./seasons { by_project, by_season, season_name }
 import ./sighting { Sighting, is_in_date_order, no_record_twice }
 import ./slips { late_copies, swapped_flippers }
-import ./sources { Source }
 import ./tag { Tag }
 import ./turtles { Turtles }
 import ./verdict { Reason, Verdict }
@@ -59,9 +58,8 @@ pub fn report(findings: Findings, today: Date, seasons_begin: Month? = none) -> 
     findings.night_tags,
   ).map(notice => notice_line(notice, labels))
   sections.push(section("Approvals", on_approvals))
-  to_review = contradictions(
-    findings.turtles, reached, findings.records, findings.nearby.stray_copies, today,
-  ).flat_map(one => contradiction_lines(one, findings.turtles, labels))
+  to_review = contradictions(findings.turtles, reached, findings.nearby.stray_copies, today)
+    .flat_map(one => contradiction_lines(one, findings.turtles, labels))
   sections.push(section("Contradictions for the projects to review", to_review))
   misreadings =
     suggestion_lines(findings.nearby.turtles, findings.night_tags, nearby_labels(findings, labels))
@@ -231,10 +229,10 @@ fn copy_lines(differing: DifferingCopy) -> List<Text> {
 }
 
 fn attribution(source: Source) -> Text {
-  match source.supplied {
-    :species => "The species is from {source.record}."
-    :shell => "The shell is from {source.record}."
-    :flipper(number) => "The flipper of {number} is from {source.record}."
+  match source {
+    :species(record) => "The species is from {record}."
+    :shell(record) => "The shell is from {record}."
+    :flipper(number, record) => "The flipper of {number} is from {record}."
   }
 }
 

@@ -1,17 +1,20 @@
 // Finds the contradictions that the projects should look into.
 import time { Date }
 import ./conflict { Conflict }
-import ./history { History, history_of, wearers_by_number }
+import ./history { history_of, wearers_by_number }
 import ./nearby { StrayCopies }
 import ./record { Observation, Reading, Record, RecordId }
 import ./sighting { Sighting }
-import ./sources { Source, Supplied, sources_of }
 import ./tag { Tag }
 import ./turtles { Turtles }
 
 pub data RefusedLink { first: Size, second: Size, numbers: List<Tag>, conflict: Conflict }
 
 pub type Detail = night | beach | activity | species | shell | tags
+
+// A value that a copy contradicts, with the record that it's from. A flipper goes by its number as
+// approved.
+pub type Source = species(RecordId) | shell(RecordId) | flipper(Tag, RecordId)
 
 // `used` is the sighting's observation, and `other` has only what the copy says itself.
 pub data DifferingCopy {
@@ -29,11 +32,10 @@ pub type Contradiction =
   | number_written_twice(record: RecordId, number: Tag)
   | in_the_future(record: RecordId, night: Date)
 
-// Returns what's wrong in the records of these turtles. `records` are as the projects wrote them.
+// Returns what's wrong in the records of these turtles.
 pub fn contradictions(
   turtles: Turtles,
   reached: [Size],
-  records: Map<RecordId, Record>,
   stray_copies: StrayCopies,
   today: Date,
 ) -> List<Contradiction> {
@@ -41,12 +43,18 @@ pub fn contradictions(
   for turtle in reached {
     var nest_on = Map<Date, RecordId>()
     history = history_of(turtles, turtle)
+    earliest = history.sightings.first_where(one => one.observation.species is not none)
     for sighting in history.sightings {
-      found += differing_copies(sighting, sighting.observation, sighting.copies, history, records)
-      if stray_copies.get(sighting.id) is some(strays) {
-        // A stray had no say in her species, so it's checked against all that she's known to be.
-        as_known = Observation { ..copy sighting.observation, species: history.species() }
-        found += differing_copies(sighting, as_known, strays, history, records)
+      // Her species may be known only from other nights, and a stray copy can still contradict it.
+      species_from = if sighting.observation.species is none {
+        earliest else sighting
+      } else {
+        sighting
+      }
+
+      for other in sighting.copies + (stray_copies.get(sighting.id) else []) {
+        differing = differing_copy(other, sighting, species_from) else continue
+        found.push(:copy_differs(differing))
       }
 
       found += repeated_numbers(sighting)
@@ -92,66 +100,62 @@ fn repeated_numbers(sighting: Sighting) -> List<Contradiction> {
   found
 }
 
-// The copies are compared with `as_known`, and reported beside the sighting as it stands.
-fn differing_copies(
-  sighting: Sighting,
-  as_known: Observation,
-  copies: [Record],
-  history: History,
-  records: Map<RecordId, Record>,
-) -> List<Contradiction> {
-  if copies.is_empty() { return [] }
+// Returns none if the copy doesn't differ. Its species is compared with that of `species_from`.
+fn differing_copy(other: Record, sighting: Sighting, species_from: Sighting) -> DifferingCopy? {
+  (used, copied) = (sighting.observation, other.observation)
+  details = Detail.all.filter(detail => differs(detail, copied, used, species_from.observation))
+  if details.is_empty() { return none }
 
-  sources = sources_of(sighting, history, records)
-  var found = List<Contradiction>()
-  for other in copies {
-    details = Detail.all.filter(detail => differs(detail, as_known, other.observation))
-    if details.is_empty() { continue }
-    differing = DifferingCopy {
-      other,
-      original: sighting.id,
-      used: sighting.observation,
-      details,
-      sources: sources.filter(source => disputes(source.supplied, as_known, other.observation)),
+  var sources = List<Source>()
+  species_source = species_from.sources.species else species_from.id
+  if details.has(:species) and species_source != sighting.id {
+    sources.push(:species(species_source))
+  }
+
+  if details.has(:shell) and sighting.sources.shell is some(record) { sources.push(:shell(record)) }
+  for at, reading in used.tags {
+    source = sighting.sources.flippers.get(at) else continue
+    if disputes_flipper(reading.number, copied, used) {
+      sources.push_unique(:flipper(reading.number, source.record))
     }
-
-    found.push(:copy_differs(differing))
   }
 
-  found
-}
-
-fn disputes(supplied: Supplied, original: Observation, copied: Observation) -> Bool {
-  match supplied {
-    :species => differs(:species, original, copied)
-    :shell => differs(:shell, original, copied)
-    :flipper(number) => copied.tags.any(
-      reading => reading.number == number
-        and reading.flipper is not none
-        and not original.tags.any(own => own.number == number and own.flipper == reading.flipper)
-    )
-  }
+  DifferingCopy { other, original: sighting.id, used, details, sources }
 }
 
 // A copy may leave out the species, the length, a flipper or an event without contradicting its
 // original.
-fn differs(detail: Detail, original: Observation, copied: Observation) -> Bool {
+fn differs(
+  detail: Detail,
+  copied: Observation,
+  used: Observation,
+  species_from: Observation,
+) -> Bool {
   match detail {
-    :night => original.night != copied.night
-    :beach => not original.is_on_same_beach(copied)
-    :activity => original.activity != copied.activity
-    :species => disagree(original.species, copied.species)
-    :shell => disagree(original.shell, copied.shell)
-    :tags => Set.of(original.numbers()) != Set.of(copied.numbers())
-      or copied.tags.any(reading => not original.tags.any(own => says_as_much(own, reading)))
+    :night => used.night != copied.night
+    :beach => not used.is_on_same_beach(copied)
+    :activity => used.activity != copied.activity
+    :species => species_from.is_of_another_species(copied)
+    :shell => used.shell is some(own) and copied.shell is some(other) and own != other
+    :tags => Set.of(used.numbers()) != Set.of(copied.numbers())
+      or copied.tags.any(reading => not is_covered(reading, used))
   }
 }
 
-// An event that was left out is read as `seen`.
-fn says_as_much(original: Reading, copied: Reading) -> Bool {
-  original.number == copied.number
-    and (copied.flipper is none or copied.flipper == original.flipper)
-    and (copied.event is :seen or copied.event == original.event)
+// Whether the copy's reading of this number differs even without its event.
+fn disputes_flipper(number: Tag, copied: Observation, used: Observation) -> Bool {
+  copied.tags.any(
+    reading => reading.number == number
+      and not is_covered(Reading { ..reading, event: :seen }, used)
+  )
 }
 
-pub fn disagree<T: Equal>(a: T?, b: T?) -> Bool { a is not none and b is not none and a != b }
+// Whether one of the used readings says all that this one does. An event that was left out is read
+// as `seen`.
+fn is_covered(copied: Reading, used: Observation) -> Bool {
+  used.tags.any(
+    own => own.number == copied.number
+      and (copied.flipper is none or copied.flipper == own.flipper)
+      and (copied.event is :seen or copied.event == own.event)
+  )
+}

@@ -6,18 +6,13 @@ import ./samples { date, filed, numbered, seen }
 import ./sighting { sightings_of }
 import ./turtles { link }
 
-fn by_id(records: [Record]) -> Map<RecordId, Record> { Map.of(records, one => (one.id, one)) }
-
-// The records are only needed if there are copies.
-fn found_from(number: Tag, sightings: [Sighting], records: [Record] = []) -> List<Contradiction> {
+fn found_from(number: Tag, sightings: [Sighting]) -> List<Contradiction> {
   turtles = link(sightings)
   reached = turtles_reached(turtles, [number])
-  contradictions(turtles, reached, by_id(records), Map(), today: date("2027-03-01"))
+  contradictions(turtles, reached, Map(), today: date("2027-03-01"))
 }
 
-fn found_in(records: [Record]) -> List<Contradiction> {
-  found_from("A1", sightings_of(records), records)
-}
+fn found_in(records: [Record]) -> List<Contradiction> { found_from("A1", sightings_of(records)) }
 
 fn details_that_differ(copied: Observation) -> List<Detail> {
   original = filed("north/1", seen("2022-07-03", "A1:L B2:R", shell: 1010))
@@ -84,7 +79,7 @@ test "a copy is reported exactly if its sighting leaves out or overrules somethi
   records = drawn_records(edit rng)
   turtles = link(sightings_of(records))
   everyone = Set.of(turtles.groups.group_of).keys()
-  found = contradictions(turtles, everyone, by_id(records), Map(), today: date("2027-03-01"))
+  found = contradictions(turtles, everyone, Map(), today: date("2027-03-01"))
   for sighting in turtles.sightings {
     for other in sighting.copies {
       is_reported = found.any(one => one is :copy_differs(differing) and differing.other == other)

@@ -1,6 +1,7 @@
 // Turns records into sightings, so that one that was copied between projects counts once.
 import ./copies { group_copies, is_marked_copy, is_outranked, is_retyped_copy, no_copy_crosses }
-import ./record { Flipper, Observation, Reading, Record, RecordId, have_distinct_ids }
+import ./record { Observation, Record, RecordId, have_distinct_ids }
+import ./sources { Sources, filled_in, only_gaps_are_filled }
 import ./tag { Tag }
 import ./verdict { Verdict }
 
@@ -9,6 +10,7 @@ pub data Sighting {
   id: RecordId,
   observation: Observation,
   copies: List<Record> = [],
+  sources: Sources = Sources {},
   verdicts: List<Verdict> = [],  // on the corrections of what its records say
 }
 
@@ -192,55 +194,6 @@ spec fn copies_another(record: Record, sighting: Sighting) -> Bool {
   record.copy_of is some(original) and original != record.id and sighting.has_record(original)
 }
 
-// The copies supply a species, a length or a tag's flipper if the original has none, and nothing
-// else.
-pub spec fn only_gaps_are_filled(original: Observation, sighting: Sighting) -> Bool {
-  merged = sighting.observation
-  merged
-      == Observation { ..original, species: merged.species, shell: merged.shell, tags: merged.tags }
-    and is_filled_from(
-      merged.species,
-      original.species,
-      sighting.copies.map(other => other.observation.species),
-    )
-    and is_filled_from(
-      merged.shell,
-      original.shell,
-      sighting.copies.map(other => other.observation.shell),
-    )
-    and merged.tags.size == original.tags.size
-    and every at, reading in original.tags {
-      only_flipper_is_filled(merged.tags[at], reading, sighting.copies)
-    }
-}
-
-spec fn only_flipper_is_filled(merged: Reading, original: Reading, copies: [Record]) -> Bool {
-  if original.flipper is not none { return merged == original }
-  merged == Reading { ..original, flipper: merged.flipper }
-    and if merged.flipper is some(flipper) {
-      any_copy_places(copies, original.number, flipper)
-    } else {
-      every flipper: Flipper { not any_copy_places(copies, original.number, flipper) }
-    }
-}
-
-spec fn any_copy_places(copies: [Record], number: Tag, flipper: Flipper) -> Bool {
-  any other in copies {
-    any reading in other.observation.tags {
-      reading.number == number and reading.flipper == flipper
-    }
-  }
-}
-
-spec fn is_filled_from<T: Exact>(merged: T?, original: T?, copies: [T?]) -> Bool {
-  if original is not none { return merged == original }
-  if merged is none {
-    every value in copies { value is none }
-  } else {
-    copies.has(merged)
-  }
-}
-
 fn one_sighting(take versions: List<Record>) -> Sighting {
   claim is_made_from(old versions, result)
   claim if have_distinct_ids(old versions) { result.names_each_record_once() }
@@ -251,43 +204,15 @@ fn one_sighting(take versions: List<Record>) -> Sighting {
   known = Set.of(versions.map(record => record.id))
   versions.sort_by(record => (record.copy_of is not none, is_outranked(record, known), record.id))
   original = versions[0]
-  copies = copy versions[1..]
-  sighting = Sighting {
+  sighting = filled_in(Sighting {
     id: original.id,
-    observation: filled_in(original.observation, copies),
-    copies,
-  }
+    observation: original.observation,
+    copies: copy versions[1..],
+  })
 
   prove (old versions).has(original)
   prove only_gaps_are_filled(original.observation, sighting)
   prove every id: RecordId { known.has(id) == sighting.has_record(id) }
   prove stands_for(original, sighting)
   sighting
-}
-
-// What only a copy knows still has to be checked, or a hawksbill could pass for a green turtle.
-pub fn filled_in(original: Observation, copies: [Record]) -> Observation {
-  Observation {
-    ..original,
-    species: original.species
-      else copies.first_where(other => other.observation.species is not none)?.observation.species,
-    shell: original.shell
-      else copies.first_where(other => other.observation.shell is not none)?.observation.shell,
-    tags: original.tags.map(reading => with_flipper(reading, copies)),
-  }
-}
-
-fn with_flipper(reading: Reading, copies: [Record]) -> Reading {
-  claim only_flipper_is_filled(result, reading, copies)
-
-  if reading.flipper is not none { return reading }
-  for other in copies {
-    for copied in other.observation.tags {
-      if copied.number == reading.number and copied.flipper is not none {
-        return Reading { ..reading, flipper: copied.flipper }
-      }
-    }
-  }
-
-  reading
 }

@@ -4,8 +4,9 @@ import ./approval { Approval }
 import ./copies { Fingerprint, fingerprint }
 import ./record { Flipper, Record, RecordId, Species }
 import ./sighting { Sighting }
+import ./sources { ReadingId }
 import ./tag { Tag }
-import ./verdict { Outcome, Verdict, followed_approvals }
+import ./verdict { Outcome, Verdict }
 
 // The counts are of the readings that have the two numbers on these flippers, and on each other's.
 pub data Swap {
@@ -71,15 +72,10 @@ fn flipper_correction(
   meant: Flipper,
   records: Map<RecordId, Record>,
 ) -> Approval {
-  own = records[sighting.id].observation.tags[at]
-  copied = sighting.copies.flat_map(other => records[other.id].observation.tags)
-  flippers =
-    ([own] + copied.filter(other => other.number == own.number)).filter_map(one => one.flipper)
-  written = flippers.first_where(
-    flipper => not followed_approvals(sighting.verdicts)
-      .any(one => one.change == :flipper(own.number, flipper, none))
-  ) else panic("one of the records supplied its flipper")
-  Approval { record: sighting.id, change: :flipper(own.number, written, meant) }
+  source = sighting.sources.flippers.get(at) else ReadingId { record: sighting.id, at }
+  written = records[source.record].observation.tags[source.at]
+  flipper = written.flipper else panic("that's where the sighting's flipper came from")
+  Approval { record: sighting.id, change: :flipper(written.number, flipper, meant) }
 }
 
 // A record that may be a copy, dated on the morning after its original's night.

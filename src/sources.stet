@@ -1,65 +1,111 @@
-// Finds the records that really said what a sighting says, so that the right project is asked.
-import ./history { History }
-import ./record { Record, RecordId }
+// Fills in what an original leaves out from its copies, and notes which copy supplied each value,
+// so that the right project is asked about it.
+import ./record { Flipper, Observation, Reading, Record, RecordId }
 import ./sighting { Sighting }
 import ./tag { Tag }
-import ./verdict { followed_approvals }
-import ./value_correction { corrected_observation }
 
-// A flipper goes by its number as approved.
-pub type Supplied = species | shell | flipper(Tag)
+// These name a copy only for a value that it supplied.
+pub data Sources {
+  species: RecordId? = none,
+  shell: RecordId? = none,
+  flippers: Map<Size, ReadingId> = Map(),  // by the position of the sighting's own reading
+}
 
-pub data Source { supplied: Supplied, record: RecordId }
+// One entry among a record's tags.
+pub data ReadingId { record: RecordId, at: Size }
 
-// Returns the source of each value that the record which stands doesn't give itself. `records` are
-// as the projects wrote them.
-pub fn sources_of(
-  sighting: Sighting,
-  history: History,
-  records: Map<RecordId, Record>,
-) -> List<Source> {
-  versions = own_words(sighting, records)
-  var found = List<Source>()
-  if (species_source(sighting, records) else earliest_species_source(history, records))
-      is some(record) {
-    found.push(Source { supplied: :species, record })
+// What only a copy knows still has to be checked, or a hawksbill could pass for a green turtle.
+// It's done again after corrections, since one may strike a value out. Any other keeps its source.
+pub fn filled_in(take sighting: Sighting) -> Sighting {
+  if sighting.observation.species is none {
+    supplier = sighting.copies.first_where(other => other.observation.species is not none)
+    sighting.observation.species = supplier?.observation.species
+    sighting.sources.species = supplier?.id
   }
 
-  if versions.first_where(one => one.observation.shell is not none) is some(first) {
-    found.push(Source { supplied: :shell, record: first.id })
+  if sighting.observation.shell is none {
+    supplier = sighting.copies.first_where(other => other.observation.shell is not none)
+    sighting.observation.shell = supplier?.observation.shell
+    sighting.sources.shell = supplier?.id
   }
 
-  for at, own in versions[0].observation.tags {
-    if own.flipper is not none { continue }
-    first = versions[1..].first_where(one => places(one, own.number)) else continue
-    number = sighting.observation.tags[at].number
-    found.push_unique(Source { supplied: :flipper(number), record: first.id })
+  for at, edit reading in sighting.observation.tags {
+    if reading.flipper is not none { continue }
+    if first_flipper(reading.number, sighting.copies) is some((flipper, source)) {
+      reading.flipper = flipper
+      sighting.sources.flippers[at] = source
+    } else {
+      _ = sighting.sources.flippers.swap_remove(at)
+    }
   }
 
-  found.filter(source => source.record != sighting.id)
+  sighting
 }
 
-// Returns the sighting's records, from the one that stands, each without what the others supplied.
-// Their values are as approved. Their numbers are as written, since flippers are supplied by those.
-fn own_words(sighting: Sighting, records: Map<RecordId, Record>) -> List<Record> {
-  sighting.record_ids().map(id => Record {
-    ..records[id],
-    observation: corrected_observation(
-      records[id].observation,
-      followed_approvals(sighting.verdicts),
-    ),
-  })
+// Returns the first flipper that any of the copies gives for this number, and where it does.
+fn first_flipper(number: Tag, copies: [Record]) -> (Flipper, ReadingId)? {
+  claim if result is some((flipper, _)) {
+    any_copy_places(copies, number, flipper)
+  } else {
+    every flipper: Flipper { not any_copy_places(copies, number, flipper) }
+  }
+
+  for other in copies {
+    for at, reading in other.observation.tags {
+      if reading.number == number and reading.flipper is some(flipper) {
+        return (flipper, ReadingId { record: other.id, at })
+      }
+    }
+  }
+
+  none
 }
 
-fn species_source(sighting: Sighting, records: Map<RecordId, Record>) -> RecordId? {
-  sighting.record_ids().first_where(id => records[id].observation.species is not none)
+// The copies supply a species, a length or a tag's flipper if the original has none, and nothing
+// else.
+pub spec fn only_gaps_are_filled(original: Observation, sighting: Sighting) -> Bool {
+  merged = sighting.observation
+  merged
+      == Observation { ..original, species: merged.species, shell: merged.shell, tags: merged.tags }
+    and is_filled_from(
+      merged.species,
+      original.species,
+      sighting.copies.map(other => other.observation.species),
+    )
+    and is_filled_from(
+      merged.shell,
+      original.shell,
+      sighting.copies.map(other => other.observation.shell),
+    )
+    and merged.tags.size == original.tags.size
+    and every at, reading in original.tags {
+      only_flipper_is_filled(merged.tags[at], reading, sighting.copies)
+    }
 }
 
-fn earliest_species_source(history: History, records: Map<RecordId, Record>) -> RecordId? {
-  earliest = try history.sightings.first_where(one => one.observation.species is not none)
-  species_source(earliest, records)
+spec fn only_flipper_is_filled(merged: Reading, original: Reading, copies: [Record]) -> Bool {
+  if original.flipper is not none { return merged == original }
+  merged == Reading { ..original, flipper: merged.flipper }
+    and if merged.flipper is some(flipper) {
+      any_copy_places(copies, original.number, flipper)
+    } else {
+      every flipper: Flipper { not any_copy_places(copies, original.number, flipper) }
+    }
 }
 
-fn places(record: Record, number: Tag) -> Bool {
-  record.observation.tags.any(reading => reading.number == number and reading.flipper is not none)
+spec fn any_copy_places(copies: [Record], number: Tag, flipper: Flipper) -> Bool {
+  any other in copies {
+    any reading in other.observation.tags {
+      reading.number == number and reading.flipper == flipper
+    }
+  }
+}
+
+spec fn is_filled_from<T: Exact>(merged: T?, original: T?, copies: [T?]) -> Bool {
+  if original is not none { return merged == original }
+  if merged is none {
+    every value in copies { value is none }
+  } else {
+    copies.has(merged)
+  }
 }

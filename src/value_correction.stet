@@ -2,7 +2,8 @@
 import time { Date }
 import ./approval { Approval, Change }
 import ./record { Activity, Flipper, Millimeters, Observation, Reading, Record, TagEvent }
-import ./sighting { Sighting, filled_in, only_gaps_are_filled }
+import ./sighting { Sighting }
+import ./sources { filled_in, only_gaps_are_filled }
 import ./tag { Tag }
 import ./verdict { Outcome, Verdict }
 
@@ -48,8 +49,9 @@ pub fn with_values_corrected(sighting: Sighting, approvals: [Approval]) -> Sight
     observation: corrected_observation(other.observation, own),
   })
 
-  standing = corrected_observation(sighting.observation, own)
-  finished = Sighting { id: sighting.id, observation: filled_in(standing, copies), copies }
+  observation = corrected_observation(sighting.observation, own)
+  spec standing = observation
+  finished = filled_in(Sighting { ..sighting, observation, copies })
 
   prove is_corrected(sighting.observation, standing, naming_it)
   prove only_gaps_are_filled(standing, finished)

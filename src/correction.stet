@@ -20,6 +20,7 @@ pub fn all_corrected(sightings: [Sighting], approvals: [Approval]) -> List<Sight
 }
 
 // The values go first, since their corrections name each tag by its number as it was written.
+// The verdicts are in the order that the report lists them.
 pub fn corrected(sighting: Sighting, approvals: [Approval]) -> Sighting {
   claim has_same_records(result, sighting)
 

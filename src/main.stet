@@ -132,7 +132,7 @@ fn investigate(take projects: List<Project>, night_tags: [Tag], approvals: [Appr
   numbers =
     turtles_reached(turtles, night_tags).flat_map(turtle => history_of(turtles, turtle).numbers())
   search.follow((night_tags + numbers).flat_map(number => lookalikes(number)))
-  near = nearby(turtles, search.records, marks, approvals)
+  near = nearby(turtles, search, marks, approvals)
 
   Findings {
     night_tags,

@@ -3,6 +3,7 @@
 import ./approval { Approval }
 import ./marks { remarked }
 import ./record { Record, RecordId }
+import ./search { Search }
 import ./sighting { Sighting, sightings_of, sort_by_night }
 import ./turtles { Turtles, link }
 import ./value_correction { corrected_observation, verdicts_on_observation }
@@ -18,15 +19,10 @@ pub data Nearby {
   verdicts: List<Verdict> = [],  // on the corrections of what the strays say
 }
 
-// `known` was built from those of the records that were found before the search for lookalikes.
+// `known` was built from the records that the search had before it looked for lookalikes.
 // `marks` are the approvals about copies that it followed.
-pub fn nearby(
-  known: Turtles,
-  records: Map<RecordId, Record>,
-  marks: [Approval],
-  approvals: [Approval],
-) -> Nearby {
-  (strays, new_sightings) = sorted_out(known.sightings, records, marks)
+pub fn nearby(known: Turtles, search: Search, marks: [Approval], approvals: [Approval]) -> Nearby {
+  (strays, new_sightings) = sorted_out(known.sightings, search, marks)
   (stray_copies, verdicts) = corrected_strays(strays, known.sightings, approvals)
   Nearby { turtles: linked_together(known.sightings, new_sightings), stray_copies, verdicts }
 }
@@ -35,7 +31,7 @@ pub fn nearby(
 // sightings.
 fn sorted_out(
   known: [Sighting],
-  records: Map<RecordId, Record>,
+  search: Search,
   marks: [Approval],
 ) -> (StrayCopies, List<Sighting>) {
   var sighting_of = Map<RecordId, RecordId>()
@@ -44,11 +40,11 @@ fn sorted_out(
   }
 
   var strays = StrayCopies(), new_sightings = List<Sighting>()
-  for sighting in take sightings_of(remarked(records.values(), marks)) {
+  for sighting in take sightings_of(remarked(search.records.values(), marks)) {
     ids = sighting.record_ids()
     if ids.filter_map(id => sighting_of.get(id)).first() is some(copied) {
       for id in ids {
-        if not sighting_of.has(id) { strays.get_or_insert(copied, []).push(records[id]) }
+        if not sighting_of.has(id) { strays.get_or_insert(copied, []).push(search.records[id]) }
       }
     } else {
       new_sightings.push(sighting)
@@ -68,7 +64,7 @@ fn corrected_strays(
   var verdicts = List<Verdict>()
   for sighting in known {
     edit copies = strays.get(sighting.id) else continue
-    own = approvals.filter(approval => sighting.has_record(approval.record))
+    own = sighting.own_approvals(approvals)
     for edit stray in copies {
       verdicts += verdicts_on_observation(stray.observation, own)
       stray.observation = corrected_observation(stray.observation, own)

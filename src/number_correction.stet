@@ -1,8 +1,8 @@
 // Corrects misread numbers, as the user has approved. This is the only code that changes a number,
 // and it knows nothing of suggestions.
 //
-// The claims of `with_numbers_corrected`, `number_verdicts` and `a_mend_is_final` are promises to
-// the user. Every other claim here is only a step in proving those.
+// The claims of `with_numbers_corrected` and `a_mend_is_final` are promises to the user, and so is
+// the first of `number_verdicts`. Every other claim here is only a step in proving those.
 import ./approval { Approval }
 import ./record { Observation, Reading, Record }
 import ./sighting { Sighting }
@@ -26,8 +26,20 @@ pub fn with_numbers_corrected(sighting: Sighting, approvals: [Approval]) -> Sigh
       )
   }
 
-  own = approvals.filter(approval => sighting.has_record(approval.record))
-  proof corrects(sighting.observation, sighting, approvals, own, followed)
+  own = sighting.own_approvals(approvals)
+  spec verdicts = number_verdicts(sighting, approvals)
+  proof corrects(sighting.observation, sighting, approvals, own, verdicts)
+  prove every other in sighting.copies {
+    is_corrected(
+      other.observation,
+      renumbered(other.observation, own),
+      sighting,
+      approvals,
+      followed,
+    )
+  } by {
+    corrects(other.observation, sighting, approvals, own, verdicts)
+  }
 
   Sighting {
     ..sighting,
@@ -42,6 +54,7 @@ pub fn with_numbers_corrected(sighting: Sighting, approvals: [Approval]) -> Sigh
 // Judges the last approval for each number that one of the sighting's records has, as it was
 // written. It's followed if it changes any of them.
 pub fn number_verdicts(sighting: Sighting, approvals: [Approval]) -> List<Verdict> {
+  // **No verdict is made up.**
   claim every verdict in result {
     approvals.has(verdict.approval)
       and sighting.has_record(verdict.approval.record)
@@ -49,12 +62,31 @@ pub fn number_verdicts(sighting: Sighting, approvals: [Approval]) -> List<Verdic
       and sighting.mentions(written)
   }
 
-  own = approvals.filter(approval => sighting.has_record(approval.record))
+  claim lists_each_change(result, sighting.observation, sighting.own_approvals(approvals))
+  claim every other in sighting.copies {
+    lists_each_change(result, other.observation, sighting.own_approvals(approvals))
+  }
+
+  own = sighting.own_approvals(approvals)
   changed = numbers_to_change(sighting.observation, own)
     + sighting.copies.flat_map(other => numbers_to_change(other.observation, own))
-  Set.of(sighting.numbers_in_any_record())
-    .keys()
-    .filter_map(number => verdict_on(number, changed, own))
+  verdicts_on_numbers(sighting.numbers_in_any_record(), changed, own)
+}
+
+fn verdicts_on_numbers(numbers: [Tag], changed: [Tag], approvals: [Approval]) -> List<Verdict> {
+  claim every verdict in result {
+    approvals.has(verdict.approval)
+      and verdict.approval.change is :number(written, _)
+      and numbers.has(written)
+  }
+
+  claim every number in numbers {
+    if changed.has(number) and approval_of(number, approvals) is some(approval) {
+      result.has(Verdict { approval, outcome: :followed })
+    }
+  }
+
+  Set.of(numbers).keys().filter_map(number => verdict_on(number, changed, approvals))
 }
 
 fn verdict_on(number: Tag, changed: [Tag], approvals: [Approval]) -> Verdict? {
@@ -192,11 +224,17 @@ proof fn corrects(
   sighting: Sighting,
   approvals: [Approval],
   own: [Approval],
-  followed: [Approval],
+  verdicts: [Verdict],
 ) {
-  require is_read_from(own, approvals, sighting), lists_each_change(followed, record, own)
+  require is_read_from(own, approvals, sighting), lists_each_change(verdicts, record, own)
   require every approval in own { sighting.has_record(approval.record) }
-  claim is_corrected(record, renumbered(record, own), sighting, approvals, followed)
+  claim is_corrected(
+    record,
+    renumbered(record, own),
+    sighting,
+    approvals,
+    followed_approvals(verdicts),
+  )
 }
 
 // `own` gives a meaning to just those numbers that have an approval for this sighting.
@@ -210,13 +248,10 @@ spec fn is_read_from(own: [Approval], approvals: [Approval], sighting: Sighting)
   }
 }
 
-spec fn lists_each_change(
-  followed: [Approval],
-  record: Observation,
-  approvals: [Approval],
-) -> Bool {
+spec fn lists_each_change(verdicts: [Verdict], record: Observation, approvals: [Approval]) -> Bool {
   every number in numbers_to_change(record, approvals) {
-    approval_of(number, approvals) is some(approval) and followed.has(approval)
+    approval_of(number, approvals) is some(approval)
+      and verdicts.has(Verdict { approval, outcome: :followed })
   }
 }
 

@@ -43,7 +43,8 @@ pub fn contradictions(
   for turtle in reached {
     var nest_on = Map<Date, RecordId>()
     history = history_of(turtles, turtle)
-    earliest = history.sightings.first_where(one => one.observation.species is not none)
+    earliest: read Sighting? =
+      history.sightings.first_where(one => one.observation.species is not none)
     for sighting in history.sightings {
       // Her species may be known only from other nights, and a stray copy can still contradict it.
       species_from = if sighting.observation.species is none {

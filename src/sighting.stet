@@ -1,4 +1,5 @@
 // Turns records into sightings, so that one that was copied between projects counts once.
+import ./approval { Approval }
 import ./copies { group_copies, is_marked_copy, is_outranked, is_retyped_copy, no_copy_crosses }
 import ./record { Observation, Record, RecordId, have_distinct_ids }
 import ./sources { Sources, filled_in, only_gaps_are_filled }
@@ -19,6 +20,11 @@ pub fn Sighting.has_record(self, id: RecordId) -> Bool {
 }
 
 pub fn Sighting.record_ids(self) -> List<RecordId> { [@id] + @copies.map(other => other.id) }
+
+// Returns those that name one of its records.
+pub fn Sighting.own_approvals(self, approvals: [Approval]) -> List<Approval> {
+  approvals.filter(approval => @has_record(approval.record))
+}
 
 pub spec fn Sighting.mentions(self, number: Tag) -> Bool {
   @observation.has_number(number) or any other in @copies { other.observation.has_number(number) }

@@ -17,19 +17,32 @@ pub data ReadingId { record: RecordId, at: Size }
 // What only a copy knows still has to be checked, or a hawksbill could pass for a green turtle.
 // It's done again after corrections, since one may strike a value out. Any other keeps its source.
 pub fn filled_in(take sighting: Sighting) -> Sighting {
+  claim result.id == (old sighting).id and result.copies == (old sighting).copies
+  claim only_gaps_are_filled((old sighting).observation, result)
+
   if sighting.observation.species is none {
-    supplier = sighting.copies.first_where(other => other.observation.species is not none)
+    supplier: read Record? =
+      sighting.copies.first_where(other => other.observation.species is not none)
     sighting.observation.species = supplier?.observation.species
     sighting.sources.species = supplier?.id
   }
 
   if sighting.observation.shell is none {
-    supplier = sighting.copies.first_where(other => other.observation.shell is not none)
+    supplier: read Record? =
+      sighting.copies.first_where(other => other.observation.shell is not none)
     sighting.observation.shell = supplier?.observation.shell
     sighting.sources.shell = supplier?.id
   }
 
   for at, edit reading in sighting.observation.tags {
+    invariant every done in 0..at {
+      only_flipper_is_filled(
+        sighting.observation.tags[done],
+        (old sighting).observation.tags[done],
+        sighting.copies,
+      )
+    }
+
     if reading.flipper is not none { continue }
     if first_flipper(reading.number, sighting.copies) is some((flipper, source)) {
       reading.flipper = flipper

@@ -43,7 +43,7 @@ pub fn with_values_corrected(sighting: Sighting, approvals: [Approval]) -> Sight
       and is_corrected(other.observation, result.copies[at].observation, naming_it)
   }
 
-  own = approvals.filter(approval => sighting.has_record(approval.record))
+  own = sighting.own_approvals(approvals)
   copies = sighting.copies.map(other => Record {
     ..other,
     observation: corrected_observation(other.observation, own),
@@ -87,7 +87,7 @@ fn corrected_reading(reading: Reading, approvals: [Approval]) -> Reading {
 
 // Judges each correction of a value that one of the sighting's records has, as it was written.
 pub fn value_verdicts(sighting: Sighting, approvals: [Approval]) -> List<Verdict> {
-  own = approvals.filter(approval => sighting.has_record(approval.record))
+  own = sighting.own_approvals(approvals)
   verdicts_on_observation(sighting.observation, own)
     + sighting.copies.flat_map(other => verdicts_on_observation(other.observation, own))
 }

@@ -17,5 +17,11 @@ pub type Reason =
   | lacks_number_or_overridden
 
 pub fn followed_approvals(verdicts: [Verdict]) -> List<Approval> {
+  claim every verdict in verdicts {
+    if verdict.outcome is :followed { result.has(verdict.approval) }
+  }
+
+  claim every approval in result { verdicts.has(Verdict { approval, outcome: :followed }) }
+
   verdicts.filter(verdict => verdict.outcome is :followed).map(verdict => verdict.approval)
 }

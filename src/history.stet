@@ -91,9 +91,7 @@ pub fn histories_of(turtles: Turtles, chosen: [Size]) -> List<History> {
       and has_all_of_turtle(history, turtles, chosen[at])
   }
 
-  histories = chosen.map(turtle => history_of(turtles, turtle))
-
-  histories
+  chosen.map(turtle => history_of(turtles, turtle))
 }
 
 spec fn has_no_repeats(turtles: [Size]) -> Bool {

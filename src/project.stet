@@ -65,6 +65,8 @@ fn checked_for_cut(take sent: web.SendResult) -> web.SendResult {
     return :truncated(status, :ended_early)
   }
 
+  // It wasn't cut short, so these doubts are settled. If they stayed, `parse_json` would blame the
+  // connection for a whole reply that isn't JSON, such as a page of HTML.
   :response(web.Response { ..response, maybe_truncated: false, may_have_dropped: false })
 }
 

@@ -64,6 +64,24 @@ test "a whole reply takes one try, even if it's no use" {
   expect asked_with([useless]) == (none, 1)
 }
 
+test "a whole reply that isn't JSON isn't blamed on the connection that closed after it" {
+  page = web.Response {
+    status: 200,
+    body: copy "<html>".bytes,
+    maybe_truncated: true,
+    may_have_dropped: true,
+  }
+
+  with Http = web.FakeHttp { replies: [:response(page)] } {
+    _ = at("URL", "http://north.example").ask(:by_tag(["A1"])) catch e {
+      expect e.operator_message().contains("isn't the expected JSON")
+      return
+    }
+  }
+
+  expect false
+}
+
 test "a reply that's too large is said to be, and isn't taken for one that was cut short" {
   with Http = web.FakeHttp { replies: [web.reply(200, whole + " ".repeat(16 << 20))] } {
     _ = at("URL", "http://north.example").ask(:by_tag(["A1"])) catch e {

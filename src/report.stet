@@ -361,6 +361,7 @@ fn total_line(histories: [History]) -> Text {
   "In all: {counted(histories.flat_map(history => history.nests()))}"
 }
 
+// These counts have no commas, as in "1000 nests". `with_noun` would write "1,000 nests".
 fn counted(nests: [Nest]) -> Text {
   if nests.is_empty() { return "0 nests" }
   shares = by_project(nests).map(((project, count)) => "{project} {count}")

@@ -124,26 +124,26 @@ test "a plain model agrees with each link and refusal, and with the records that
   }
 }
 
-// At each visit, a turtle may have lost a tag and be given another.
+// Each time that she's met, a turtle may have lost a tag and be given another.
 type Loss = neither | left | right
-data Visit { turtle: Number, loss: Loss }
-type Visits = List<Visit> where it.size <= 60
+data Meeting { turtle: Number, loss: Loss }
+type Meetings = List<Meeting> where it.size <= 60
 
-test "records with no mistakes give back the real turtles" (visits: Visits) {
+test "records with no mistakes give back the real turtles" (meetings: Meetings) {
   var wearing = Map<Number, (Int, Int)>(), observations = List<Observation>()
-  for at, visit in visits {
-    is_new = not wearing.has(visit.turtle)
-    edit tags = wearing.get_or_insert(visit.turtle, (at, at))
-    if visit.loss is :left { tags.0 = at }
-    if visit.loss is :right { tags.1 = at }
-    left = if is_new or visit.loss is :left { "+" } else { "" }
-    right = if is_new or visit.loss is :right { "+" } else { "" }
+  for at, meeting in meetings {
+    is_new = not wearing.has(meeting.turtle)
+    edit tags = wearing.get_or_insert(meeting.turtle, (at, at))
+    if meeting.loss is :left { tags.0 = at }
+    if meeting.loss is :right { tags.1 = at }
+    left = if is_new or meeting.loss is :left { "+" } else { "" }
+    right = if is_new or meeting.loss is :right { "+" } else { "" }
     observations.push(seen("{1900 + 2 * at}-07-01", "{left}L{tags.0}:L {right}R{tags.1}:R"))
   }
 
   turtles = link(numbered(observations))
-  for i, a in visits {
-    for j, b in visits {
+  for i, a in meetings {
+    for j, b in meetings {
       expect (turtles.turtle_of(i) == turtles.turtle_of(j)) == (a.turtle == b.turtle)
     }
   }

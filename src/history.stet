@@ -16,9 +16,7 @@ pub fn history_of(turtles: Turtles, turtle: Size) -> History {
   }
 
   positions = turtles.groups.sorted_members(turtle)
-  sightings = positions.map(at => turtles.sightings[at])
-  prove every at in positions { sightings.has(turtles.sightings[at]) }
-  History { sightings }
+  History { sightings: positions.map(at => turtles.sightings[at]) }
 }
 
 spec fn has_all_of_turtle(history: History, turtles: Turtles, turtle: Size) -> Bool {

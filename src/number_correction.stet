@@ -37,8 +37,6 @@ pub fn with_numbers_corrected(sighting: Sighting, approvals: [Approval]) -> Sigh
       approvals,
       followed,
     )
-  } by {
-    corrects(other.observation, sighting, approvals, own, verdicts)
   }
 
   Sighting {

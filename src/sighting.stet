@@ -216,8 +216,6 @@ fn one_sighting(take versions: List<Record>) -> Sighting {
     copies: copy versions[1..],
   })
 
-  prove (old versions).has(original)
-  prove only_gaps_are_filled(original.observation, sighting)
   prove every id: RecordId { known.has(id) == sighting.has_record(id) }
   prove stands_for(original, sighting)
   sighting

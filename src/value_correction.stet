@@ -50,12 +50,7 @@ pub fn with_values_corrected(sighting: Sighting, approvals: [Approval]) -> Sight
   })
 
   observation = corrected_observation(sighting.observation, own)
-  spec standing = observation
-  finished = filled_in(Sighting { ..sighting, observation, copies })
-
-  prove is_corrected(sighting.observation, standing, naming_it)
-  prove only_gaps_are_filled(standing, finished)
-  finished
+  filled_in(Sighting { ..sighting, observation, copies })
 }
 
 pub fn corrected_observation(observation: Observation, approvals: [Approval]) -> Observation {

@@ -15,7 +15,7 @@ pub fn all_corrected(sightings: [Sighting], approvals: [Approval]) -> List<Sight
   for at, approval in approvals { positions.get_or_insert(approval.record, []).push(at) }
   sightings.map(sighting => {
     own = sighting.record_ids().flat_map(id => positions.get(id) else []).sorted()
-    corrected(sighting, own.map(at => approvals[at]))
+    if own.is_empty() { sighting } else { corrected(sighting, own.map(at => approvals[at])) }
   })
 }
 

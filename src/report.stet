@@ -13,10 +13,11 @@ import ./nearby { Nearby }
 import ./notices { Notice, notices }
 import ./record { Millimeters, Observation, Reading, Record, RecordId }
 import ./reply { Unreadable }
-import ./review { Contradiction, DifferingCopy, RefusedLink, Source, contradictions }
+import ./review { Contradiction, DifferingCopy, RefusedLink, contradictions }
 import ./seasons { by_project, by_season, season_name }
 import ./sighting { Sighting, is_in_date_order, no_record_twice }
 import ./slips { late_copies, swapped_flippers }
+import ./sources { Source }
 import ./tag { Tag }
 import ./turtles { Turtles }
 import ./verdict { Reason, Verdict }
@@ -221,18 +222,21 @@ fn refusal_lines(refused: RefusedLink, turtles: Turtles, labels: Labels) -> List
 fn copy_lines(differing: DifferingCopy) -> List<Text> {
   (other, original) = (differing.other, differing.original)
   names = differing.details.map(detail => "{detail.name}").join(", ")
+
+  // A number that's twice on the record would repeat its sentence.
+  attributions = Set.of(differing.sources.map(source => " {attribution(source, differing.used)}"))
   with_rows(
     "- {other.id} is a copy of {original}, but they differ in: {names}. {original} was used."
-      + differing.sources.map(source => " {attribution(source)}").join(""),
+      + attributions.keys().join(""),
     [record_row(original, differing.used), record_row(other.id, other.observation)],
   )
 }
 
-fn attribution(source: Source) -> Text {
-  match source {
-    :species(record) => "The species is from {record}."
-    :shell(record) => "The shell is from {record}."
-    :flipper(number, record) => "The flipper of {number} is from {record}."
+fn attribution(source: Source, used: Observation) -> Text {
+  match source.gap {
+    :species => "The species is from {source.record}."
+    :shell => "The shell is from {source.record}."
+    :flipper(at) => "The flipper of {used.tags[at].number} is from {source.record}."
   }
 }
 

@@ -5,16 +5,13 @@ import ./history { history_of, wearers_by_number }
 import ./nearby { StrayCopies }
 import ./record { Observation, Reading, Record, RecordId }
 import ./sighting { Sighting }
+import ./sources { Source }
 import ./tag { Tag }
 import ./turtles { Turtles }
 
 pub data RefusedLink { first: Size, second: Size, numbers: List<Tag>, conflict: Conflict }
 
 pub type Detail = night | beach | activity | species | shell | tags
-
-// A value that a copy contradicts, with the record that it's from. A flipper goes by its number as
-// approved.
-pub type Source = species(RecordId) | shell(RecordId) | flipper(Tag, RecordId)
 
 // `used` is the sighting's observation, and `other` has only what the copy says itself.
 pub data DifferingCopy {
@@ -108,19 +105,15 @@ fn differing_copy(other: Record, sighting: Sighting, species_from: Sighting) -> 
   if details.is_empty() { return none }
 
   var sources = List<Source>()
-  species_source = species_from.sources.species else species_from.id
-  if details.has(:species) and species_source != sighting.id {
-    sources.push(:species(species_source))
-  }
-
-  if details.has(:shell) and sighting.sources.shell is some(record) { sources.push(:shell(record)) }
+  if details.has(:species) { sources.push(species_from.source_of(:species)) }
+  if details.has(:shell) { sources.push(sighting.source_of(:shell)) }
   for at, reading in used.tags {
-    source = sighting.sources.flippers.get(at) else continue
     if disputes_flipper(reading.number, copied, used) {
-      sources.push_unique(:flipper(reading.number, source.record))
+      sources.push(sighting.source_of(:flipper(at)))
     }
   }
 
+  sources.retain(source => source.record != sighting.id)
   DifferingCopy { other, original: sighting.id, used, details, sources }
 }
 

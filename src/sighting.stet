@@ -2,7 +2,7 @@
 import ./approval { Approval }
 import ./copies { group_copies, is_marked_copy, is_outranked, is_retyped_copy, no_copy_crosses }
 import ./record { Observation, Record, RecordId, have_distinct_ids }
-import ./sources { Sources, filled_in, only_gaps_are_filled }
+import ./sources { Gap, Source, filled_in, only_gaps_are_filled }
 import ./tag { Tag }
 import ./verdict { Verdict }
 
@@ -11,7 +11,7 @@ pub data Sighting {
   id: RecordId,
   observation: Observation,
   copies: List<Record> = [],
-  sources: Sources = Sources {},
+  sources: List<Source> = [],    // of the values that its copies supplied
   verdicts: List<Verdict> = [],  // on the corrections of what its records say
 }
 
@@ -20,6 +20,11 @@ pub fn Sighting.has_record(self, id: RecordId) -> Bool {
 }
 
 pub fn Sighting.record_ids(self) -> List<RecordId> { [@id] + @copies.map(other => other.id) }
+
+// It's the sighting's own record, unless a copy supplied the value.
+pub fn Sighting.source_of(self, gap: Gap) -> Source {
+  @sources.first_where(source => source.gap == gap) else Source { gap, record: @id }
+}
 
 // Returns those that name one of its records.
 pub fn Sighting.own_approvals(self, approvals: [Approval]) -> List<Approval> {

@@ -4,7 +4,6 @@ import ./approval { Approval }
 import ./copies { Fingerprint, fingerprint }
 import ./record { Flipper, Record, RecordId, Species }
 import ./sighting { Sighting }
-import ./sources { ReadingId }
 import ./tag { Tag }
 import ./verdict { Outcome, Verdict }
 
@@ -72,8 +71,8 @@ fn flipper_correction(
   meant: Flipper,
   records: Map<RecordId, Record>,
 ) -> Approval {
-  source = sighting.sources.flippers.get(at) else ReadingId { record: sighting.id, at }
-  written = records[source.record].observation.tags[source.at]
+  source = sighting.source_of(:flipper(at))
+  written = records[source.record].observation.tags[source.reading else at]
   flipper = written.flipper else panic("that's where the sighting's flipper came from")
   Approval { record: sighting.id, change: :flipper(written.number, flipper, meant) }
 }

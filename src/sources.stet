@@ -4,34 +4,32 @@ import ./record { Flipper, Observation, Reading, Record, RecordId }
 import ./sighting { Sighting }
 import ./tag { Tag }
 
-// These name a copy only for a value that it supplied.
-pub data Sources {
-  species: RecordId? = none,
-  shell: RecordId? = none,
-  flippers: Map<Size, ReadingId> = Map(),  // by the position of the sighting's own reading
-}
+// A value that an original may leave out. A flipper goes by its position among the sighting's tags.
+pub type Gap = species | shell | flipper(Size)
 
-// One entry among a record's tags.
-pub data ReadingId { record: RecordId, at: Size }
+// If a copy supplied a flipper, `reading` is its position among that copy's tags.
+pub data Source { gap: Gap, record: RecordId, reading: Size? = none }
 
 // What only a copy knows still has to be checked, or a hawksbill could pass for a green turtle.
-// It's done again after corrections, since one may strike a value out. Any other keeps its source.
 pub fn filled_in(take sighting: Sighting) -> Sighting {
   claim result.id == (old sighting).id and result.copies == (old sighting).copies
   claim only_gaps_are_filled((old sighting).observation, result)
 
-  if sighting.observation.species is none {
-    supplier: read Record? =
-      sighting.copies.first_where(other => other.observation.species is not none)
-    sighting.observation.species = supplier?.observation.species
-    sighting.sources.species = supplier?.id
+  // This is done again after the corrections. A value that one of them struck out has no source.
+  sighting.sources.retain(source => not is_missing(source.gap, sighting.observation))
+
+  if is_missing(:species, sighting.observation)
+      and sighting.copies.first_where(one => not is_missing(:species, one.observation))
+        is some(other) {
+    sighting.observation.species = other.observation.species
+    sighting.sources.push(Source { gap: :species, record: other.id })
   }
 
-  if sighting.observation.shell is none {
-    supplier: read Record? =
-      sighting.copies.first_where(other => other.observation.shell is not none)
-    sighting.observation.shell = supplier?.observation.shell
-    sighting.sources.shell = supplier?.id
+  if is_missing(:shell, sighting.observation)
+      and sighting.copies.first_where(one => not is_missing(:shell, one.observation))
+        is some(other) {
+    sighting.observation.shell = other.observation.shell
+    sighting.sources.push(Source { gap: :shell, record: other.id })
   }
 
   for at, edit reading in sighting.observation.tags {
@@ -44,20 +42,25 @@ pub fn filled_in(take sighting: Sighting) -> Sighting {
     }
 
     if reading.flipper is not none { continue }
-    if first_flipper(reading.number, sighting.copies) is some((flipper, source)) {
-      reading.flipper = flipper
-      sighting.sources.flippers[at] = source
-    } else {
-      _ = sighting.sources.flippers.swap_remove(at)
-    }
+    (flipper, record, position) = first_flipper(reading.number, sighting.copies) else continue
+    reading.flipper = flipper
+    sighting.sources.push(Source { gap: :flipper(at), record, reading: position })
   }
 
   sighting
 }
 
+fn is_missing(gap: Gap, observation: Observation) -> Bool {
+  match gap {
+    :species => observation.species is none
+    :shell => observation.shell is none
+    :flipper(at) => observation.tags[at].flipper is none
+  }
+}
+
 // Returns the first flipper that any of the copies gives for this number, and where it does.
-fn first_flipper(number: Tag, copies: [Record]) -> (Flipper, ReadingId)? {
-  claim if result is some((flipper, _)) {
+fn first_flipper(number: Tag, copies: [Record]) -> (Flipper, RecordId, Size)? {
+  claim if result is some((flipper, _, _)) {
     any_copy_places(copies, number, flipper)
   } else {
     every flipper: Flipper { not any_copy_places(copies, number, flipper) }
@@ -66,7 +69,7 @@ fn first_flipper(number: Tag, copies: [Record]) -> (Flipper, ReadingId)? {
   for other in copies {
     for at, reading in other.observation.tags {
       if reading.number == number and reading.flipper is some(flipper) {
-        return (flipper, ReadingId { record: other.id, at })
+        return (flipper, other.id, at)
       }
     }
   }

@@ -36,12 +36,12 @@
 ### Links and the report
 - A clash refuses a link even if it's only left and right swapped on a data sheet, until it's corrected.
 - A tag's flipper need only be written down once for the rule on a tag that came back to apply to all of its readings. So does that of the tag that took its place.
-- Two sightings of one turtle's nest on one night and beach are reported as a contradiction. So are a date after today in UTC, and a number that's twice on one record.
+- Two sightings of one turtle's nest on one night and beach count as one nest, and are reported as a contradiction. So are a date after today in UTC, and a number that's twice on one record.
 - Where a sighting fits either of two turtles that can't be one, it goes with a sighting that has two of its numbers, or else by the number that was seen first.
 - The report has the night's turtles, and those that they lead to through refused links or overruled copies, apart from a copy that only a lookalike found. Where several share a number, each is set against the first seen with it.
 - One of the night's numbers names each turtle that has it on any record, and says so if it's only on an overruled copy.
 - Checks, intervals, suggestions, counts of nests and all printed rows use the corrected values. Only a "To accept:" line has the number and the flipper as the project wrote them.
-- The nests by season are those in the printed turtles' headings. So a nest that's dated in the future counts, and so do the nests of a turtle who's only printed for a refused link. A copy of a third project's record counts for the project that has the copy. Projects' names are put in order with capitals first, and a count has no commas, as in `1200 nests`. With no nests, the one line is `In all: 0 nests`.
+- The nests by season are those in the printed turtles' headings, which leave out crawls and deaths. So a nest that's dated in the future counts, and so do the nests of a turtle who's only printed for a refused link. A copy of a third project's record counts for the project that has the copy. Projects' names are put in order with capitals first, and a count has no commas, as in `1200 nests`. With no nests, the one line is `In all: 0 nests`.
 
 ### Suggestions
 - A lookalike is one slip away: a confusable character (src/tag.stet lists them), or two neighbors swapped.

@@ -27,7 +27,7 @@ Now give it the night's numbers. Case, spaces and hyphens in a number don't matt
           To accept: --approve north/610:CR1284=CR1234
 
 ## Reading the report
-A *record* is one entry on a project's server, such as north/610. A *sighting* is one visit by a turtle, which is a record and any copies of it. The report has these sections, and leaves out any that's empty.
+A *record* is one entry on a project's server, such as north/610. A *sighting* is one visit by a turtle, which is a record and any copies of it. A project may *mark* a record as a copy of another. The report has these sections, and leaves out any that's empty.
 
 - **Tonight's tags** says which turtle has each of your numbers.
 - **Each turtle** has a row for each sighting. The interval is the time since her last nest. FL and FR are the front flippers, and RL and RR are the rear ones. `north/433 = south/301` means that north/433 was used, and south/301 is a copy of it.
@@ -101,7 +101,7 @@ The brackets say how many of the nests each project recorded. A copied record co
 - A number that's misread as a similar turtle's joins her history, and can't be told from a true one.
 - A tag that's misread the same way twice isn't suggested, so each number prints half of her history.
 - A second death, a year that's far in the past, and two different tags on one flipper in one night aren't questioned.
-- A copy with mistyped numbers supplies no species, so a hawksbill can join a green turtle. If they're wrong by more than one slip, that copy may not be found at all.
+- If a copy's numbers are mistyped, the species that only it gives can be missed, so a hawksbill can join a green turtle. If they're wrong by more than one slip, that copy may not be found at all.
 
 **A history or a count can be wrong, though a contradiction is printed.**
 - A sighting that fits two turtles goes to one of them, even if that one is a typo, and its row isn't marked.
@@ -133,46 +133,23 @@ The brackets say how many of the nests each project recorded. A copied record co
 On 138,000 made-up records of 20,000 turtles, a run for 200 of them takes two or three seconds against local servers, and their histories are exact when the records are. With 2% of the readings wrong, 7 of the 333 printed histories mixed two animals. Four in five suggestions were then right, and they found five in six of the slips. With swapped flippers and late copies instead, 33 of the 200 histories were broken, and none was once those suggestions were accepted. That run also had 6 false suggestions of a misread number, and accepting those broke 3 histories.
 
 ## What's proved, and what's only tested
-Each rule below is proved for any records, in any run that finishes. Each is proved of one step between the search and the printed text. That the command gives each step the right input, including your approvals and no others, is only tested.
+These rules are proved for any records, in any run that finishes. Each is proved of one step of the program. That the steps get the right input, including your approvals, is only tested.
 
-**Copies** are judged by their marks as you've approved them, and by their values as they were written.
-- Each record is in exactly one sighting, and a marked copy is with its original and the other copies of it.
-- Two unmarked records are one sighting exactly if they have the same night, beach, activity, species and numbers, unless they have no numbers or you've said that either is not a copy.
-- A marked copy whose original wasn't found is matched in that way too, unless that would merge two unmarked records that differ. Nothing else makes two records one sighting.
-- A sighting says what its original says, and takes from its copies only a missing species, length or flipper. Which record is used when there's no single original is only tested.
-- A record's mark changes only as an approval for that record asks, and nothing else on it changes. Which of those approvals are followed is only tested, and so is that none brings two species into one sighting.
+- **A copy counts once.** Each record is in exactly one sighting, and a marked copy is with its original. Unmarked records are one sighting if they were written with the same night, beach, activity, species and numbers, unless they have no numbers or you've said `not-a-copy`. A copy whose original wasn't found is matched in that way too, unless that would merge two unmarked records that differ. Nothing else joins records.
+- **An original overrules its copies.** It takes from them only a missing species, length or flipper. Which record is used when there's no single original is only tested.
+- **No turtle is impossible.** Her sightings are never of two species, even after an approval, and they break no other rule for refusing a link. That doesn't cover what a copy says against its original.
+- **Only exact numbers link.** Sightings that share a number are one turtle, unless that would break one of those rules. Two sightings are only one turtle if a chain of matching numbers connects them. That the chain stays within her own sightings is only tested, and so is which turtle gets a sighting that fits two.
+- **Each sighting is in exactly one turtle.** No record is in the histories twice. Each history is in date order, and each interval runs from her latest earlier nest.
+- **Nothing that was found is left out.** If the main search found a sighting with one of the night's numbers, or with a printed turtle's, as you've approved them, then it's in a history. That there are no strangers is only tested.
+- **A lookalike number changes no history,** since the printed turtles are built before any is worked out. A number isn't called misread if it was read with the same other tag on a second sighting that could be of her species.
+- **Nothing is changed without your approval.** A value or a mark changes only as an approval for that sighting asks. Which approvals about copies are followed is only tested, and so is that none mixes two species.
+- **No correction is ignored,** unless another for the same value is followed, or one for that number asks for a number that the record keeps. No number is changed into one that its record keeps, and each approval that changed a number counts as followed.
+- **A mend is final.** Once a record has the numbers that its approvals gave it, they don't change them again, unless it gained a number that has an approval of its own.
+- **Each nest is counted once,** in the season that its night falls in, and for each project that has its own sighting of it. The month never changes the "In all" line. That each line adds up the right nests is only tested.
 
-**Links** are judged by what each sighting says, and not by what a copy says against it.
-- Each sighting is in exactly one turtle.
-- No turtle has sightings of two species, even through one of unknown species, and even after an approval. Nor does she break any other rule for refusing a link.
-- Sightings that share a number are one turtle, unless their two turtles together would break one of those rules. Which turtle gets a sighting that fits two is only tested.
-- Two sightings are one turtle only if a chain of exactly matching numbers leads from one to the other. That the chain stays within her own sightings is only tested.
+The proofs rely on a few small helpers that are only tested, such as whether two beaches' names match, and which approval for a value is the last.
 
-**Histories** are whole, and don't overlap.
-- No record is in two of the histories, or twice in one, and each history is in date order.
-- If the search found a sighting with one of the night's numbers, or with a number from a printed history, then it's in a history. This goes by the numbers as you've approved them, and leaves out what only a search for lookalikes found. That the histories include no strangers is only tested.
-- An interval is the number of days since the latest earlier nest in the history.
-
-**Suggestions** are kept apart from the histories.
-- The printed turtles are built before any lookalike number is worked out or searched for.
-- A number isn't called misread if a second sighting, which could be of the same species, has it together with another of this sighting's numbers. That the other misreadings are still suggested is only tested.
-
-**Corrections** do what you asked, and no more.
-- A value changes only as an approval asks that names it and one of the sighting's records. A length or flipper that's corrected to `none` is taken from a copy, if one has it.
-- Such an approval is followed on each of those records that has the value, unless another for the same value is followed instead, or one for that number asks for a number that the record already has and keeps. That the last one wins is only tested.
-- No number is changed into one that its record already has and keeps. That approvals in a circle are never followed is only tested.
-- Once a record has the numbers that its approvals gave it, they don't change its numbers again, unless it gained a number that has an approval of its own.
-- Each approval that changed a number counts as followed. For other corrections that's only tested, and so is which of them the report lists.
-
-**Nests** are counted once.
-- A turtle has one nest for each night on which one of her sightings is a nest. It's credited to the project of each such sighting, and a copy adds no project.
-- Each nest is put in the season that its night falls in, and in no other. No season is listed without a nest.
-- The counts by project are exact and in order of name, and leave out just the projects with no nest.
-- For the same histories, the "In all" line is the same for every month. That each line adds up the right nests is only tested.
-
-The proofs rely on three small helpers that are only tested. They say whether two beaches' names match, whether a record has a number, and whether a sighting has a record.
-
-**Everything else is only tested.** That includes the search, the reading of replies and placeholders, the contradictions, the other rules for suggestions, the reasons why an approval wasn't used, and the report's text. That a refused link has a reason to print is checked on every run. The main tests run the whole command on random records, copies and approvals, and compare its report with a plain model that has its own code for every rule.
+Everything else is only tested. That includes the search, the reading of replies, the contradictions, the other rules for suggestions and approvals, and the report's text. That a refused link has a reason to print is checked on every run. The main tests run the whole command on random records and approvals, and compare its report with a plain model that has its own code for every rule.
 
 ## What a project's server has to answer
 `GET /sightings?tags=A,B` returns every record with any of those numbers, ignoring case, spaces and hyphens in the stored ones. `GET /sightings?ids=1,2` returns the records with those ids. There's no sign-in. A request has up to 50 numbers or ids, and its commas are percent-encoded. No match is an empty list, and not a 404.
@@ -183,7 +160,7 @@ The proofs rely on three small helpers that are only tested. They say whether tw
        "species": "green", "shell_cm": 104.4,
        "tags": [{"number": "CR4102", "flipper": "front_left", "event": "seen"}]}]}
 
-- `project` and `id` are strings of letters, digits, `.`, `_` and `-`. `copy_of` is the *mark* of a copy. `night` is the date on which the patrol began.
+- `project` and `id` are strings of letters, digits, `.`, `_` and `-`. `copy_of` marks a copy. `night` is the date on which the patrol began.
 - `activity` is nest, crawl or dead. `species` is green, leatherback, hawksbill, loggerhead, olive_ridley, kemps_ridley or flatback. `shell_cm` is the curved length, up to 300.
 - `flipper` is front_left, front_right, rear_left or rear_right. `event` is seen, applied or removed.
 - `copy_of`, `species`, `shell_cm`, `flipper` and `event` may be left out, or null.

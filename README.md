@@ -135,7 +135,7 @@ On 138,000 made-up records of 20,000 turtles, a run for 200 of them takes two or
 ## What's proved, and what's only tested
 These rules are proved for any records, in any run that finishes. Each is proved of one step of the program. That the steps get the right input, including your approvals, is only tested.
 
-- **A copy counts once.** Each record is in exactly one sighting, and a marked copy is with its original. Unmarked records are one sighting if they were written with the same night, beach, activity, species and numbers, unless they have no numbers or you've said `not-a-copy`. A copy whose original wasn't found is matched in that way too, unless that would merge two unmarked records that differ. Nothing else joins records.
+- **A copy counts once.** Each record is in exactly one sighting, and a marked copy is with its original and the other copies of it. Unmarked records are one sighting if they were written with the same night, beach, activity, species and numbers, unless they have no numbers or you've said `not-a-copy`. A copy whose original wasn't found is matched in that way too, unless that would merge two unmarked records that differ. Nothing else joins records.
 - **An original overrules its copies.** It takes from them only a missing species, length or flipper. Which record is used when there's no single original is only tested.
 - **No turtle is impossible.** Her sightings are never of two species, even after an approval, and they break no other rule for refusing a link. That doesn't cover what a copy says against its original.
 - **Only exact numbers link.** Sightings that share a number are one turtle, unless that would break one of those rules. Two sightings are only one turtle if a chain of matching numbers connects them. That the chain stays within her own sightings is only tested, and so is which turtle gets a sighting that fits two.
